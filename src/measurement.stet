@@ -1,0 +1,39 @@
+// What crews measure. Each range is part of a type, so it's checked once, where a value is read
+// from a client or from the disk.
+
+pub type Metres = Decimal(2)
+pub type Degrees = Decimal(2)
+
+pub type Length = Metres where 0 < it <= 200
+pub type Bearing = Degrees where 0 <= it <= 360  // Clockwise from north.
+pub type Slope = Degrees where -90 <= it <= 90   // Up from level.
+
+// The name of a crew or an entrance.
+pub type Name = Text where is_name(it)
+
+// An entrance's name, or `crew/name` for a marker that a crew has set. Without the crew's name, two
+// crews that both number their markers from 1 would have their tunnels joined by accident.
+pub type Marker = Text where is_marker(it)
+
+fn is_name(text: Str) -> Bool {
+  1 <= text.size <= 24 and text.bytes.all(c => c is 'a'..='z' | '0'..='9' | '-' | '.')
+}
+
+fn is_marker(text: Str) -> Bool {
+  (first, second) = text.cut('/')
+  is_name(first) and is_name(second else first)
+}
+
+// A measurement has no id but its contents, so uploading it again changes nothing.
+pub data Measurement {
+  crew: Name,
+  from: Marker,
+  to: Marker,
+  length: Length,
+  bearing: Bearing,
+  slope: Slope,
+} where from != to
+
+pub Measurement is Ordered
+
+pub type Edit = add(Measurement) | drop(Measurement)

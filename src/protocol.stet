@@ -1,0 +1,41 @@
+// Parses the lines that clients send. README.md describes them.
+import ./measurement { Bearing, Degrees, Edit, Length, Marker, Measurement, Metres, Name, Slope }
+import ./rejection { Rejection }
+
+pub const max_line_size = 256
+pub const max_upload_lines = 1_000
+
+pub type LineCount = Int where 0 <= it <= max_upload_lines
+pub type Request = hello(token: Text) | upload(LineCount)
+
+pub fn parse_request(line: [u8]) -> Request? {
+  match (try line.utf8()).words().list() {
+    ["HELLO", token] => :hello(token)
+    ["UPLOAD", count] => :upload(try LineCount.of(try count.parse_digits(10)))
+    else => none
+  }
+}
+
+// Parses one line of a crew's upload.
+pub fn parse_edit(crew: Name, line: [u8]) -> Edit {
+  text = line.utf8() else fail Rejection.bad
+  words = text.words().list()
+  match words {
+    ["ADD", ..] => :add(parse_measurement(crew, words[1..]) else fail Rejection.bad)
+    ["DROP", ..] => :drop(parse_measurement(crew, words[1..]) else fail Rejection.bad)
+    else => fail Rejection.bad
+  }
+}
+
+fn parse_measurement(crew: Name, words: [Str]) -> Measurement? {
+  [from, to, length, bearing, slope] = words else return none
+  if from == to { return none }
+  Measurement {
+    crew,
+    from: try Marker.of(from),
+    to: try Marker.of(to),
+    length: try Length.of(try Metres.read(length)),
+    bearing: try Bearing.of(try Degrees.read(bearing)),
+    slope: try Slope.of(try Degrees.read(slope)),
+  }
+}

@@ -1,0 +1,36 @@
+test "the ends of each range are accepted" {
+  readings = each("0.01 0 -90", "200 360 90", "12.5 359.99 +3")
+  expect parse_edit("condor", "ADD adit condor/1 {readings}") is :add(_)
+}
+
+test "a reading that no instrument gives is refused" {
+  readings = each(
+    "0 0 0",
+    "-1 0 0",
+    "200.01 0 0",
+    "1.005 0 0",
+    "5 -1 0",
+    "5 360.01 0",
+    "5 0 90.01",
+    "5 0 -90.01",
+    "nan 0 0",
+    "1e999 0 0",
+    "5,5 0 0",
+    "5 0",
+    "5 0 0 0",
+  )
+  expect parse_edit("condor", "ADD adit condor/1 {readings}") fails :bad
+}
+
+test "a measurement joins two different markers that have proper names" {
+  markers = each("adit adit", "adit /1", "adit condor/", "adit a/b/c", "adit Condor/1")
+  expect parse_edit("condor", "DROP {markers} 5 0 0") fails :bad
+}
+
+test "any readings are parsed exactly" (length: Length, bearing: Bearing, slope: Slope) {
+  expect parse_edit("condor", "DROP adit llama/1 {length} {bearing} {slope}")
+    == :drop(Measurement { crew: "condor", from: "adit", to: "llama/1", length, bearing, slope })
+}
+
+expect parse_request("UPLOAD 1000") == :upload(1000)
+expect parse_request("UPLOAD 1001") is none

@@ -1,0 +1,6 @@
+// Why a request was refused. The client gets "ERR" and the case's name.
+pub type Rejection =
+  | unknown  // There's no such command, or its arguments are wrong.
+  | denied   // The client hasn't signed in, or its token is wrong.
+  | bad      // A line of an upload is malformed, or has a number that's out of range.
+  | down     // The upload couldn't be confirmed. It may have been saved, and is safe to repeat.

@@ -1,0 +1,75 @@
+// Handles one handheld's connection. An upload gets its reply only once it's safely on disk.
+import net
+import tasks
+import server/auth_throttle
+import server/config
+import server/listener
+import server/rules
+import ./measurement { Edit, Name }
+import ./protocol { LineCount, max_line_size }
+import ./rejection { Rejection }
+import ./state { database }
+
+pub const options: listener.Options = listener.Options {
+  idle_timeout: 5m,
+  read_timeout: 30s,
+  shutdown_timeout: 4s,
+  files_per_connection: 0,
+  memory_per_connection: 1 << 20,  // The largest upload fits in this.
+}
+
+pub fn handle_connection(edit connection: listener.Connection, tokens: config.Tokens) {
+  crew = sign_in(edit connection, tokens) else return connection.send(refusal(:denied))
+  connection.send("OK {crew}\n")
+  loop {
+    connection.mark_idle()  // A shutdown doesn't wait for a connection that is between requests.
+    match protocol.parse_request(connection.read_line(max_line_size)) {
+      some(:upload(count)) => receive_upload(edit connection, crew, count)
+
+      // The lines that follow may belong to this one, so they mustn't run as commands.
+      some(:hello(_)) | none => return connection.send(refusal(:unknown))
+    }
+  }
+}
+
+fn refusal(reason: Rejection) -> Text { "ERR {reason.name}\n" }
+
+fn sign_in(edit connection: listener.Connection, tokens: config.Tokens) -> Name? {
+  connection.mark_idle()
+  :hello(token) = try protocol.parse_request(connection.read_line(max_line_size)) else return none
+  :valid(crew) = auth_throttle.verify_token_text(connection.socket, token, tokens) else return none
+  Name.of(crew) else panic("main checked each crew's name")
+}
+
+fn receive_upload(edit connection: listener.Connection, crew: Name, count: LineCount) {
+  // Read all of it before judging any, so that a refusal leaves the connection at the next request.
+  var lines = List<List<u8>>()
+  for _ in 0..count { lines.push(connection.read_line(max_line_size)) }
+
+  var edits = List<Edit>()
+  for index, line in lines {
+    edits.push(protocol.parse_edit(crew, line) catch reason {
+      return connection.send("ERR {reason.name} {index + 1}\n")
+    })
+  }
+
+  connection.send(save(edits))
+  connection.flush()
+}
+
+// Returns the reply.
+fn save(edits: [Edit]) -> Text {
+  receipt = database.change(rules.no_caller(), (state, _) => state.upload(edits)) catch e {
+    Log.line("can't save an upload: {e}")
+    return refusal(:down)
+  }
+
+  "OK {receipt.added} {receipt.dropped}\n"
+}
+
+pub fn send_goodbye(socket: net.Conn, reason: listener.EndReason) {
+  match reason {
+    :too_long => _ = Net.write(socket, refusal(:unknown))
+    :full | :draining | :idle | :stopped(_) | :closed | :aborted => {}
+  }
+}
