@@ -1,19 +1,23 @@
-// survey --listen HOST:PORT [--data DIR]
+// survey --listen HOST:PORT --site FILE [--data DIR]
 //
 // Joins mining crews' tunnel measurements into one map. README.md describes the protocol.
 import cli
 import net
+import settings
 import system
 import tasks
 import server/config
 import server/listener
+import server/rules
 import server/saved_state
 import ./measurement { Name }
-import ./state { database }
-import ./talk
+import ./site { Site }
+import ./state { database, EntranceMoved }
+import ./talk { Cooperative }
 
 data Options is cli.Cli {
   listen: net.Address,  // where handhelds connect
+  site: cli.File,       // the JSON file of entrances and distances
   data: cli.File?,      // the folder that holds the measurements (data by default)
 }
 
@@ -28,13 +32,27 @@ fn read_tokens() -> config.Tokens {
   tokens
 }
 
-fn serve(address: net.Address, tokens: config.Tokens) {
+fn read_site() -> Site {
+  // allow(mass-assignment): the operator writes this file, and sets every field of an entrance.
+  settings.load(() => settings.read_json<Site>(cli.given<Options>().site.path()))
+}
+
+fn fix_entrances(site: Site) {
+  database.change(
+    rules.no_caller(),
+    (state, _) => state.fix_entrances(site.entrances),
+  ) catch EntranceMoved(moved) {
+    fail config.exit_error(2, "the site file moves or leaves out the entrance {moved.name}")
+  }
+}
+
+fn serve(address: net.Address, cooperative: Cooperative) {
   has_listened = listener.serve(
     address.host,
     address.port,
     talk.options,
     port => Console.line("listening on {address.line_with_port(port)}"),
-    connection => talk.handle_connection(edit connection, tokens),
+    connection => talk.handle_connection(edit connection, cooperative),
     talk.send_goodbye,
   )
   if not has_listened { tasks.quit(1) }
@@ -45,9 +63,10 @@ fn serve(address: net.Address, tokens: config.Tokens) {
 fn main() {
   system.private_file_modes()
   options = cli.read<Options>("survey")
-  tokens = read_tokens()
+  cooperative = Cooperative { tokens: read_tokens(), site: read_site() }
   data: Path = options.data?.path() else "data"
   with saved_state.Store = database.open_in(data, saved_state.Options {}) {
-    database.upkeep().run(() => serve(options.listen, tokens))
+    fix_entrances(cooperative.site)
+    database.upkeep().run(() => serve(options.listen, cooperative))
   }
 }

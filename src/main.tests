@@ -1,13 +1,23 @@
 // These tests run the real main on a simulated network, disk and clock.
 import tasks
-import server/scenarios { close, power_loss, set_disk_fault, start, write_bytes }
+import server/scenarios {
+  checkpoint, close, power_loss, run_command, send_sigterm, set_disk_fault, start, write_bytes,
+  write_file,
+}
 
 with scenarios
 
 const crews = "CREWS=condor:condor-0123456789ab,llama:llama-0123456789ab,puma:puma-0123456789ab"
 
+const site_file = embed "../site.example.json"
+
 fn with_server(scenario: fn()) {
-  scenarios.run(main, settings: ["--listen", "127.0.0.1:8090", crews], scenario)
+  scenarios.run(
+    main,
+    settings: ["--listen", "127.0.0.1:8090", "--site", "site.json", crews],
+    files: [("site.json", site_file)],
+    scenario,
+  )
 }
 
 // Sends text on the named connection, which stays open. Returns the reply, which is empty if there
@@ -125,5 +135,41 @@ test "when several handhelds upload the same measurement at once, it's added onc
     request = "HELLO condor-0123456789ab\nUPLOAD 1\n{first_leg}\n"
     replies = simulate(only: [], () => tasks.map_index(3, i => send("handheld-{i}", request)))
     expect replies.sorted() == ["OK condor\nOK 0 0", "OK condor\nOK 0 0", "OK condor\nOK 1 0"]
+  })
+}
+
+// ## Entrances
+
+test "a marker has to be an entrance, or belong to a crew" {
+  with_server(() => {
+    sign_in("condor")
+    expect upload("condor", [first_leg, "ADD condor/1 2 10 0 0"]) == "ERR marker 2"
+    expect upload("condor", ["ADD kondor/1 adit 10 0 0"]) == "ERR marker 1"
+    expect upload("condor", [first_leg, "ADD llama/1 rosario 10 0 0"]) == "OK 2 0"
+  })
+}
+
+fn restart_with_site(from: Str, to: Str) {
+  send_sigterm()
+  write_file("site.json", site_file.replace(from, to))
+  start([])
+}
+
+test "an entrance can be added" {
+  with_server(() => {
+    restart_with_site(`"adit"`, `"pailaviri": { "east": 5, "north": 5, "up": 4100 }, "adit"`)
+    sign_in("condor")
+    expect upload("condor", ["ADD pailaviri condor/1 10 0 0"]) == "OK 1 0"
+  })
+}
+
+test "the server won't start if an entrance is moved or left out" {
+  with_server(() => {
+    send_sigterm()
+    (from, to) = each((`"east": 100`, `"east": 100.01`), ("rosario", "rosa"))
+    write_file("site.json", site_file.replace(from, to))
+    result = run_command("--listen 127.0.0.1:8090 --site site.json")
+    expect result.exit_code == 2
+    expect result.stderr.contains("moves or leaves out the entrance rosario")
   })
 }

@@ -24,6 +24,12 @@ fn is_marker(text: Str) -> Bool {
   is_name(first) and is_name(second else first)
 }
 
+// Returns none for an entrance.
+pub fn owner(marker: Marker) -> Str? {
+  (crew, name) = marker.cut('/')
+  if name is none { none } else { crew }
+}
+
 // A measurement has no id but its contents, so uploading it again changes nothing.
 pub data Measurement {
   crew: Name,

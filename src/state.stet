@@ -1,19 +1,45 @@
 // The stored data, and the rules that every change to it has to follow.
 import server/saved_state
 import server/store
-import ./measurement { Edit, Measurement }
+import ./measurement { Edit, Measurement, Name }
+import ./site { Entrance }
 
 data Present {}
 
-pub type State { measurements: store.Table<Measurement, Present> = store.Table() }
+pub type State {
+  measurements: store.Table<Measurement, Present> = store.Table(),
+
+  // Every entrance that a site file has listed, so that a later one can't move it.
+  entrances: store.Table<Name, Entrance> = store.Table(),
+}
 
 pub State is store.Tables
 
 pub const database = saved_state.Database<State>.new()
 
 pub State is saved_state.Stored {
-  fn rules(_before: State, _after: State, edit _tx: saved_state.Tx) {}
+  fn rules(before: State, after: State, edit tx: saved_state.Tx) {
+    entrances_are_fixed = after.entrances.all_old_rows(before.entrances, _ => false)
+    tx.guard_rule("an entrance never moves", entrances_are_fixed)
+  }
 }
+
+// ## Entrances
+
+pub data EntranceMoved { name: Name }
+
+// Records the entrances that are new. It fails if one has been moved or left out.
+pub fn State.fix_entrances(edit self, entrances: Map<Name, Entrance>) {
+  for row in @entrances.all() {
+    if entrances.get(row.key()) != row.value() { fail EntranceMoved { name: row.key() } }
+  }
+
+  for name, entrance in entrances {
+    if not @entrances.has(name) { @entrances.insert(name, entrance) }
+  }
+}
+
+// ## Measurements
 
 // How many lines of an upload changed something.
 pub data Receipt { added: Size = 0, dropped: Size = 0 }

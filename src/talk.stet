@@ -5,9 +5,10 @@ import server/auth_throttle
 import server/config
 import server/listener
 import server/rules
-import ./measurement { Edit, Name }
+import ./measurement { Edit, Marker, Name }
 import ./protocol { LineCount, max_line_size }
 import ./rejection { Rejection }
+import ./site { Site }
 import ./state { database }
 
 pub const options: listener.Options = listener.Options {
@@ -18,13 +19,21 @@ pub const options: listener.Options = listener.Options {
   memory_per_connection: 1 << 20,  // The largest upload fits in this.
 }
 
-pub fn handle_connection(edit connection: listener.Connection, tokens: config.Tokens) {
-  crew = sign_in(edit connection, tokens) else return connection.send(refusal(:denied))
+// The settings that the server was started with.
+pub data Cooperative { tokens: config.Tokens, site: Site }
+
+fn Cooperative.allows_marker(self, marker: Marker) -> Bool {
+  crew = measurement.owner(marker) else return @site.entrances.has(Name(marker))
+  @tokens.has(crew)
+}
+
+pub fn handle_connection(edit connection: listener.Connection, cooperative: Cooperative) {
+  crew = sign_in(edit connection, cooperative.tokens) else return connection.send(refusal(:denied))
   connection.send("OK {crew}\n")
   loop {
     connection.mark_idle()  // A shutdown doesn't wait for a connection that is between requests.
     match protocol.parse_request(connection.read_line(max_line_size)) {
-      some(:upload(count)) => receive_upload(edit connection, crew, count)
+      some(:upload(count)) => receive_upload(edit connection, cooperative, crew, count)
 
       // The lines that follow may belong to this one, so they mustn't run as commands.
       some(:hello(_)) | none => return connection.send(refusal(:unknown))
@@ -41,20 +50,37 @@ fn sign_in(edit connection: listener.Connection, tokens: config.Tokens) -> Name?
   Name.of(crew) else panic("main checked each crew's name")
 }
 
-fn receive_upload(edit connection: listener.Connection, crew: Name, count: LineCount) {
+fn receive_upload(
+  edit connection: listener.Connection,
+  cooperative: Cooperative,
+  crew: Name,
+  count: LineCount,
+) {
   // Read all of it before judging any, so that a refusal leaves the connection at the next request.
   var lines = List<List<u8>>()
   for _ in 0..count { lines.push(connection.read_line(max_line_size)) }
 
   var edits = List<Edit>()
   for index, line in lines {
-    edits.push(protocol.parse_edit(crew, line) catch reason {
+    edits.push(read_edit(cooperative, crew, line) catch reason {
       return connection.send("ERR {reason.name} {index + 1}\n")
     })
   }
 
   connection.send(save(edits))
   connection.flush()
+}
+
+fn read_edit(cooperative: Cooperative, crew: Name, line: [u8]) -> Edit {
+  change = protocol.parse_edit(crew, line)
+
+  // A drop isn't checked, since it may name a marker of a crew that has left.
+  if change is :add(added)
+      and not (cooperative.allows_marker(added.from) and cooperative.allows_marker(added.to)) {
+    fail Rejection.marker
+  }
+
+  change
 }
 
 // Returns the reply.

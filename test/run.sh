@@ -5,6 +5,11 @@ set -e
 trap 'kill "$pid" 2> /dev/null || true' EXIT
 export CREWS=condor:condor-0123456789ab
 
+cat > site.json << END
+{ "warning_distance": 10, "nearby_distance": 30,
+  "entrances": { "adit": { "east": 0, "north": 0, "up": 4200 } } }
+END
+
 connect() { exec 3<> "/dev/tcp/127.0.0.1/$PORT"; }
 
 # Sends the request $1, and exits with an error unless the reply's first line matches $2.
@@ -15,7 +20,7 @@ expect_reply() {
 }
 
 start_server() {
-  "$PROGRAM" --listen "127.0.0.1:$PORT" &
+  "$PROGRAM" --listen "127.0.0.1:$PORT" --site site.json &
   pid=$!
   for _ in $(seq 100); do
     (connect) 2> /dev/null && break
