@@ -1,5 +1,10 @@
 // What crews measure. Each range is part of a type, so it's checked once, where a value is read
 // from a client or from the disk.
+import vectors { Vec3 }
+
+// The standard errors of one reading. The tape's includes holding it at the marker.
+const tape_error = 0.05  // In metres.
+const angle_error = 1.0  // In degrees, for the compass and the slope gauge.
 
 pub type Metres = Decimal(2)
 pub type Degrees = Decimal(2)
@@ -41,5 +46,18 @@ pub data Measurement {
 } where from != to
 
 pub Measurement is Ordered
+
+// How far `to` is east of, north of and above `from`, in metres.
+pub fn Measurement.offset(self) -> Vec3<F64> {
+  (bearing, slope) = (F64(@bearing).to_radians(), F64(@slope).to_radians())
+  vectors.vec3(bearing.sin() * slope.cos(), bearing.cos() * slope.cos(), slope.sin()) * F64(@length)
+}
+
+// The variance of the offset along any axis. Each axis is charged with both kinds of error, which
+// errs on the wide side.
+pub fn Measurement.variance(self) -> F64 {
+  sideways_error = F64(@length) * angle_error.to_radians()
+  tape_error * tape_error + sideways_error * sideways_error
+}
 
 pub type Edit = add(Measurement) | drop(Measurement)

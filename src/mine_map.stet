@@ -1,0 +1,103 @@
+// Joins measurements into a map. The map is always drawn afresh from all of them, in sorted order,
+// so nothing about it can depend on when each one arrived.
+import graph
+import vectors
+import ./least_squares { Estimate, ground, Link, Plan, Vector }
+import ./measurement { Marker, Measurement, Metres, Name }
+import ./site { Entrance }
+
+// A margin is this many standard errors, which covers the true position 999 times in 1,000.
+const margin_in_errors = 4.0
+
+// The marker is taken to be anywhere within `margin` of this point.
+pub data Place { east: Metres, north: Metres, up: Metres, margin: Metres }
+
+pub fn Place.position(self) -> Vector { vectors.vec3(F64(@east), F64(@north), F64(@up)) }
+
+pub type Status = used | unlocated
+pub data Leg { measurement: Measurement, status: Status }
+
+// A marker that isn't connected to an entrance has no place.
+pub data MineMap { markers: Map<Marker, Place?>, legs: List<Leg> }
+
+pub fn draw(entrances: Map<Name, Entrance>, uploaded: [Measurement]) -> MineMap {
+  var measurements = uploaded.sorted()
+  measurements.dedup()
+
+  nodes = number_located_markers(entrances, measurements)
+  links = measurements.filter_map(measured => link_for(measured, entrances, nodes))
+  fit = Plan(nodes.count, links).fit(links, links.map(_ => true))
+
+  var markers = Map<Marker, Place?>(), legs = List<Leg>()
+  for measured in measurements {
+    for marker in [measured.from, measured.to] {
+      markers[marker] = nodes.numbers.get(marker).map(node => place_at(fit.estimates[node]))
+    }
+
+    status: Status = if nodes.numbers.has(measured.from) { :used } else { :unlocated }
+    legs.push(Leg { measurement: measured, status })
+  }
+
+  for name, Entrance { east, north, up } in entrances {
+    markers[name] = Place { east, north, up, margin: 0 }
+  }
+
+  MineMap { markers, legs }
+}
+
+// The node of each marker that's connected to an entrance. Every entrance is the ground, and its
+// position goes into the offsets of its links. So no fit can move one.
+type Nodes { numbers: Map<Text, Size>, count: Size }
+
+fn number_located_markers(entrances: Map<Name, Entrance>, measurements: [Measurement]) -> Nodes {
+  var parts = graph.UnionFind.new(), seen = Map<Text, Bool>()
+  for name, _ in entrances { _ = parts.union(0, seen.position_or_insert(name, true) + 1) }
+  for measured in measurements {
+    from = seen.position_or_insert(measured.from, false)
+    to = seen.position_or_insert(measured.to, false)
+    _ = parts.union(from + 1, to + 1)
+  }
+
+  var nodes = Nodes { numbers: Map(), count: 1 }
+  for index in 0..seen.size {
+    if seen.value_at(index) {
+      nodes.numbers[seen.key_at(index)] = ground
+    } else if parts.find(index + 1) == 0 {
+      nodes.numbers[seen.key_at(index)] = nodes.count
+      nodes.count += 1
+    }
+  }
+
+  nodes
+}
+
+// Returns none for a measurement that's unlocated.
+fn link_for(measured: Measurement, entrances: Map<Name, Entrance>, nodes: Nodes) -> Link? {
+  fixed_offset = origin_of(measured.to, entrances) - origin_of(measured.from, entrances)
+  Link {
+    from: try nodes.numbers.get(measured.from),
+    to: try nodes.numbers.get(measured.to),
+    offset: measured.offset() - fixed_offset,
+    variance: measured.variance(),
+  }
+}
+
+// Where a marker is, relative to its node.
+fn origin_of(marker: Marker, entrances: Map<Name, Entrance>) -> Vector {
+  entrance = entrances.get(Name.of(marker) else return Vector.zero()) else return Vector.zero()
+  vectors.vec3(F64(entrance.east), F64(entrance.north), F64(entrance.up))
+}
+
+fn place_at(estimate: Estimate) -> Place {
+  // The extra centimetre covers the rounding of the position.
+  Place {
+    east: to_metres(estimate.position.x, :half_even),
+    north: to_metres(estimate.position.y, :half_even),
+    up: to_metres(estimate.position.z, :half_even),
+    margin: to_metres(margin_in_errors * estimate.variance.sqrt(), :up) + 0.01,
+  }
+}
+
+pub fn to_metres(distance: F64, rounding: Round) -> Metres {
+  Metres.from_float(distance, rounding) else panic("a distance in the mine is finite")
+}

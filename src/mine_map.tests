@@ -1,0 +1,97 @@
+import random
+import ./samples
+
+fn map_of(lines: [Str]) -> MineMap { draw(samples.site().entrances, samples.measurements(lines)) }
+
+fn MineMap.place(self, marker: Marker) -> Place { @markers[marker] else panic("it's unlocated") }
+
+fn MineMap.at(self, marker: Marker) -> Text {
+  place = @markers[marker] else return "unlocated"
+  "{place.east} {place.north} {place.up}"
+}
+
+test "bearings run clockwise from north, slopes run upward, and a leg may be measured backward" {
+  map = map_of([
+    "a adit a/1 10 0 0", "a a/1 a/2 10 90 30", "a a/3 a/2 4 123 90", "a a/3 a/4 2 210 0",
+  ])
+  expect map.at("a/1") == "0.00 10.00 4200.00"
+  expect map.at("a/2") == "8.66 10.00 4205.00"
+  expect map.at("a/3") == "8.66 10.00 4201.00"
+  expect map.at("a/4") == "7.66 8.27 4201.00"
+}
+
+test "a small error between two entrances is spread, and neither one moves" {
+  map = map_of([
+    "a adit a/1 25 90 0",
+    "a a/1 a/2 25 90 0",
+    "b a/2 b/1 25 90 0",
+    "b b/1 rosario 25 92 0",
+  ])
+  expect map.at("a/1") == "25.00 0.22 4200.00"
+  expect map.at("a/2") == "50.01 0.44 4200.00"
+  expect map.at("b/1") == "75.01 0.65 4200.00"
+  expect map.place("adit") == Place { east: 0, north: 0, up: 4200, margin: 0 }
+  expect map.place("rosario") == Place { east: 100, north: 0, up: 4200, margin: 0 }
+}
+
+test "a margin grows along a tunnel, and shrinks when a loop is closed" {
+  tunnel = ["a adit a/1 40 90 0", "a a/1 a/2 40 90 0"]
+  expect map_of(tunnel).place("a/1").margin == 2.81
+  expect map_of(tunnel).place("a/2").margin == 3.97
+  expect map_of([tunnel[0], tunnel[1], "a a/2 rosario 20 90 0"]).place("a/2").margin == 1.34
+}
+
+test "measurements are unlocated until one connects them to an entrance" {
+  island = map_of(["a a/1 a/2 10 0 0", "b b/1 a/2 10 90 0"])
+  expect ["a/1", "a/2", "b/1"].all(marker => island.at(Marker(marker)) == "unlocated")
+  expect island.legs.all(leg => leg.status is :unlocated)
+
+  joined = map_of(["a a/1 a/2 10 0 0", "b b/1 a/2 10 90 0", "b rosario b/1 5 0 0"])
+  expect joined.at("a/1") == "110.00 -5.00 4200.00"
+  expect joined.legs.all(leg => leg.status is :used)
+}
+
+test "with no entrances, everything is unlocated" {
+  map = draw(Map(), samples.measurements(["a a/1 a/2 10 0 0"]))
+  expect map.at("a/1") == "unlocated"
+  expect draw(Map(), []).markers.is_empty()
+}
+
+// These are among a few markers, and mostly disagree, often by equal amounts.
+fn jumble(edit rng: random.Rng) -> List<Measurement> {
+  markers = ["adit", "rosario", "a/1", "a/2", "a/3", "a/4", "b/1", "b/2", "b/3", "b/4"]
+  var lines = List<Text>()
+  for _ in 0..rng.below(25) {
+    ends = rng.sample(markers, 2)
+    crew = if rng.chance(0.5) { "a" } else { "b" }
+    lines.push("{crew} {ends[0]} {ends[1]} {[1, 50, 50, 200][rng.below(4)]} {90 * rng.below(4)} 0")
+  }
+
+  samples.measurements(lines.map(line => line[..]))
+}
+
+test "the order of measurements and their repeats make no difference" (seed: u64) {
+  var rng = random.new(seed)
+  measurements = jumble(edit rng)
+  var again = measurements + rng.sample(measurements, measurements.size / 3)
+  rng.shuffle(edit again)
+  expect draw(samples.site().entrances, again) == draw(samples.site().entrances, measurements)
+}
+
+test "a marker has a place exactly when measurements lead to it from an entrance" (seed: u64) {
+  var rng = random.new(seed), reached = Set<Text>.of(["adit", "rosario"])
+  measurements = jumble(edit rng)
+  for _ in measurements {
+    for Measurement { from, to, .. } in measurements {
+      if reached.has(from) or reached.has(to) { reached.extend([from, to]) }
+    }
+  }
+
+  map = draw(samples.site().entrances, measurements)
+  for measured in measurements {
+    expect (map.markers[measured.from] is not none) == reached.has(measured.from)
+    expect (map.markers[measured.to] is not none) == reached.has(measured.to)
+    expect map.legs.first_where(leg => leg.measurement == measured) is some(leg)
+      and (leg.status is :unlocated) != reached.has(measured.from)
+  }
+}
