@@ -29,6 +29,11 @@ pub data Check {
 // It has an estimate for each node, and a check for each link that was used.
 pub data Fit { estimates: List<Estimate>, checks: List<Check?> }
 
+// How far a link is from what the positions say, whether or not it was used.
+pub fn Fit.miss(self, link: Link) -> F64 {
+  (link.offset - (@estimates[link.to].position - @estimates[link.from].position)).length()
+}
+
 // The order of elimination, which can be reused as links are left out. A node's *step* is its place
 // in that order, and the ground's is the last. A *slot* is an index into `neighbors.targets`, and
 // so stands for a pair of nodes.

@@ -9,7 +9,9 @@ const angle_error = 1.0  // In degrees, for the compass and the slope gauge.
 pub type Metres = Decimal(2)
 pub type Degrees = Decimal(2)
 
-pub type Length = Metres where 0 < it <= 200
+const max_length: Metres = 200
+
+pub type Length = Metres where 0 < it <= max_length
 pub type Bearing = Degrees where 0 <= it <= 360  // Clockwise from north.
 pub type Slope = Degrees where -90 <= it <= 90   // Up from level.
 
@@ -58,6 +60,27 @@ pub fn Measurement.offset(self) -> Vec3<F64> {
 pub fn Measurement.variance(self) -> F64 {
   sideways_error = F64(@length) * angle_error.to_radians()
   tape_error * tape_error + sideways_error * sideways_error
+}
+
+// How near to `implied` the offset could come, if one reading were corrected or the two markers
+// were swapped.
+pub fn Measurement.miss_after_one_slip(self, implied: Vec3<F64>) -> F64 {
+  offset = @offset()
+  direction = offset * (1.0 / F64(@length))
+  tape = (implied - direction * implied.dot(direction).clamp(0.0, F64(max_length))).length()
+  compass = (implied.xy().length() - offset.xy().length()).hypot(implied.z - offset.z)
+
+  bearing = F64(@bearing).to_radians()
+  heading = vectors.vec3(bearing.sin(), bearing.cos(), 0.0)
+  in_plane = heading * max(implied.dot(heading), 0.0) + vectors.vec3(0.0, 0.0, implied.z)
+  gauge = (implied - in_plane).length().hypot(in_plane.length() - F64(@length))
+
+  swapped = (implied + offset).length()
+  min(min(tape, compass), min(gauge, swapped))
+}
+
+pub fn Measurement.names_another_crew(self) -> Bool {
+  [@from, @to].any(marker => owner(marker) is some(crew) and crew != @crew)
 }
 
 pub type Edit = add(Measurement) | drop(Measurement)

@@ -2,7 +2,8 @@
 // so nothing about it can depend on when each one arrived.
 import graph
 import vectors
-import ./least_squares { Estimate, ground, Link, Plan, Vector }
+import ./blunders
+import ./least_squares { Estimate, Fit, ground, Link, Vector }
 import ./measurement { Marker, Measurement, Metres, Name }
 import ./site { Entrance }
 
@@ -14,7 +15,8 @@ pub data Place { east: Metres, north: Metres, up: Metres, margin: Metres }
 
 pub fn Place.position(self) -> Vector { vectors.vec3(F64(@east), F64(@north), F64(@up)) }
 
-pub type Status = used | unlocated
+// A measurement that's set aside doesn't affect any position. `miss` is how far it's out.
+pub type Status = used | set_aside(miss: Metres) | unlocated
 pub data Leg { measurement: Measurement, status: Status }
 
 // A marker that isn't connected to an entrance has no place.
@@ -25,17 +27,25 @@ pub fn draw(entrances: Map<Name, Entrance>, uploaded: [Measurement]) -> MineMap 
   measurements.dedup()
 
   nodes = number_located_markers(entrances, measurements)
-  links = measurements.filter_map(measured => link_for(measured, entrances, nodes))
-  fit = Plan(nodes.count, links).fit(links, links.map(_ => true))
+  located = measurements.filter(measured => nodes.numbers.has(measured.from))
+  links = located.map(measured => link_for(measured, entrances, nodes))
+  fit = blunders.fit_without_blunders(nodes.count, links, located)
 
   var markers = Map<Marker, Place?>(), legs = List<Leg>()
+  for index, measured in located {
+    miss = to_metres(fit.miss(links[index]), :half_even)
+    status: Status = if fit.checks[index] is none { :set_aside(miss) } else { :used }
+    legs.push(Leg { measurement: measured, status })
+  }
+
   for measured in measurements {
     for marker in [measured.from, measured.to] {
       markers[marker] = nodes.numbers.get(marker).map(node => place_at(fit.estimates[node]))
     }
 
-    status: Status = if nodes.numbers.has(measured.from) { :used } else { :unlocated }
-    legs.push(Leg { measurement: measured, status })
+    if not nodes.numbers.has(measured.from) {
+      legs.push(Leg { measurement: measured, status: :unlocated })
+    }
   }
 
   for name, Entrance { east, north, up } in entrances {
@@ -71,12 +81,11 @@ fn number_located_markers(entrances: Map<Name, Entrance>, measurements: [Measure
   nodes
 }
 
-// Returns none for a measurement that's unlocated.
-fn link_for(measured: Measurement, entrances: Map<Name, Entrance>, nodes: Nodes) -> Link? {
+fn link_for(measured: Measurement, entrances: Map<Name, Entrance>, nodes: Nodes) -> Link {
   fixed_offset = origin_of(measured.to, entrances) - origin_of(measured.from, entrances)
   Link {
-    from: try nodes.numbers.get(measured.from),
-    to: try nodes.numbers.get(measured.to),
+    from: nodes.numbers[measured.from],
+    to: nodes.numbers[measured.to],
     offset: measured.offset() - fixed_offset,
     variance: measured.variance(),
   }

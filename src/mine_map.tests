@@ -57,6 +57,61 @@ test "with no entrances, everything is unlocated" {
   expect draw(Map(), []).markers.is_empty()
 }
 
+// ## Blunders
+
+fn MineMap.set_aside(self) -> List<Text> {
+  @legs.filter_map(leg => {
+    :set_aside(miss) = leg.status else return none
+    "{leg.measurement.from} {leg.measurement.to} {miss}"
+  })
+}
+
+// A way from one entrance to the other, which lacks the leg from a/1 to a/2. That's `30 90 20`.
+fn traverse(missing_leg: Str) -> MineMap {
+  map_of([
+    "a adit a/1 20 0 0",
+    missing_leg,
+    "a a/2 a/3 10.26 0 -90",
+    "a a/3 rosario 74.54 105.56 0",
+  ])
+}
+
+test "in a single loop, the leg that one slip explains is set aside, and moves nothing" {
+  expect traverse("a a/1 a/2 30 90 20").set_aside() == []
+
+  map = traverse(
+    each("a a/1 a/2 30 270 20", "a a/1 a/2 30 90 -20", "a a/1 a/2 3 90 20", "a a/2 a/1 30 90 20")
+  )
+  expect map.set_aside() is [leg] and leg.contains("a/1") and leg.contains("a/2")
+  expect map.at("a/1") == "0.00 20.00 4200.00"
+  expect map.at("a/2") == "28.19 20.00 4210.26"
+}
+
+test "two readings that agree outvote a third" {
+  map = map_of(["a adit a/1 10 0 0", "a a/1 adit 10.02 180 0", "b adit a/1 16 0 0"])
+  expect map.set_aside() == ["adit a/1 5.99"]
+  expect map.at("a/1") == "0.00 10.01 4200.00"
+}
+
+test "a measurement between two entrances is checked against them" {
+  // Its standard error is 1.75 m, and five of those are 8.73 m.
+  expect map_of(["a adit rosario 100 94.9 0"]).set_aside() == []
+  expect map_of(["a adit rosario 100 95.1 0"]).set_aside() == ["adit rosario 8.90"]
+}
+
+test "a tie to the wrong marker of another crew doesn't drag either tunnel" {
+  map = map_of([
+    "a adit a/1 10 0 0",
+    "a a/1 a/2 10 0 0",
+    "b rosario b/1 10 135 -40",
+    "b b/1 a/2 5 10 10",
+  ])
+  expect map.set_aside() is [leg] and leg.starts_with("b/1 a/2")
+  expect map.at("a/2") == "0.00 20.00 4200.00"
+}
+
+// ## Any measurements
+
 // These are among a few markers, and mostly disagree, often by equal amounts.
 fn jumble(edit rng: random.Rng) -> List<Measurement> {
   markers = ["adit", "rosario", "a/1", "a/2", "a/3", "a/4", "b/1", "b/2", "b/3", "b/4"]

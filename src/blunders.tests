@@ -1,0 +1,35 @@
+import random
+import vectors
+import ./samples
+
+test "whatever the budget, the measurements that are kept agree, and reach every node" (seed: u64) {
+  var rng = random.new(seed), links = List<Link>(), measurements = List<Measurement>()
+  node_count = 2 + rng.below(8)
+  for index in 1..node_count + rng.below(20) {
+    to = if index < node_count { index } else { 1 + rng.below(node_count - 1) }
+    measured = samples.measurements(["a a/1 a/2 {1 + rng.below(5)} {20 * rng.below(3)} 0"])[0]
+    links.push(Link {
+      from: rng.below(to),
+      to,
+      offset: measured.offset(),
+      variance: measured.variance(),
+    })
+
+    measurements.push(measured)
+  }
+
+  fit = fit_without_blunders(
+    node_count,
+    links,
+    measurements,
+    budget: [0, 1_000, usual_budget][rng.below(3)],
+  )
+  var parts = graph.UnionFind.new()
+  for index, link in links {
+    check = fit.checks[index] else continue
+    _ = parts.union(link.from, link.to)
+    expect check.residual.length() <= 5.0 * link.variance.sqrt()
+  }
+
+  expect parts.labels(node_count).all(root => root == 0)
+}
