@@ -9,7 +9,7 @@ import ./measurement { Measurement }
 
 // A measurement disagrees badly if it misses by more than this many standard errors. By chance,
 // that happens to one loop in 60,000.
-pub const max_score = 5.0
+const max_score = 5.0
 
 // Less redundancy than this is rounding noise. A loop's redundancies add up to at least 1.
 const min_redundancy = 1e-6
@@ -51,6 +51,12 @@ pub fn fit_without_blunders(
 fn score(link: Link, check: Check) -> F64 {
   if check.redundancy < min_redundancy { return 0.0 }
   check.residual.length() / (link.variance * check.redundancy).sqrt()
+}
+
+// The largest error that a link could have without disagreeing badly.
+pub fn largest_hidden_error(link: Link, check: Check) -> F64 {
+  if check.redundancy < min_redundancy { return F64.infinity() }
+  max_score * (link.variance / check.redundancy).sqrt()
 }
 
 // Of the measurements that are tied for worst, picks the one that a single slip explains best. If

@@ -3,12 +3,10 @@
 import graph
 import vectors
 import ./blunders
-import ./least_squares { Estimate, Fit, ground, Link, Vector }
+import ./least_squares { ground, Link, Vector }
+import ./margins
 import ./measurement { Marker, Measurement, Metres, Name }
 import ./site { Entrance }
-
-// A margin is this many standard errors, which covers the true position 999 times in 1,000.
-const margin_in_errors = 4.0
 
 // The marker is taken to be anywhere within `margin` of this point.
 pub data Place { east: Metres, north: Metres, up: Metres, margin: Metres }
@@ -30,6 +28,7 @@ pub fn draw(entrances: Map<Name, Entrance>, uploaded: [Measurement]) -> MineMap 
   located = measurements.filter(measured => nodes.numbers.has(measured.from))
   links = located.map(measured => link_for(measured, entrances, nodes))
   fit = blunders.fit_without_blunders(nodes.count, links, located)
+  node_margins = margins.for_nodes(links, fit)
 
   var markers = Map<Marker, Place?>(), legs = List<Leg>()
   for index, measured in located {
@@ -40,7 +39,8 @@ pub fn draw(entrances: Map<Name, Entrance>, uploaded: [Measurement]) -> MineMap 
 
   for measured in measurements {
     for marker in [measured.from, measured.to] {
-      markers[marker] = nodes.numbers.get(marker).map(node => place_at(fit.estimates[node]))
+      markers[marker] = nodes.numbers.get(marker)
+        .map(node => place_at(fit.estimates[node].position, node_margins[node]))
     }
 
     if not nodes.numbers.has(measured.from) {
@@ -97,13 +97,13 @@ fn origin_of(marker: Marker, entrances: Map<Name, Entrance>) -> Vector {
   vectors.vec3(F64(entrance.east), F64(entrance.north), F64(entrance.up))
 }
 
-fn place_at(estimate: Estimate) -> Place {
+fn place_at(position: Vector, margin: F64) -> Place {
   // The extra centimetre covers the rounding of the position.
   Place {
-    east: to_metres(estimate.position.x, :half_even),
-    north: to_metres(estimate.position.y, :half_even),
-    up: to_metres(estimate.position.z, :half_even),
-    margin: to_metres(margin_in_errors * estimate.variance.sqrt(), :up) + 0.01,
+    east: to_metres(position.x, :half_even),
+    north: to_metres(position.y, :half_even),
+    up: to_metres(position.z, :half_even),
+    margin: to_metres(margin, :up) + 0.01,
   }
 }
 

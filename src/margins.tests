@@ -1,0 +1,108 @@
+// These tests survey a mine whose true shape is known, and compare the map with that.
+import random
+import vectors
+import ./least_squares { Vector }
+import ./measurement { Marker }
+import ./mine_map { MineMap }
+import ./samples
+
+fn map_of(lines: [Str]) -> MineMap {
+  mine_map.draw(samples.site().entrances, samples.measurements(lines))
+}
+
+fn margin(map: MineMap, marker: Marker) -> F64 {
+  F64(map.markers[marker]?.margin else panic("unlocated"))
+}
+
+test "two readings that disagree leave a doubt beyond them, which a third one settles" {
+  var lines: List<Str> = [
+    "a adit a/1 5 0 0", "a a/1 a/2 10 0 0", "a a/1 a/2 18 0 0", "a a/2 a/3 5 0 0",
+  ]
+  doubtful = map_of(lines)
+  expect margin(doubtful, "a/1") < 1.0
+  expect margin(doubtful, "a/2") > 8.0 and margin(doubtful, "a/3") > 8.0
+
+  lines.push("a a/2 a/1 18.01 180 0")
+  settled = map_of(lines)
+  expect settled.markers["a/3"]?.north == 28.00
+  expect margin(settled, "a/3") < 1.5
+}
+
+fn marker_name(index: Int) -> Text {
+  if index == 0 { "adit" } else { "a/{index}" }
+}
+
+// Reads the instruments, each with its usual error.
+fn survey(edit rng: random.Rng, truth: [Vector], from: Int, to: Int, blunder: Vector) -> Text {
+  offset = truth[to] - truth[from] + blunder
+  length = offset.length() + 0.05 * rng.normal()
+  bearing = offset.x.atan2(offset.y).to_degrees() + rng.normal()
+  slope = offset.z.atan2(offset.xy().length()).to_degrees() + rng.normal()
+  readings = [max(length, 0.01), (bearing + 360.0) % 360.0, slope.clamp(-90.0, 90.0)]
+  "a {marker_name(from)} {marker_name(to)} {readings.map(it => it.to_fixed(2)).join(" ")}"
+}
+
+// Returns a map of a winding tunnel that ends where it began, with a few cross-cuts, and the number
+// of its markers that are further from the truth than their margins allow.
+fn survey_mine(seed: u64, blunder_size: F64) -> (MineMap, Int) {
+  var rng = random.new(seed), truth: List<Vector> = [vectors.vec3(0.0, 0.0, 4200.0)]
+  for index in 1..30 {
+    truth.push(
+      truth[index - 1] + vectors.vec3(6.0 * rng.normal(), 6.0 * rng.normal(), rng.normal())
+    )
+  }
+
+  var lines = List<Text>()
+  bad_leg = rng.below(30)
+  blunder =
+    vectors.vec3(rng.normal(), rng.normal(), rng.normal()).normalize_or_zero() * blunder_size
+  for index in 0..30 {
+    lines.push(
+      survey(
+        edit rng,
+        truth,
+        index,
+        (index + 1) % 30,
+        if index == bad_leg { blunder } else { Vector.zero() },
+      )
+    )
+  }
+
+  for _ in 0..rng.below(4) {
+    from = rng.below(20)
+    to = from + 2 + rng.below(8)
+    lines.push(survey(edit rng, truth, from, to, Vector.zero()))
+  }
+
+  map = map_of(lines.map(line => line[..]))
+  var strays = 0
+  for index, position in truth {
+    place = map.markers[Marker(marker_name(index))] else panic("the tunnel is connected")
+    if (place.position() - position).length() > F64(place.margin) { strays += 1 }
+  }
+
+  (map, strays)
+}
+
+test "with ordinary errors, nothing is set aside, and margins cover 999 markers in 1,000" {
+  var strays = 0
+  for seed in 0..300 {
+    (map, its_strays) = survey_mine(u64(seed), 0.0)
+    strays += its_strays
+    expect map.legs.all(leg => leg.status is :used)
+    expect map.markers.all((marker, _) => margin(map, marker) < 5.0)
+  }
+
+  expect strays <= 9
+}
+
+test "with a blunder on a loop, one leg is set aside, and margins cover even a wrong guess" {
+  var strays = 0
+  for seed in 0..300 {
+    (map, its_strays) = survey_mine(u64(seed), 20.0)
+    strays += its_strays
+    expect map.legs.count(leg => leg.status is :set_aside(_)) == 1
+  }
+
+  expect strays <= 9
+}
