@@ -4,9 +4,7 @@
 // serves all three. It's solved by eliminating one node at a time and linking that node's neighbors
 // to each other instead. Tunnels are mostly chains and dead ends, where that adds no links.
 import graph { Graph }
-import vectors { Vec3 }
-
-pub type Vector = Vec3<F64>
+import ./geometry { Vector }
 
 // The node that's fixed at zero. Every other node must have a path to it.
 pub const ground = 0

@@ -1,4 +1,5 @@
 import random
+import vectors
 
 fn eastward(from: Size, to: Size, metres: F64, variance: F64) -> Link {
   Link { from, to, offset: vectors.vec3(metres, 0.0, 0.0), variance }

@@ -1,7 +1,7 @@
 // These tests survey a mine whose true shape is known, and compare the map with that.
 import random
 import vectors
-import ./least_squares { Vector }
+import ./geometry { Vector }
 import ./measurement { Marker }
 import ./mine_map { MineMap }
 import ./samples

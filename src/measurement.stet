@@ -1,6 +1,7 @@
 // What crews measure. Each range is part of a type, so it's checked once, where a value is read
 // from a client or from the disk.
-import vectors { Vec3 }
+import vectors
+import ./geometry { Vector }
 
 // The standard errors of one reading. The tape's includes holding it at the marker.
 const tape_error = 0.05  // In metres.
@@ -50,7 +51,7 @@ pub data Measurement {
 pub Measurement is Ordered
 
 // How far `to` is east of, north of and above `from`, in metres.
-pub fn Measurement.offset(self) -> Vec3<F64> {
+pub fn Measurement.offset(self) -> Vector {
   (bearing, slope) = (F64(@bearing).to_radians(), F64(@slope).to_radians())
   vectors.vec3(bearing.sin() * slope.cos(), bearing.cos() * slope.cos(), slope.sin()) * F64(@length)
 }
@@ -64,7 +65,7 @@ pub fn Measurement.variance(self) -> F64 {
 
 // How near to `implied` the offset could come, if one reading were corrected or the two markers
 // were swapped.
-pub fn Measurement.miss_after_one_slip(self, implied: Vec3<F64>) -> F64 {
+pub fn Measurement.miss_after_one_slip(self, implied: Vector) -> F64 {
   offset = @offset()
   direction = offset * (1.0 / F64(@length))
   tape = (implied - direction * implied.dot(direction).clamp(0.0, F64(max_length))).length()

@@ -3,7 +3,8 @@
 import graph
 import vectors
 import ./blunders
-import ./least_squares { ground, Link, Vector }
+import ./geometry { Vector }
+import ./least_squares { ground, Link }
 import ./margins
 import ./measurement { Marker, Measurement, Metres, Name }
 import ./site { Entrance }
