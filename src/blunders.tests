@@ -1,5 +1,4 @@
 import random
-import vectors
 import ./samples
 
 test "whatever the budget, the measurements that are kept agree, and reach every node" (seed: u64) {

@@ -10,6 +10,7 @@ import server/config
 import server/listener
 import server/rules
 import server/saved_state
+import ./live
 import ./measurement { Name }
 import ./site { Site }
 import ./state { database, EntranceMoved }
@@ -54,6 +55,7 @@ fn serve(address: net.Address, cooperative: Cooperative) {
     port => Console.line("listening on {address.line_with_port(port)}"),
     connection => talk.handle_connection(edit connection, cooperative),
     talk.send_goodbye,
+    background: () => live.keep_drawing(cooperative.site),
   )
   if not has_listened { tasks.quit(1) }
 }
@@ -65,7 +67,8 @@ fn main() {
   options = cli.read<Options>("survey")
   cooperative = Cooperative { tokens: read_tokens(), site: read_site() }
   data: Path = options.data?.path() else "data"
-  with saved_state.Store = database.open_in(data, saved_state.Options {}) {
+  with saved_state.Store = database.open_in(data, saved_state.Options {}),
+      live.Latest = live.Board() {
     fix_entrances(cooperative.site)
     database.upkeep().run(() => serve(options.listen, cooperative))
   }

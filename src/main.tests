@@ -173,3 +173,97 @@ test "the server won't start if an entrance is moved or left out" {
     expect result.stderr.contains("moves or leaves out the entrance rosario")
   })
 }
+
+// ## Catching up
+
+data Update { cursor: Text, kind: Text, lines: List<Text> }
+
+fn parse_update(reply: Str) -> Update {
+  lines = reply.lines().map(line => Text(line))
+  ["MAP", cursor, scope, freshness, count] = lines[0].words().list() else panic("it's {reply}")
+  expect count.to_int() == lines.size - 1
+  Update { cursor, kind: "{scope} {freshness}", lines: copy lines[1..] }
+}
+
+fn sync(connection: Str, cursor: Str = "") -> Update {
+  parse_update(send(connection, "SYNC {cursor}\n"))
+}
+
+const from_adit = "ADD adit condor/1 40 90 0"
+const from_rosario = "ADD rosario llama/1 50 270 0"
+const their_warning = "WARNING condor adit condor/1 llama llama/1 rosario"
+
+test "a handheld gets the whole map, and then just the markers that have moved" {
+  with_server(() => {
+    sign_in("condor")
+    expect upload("condor", [from_adit, "ADD condor/7 condor/8 5 0 0"]) == "OK 2 0"
+    first = sync("condor")
+    expect first.kind == "full current"
+    expect first.lines == [
+      "MARKER adit 0.00 0.00 4200.00 0.00",
+      "MARKER condor/1 40.00 0.00 4200.00 2.81",
+      "MARKER condor/7 unlocated",
+      "MARKER condor/8 unlocated",
+      "MARKER rosario 100.00 0.00 4200.00 0.00",
+      "LEG condor adit condor/1 40.00 90.00 0.00 used",
+      "LEG condor condor/7 condor/8 5.00 0.00 0.00 unlocated",
+    ]
+
+    expect upload("condor", ["ADD condor/1 rosario 61.3 90 0"]) == "OK 1 0"
+    second = sync("condor", first.cursor)
+    expect second.kind == "changes current"
+    expect second.lines == [
+      "MARKER condor/1 39.61 0.00 4200.00 2.36",
+      "LEG condor condor/1 rosario 61.30 90.00 0.00 used",
+    ]
+    expect sync("condor", second.cursor) == Update { ..second, lines: [] }
+  })
+}
+
+test "both crews get the same warning, and are told when it ends" {
+  with_server(() => {
+    for crew in ["condor", "llama", "puma"] { sign_in(crew) }
+    expect upload("condor", [from_adit]) == "OK 1 0"
+    expect upload("llama", [from_rosario]) == "OK 1 0"
+    (condor, llama, puma) = (sync("condor"), sync("llama"), sync("puma"))
+    expect condor.lines[0] == "{their_warning} 3.68 10.00"
+    expect llama.lines == condor.lines and puma.lines == condor.lines[1..]
+    expect sync("llama", puma.cursor) == llama
+
+    expect upload("llama", ["DROP rosario llama/1 50 270 0", "ADD rosario llama/1 5 270 0"])
+      == "OK 1 1"
+    expect sync("condor", condor.cursor).lines.has("{their_warning} gone")
+    expect sync("llama", llama.cursor).lines.has("{their_warning} gone")
+  })
+}
+
+test "after a restart the map is the same, and is sent afresh" {
+  with_server(() => {
+    sign_in("condor")
+    expect upload("condor", [from_adit]) == "OK 1 0"
+    before = sync("condor")
+    power_loss()
+    start([])
+    sign_in("condor again")
+    expect upload("condor again", [from_adit]) == "OK 0 0"
+    after = sync("condor again", before.cursor)
+    expect after.kind == "full current" and after.lines == before.lines
+  })
+}
+
+test "crews that upload at once each see their own work, and end up with the same map" {
+  with_server(() => {
+    work = [("condor", from_adit), ("llama", from_rosario)]
+    for (crew, _) in work { sign_in(crew) }
+    updates = simulate(only: [], () => tasks.map(work, ((crew, line)) => {
+      expect upload(crew, [line]) == "OK 1 0"
+      update = sync(crew)
+      expect update.kind == "full current" and update.lines.any(it => it.starts_with("LEG {crew}"))
+      update.lines + sync(crew, update.cursor).lines
+    }))
+
+    expect updates.any(lines => lines.has("{their_warning} 3.68 10.00"))
+    expect sync("condor").lines == sync("llama").lines
+    expect sync("condor").lines[0] == "{their_warning} 3.68 10.00"
+  })
+}

@@ -6,12 +6,14 @@ pub const max_line_size = 256
 pub const max_upload_lines = 1_000
 
 pub type LineCount = Int where 0 <= it <= max_upload_lines
-pub type Request = hello(token: Text) | upload(LineCount)
+pub type Request = hello(token: Text) | upload(LineCount) | sync(cursor: Text)
 
 pub fn parse_request(line: [u8]) -> Request? {
   match (try line.utf8()).words().list() {
     ["HELLO", token] => :hello(token)
     ["UPLOAD", count] => :upload(try LineCount.of(try count.parse_digits(10)))
+    ["SYNC"] => :sync("")
+    ["SYNC", cursor] => :sync(cursor)
     else => none
   }
 }

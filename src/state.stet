@@ -9,6 +9,9 @@ data Present {}
 pub type State {
   measurements: store.Table<Measurement, Present> = store.Table(),
 
+  // Counts the uploads that changed something, so that a map can tell whether it's out of date.
+  pub readonly revision: Size = 0,
+
   // Every entrance that a site file has listed, so that a later one can't move it.
   entrances: store.Table<Name, Entrance> = store.Table(),
 }
@@ -59,5 +62,8 @@ pub fn State.upload(edit self, edits: [Edit]) -> Receipt {
     }
   }
 
+  if receipt.added + receipt.dropped > 0 { @revision += 1 }
   receipt
 }
+
+pub fn State.snapshot(self) -> (Size, List<Measurement>) { (@revision, @measurements.all().keys()) }

@@ -5,11 +5,15 @@ import server/auth_throttle
 import server/config
 import server/listener
 import server/rules
+import ./live { Latest }
 import ./measurement { Edit, Marker, Name }
 import ./protocol { LineCount, max_line_size }
 import ./rejection { Rejection }
 import ./site { Site }
 import ./state { database }
+
+// How long a SYNC waits for the map to take in earlier uploads, before it settles for an older one.
+const max_drawing_wait = 10s
 
 pub const options: listener.Options = listener.Options {
   idle_timeout: 5m,
@@ -34,6 +38,7 @@ pub fn handle_connection(edit connection: listener.Connection, cooperative: Coop
     connection.mark_idle()  // A shutdown doesn't wait for a connection that is between requests.
     match protocol.parse_request(connection.read_line(max_line_size)) {
       some(:upload(count)) => receive_upload(edit connection, cooperative, crew, count)
+      some(:sync(cursor)) => sync(edit connection, crew, cursor)
 
       // The lines that follow may belong to this one, so they mustn't run as commands.
       some(:hello(_)) | none => return connection.send(refusal(:unknown))
@@ -49,6 +54,8 @@ fn sign_in(edit connection: listener.Connection, tokens: config.Tokens) -> Name?
   :valid(crew) = auth_throttle.verify_token_text(connection.socket, token, tokens) else return none
   Name.of(crew) else panic("main checked each crew's name")
 }
+
+// ## Uploads
 
 fn receive_upload(
   edit connection: listener.Connection,
@@ -92,6 +99,37 @@ fn save(edits: [Edit]) -> Text {
 
   "OK {receipt.added} {receipt.dropped}\n"
 }
+
+// ## Catching up
+
+fn sync(edit connection: listener.Connection, crew: Name, cursor: Str) {
+  revision = database.state().revision
+  connection.flush()
+  _ = live.published.wait_until(max_drawing_wait, () => live.includes(revision))
+  reply = update_for(edit connection, crew, cursor, revision)
+  connection.send(reply)
+}
+
+// This lets go of the map before anything is sent, or each slow handheld could keep an old one
+// alive.
+fn update_for(
+  edit connection: listener.Connection,
+  crew: Name,
+  cursor: Str,
+  revision: Size,
+) -> Text {
+  edition = Latest.get() else return refusal(:busy)
+  since = edition.feed.resume(crew, cursor)
+  extent = edition.feed.measure_news(crew, since)
+  scope = if since is none { "full" } else { "changes" }
+  freshness = if edition.revision >= revision { "current" } else { "behind" }
+  var reply = "MAP {edition.feed.cursor(crew)} {scope} {freshness} {extent.lines}\n"
+  connection.reserve_memory(2 * extent.bytes)  // A growing text takes up to twice its size.
+  edition.feed.write_news(crew, since, edit reply)
+  reply
+}
+
+// ## Leaving
 
 pub fn send_goodbye(socket: net.Conn, reason: listener.EndReason) {
   match reason {

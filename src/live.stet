@@ -1,0 +1,69 @@
+// Keeps the map up to date with the stored measurements.
+//
+// The map isn't saved, since the measurements determine it. One task redraws it on a helper thread,
+// so uploads never wait for that, and a burst of them shares one drawing.
+import codec
+import cores
+import tasks
+import ./facts
+import ./feed { Feed }
+import ./site { Site }
+import ./state { database }
+
+const retry_delay = 10s
+
+// `revision` is that of the State which the feed's last version was drawn from.
+pub data Edition { revision: Size, feed: Frozen<Feed> }
+
+pub type Board { edition: Edition? = none }
+pub shared port Latest = Board { get, publish }
+pub const published = tasks.Notify.new()
+
+pub fn Board.new() -> Board { Board {} }
+
+// Returns none until the first map has been drawn.
+pub fn Board.get(self) -> Edition? { @edition }
+
+fn Board.publish(edit self, take edition: Edition) {
+  @edition = edition
+  published.wake_all()
+}
+
+pub fn includes(revision: Size) -> Bool {
+  Latest.get() is some(edition) and edition.revision >= revision
+}
+
+// Runs until it's canceled.
+pub fn keep_drawing(site: Site) {
+  run_id = codec.hex(Random.bytes(8))
+  while not tasks.is_canceled() {
+    revision = database.state().revision
+    if includes(revision) {
+      wait_for_upload(revision)
+      continue
+    }
+
+    // If this runs out of memory, crews must still be able to drop whatever caused that.
+    tasks.isolated(() => redraw(site, run_id)) catch reason {
+      Log.line("can't draw the map: {reason}")
+      _ = tasks.sleep(retry_delay)
+    }
+  }
+}
+
+fn redraw(site: Site, run_id: Str) {
+  (revision, measurements) = database.state().snapshot()
+  previous = Latest.get()?.feed else Frozen.of(Feed(run_id))
+  feed = cores.compute(() => Frozen.of(previous.next(facts.about(site, measurements)))) else return
+  Latest.publish(Edition { revision, feed })
+}
+
+fn wait_for_upload(revision: Size) {
+  watch = database.watch(state => state.revision != revision) catch e {
+    Log.line("can't watch for uploads: {e}")
+    _ = tasks.sleep(retry_delay)
+    return
+  }
+
+  _ = watch.key.wait_until(forever, () => watch.is_due())
+}
