@@ -267,3 +267,53 @@ test "crews that upload at once each see their own work, and end up with the sam
     expect sync("condor").lines[0] == "{their_warning} 3.68 10.00"
   })
 }
+
+// ## Waiting for news
+
+fn receive(connection: Str, text: Str, timeout: Duration) -> Text {
+  write_bytes(connection, text, timeout).bytes().utf8_lossy()
+}
+
+test "a handheld that's waiting is warned as soon as another crew uploads" {
+  with_server(() => {
+    for crew in ["condor", "llama"] { sign_in(crew) }
+    expect upload("condor", [from_adit]) == "OK 1 0"
+    cursor = sync("condor").cursor
+    update = simulate(only: [], () => {
+      (reply, _) = tasks.all(
+        () => receive("condor", "WAIT {cursor}\n", 5s),
+        () => upload("llama", [from_rosario]),
+      )
+      parse_update(reply)
+    })
+
+    expect update.kind == "changes current" and update.lines[0] == "{their_warning} 3.68 10.00"
+
+    // One that has missed something doesn't wait.
+    expect parse_update(receive("condor", "WAIT {cursor}\n", 1s)) == update
+  })
+}
+
+test "a wait ends after 30 quiet seconds, or at the next request" {
+  with_server(() => {
+    sign_in("condor")
+    cursor = sync("condor").cursor
+    no_news = "MAP {cursor} changes current 0\n"
+    expect receive("condor", "WAIT {cursor}\n", 29s) == ""
+    expect receive("condor", "", 2s) == no_news
+
+    expect receive("condor", "WAIT {cursor}\n", 1s) == ""
+    expect receive("condor", "UPLOAD 1\n{from_adit}\n", 1s) == "{no_news}OK 1 0\n"
+  })
+}
+
+test "a shutdown doesn't wait for a handheld that's waiting" {
+  with_server(() => {
+    sign_in("condor")
+    expect receive("condor", "WAIT {sync("condor").cursor}\n", 1s) == ""
+    since = checkpoint()
+    send_sigterm()
+    expect since.exit_codes() == [0]
+    expect checkpoint().at - since.at < 1000
+  })
+}

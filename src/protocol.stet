@@ -6,7 +6,7 @@ pub const max_line_size = 256
 pub const max_upload_lines = 1_000
 
 pub type LineCount = Int where 0 <= it <= max_upload_lines
-pub type Request = hello(token: Text) | upload(LineCount) | sync(cursor: Text)
+pub type Request = hello(token: Text) | upload(LineCount) | sync(cursor: Text) | wait(cursor: Text)
 
 pub fn parse_request(line: [u8]) -> Request? {
   match (try line.utf8()).words().list() {
@@ -14,6 +14,7 @@ pub fn parse_request(line: [u8]) -> Request? {
     ["UPLOAD", count] => :upload(try LineCount.of(try count.parse_digits(10)))
     ["SYNC"] => :sync("")
     ["SYNC", cursor] => :sync(cursor)
+    ["WAIT", cursor] => :wait(cursor)
     else => none
   }
 }

@@ -15,6 +15,10 @@ import ./state { database }
 // How long a SYNC waits for the map to take in earlier uploads, before it settles for an older one.
 const max_drawing_wait = 10s
 
+// A WAIT is answered after this long even if there's no news, so that a handheld can tell a quiet
+// mine from a lost connection.
+const max_quiet_time = 30s
+
 pub const options: listener.Options = listener.Options {
   idle_timeout: 5m,
   read_timeout: 30s,
@@ -39,6 +43,10 @@ pub fn handle_connection(edit connection: listener.Connection, cooperative: Coop
     match protocol.parse_request(connection.read_line(max_line_size)) {
       some(:upload(count)) => receive_upload(edit connection, cooperative, crew, count)
       some(:sync(cursor)) => sync(edit connection, crew, cursor)
+      some(:wait(cursor)) => {
+        wait_for_news(edit connection, crew, cursor)
+        sync(edit connection, crew, cursor)
+      }
 
       // The lines that follow may belong to this one, so they mustn't run as commands.
       some(:hello(_)) | none => return connection.send(refusal(:unknown))
@@ -101,6 +109,16 @@ fn save(edits: [Edit]) -> Text {
 }
 
 // ## Catching up
+
+// The next request ends the wait too, so a handheld needn't hold back an upload.
+fn wait_for_news(edit connection: listener.Connection, crew: Name, cursor: Str) {
+  connection.mark_idle()
+  _ = connection.wait_for_input_or(
+    live.published,
+    max_quiet_time,
+    () => Latest.get()?.feed.cursor(crew) != cursor,
+  )
+}
 
 fn sync(edit connection: listener.Connection, crew: Name, cursor: Str) {
   revision = database.state().revision
