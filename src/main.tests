@@ -138,6 +138,17 @@ test "when several handhelds upload the same measurement at once, it's added onc
   })
 }
 
+test "an upload that's over a quota saves nothing, and doesn't hinder other crews" {
+  with_server(() => {
+    for crew in ["condor", "llama"] { sign_in(crew) }
+    loops = List.filled_by(1_000, i => "ADD adit puma/{i} 5 0 0")
+    expect upload("condor", loops.map(line => line[..])) == "OK 1000 0"
+    expect upload("condor", [first_leg, "ADD condor/1 rosario 90 90 0"]) == "ERR full"
+    expect upload("condor", [first_leg]) == "OK 1 0"
+    expect upload("llama", ["ADD condor/1 rosario 90 90 0"]) == "OK 1 0"
+  })
+}
+
 // ## Entrances
 
 test "a marker has to be an entrance, or belong to a crew" {

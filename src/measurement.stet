@@ -85,3 +85,9 @@ pub fn Measurement.names_another_crew(self) -> Bool {
 }
 
 pub type Edit = add(Measurement) | drop(Measurement)
+
+pub fn Edit.crew(self) -> Str {
+  match self {
+    :add(measured) | :drop(measured) => measured.crew
+  }
+}

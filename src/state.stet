@@ -2,12 +2,21 @@
 import server/saved_state
 import server/store
 import ./measurement { Edit, Measurement, Name }
+import ./quota { Usage }
 import ./site { Entrance }
 
 data Present {}
+data MeasurementIndexes { crew: store.Index<Name> }
+
+MeasurementIndexes is store.Indexes<Measurement, Present> {
+  fn add_keys(edit self, measured: Measurement, _row: Present) { @crew.add(measured.crew) }
+}
 
 pub type State {
-  measurements: store.Table<Measurement, Present> = store.Table(),
+  measurements: store.Table<Measurement, Present, store.InMemory, MeasurementIndexes> =
+    store.Table(),
+
+  usage: store.Table<Name, Usage> = store.Table(),  // For each crew that has any measurements.
 
   // Counts the uploads that changed something, so that a map can tell whether it's out of date.
   pub readonly revision: Size = 0,
@@ -47,7 +56,12 @@ pub fn State.fix_entrances(edit self, entrances: Map<Name, Entrance>) {
 // How many lines of an upload changed something.
 pub data Receipt { added: Size = 0, dropped: Size = 0 }
 
-pub fn State.upload(edit self, edits: [Edit]) -> Receipt {
+pub data OverQuota {}
+
+// If this fails, the State has to be discarded, as a store's change does.
+pub fn State.upload(edit self, crew: Name, edits: [Edit]) -> Receipt {
+  require edits.all(change => change.crew() == crew)
+
   var receipt = Receipt {}
   for change in edits {
     match change {
@@ -62,7 +76,12 @@ pub fn State.upload(edit self, edits: [Edit]) -> Receipt {
     }
   }
 
-  if receipt.added + receipt.dropped > 0 { @revision += 1 }
+  if receipt.added + receipt.dropped == 0 { return receipt }
+
+  usage = quota.usage_of(@measurements.all_with_key(it => it.crew, crew).keys())
+  if usage.measurements == 0 { @usage.remove(crew) } else { @usage.put(crew, usage) }
+  if not quota.allows(@usage.all().values()) { fail OverQuota {} }
+  @revision += 1
   receipt
 }
 

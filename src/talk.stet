@@ -10,7 +10,7 @@ import ./measurement { Edit, Marker, Name }
 import ./protocol { LineCount, max_line_size }
 import ./rejection { Rejection }
 import ./site { Site }
-import ./state { database }
+import ./state { database, OverQuota }
 
 // How long a SYNC waits for the map to take in earlier uploads, before it settles for an older one.
 const max_drawing_wait = 10s
@@ -82,7 +82,7 @@ fn receive_upload(
     })
   }
 
-  connection.send(save(edits))
+  connection.send(save(crew, edits))
   connection.flush()
 }
 
@@ -99,8 +99,9 @@ fn read_edit(cooperative: Cooperative, crew: Name, line: [u8]) -> Edit {
 }
 
 // Returns the reply.
-fn save(edits: [Edit]) -> Text {
-  receipt = database.change(rules.no_caller(), (state, _) => state.upload(edits)) catch e {
+fn save(crew: Name, edits: [Edit]) -> Text {
+  receipt = database.change(rules.no_caller(), (state, _) => state.upload(crew, edits)) catch e {
+    if e is OverQuota(_) { return refusal(:full) }
     Log.line("can't save an upload: {e}")
     return refusal(:down)
   }
