@@ -98,7 +98,7 @@ fn Shape.gap(self, other: Shape) -> Gap {
     other.segment.distance(@segment)
   }
 
-  gap_between(to_metres(distance, :half_even), @margin, other.margin)
+  gap_between(to_metres(distance), @margin, other.margin)
 }
 
 // ## Searching one crew's stretches
@@ -160,7 +160,7 @@ fn Tree.add_nodes(edit self, start: Size, end: Size) -> Size {
 
 // No shape below the node matches better than this. A micrometre is allowed for rounding.
 fn Node.best_case(self, query: Shape) -> Match {
-  distance = to_metres(@bounds.distance(query.segment.bounds()) - 1e-6, :half_even)
+  distance = to_metres(@bounds.distance(query.segment.bounds()) - 1e-6)
   Match { gap: gap_between(distance, query.margin, @widest_margin), index: @lowest_index }
 }
 

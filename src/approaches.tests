@@ -84,7 +84,7 @@ fn plain_gap(map: MineMap, a: Stretch, b: Stretch) -> Gap {
     end: ends[3].position(),
   })
 
-  mapped = to_metres(distance, :half_even)
+  mapped = to_metres(distance)
   margins = max(ends[0].margin, ends[1].margin) + max(ends[2].margin, ends[3].margin)
   Gap { least: max(mapped - margins, 0), mapped }
 }

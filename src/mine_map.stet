@@ -33,7 +33,7 @@ pub fn draw(entrances: Map<Name, Entrance>, uploaded: [Measurement]) -> MineMap 
 
   var markers = Map<Marker, Place?>(), legs = List<Leg>()
   for index, measured in located {
-    miss = to_metres(fit.miss(links[index]), :half_even)
+    miss = to_metres(fit.miss(links[index]))
     status: Status = if fit.checks[index] is none { :set_aside(miss) } else { :used }
     legs.push(Leg { measurement: measured, status })
   }
@@ -99,15 +99,16 @@ fn origin_of(marker: Marker, entrances: Map<Name, Entrance>) -> Vector {
 }
 
 fn place_at(position: Vector, margin: F64) -> Place {
-  // The extra centimetre covers the rounding of the position.
+  // The margin is rounded up, and one more centimetre covers the rounding of the position.
   Place {
-    east: to_metres(position.x, :half_even),
-    north: to_metres(position.y, :half_even),
-    up: to_metres(position.z, :half_even),
-    margin: to_metres(margin, :up) + 0.01,
+    east: to_metres(position.x),
+    north: to_metres(position.y),
+    up: to_metres(position.z),
+    margin: to_metres(margin + 0.005) + 0.01,
   }
 }
 
-pub fn to_metres(distance: F64, rounding: Round) -> Metres {
-  Metres.from_float(distance, rounding) else panic("a distance in the mine is finite")
+// Rounds to the nearest centimetre. `Metres.from_float` took a quarter of the time to draw a map.
+pub fn to_metres(distance: F64) -> Metres {
+  Metres.units((distance * 100.0).round_half_even().to_int() else panic("a distance is finite"))
 }
