@@ -11,27 +11,35 @@ import ./site { Site }
 pub data Stretch { crew: Name, from: Marker, to: Marker }
 pub Stretch is Ordered
 
-// `mapped` is the distance on the map, and `least` is how small the real one may be.
-pub data Gap { least: Metres, mapped: Metres }
-pub Gap is Ordered
+pub type Level = warning | nearby | far
 
-pub type Level = warning | nearby
+// `mapped` is the distance on the map, and `least` is how small the real one may be.
+pub data Gap { level: Level, mapped: Metres, least: Metres }
+
+// The most urgent gap has the lowest rank. `mapped` counts before `least`, or a distant stretch
+// with a huge margin would hide one that's known to be close.
+pub type Rank = (Int, Metres, Metres)
+pub fn Gap.rank(self) -> Rank { (Int(@level), @mapped, @least) }
 
 // `first` and `second` are indexes of stretches, and `first` is the lower.
-pub data Approach { first: Size, second: Size, gap: Gap, level: Level }
+pub data Approach { first: Size, second: Size, gap: Gap }
 pub data Approaches { stretches: List<Stretch>, found: List<Approach> }
 
-fn gap_between(mapped: Metres, margin: Metres, other_margin: Metres) -> Gap {
-  Gap { least: max(mapped - margin - other_margin, 0), mapped }
+fn gap_between(mapped: Metres, margin: Metres, other_margin: Metres, site: Site) -> Gap {
+  least = max(mapped - margin - other_margin, 0)
+  level: Level = if least <= site.warning_distance {
+    :warning
+  } else if least <= site.nearby_distance {
+    :nearby
+  } else {
+    :far
+  }
+
+  Gap { level, mapped, least }
 }
 
-fn level_of(gap: Gap, site: Site) -> Level? {
-  if gap.least <= site.warning_distance { return :warning }
-  if gap.least <= site.nearby_distance { :nearby } else { none }
-}
-
-// Pairs each stretch with the closest one that each crew has in another working, if that's nearby.
-// Listing all the close pairs would bury a crew in lines that say the same thing.
+// Pairs each stretch with the most urgent one that each crew has in another working, unless it's
+// far. Listing all the close pairs would bury a crew in lines that say the same thing.
 pub fn find(map: MineMap, site: Site) -> Approaches {
   stretches = located_stretches(map)
   shapes = shapes_of(stretches, map)
@@ -40,12 +48,12 @@ pub fn find(map: MineMap, site: Site) -> Approaches {
   var found = List<Approach>(), paired = Set<(Int, Int)>()
   for shape in shapes {
     for tree in trees {
-      var best = Match { gap: Gap { least: site.nearby_distance + 0.01, mapped: 0 }, index: 0 }
-      tree.search(tree.root(), shape, edit best)
-      level = level_of(best.gap, site) else continue
+      var best = no_match
+      tree.search(tree.root(), shape, site, edit best)
+      if best == no_match { continue }
       (first, second) = (min(shape.index, best.index), max(shape.index, best.index))
       if paired.add((first, second)) {
-        found.push(Approach { first, second, gap: best.gap, level })
+        found.push(Approach { first, second, gap: shape.gap(shapes[best.index], site) })
       }
     }
   }
@@ -91,22 +99,25 @@ fn shapes_of(stretches: [Stretch], map: MineMap) -> List<Shape> {
 }
 
 // The two are always taken in the same order, so that rounding can't give them different answers.
-fn Shape.gap(self, other: Shape) -> Gap {
+fn Shape.gap(self, other: Shape, site: Site) -> Gap {
   distance = if @index < other.index {
     @segment.distance(other.segment)
   } else {
     other.segment.distance(@segment)
   }
 
-  gap_between(to_metres(distance), @margin, other.margin)
+  gap_between(to_metres(distance), @margin, other.margin, site)
 }
 
 // ## Searching one crew's stretches
 
 // A tie goes to the lower index, so that a warning doesn't hop between two stretches as the tree
 // around them changes.
-data Match { gap: Gap, index: Size }
+data Match { rank: Rank, index: Size }
 Match is Ordered
+
+// Only a gap that isn't far is better than this.
+const no_match = Match { rank: Gap { level: :far, mapped: 0, least: 0 }.rank(), index: 0 }
 
 // Sums up the shapes below it. `working` is none if they're in several.
 data Node {
@@ -159,20 +170,27 @@ fn Tree.add_nodes(edit self, start: Size, end: Size) -> Size {
 }
 
 // No shape below the node matches better than this. A micrometre is allowed for rounding.
-fn Node.best_case(self, query: Shape) -> Match {
+fn Node.best_case(self, query: Shape, site: Site) -> Match {
   distance = to_metres(@bounds.distance(query.segment.bounds()) - 1e-6)
-  Match { gap: gap_between(distance, query.margin, @widest_margin), index: @lowest_index }
+  Match {
+    rank: gap_between(distance, query.margin, @widest_margin, site).rank(),
+    index: @lowest_index,
+  }
 }
 
-fn Tree.search(self, node: Node, query: Shape, edit best: Match) {
+fn Tree.search(self, node: Node, query: Shape, site: Site, edit best: Match) {
   if node.working == query.working { return }
   match node.below {
-    :shape(at) => best = min(best, Match { gap: query.gap(@shapes[at]), index: @shapes[at].index })
+    :shape(at) => best =
+      min(best, Match { rank: query.gap(@shapes[at], site).rank(), index: @shapes[at].index })
     :halves(left, right) => {
-      var halves = [(@nodes[left].best_case(query), left), (@nodes[right].best_case(query), right)]
+      var halves = [
+        (@nodes[left].best_case(query, site), left),
+        (@nodes[right].best_case(query, site), right),
+      ]
       if halves[1] < halves[0] { halves.swap(0, 1) }
       for (best_case, half) in halves {
-        if best_case < best { @search(@nodes[half], query, edit best) }
+        if best_case < best { @search(@nodes[half], query, site, edit best) }
       }
     }
   }

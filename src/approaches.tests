@@ -7,7 +7,7 @@ fn approaches_in(lines: [Str]) -> List<Text> {
   map = mine_map.draw(samples.site().entrances, samples.measurements(lines))
   Approaches { stretches, found } = find(map, samples.site())
   found.map(
-    it => "{it.level.name} {stretches[it.first].label()} {stretches[it.second].label()} {it.gap.least} {it.gap.mapped}"
+    it => "{it.gap.level.name} {stretches[it.first].label()} {stretches[it.second].label()} {it.gap.least} {it.gap.mapped}"
   )
 }
 
@@ -42,6 +42,20 @@ test "a stretch that's unlocated is near nothing" {
 test "a stretch whose measurement was set aside still warns" {
   found = approaches_in(["a adit rosario 50 90 0", "b adit b/1 5 0 0"])
   expect found == ["warning adit-rosario adit-b/1 0.00 0.00"]
+}
+
+test "distant stretches with huge margins don't hide two that are known to be close" {
+  found = approaches_in([
+    "a adit a/1 40 90 0",
+    "a adit a/2 50 270 0",
+    "a a/2 a/3 1 270 0",
+    "a a/2 a/3 200 270 0",
+    "b rosario b/1 45 270 0",
+    "b rosario b/2 50 90 0",
+    "b b/2 b/3 1 90 0",
+    "b b/2 b/3 200 90 0",
+  ])
+  expect found.has("warning a/1-adit b/1-rosario 9.03 15.00")
 }
 
 // Three crews dig on from any marker, and now and then tie two together at a guess.
@@ -86,7 +100,8 @@ fn plain_gap(map: MineMap, a: Stretch, b: Stretch) -> Gap {
 
   mapped = to_metres(distance)
   margins = max(ends[0].margin, ends[1].margin) + max(ends[2].margin, ends[3].margin)
-  Gap { least: max(mapped - margins, 0), mapped }
+  level: Level = if mapped <= margins + 10 { :warning } else { :nearby }
+  Gap { level, mapped, least: max(mapped - margins, 0) }
 }
 
 test "it finds just what a comparison of every pair does" (seed: u64) {
@@ -109,11 +124,13 @@ test "it finds just what a comparison of every pair does" (seed: u64) {
         if other.crew != crew or workings[i] == workings[j] { continue }
         (first, second) = (min(i, j), max(i, j))
         gap = plain_gap(map, stretches[first], stretches[second])
-        level: Level = if gap.least <= 10 { :warning } else { :nearby }
-        if gap.least <= 30 { candidates.push(Approach { first, second, gap, level }) }
+        if gap.least <= 30 { candidates.push(Approach { first, second, gap }) }
       }
 
-      if candidates.min_by(it => it.gap) is some(closest) { _ = expected.push_unique(closest) }
+      if candidates.min_by(it => (it.gap.least > 10, it.gap.mapped, it.gap.least))
+          is some(closest) {
+        _ = expected.push_unique(closest)
+      }
     }
   }
 

@@ -23,11 +23,12 @@ pub fn about(site: Site, measurements: [Measurement]) -> Map<Text, Fact> {
   close = approaches.find(map, site)
 
   var facts = Map<Text, Fact>()
-  for approach in close.found.sorted_by(it => it.gap) {
+  for approach in close.found.sorted_by(it => it.gap.rank()) {
     (first, second) = (close.stretches[approach.first], close.stretches[approach.second])
-    kind = match approach.level {
+    kind = match approach.gap.level {
       :warning => "WARNING"
       :nearby => "NEARBY"
+      :far => panic("an approach is never far")
     }
 
     facts["{kind} {stretch_text(first)} {stretch_text(second)}"] = Fact {
