@@ -26,6 +26,18 @@ pub data Approach { first: Size, second: Size, gap: Gap }
 pub data Approaches { stretches: List<Stretch>, found: List<Approach> }
 
 fn gap_between(mapped: Metres, margin: Metres, other_margin: Metres, site: Site) -> Gap {
+  // **Warnings.** If the margins let the real distance be within range, that's never played down.
+  claim every real: Metres {
+    if real >= 0 and real + margin + other_margin >= mapped {
+      result.least <= real
+        and (real > site.warning_distance or result.level is :warning)
+        and (real > site.nearby_distance or result.level is not :far)
+    }
+  }
+
+  // And there's no warning unless they do.
+  claim if result.level is :warning { mapped <= site.warning_distance + margin + other_margin }
+
   least = max(mapped - margin - other_margin, 0)
   level: Level = if least <= site.warning_distance {
     :warning
@@ -162,6 +174,8 @@ fn Tree.add_nodes(edit self, start: Size, end: Size) -> Size {
     axis = (node.bounds.high - node.bounds.low).dominant_axis()
     @shapes[start..end].sort_by(shape => (shape.segment.start + shape.segment.end).component(axis))
     middle = start + (end - start) / 2
+
+    // allow(may-not-terminate): each call has half as many shapes.
     node.below = :halves(@add_nodes(start, middle), @add_nodes(middle, end))
   }
 
@@ -190,6 +204,7 @@ fn Tree.search(self, node: Node, query: Shape, site: Site, edit best: Match) {
       ]
       if halves[1] < halves[0] { halves.swap(0, 1) }
       for (best_case, half) in halves {
+        // allow(may-not-terminate): each call goes one level down a balanced tree.
         if best_case < best { @search(@nodes[half], query, site, edit best) }
       }
     }

@@ -14,34 +14,109 @@ pub type Feed {
   entries: Map<Text, Entry> = Map(),
 }
 
+spec fn Feed.fact(self, subject: Text) -> Fact? {
+  entry = try @entries.get(subject)
+  Fact { detail: try entry.detail, audience: entry.audience }
+}
+
 pub fn Feed.new(run_id: Str) -> Feed { Feed { run_id } }
 
 // Returns the feed's next version, in which just these facts hold.
-pub fn Feed.next(self, take facts: Map<Text, Fact>, slack: Size = usual_slack) -> Feed {
-  version = @version + 1
-  var entries = Map<Text, Entry>()
-  for subject, fact in facts {
-    var entry = Entry { detail: fact.detail, audience: fact.audience, version }
-    if @entries.get(subject) is some(known)
-        and known.detail == entry.detail
-        and known.audience == entry.audience {
-      entry.version = known.version
-    }
+pub fn Feed.next(self, facts: Map<Text, Fact>, slack: Size = usual_slack) -> Feed {
+  claim result.version == @version + 1
+  claim every subject: Text { result.fact(subject) == facts.get(subject) }
 
-    entries[subject] = entry
+  // **Catching up.** Whatever differs is marked as new, or else every handheld has to start again.
+  claim result.oldest_version == result.version or every subject: Text {
+    result.fact(subject) == @fact(subject)
+      or (result.entries.get(subject) is some(entry) and entry.version == result.version)
   }
 
+  // What was news to a handheld stays so, however many versions it misses.
+  claim result.oldest_version == result.version
+    or (result.oldest_version == @oldest_version and every subject, known in @entries {
+      result.entries.get(subject) is some(entry)
+        and (entry.version == known.version or entry.version == result.version)
+    })
+
+  version = @version + 1
+  entries = @entries_for(facts, version)
   if @entries.count((subject, _) => not facts.has(subject)) > facts.size + slack {
     return Feed { run_id: @run_id, version, oldest_version: version, entries }
   }
 
-  for subject, known in @entries {
-    if facts.has(subject) { continue }
-    gone_since = if known.detail is none { known.version } else { version }
-    entries[subject] = Entry { detail: none, audience: known.audience, version: gone_since }
+  Feed {
+    run_id: @run_id,
+    version,
+    oldest_version: @oldest_version,
+    entries: @with_gone(entries, version),
+  }
+}
+
+fn Feed.entries_for(self, facts: Map<Text, Fact>, version: Size) -> Map<Text, Entry> {
+  claim every subject: Text {
+    result.get(subject)
+      == facts.get(subject).map(fact => updated(@entries.get(subject), fact, version))
   }
 
-  Feed { run_id: @run_id, version, oldest_version: @oldest_version, entries }
+  var entries = Map<Text, Entry>()
+  for subject, fact in facts {
+    invariant every other: Text {
+      entries.get(other)
+        == if _rest.has(other) {
+          none
+        } else {
+          facts.get(other).map(it => updated(@entries.get(other), it, version))
+        }
+    }
+
+    entries[subject] = updated(@entries.get(subject), fact, version)
+  }
+
+  entries
+}
+
+// Adds an entry for each subject that the feed has had, and that `entries` lacks.
+fn Feed.with_gone(self, take entries: Map<Text, Entry>, version: Size) -> Map<Text, Entry> {
+  claim every subject: Text {
+    result.get(subject)
+      == if (old entries).has(subject) {
+        (old entries).get(subject)
+      } else {
+        @entries.get(subject).map(known => gone(known, version))
+      }
+  }
+
+  for subject, known in @entries {
+    invariant every other: Text {
+      entries.get(other)
+        == if (old entries).has(other) or _rest.has(other) {
+          (old entries).get(other)
+        } else {
+          @entries.get(other).map(it => gone(it, version))
+        }
+    }
+
+    if not entries.has(subject) { entries[subject] = gone(known, version) }
+  }
+
+  entries
+}
+
+fn updated(known: read Entry?, fact: Fact, version: Size) -> Entry {
+  if known is some(entry) and entry.detail == fact.detail and entry.audience == fact.audience {
+    return entry
+  }
+
+  Entry { detail: fact.detail, audience: fact.audience, version }
+}
+
+fn gone(known: Entry, version: Size) -> Entry {
+  if known.detail is none {
+    known
+  } else {
+    Entry { detail: none, audience: known.audience, version }
+  }
 }
 
 // A cursor names its crew, so that a handheld which changes hands gets its new crew's warnings.

@@ -22,7 +22,33 @@ pub data Leg { measurement: Measurement, status: Status }
 pub data MineMap { markers: Map<Marker, Place?>, legs: List<Leg> }
 
 pub fn draw(entrances: Map<Name, Entrance>, uploaded: [Measurement]) -> MineMap {
-  var measurements = uploaded.sorted()
+  // **Entrances.** Whatever is measured, each one is exactly where the site file says.
+  claim shows_entrances(result.markers, entrances)
+
+  draw_in_order(entrances, uploaded.sorted())
+}
+
+spec fn shows_entrances(markers: Map<Marker, Place?>, entrances: Map<Name, Entrance>) -> Bool {
+  every name, entrance in entrances {
+    markers.get(name) is some(some(place))
+      and (place.east, place.north, place.up, place.margin)
+        == (entrance.east, entrance.north, entrance.up, 0)
+  }
+}
+
+// **Order.** The same measurements give the same map, however they're ordered.
+pub proof fn order_is_ignored(entrances: Map<Name, Entrance>, a: [Measurement], b: [Measurement]) {
+  require is_permutation(a, b)
+  claim if draw(entrances, a) returns first {
+    if draw(entrances, b) returns second { identical(first, second) }
+  }
+
+  prove identical(a.sorted(), b.sorted())
+}
+
+fn draw_in_order(entrances: Map<Name, Entrance>, take measurements: List<Measurement>) -> MineMap {
+  claim shows_entrances(result.markers, entrances)
+
   measurements.dedup()
 
   nodes = number_located_markers(entrances, measurements)
@@ -49,11 +75,16 @@ pub fn draw(entrances: Map<Name, Entrance>, uploaded: [Measurement]) -> MineMap 
     }
   }
 
+  place_entrances(edit markers, entrances)
+  MineMap { markers, legs }
+}
+
+fn place_entrances(edit markers: Map<Marker, Place?>, entrances: Map<Name, Entrance>) {
+  claim shows_entrances(markers, entrances)
+
   for name, Entrance { east, north, up } in entrances {
     markers[name] = Place { east, north, up, margin: 0 }
   }
-
-  MineMap { markers, legs }
 }
 
 // The node of each marker that's connected to an entrance. Every entrance is the ground, and its
