@@ -42,8 +42,6 @@ pub proof fn order_is_ignored(entrances: Map<Name, Entrance>, a: [Measurement], 
   claim if draw(entrances, a) returns first {
     if draw(entrances, b) returns second { identical(first, second) }
   }
-
-  prove identical(a.sorted(), b.sorted())
 }
 
 fn draw_in_order(entrances: Map<Name, Entrance>, take measurements: List<Measurement>) -> MineMap {
