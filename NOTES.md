@@ -2,8 +2,9 @@
 
 ## Open questions
 - **Should tunnels that are known to meet still warn?** SPEC.md doesn't say. They do, because a crew can branch off another's tunnel and then dig right beside it. So a shared entrance has a warning that never ends.
-- **Which measurement is wrong, when one loop doesn't close?** Often nobody can tell. The likeliest is set aside, and the markers that depend on that guess get a wider margin until the crews measure again. That can raise warnings which turn out to be needless.
+- **Which measurement is wrong, when one loop doesn't close?** Often nobody can tell. The likeliest is set aside, and the markers that depend on that guess get a wider margin until the crews measure again. That can raise needless warnings, and one tie to a misnamed marker far away can raise them across the mine until it's dropped. We chose that over missing a real one.
 - **How good are the instruments?** We assume a standard error of 5 cm for the tape and 1° for the compass and the slope gauge, with no steady bias. A surveyor should confirm that.
+- **Should a crew be warned about its own tunnels?** It is if they're separate workings, which its own measurements don't join. It isn't within one working, where every stretch is next to another.
 
 ## Rules that must always hold
 1. An entrance never moves.
@@ -13,3 +14,19 @@
 5. A measurement that isn't connected to an entrance is shown as unlocated, and is never given a made-up position.
 6. A handheld that has caught up shows the same as one that has just fetched the whole map.
 7. An upload that was confirmed is never lost, none is saved in part, and no other crew can change it.
+
+## Other rules
+- Errors are spread by least squares, so a long leg takes more of one than a short leg. Entrances count as exact.
+- A measurement is set aside if it misses what the others say by more than five standard errors. It's judged afresh after each upload, so later measurements can bring it back.
+- An error in a dead end can't be noticed, and no margin covers it. Measuring the leg again from its other end checks it. Identical readings from one crew count once.
+- Two bad readings on the same loops can get good ones set aside in their place. So can many hundreds of bad ones in the mine, which are then set aside in bulk.
+- Before dropping a measurement that was set aside, measure its loop again. Dropping it ends the wider margins, even if the fault was in another leg.
+- A margin is four standard errors. Beyond any leg that could be the cause of a loop's failure to close, it also has the size of that failure.
+- A stretch is a straight line between its markers, with the wider of their margins. A tunnel's width isn't known, so the warning distance has to allow for it.
+- Each stretch is paired with just one stretch of each crew in range: the closest on the map of those that rate a warning, or else of those that are nearby. It's also named where it is another stretch's pair.
+- A stretch whose measurement was set aside still warns. An unlocated one can't, and its loops aren't checked.
+- Every crew sees every marker and measurement. A warning is a state and not a message, so one that ends before a handheld asks is never shown there.
+- Entrances can be added and the two distances changed, by a restart. An entrance that was entered wrongly stays, so add it again under another name.
+- A crew that's taken out of `CREWS` keeps its measurements on the map, and nobody can add a tie to its markers. To lock a crew out, change its token instead.
+- For the quota, a measurement closes a loop if its crew's own work already joins its ends, counting all entrances and other crews' markers as joined. Measuring a stretch again isn't a loop.
+- A connection is closed after 5 minutes without a request, or 30 s of silence partway through one.
