@@ -7,6 +7,7 @@ import cores
 import tasks
 import ./facts
 import ./feed { Feed }
+import ./measurement { Measurement }
 import ./site { Site }
 import ./state { database }
 
@@ -33,6 +34,22 @@ pub fn includes(revision: Size) -> Bool {
   Latest.get() is some(edition) and edition.revision >= revision
 }
 
+// Work takes no time in a simulation, so this is a port, which a test can make slow.
+pub port Drafter {
+  draw(previous: Frozen<Feed>, site: Site, measurements: [Measurement]) within forever
+    -> drawn(Frozen<Feed>)
+}
+
+pub data HelperThread {}
+default Drafter = HelperThread {}
+
+pub HelperThread is Drafter {
+  fn draw(self, previous: Frozen<Feed>, site: Site, measurements: [Measurement]) -> Drafter.draw {
+    feed = cores.compute(() => Frozen.of(previous.next(facts.about(site, measurements))))
+    :drawn(feed else return :canceled)
+  }
+}
+
 // Runs until it's canceled.
 pub fn keep_drawing(site: Site) {
   run_id = codec.hex(Random.bytes(8))
@@ -54,7 +71,7 @@ pub fn keep_drawing(site: Site) {
 fn redraw(site: Site, run_id: Str) {
   (revision, measurements) = database.state().snapshot()
   previous = Latest.get()?.feed else Frozen.of(Feed(run_id))
-  feed = cores.compute(() => Frozen.of(previous.next(facts.about(site, measurements)))) else return
+  :drawn(feed) = Drafter.draw(previous, site, measurements) else return
   Latest.publish(Edition { revision, feed })
 }
 

@@ -1,9 +1,13 @@
 // These tests run the real main on a simulated network, disk and clock.
+import sim
 import tasks
 import server/scenarios {
   checkpoint, close, power_loss, run_command, send_sigterm, set_disk_fault, start, write_bytes,
-  write_file,
+  write_file, wait,
 }
+import ./feed { Feed }
+import ./live { Drafter, HelperThread }
+import ./measurement { Measurement }
 
 with scenarios
 
@@ -326,5 +330,90 @@ test "a shutdown doesn't wait for a handheld that's waiting" {
     send_sigterm()
     expect since.exit_codes() == [0]
     expect checkpoint().at - since.at < 1000
+  })
+}
+
+// ## A map that's slow to draw
+
+// It takes 15 s for each measurement, and is stopped if there are more than two, as it would be if
+// it ran out of memory.
+type SlowDrafter {}
+
+SlowDrafter is Drafter {
+  fn draw(self, previous: Frozen<Feed>, site: Site, measurements: [Measurement]) -> Drafter.draw {
+    if measurements.size > 2 { panic("out of memory") }
+    _ = tasks.sleep(15s * measurements.size)
+    with Drafter = HelperThread {} { Drafter.draw(previous, site, measurements) }
+  }
+}
+
+test "a map that lacks another crew's upload is behind, until it has the warning"
+    with Drafter = SlowDrafter {} {
+  with_server(() => {
+    for crew in ["condor", "llama"] { sign_in(crew) }
+    expect upload("condor", [from_adit]) == "OK 1 0"
+    expect upload("llama", [from_rosario]) == "OK 1 0"  // The map of the first is being drawn.
+
+    expect receive("condor", "SYNC\n", 9s) == ""
+    first = parse_update(receive("condor", "", 2s))
+    expect first.kind == "full behind" and first.lines.all(line => line.starts_with("MARKER"))
+
+    // This map is finished after both uploads and after the request, but has only the first upload.
+    second = parse_update(send("condor", "{each("SYNC", "WAIT")} {first.cursor}\n"))
+    expect second.kind == "changes behind"
+    expect second.lines == [
+      "MARKER condor/1 40.00 0.00 4200.00 2.81",
+      "LEG condor adit condor/1 40.00 90.00 0.00 used",
+    ]
+
+    third = parse_update(receive("condor", "WAIT {second.cursor}\n", 29s))
+    expect third.kind == "changes current" and third.lines[0] == "{their_warning} 3.68 10.00"
+  })
+}
+
+test "a SYNC waits for a map that's nearly drawn" with Drafter = SlowDrafter {} {
+  with_server(() => {
+    sign_in("condor")
+    expect upload("condor", [from_adit]) == "OK 1 0"
+    wait(7s)
+    update = parse_update(receive("condor", "SYNC\n", 9s))
+    expect update.kind == "full current" and update.lines.any(line => line.starts_with("LEG"))
+  })
+}
+
+test "after a restart the server is busy until it has a map, but takes uploads"
+    with Drafter = SlowDrafter {} {
+  with_server(() => {
+    sign_in("condor")
+    cursor = sync("condor").cursor
+    expect upload("condor", [from_adit]) == "OK 1 0"
+    power_loss()
+    start([])
+
+    for connection in ["condor again", "llama"] { sign_in(connection) }
+    expect send("condor again", "{each("SYNC", "WAIT")} {cursor}\n") == "ERR busy"
+    expect upload("llama", [from_rosario]) == "OK 1 0"
+    expect sync("condor again", cursor).kind == "full behind"
+
+    wait(30s)
+    update = sync("condor again", cursor)
+    expect update.kind == "full current" and update.lines[0] == "{their_warning} 3.68 10.00"
+  })
+}
+
+test "a map that can't be drawn stays behind, until the cause is dropped"
+    with Drafter = SlowDrafter {} {
+  sim.allow_panics(2)
+  with_server(() => {
+    sign_in("condor")
+    (cursor, since) = (sync("condor").cursor, checkpoint())
+    expect upload("condor", [first_leg, second_leg, from_adit]) == "OK 3 0"
+    expect sync("condor", cursor) == Update { cursor, kind: "changes behind", lines: [] }
+    expect since.was_logged("can't draw the map")
+
+    drops = ["DROP adit condor/1 10 90 0", "DROP condor/1 condor/2 10 0 0"]
+    expect upload("condor", drops) == "OK 0 2"
+    update = parse_update(receive("condor", "WAIT {cursor}\n", 29s))
+    expect update.kind == "changes current" and update.lines.size == 2
   })
 }
