@@ -6,6 +6,7 @@ import net
 import settings
 import system
 import tasks
+import server/auth_throttle
 import server/config
 import server/listener
 import server/rules
@@ -15,6 +16,16 @@ import ./measurement { Name }
 import ./site { Site }
 import ./state { database, EntranceMoved }
 import ./talk { Cooperative }
+
+// **Uploads.** Each one is made as the crew whose token was checked on its connection.
+claim before state.State.upload(_, crew, _) inside talk.handle_connection {
+  any auth_throttle.verify_token_text(_, _, _) returned outcome {
+    outcome is :valid(name) and name == crew
+  }
+}
+
+// Nothing else writes to the store.
+claim never uses saved_state.Database.change except [fix_entrances, talk.save]
 
 data Options is cli.Cli {
   listen: net.Address,  // where handhelds connect

@@ -32,7 +32,15 @@ pub const database = saved_state.Database<State>.new()
 pub State is saved_state.Stored {
   fn rules(before: State, after: State, edit tx: saved_state.Tx) {
     entrances_are_fixed = after.entrances.all_old_rows(before.entrances, _ => false)
-    tx.guard_rule("an entrance never moves", entrances_are_fixed)
+    kept_entrances = tx.keeps_rule("an entrance never moves", entrances_are_fixed)
+    proved require kept_entrances
+
+    // Otherwise a map that lacks a change could pass for current.
+    is_unchanged = after.measurements.all_changes(before.measurements, (_, _, _) => false)
+    is_counted =
+      after.revision > before.revision or (after.revision == before.revision and is_unchanged)
+    kept_count = tx.keeps_rule("the revision rises whenever the measurements change", is_counted)
+    proved require kept_count
   }
 }
 
@@ -42,6 +50,10 @@ pub data EntranceMoved { name: Name }
 
 // Records the entrances that are new. It fails if one has been moved or left out.
 pub fn State.fix_entrances(edit self, entrances: Map<Name, Entrance>) {
+  claim every name: Name {
+    if (old self).entrances.row(name) is some(fixed) { @entrances.row(name) == fixed }
+  }
+
   for row in @entrances.all() {
     if entrances.get(row.key()) != row.value() { fail EntranceMoved { name: row.key() } }
   }
@@ -58,12 +70,41 @@ pub data Receipt { added: Size = 0, dropped: Size = 0 }
 
 pub data OverQuota {}
 
+spec fn State.has(self, measured: Measurement) -> Bool { @measurements.row(measured) is not none }
+
+// The last line that names a measurement decides whether it's there.
+spec fn is_there_after(edits: [Edit], measured: Measurement, was_there: Bool) -> Bool {
+  last = edits.last() else return was_there
+  if last == :add(measured) { return true }
+  if last == :drop(measured) { return false }
+  is_there_after(edits[..edits.size - 1], measured, was_there)
+}
+
 // If this fails, the State has to be discarded, as a store's change does.
 pub fn State.upload(edit self, crew: Name, edits: [Edit]) -> Receipt {
   require edits.all(change => change.crew() == crew)
 
+  // **Uploads.** Every line takes effect, and nothing else is added or lost.
+  claim every measured: Measurement {
+    if succeeds {
+      @has(measured) == is_there_after(edits, measured, (old self).has(measured))
+    }
+  }
+
+  // No crew can add or drop a measurement of another's.
+  claim every measured: Measurement {
+    measured.crew == crew or @has(measured) == (old self).has(measured)
+  }
+
+  claim if succeeds {
+    @revision > old @revision
+      or (@revision == old @revision and identical(@measurements, old @measurements))
+  }
+
   var receipt = Receipt {}
   for change in edits {
+    invariant receipt.added + receipt.dropped > 0 or identical(@measurements, old @measurements)
+
     match change {
       :add(measurement) => if not @measurements.has(measurement) {
         @measurements.insert(measurement, Present {})

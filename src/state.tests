@@ -1,8 +1,11 @@
 import ./samples
 
-fn entrances_may_change(make_edit: fn(edit State)) -> Bool {
+fn measured(length: Int) -> Measurement { samples.measurements(["a adit a/1 {length} 0 0"])[0] }
+
+fn is_allowed(make_edit: fn(edit State)) -> Bool {
   var before = State {}
   before.fix_entrances(samples.site().entrances)
+  _ = before.upload("a", [:add(measured(1))])
   var after = copy before, tx = saved_state.fake_tx("", Moment.epoch())
   make_edit(edit after)
   saved_state.run_rules(before, after, edit tx)
@@ -11,9 +14,16 @@ fn entrances_may_change(make_edit: fn(edit State)) -> Bool {
 
 test "the store refuses any change that moves or removes an entrance" {
   elsewhere = Entrance { east: 1, north: 2, up: 3 }
-  expect entrances_may_change(state => state.entrances.put("pailaviri", elsewhere))
-  expect not entrances_may_change(state => state.entrances.put("adit", elsewhere))
-  expect not entrances_may_change(state => state.entrances.remove("adit"))
+  expect is_allowed(state => state.entrances.put("pailaviri", elsewhere))
+  expect not is_allowed(state => state.entrances.put("adit", elsewhere))
+  expect not is_allowed(state => state.entrances.remove("adit"))
+}
+
+test "the store refuses any change that would let an old map pass for current" {
+  expect is_allowed(state => _ = state.upload("a", [:drop(measured(1)), :add(measured(2))]))
+  expect not is_allowed(state => state.measurements.insert(measured(2), Present {}))
+  expect not is_allowed(state => state.measurements.remove(measured(1)))
+  expect not is_allowed(state => state.revision = 0)
 }
 
 test "a crew's usage counts only its own measurements, and ends with the last of them" {

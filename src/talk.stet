@@ -5,12 +5,13 @@ import server/auth_throttle
 import server/config
 import server/listener
 import server/rules
+import server/saved_state
 import ./live { Latest }
 import ./measurement { Edit, Marker, Name }
 import ./protocol { LineCount, max_line_size }
 import ./rejection { Rejection }
 import ./site { Site }
-import ./state { database, OverQuota }
+import ./state { database, OverQuota, State }
 
 // How long a SYNC waits for the map to take in earlier uploads, before it settles for an older one.
 const max_drawing_wait = 10s
@@ -71,6 +72,9 @@ fn receive_upload(
   crew: Name,
   count: LineCount,
 ) {
+  // No upload is saved in part.
+  claim before save(_, edits) { edits.size == count and save never called }
+
   // Read all of it before judging any, so that a refusal leaves the connection at the next request.
   var lines = List<List<u8>>()
   for _ in 0..count { lines.push(connection.read_line(max_line_size)) }
@@ -100,6 +104,12 @@ fn read_edit(cooperative: Cooperative, crew: Name, line: [u8]) -> Edit {
 
 // Returns the reply.
 fn save(crew: Name, edits: [Edit]) -> Text {
+  // An upload is confirmed only once the store has saved it, in a single change.
+  claim saved_state.Database.change.calls.size <= 1
+  claim if result.starts_with("OK") {
+    saved_state.Database.change returned _ and State.upload(_, crew, edits) returned _
+  }
+
   receipt = database.change(rules.no_caller(), (state, _) => state.upload(crew, edits)) catch e {
     if e is OverQuota(_) { return refusal(:full) }
     Log.line("can't save an upload: {e}")
