@@ -1,7 +1,7 @@
 // Puts a map into the lines that handhelds are sent. README.md describes them.
 import ./approaches { Stretch }
 import ./measurement { Measurement, Name }
-import ./mine_map { Place, Status }
+import ./mine_map { MineMap, Place, Status }
 import ./site { Site }
 
 pub type Audience = everyone | crews(Name, Name)
@@ -19,7 +19,20 @@ pub data Fact { detail: Text, audience: Audience = :everyone }
 
 // Returns the facts by subject, with the most urgent first.
 pub fn about(site: Site, measurements: [Measurement]) -> Map<Text, Fact> {
-  map = mine_map.draw(site.entrances, measurements)
+  describe(mine_map.draw(site.entrances, measurements), site)
+}
+
+// **Order.** The same measurements give the same lines and warnings, in the same order.
+pub proof fn order_is_ignored(site: Site, a: [Measurement], b: [Measurement]) {
+  require mine_map.have_same_measurements(a, b)
+  claim if about(site, a) returns first {
+    if about(site, b) returns second { identical(first, second) }
+  }
+
+  mine_map.order_is_ignored(site.entrances, a, b)
+}
+
+fn describe(map: MineMap, site: Site) -> Map<Text, Fact> {
   close = approaches.find(map, site)
 
   var facts = Map<Text, Fact>()

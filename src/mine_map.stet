@@ -25,7 +25,7 @@ pub fn draw(entrances: Map<Name, Entrance>, uploaded: [Measurement]) -> MineMap 
   // **Entrances.** Whatever is measured, each one is exactly where the site file says.
   claim shows_entrances(result.markers, entrances)
 
-  draw_in_order(entrances, uploaded.sorted())
+  draw_in_order(entrances, in_order(uploaded))
 }
 
 spec fn shows_entrances(markers: Map<Marker, Place?>, entrances: Map<Name, Entrance>) -> Bool {
@@ -36,18 +36,33 @@ spec fn shows_entrances(markers: Map<Marker, Place?>, entrances: Map<Name, Entra
   }
 }
 
-// **Order.** The same measurements give the same map, however they're ordered.
+// **Order.** The same measurements give the same map, however they're ordered or repeated.
 pub proof fn order_is_ignored(entrances: Map<Name, Entrance>, a: [Measurement], b: [Measurement]) {
-  require is_permutation(a, b)
+  require have_same_measurements(a, b)
   claim if draw(entrances, a) returns first {
     if draw(entrances, b) returns second { identical(first, second) }
   }
+
+  prove identical(in_order(a), in_order(b)) by {
+    same_members_sorted(in_order(a), in_order(b), (x, y) => x < y)
+  }
 }
 
-fn draw_in_order(entrances: Map<Name, Entrance>, take measurements: List<Measurement>) -> MineMap {
-  claim shows_entrances(result.markers, entrances)
+pub spec fn have_same_measurements(a: [Measurement], b: [Measurement]) -> Bool {
+  (every measured in a { b.has(measured) }) and (every measured in b { a.has(measured) })
+}
 
+fn in_order(uploaded: [Measurement]) -> List<Measurement> {
+  claim have_same_measurements(result, uploaded)
+  claim result.strictly_sorted((x, y) => x < y)
+
+  var measurements = uploaded.sorted()
   measurements.dedup()
+  measurements
+}
+
+fn draw_in_order(entrances: Map<Name, Entrance>, measurements: [Measurement]) -> MineMap {
+  claim shows_entrances(result.markers, entrances)
 
   nodes = number_located_markers(entrances, measurements)
   located = measurements.filter(measured => nodes.numbers.has(measured.from))
