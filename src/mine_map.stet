@@ -1,10 +1,10 @@
 // Joins measurements into a map. The map is always drawn afresh from all of them, in sorted order,
 // so nothing about it can depend on when each one arrived.
-import graph
 import vectors
 import ./blunders
 import ./geometry { Vector }
-import ./least_squares { ground, Link }
+import ./least_squares { Fit, ground, Link }
+import ./locating { is_island, Nodes }
 import ./margins
 import ./measurement { Marker, Measurement, Metres, Name }
 import ./site { Entrance }
@@ -25,7 +25,34 @@ pub fn draw(entrances: Map<Name, Entrance>, uploaded: [Measurement]) -> MineMap 
   // **Entrances.** Whatever is measured, each one is exactly where the site file says.
   claim shows_entrances(result.markers, entrances)
 
+  // **Unlocated.** A marker that no measurements lead to from an entrance has no place.
+  claim every island: Set<Text> {
+    if is_island(island, entrances, uploaded) { places_none_of(result.markers, island) }
+  }
+
+  // Every measurement is shown, even if it's set aside. Its ends both have a place or both lack
+  // one, so all that's connected to an entrance has a place.
+  claim lists_just(result.legs, uploaded)
+  claim every leg in result.legs { shows_ends(result.markers, leg) }
+
   draw_in_order(entrances, in_order(uploaded))
+}
+
+spec fn places_none_of(markers: Map<Marker, Place?>, island: Set<Text>) -> Bool {
+  every marker, place in markers { place is none or not island.has(marker) }
+}
+
+spec fn lists_just(legs: [Leg], measurements: [Measurement]) -> Bool {
+  (every measured in measurements {
+    any leg in legs { leg.measurement == measured }
+  }) and (every leg in legs { measurements.has(leg.measurement) })
+}
+
+spec fn shows_ends(markers: Map<Marker, Place?>, leg: Leg) -> Bool {
+  markers.get(leg.measurement.from) is some(from)
+    and markers.get(leg.measurement.to) is some(to)
+    and (from is none) == (leg.status is :unlocated)
+    and (to is none) == (leg.status is :unlocated)
 }
 
 spec fn shows_entrances(markers: Map<Marker, Place?>, entrances: Map<Name, Entrance>) -> Bool {
@@ -63,67 +90,73 @@ fn in_order(uploaded: [Measurement]) -> List<Measurement> {
 
 fn draw_in_order(entrances: Map<Name, Entrance>, measurements: [Measurement]) -> MineMap {
   claim shows_entrances(result.markers, entrances)
+  claim every island: Set<Text> {
+    if is_island(island, entrances, measurements) { places_none_of(result.markers, island) }
+  }
 
-  nodes = number_located_markers(entrances, measurements)
+  claim lists_just(result.legs, measurements)
+  claim every leg in result.legs { shows_ends(result.markers, leg) }
+
+  nodes = locating.number_located_markers(entrances, measurements)
   located = measurements.filter(measured => nodes.numbers.has(measured.from))
   links = located.map(measured => link_for(measured, entrances, nodes))
   fit = blunders.fit_without_blunders(nodes.count, links, located)
   node_margins = margins.for_nodes(links, fit)
 
-  var markers = Map<Marker, Place?>(), legs = List<Leg>()
-  for index, measured in located {
+  var legs = located_legs(located, links, fit)
+  unlocated = measurements.filter(measured => not nodes.numbers.has(measured.from))
+  legs.append(unlocated.map(measured => Leg { measurement: measured, status: :unlocated }))
+
+  var markers = place_markers(measurements, nodes, fit, node_margins)
+  place_entrances(edit markers, entrances)
+  prove every marker, place in markers { (place is not none) == nodes.numbers.has(marker) }
+  MineMap { markers, legs }
+}
+
+fn located_legs(located: [Measurement], links: [Link], fit: Fit) -> List<Leg> {
+  claim lists_just(result, located)
+  claim every leg in result { leg.status is not :unlocated }
+
+  List.filled_by(located.size, index => {
     miss = to_metres(fit.miss(links[index]))
     status: Status = if fit.checks[index] is none { :set_aside(miss) } else { :used }
-    legs.push(Leg { measurement: measured, status })
-  }
+    Leg { measurement: located[index], status }
+  })
+}
 
-  for measured in measurements {
+fn place_markers(
+  measurements: [Measurement],
+  nodes: Nodes,
+  fit: Fit,
+  node_margins: [F64],
+) -> Map<Marker, Place?> {
+  claim every measured in measurements { result.has(measured.from) and result.has(measured.to) }
+  claim every marker, place in result { (place is not none) == nodes.numbers.has(marker) }
+
+  var markers = Map<Marker, Place?>()
+  for done, measured in measurements {
+    invariant every earlier in measurements[..done] {
+      markers.has(earlier.from) and markers.has(earlier.to)
+    }
+
     for marker in [measured.from, measured.to] {
       markers[marker] = nodes.numbers.get(marker)
         .map(node => place_at(fit.estimates[node].position, node_margins[node]))
     }
-
-    if not nodes.numbers.has(measured.from) {
-      legs.push(Leg { measurement: measured, status: :unlocated })
-    }
   }
 
-  place_entrances(edit markers, entrances)
-  MineMap { markers, legs }
+  markers
 }
 
 fn place_entrances(edit markers: Map<Marker, Place?>, entrances: Map<Name, Entrance>) {
   claim shows_entrances(markers, entrances)
+  claim every marker: Marker {
+    markers.get(marker) == (old markers).get(marker) or any name, _ in entrances { name == marker }
+  }
 
   for name, Entrance { east, north, up } in entrances {
     markers[name] = Place { east, north, up, margin: 0 }
   }
-}
-
-// The node of each marker that's connected to an entrance. Every entrance is the ground, and its
-// position goes into the offsets of its links. So no fit can move one.
-type Nodes { numbers: Map<Text, Size>, count: Size }
-
-fn number_located_markers(entrances: Map<Name, Entrance>, measurements: [Measurement]) -> Nodes {
-  var parts = graph.UnionFind.new(), seen = Map<Text, Bool>()
-  for name, _ in entrances { _ = parts.union(0, seen.position_or_insert(name, true) + 1) }
-  for measured in measurements {
-    from = seen.position_or_insert(measured.from, false)
-    to = seen.position_or_insert(measured.to, false)
-    _ = parts.union(from + 1, to + 1)
-  }
-
-  var nodes = Nodes { numbers: Map(), count: 1 }
-  for index in 0..seen.size {
-    if seen.value_at(index) {
-      nodes.numbers[seen.key_at(index)] = ground
-    } else if parts.find(index + 1) == 0 {
-      nodes.numbers[seen.key_at(index)] = nodes.count
-      nodes.count += 1
-    }
-  }
-
-  nodes
 }
 
 fn link_for(measured: Measurement, entrances: Map<Name, Entrance>, nodes: Nodes) -> Link {
