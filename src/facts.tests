@@ -1,3 +1,6 @@
+import random
+import vectors
+import ./geometry { Vector }
 import ./samples
 
 const survey: List<Text> = [
@@ -42,4 +45,88 @@ test "a warning goes to both crews, and to no other" {
   warning = "WARNING a a/1 adit b b/1 rosario 3.68 10.00"
   expect lines_for("a").has(warning) and lines_for("b").has(warning)
   expect not lines_for("c").has(warning)
+}
+
+// ## Tunnels whose true shape is known
+
+// `name` is the stretch's in a warning.
+data TrueStretch { name: Text, start: Vector, end: Vector }
+
+// This compares points along the two, so that it shares no mistake with the server's geometry.
+fn TrueStretch.is_within(self, other: TrueStretch, limit: F64) -> Bool {
+  reach = (@end - @start).length() + (other.end - other.start).length() + limit
+  if (@start - other.start).length() > reach { return false }
+  for i in 0..=10 {
+    point = @start.mix(@end, F64(i) / 10.0)
+    for j in 0..=10 {
+      if (point - other.start.mix(other.end, F64(j) / 10.0)).length() <= limit { return true }
+    }
+  }
+
+  false
+}
+
+// A crew digs a winding tunnel to the middle of the mountain and back to its entrance, and adds its
+// survey to `lines`. One leg is misread by `blunder_size`.
+fn dig_loop(
+  edit rng: random.Rng,
+  crew: Str,
+  entrance: Name,
+  blunder_size: F64,
+  edit lines: List<Text>,
+) -> List<TrueStretch> {
+  mouth = vectors.vec3(F64(samples.site().entrances[entrance].east), 0.0, 4200.0)
+  var markers: List<(Text, Vector)> = [(entrance, mouth)]
+  for index in 1..12 {
+    planned = mouth.mix(vectors.vec3(50.0, 0.0, 4200.0), F64(min(index, 12 - index)) / 6.0)
+    drift = vectors.vec3(5.0 * rng.normal(), 5.0 * rng.normal(), 2.0 * rng.normal())
+    markers.push(("{crew}/{index}", planned + drift))
+  }
+
+  var stretches = List<TrueStretch>()
+  bad_leg = rng.below(12)
+  for index, (from, start) in markers {
+    (to, end) = markers[(index + 1) % 12]
+    direction = vectors.vec3(rng.normal(), rng.normal(), rng.normal()).normalize_or_zero()
+    blunder = direction * if index == bad_leg { blunder_size } else { 0.0 }
+    lines.push("{crew} {from} {to} {samples.readings(edit rng, end - start + blunder)}")
+    stretches.push(TrueStretch { name: "{crew} {min(from, to)} {max(from, to)}", start, end })
+  }
+
+  stretches
+}
+
+// Returns the mapped distance in each warning that names the stretch, and goes to both crews.
+fn shared_warnings(facts: Map<Text, Fact>, stretch: TrueStretch) -> List<F64> {
+  facts.filter_map((subject, fact) => {
+    if not subject.starts_with("WARNING") or not "{subject} ".contains(" {stretch.name} ") {
+      return none
+    }
+
+    if not (fact.audience.includes("a") and fact.audience.includes("b")) { return none }
+    (try fact.detail.words().last()).to_float()
+  })
+}
+
+test "both crews are warned of each stretch that's truly within 10 m of the other's tunnel" {
+  blunder_size = each(0.0, 3.0, 20.0)  // One of 3 m is about the most that a loop can hide.
+  var close_count = 0, saved_by_margins = 0
+  for seed in 0..200 {
+    var rng = random.new(u64(seed)), lines = List<Text>()
+    west = dig_loop(edit rng, "a", "adit", blunder_size, edit lines)
+    east = dig_loop(edit rng, "b", "rosario", 0.0, edit lines)
+    facts = about(samples.site(), samples.measurements(lines.map(line => line[..])))
+    for (own, others) in [(west[..], east[..]), (east[..], west[..])] {
+      for stretch in own {
+        if not others.any(other => stretch.is_within(other, 10.0)) { continue }
+        distances = shared_warnings(facts, stretch)
+        expect not distances.is_empty()
+        close_count += 1
+        if distances.all(mapped => mapped > 10.0) { saved_by_margins += 1 }
+      }
+    }
+  }
+
+  // The surveys include stretches that look safe on the map.
+  expect close_count >= 500 and saved_by_margins >= 10
 }

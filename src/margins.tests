@@ -32,14 +32,9 @@ fn marker_name(index: Int) -> Text {
   if index == 0 { "adit" } else { "a/{index}" }
 }
 
-// Reads the instruments, each with its usual error.
 fn survey(edit rng: random.Rng, truth: [Vector], from: Int, to: Int, blunder: Vector) -> Text {
-  offset = truth[to] - truth[from] + blunder
-  length = offset.length() + 0.05 * rng.normal()
-  bearing = offset.x.atan2(offset.y).to_degrees() + rng.normal()
-  slope = offset.z.atan2(offset.xy().length()).to_degrees() + rng.normal()
-  readings = [max(length, 0.01), (bearing + 360.0) % 360.0, slope.clamp(-90.0, 90.0)]
-  "a {marker_name(from)} {marker_name(to)} {readings.map(it => it.to_fixed(2)).join(" ")}"
+  readings = samples.readings(edit rng, truth[to] - truth[from] + blunder)
+  "a {marker_name(from)} {marker_name(to)} {readings}"
 }
 
 // Returns a map of a winding tunnel that ends where it began, with a few cross-cuts, and the number

@@ -1,4 +1,6 @@
 // Helpers for the tests of several modules.
+import random
+import ./geometry { Vector }
 import ./measurement { Measurement, Name }
 import ./protocol
 import ./site { Entrance, Site }
@@ -18,4 +20,13 @@ pub fn site() -> Site {
   entrances["adit"] = Entrance { east: 0, north: 0, up: 4200 }
   entrances["rosario"] = Entrance { east: 100, north: 0, up: 4200 }
   Site { entrances, warning_distance: 10, nearby_distance: 30 }
+}
+
+// Reads the instruments, each with its usual error.
+pub fn readings(edit rng: random.Rng, offset: Vector) -> Text {
+  length = offset.length() + 0.05 * rng.normal()
+  bearing = offset.x.atan2(offset.y).to_degrees() + rng.normal()
+  slope = offset.z.atan2(offset.xy().length()).to_degrees() + rng.normal()
+  numbers = [max(length, 0.01), (bearing + 360.0) % 360.0, slope.clamp(-90.0, 90.0)]
+  numbers.map(it => it.to_fixed(2)).join(" ")
 }
