@@ -3,7 +3,8 @@
 // A *stretch* is the tunnel between two markers that a crew has measured. A *working* is all the
 // stretches of one crew that join up at their markers.
 import graph
-import ./geometry { Bounds, Segment }
+import ./bounds { Bounds }
+import ./geometry { Segment }
 import ./measurement { Marker, Metres, Name }
 import ./mine_map { MineMap, to_metres }
 import ./site { Site }
@@ -91,7 +92,7 @@ fn located_stretches(map: MineMap) -> List<Stretch> {
 }
 
 // Where the stretch with this index lies.
-data Shape { index: Size, working: Size, segment: Segment, margin: Metres }
+data Shape { index: Size, working: Size, segment: Segment, bounds: Bounds, margin: Metres }
 
 fn shapes_of(stretches: [Stretch], map: MineMap) -> List<Shape> {
   var workings = graph.UnionFind.new(), first_users = Map<(Name, Marker), Size>()
@@ -106,7 +107,13 @@ fn shapes_of(stretches: [Stretch], map: MineMap) -> List<Shape> {
     from = map.markers[stretches[index].from] else panic("the stretch is located")
     to = map.markers[stretches[index].to] else panic("the stretch is located")
     segment = Segment { start: from.position(), end: to.position() }
-    Shape { index, working: labels[index], segment, margin: max(from.margin, to.margin) }
+    Shape {
+      index,
+      working: labels[index],
+      segment,
+      bounds: Bounds.around(from, to),
+      margin: max(from.margin, to.margin),
+    }
   })
 }
 
@@ -118,7 +125,9 @@ fn Shape.gap(self, other: Shape, site: Site) -> Gap {
     other.segment.distance(@segment)
   }
 
-  gap_between(to_metres(distance), @margin, other.margin, site)
+  // Segments are never closer than their boxes. The search relies on that, whatever the rounding.
+  mapped = max(to_metres(distance), @bounds.distance(other.bounds))
+  gap_between(mapped, @margin, other.margin, site)
 }
 
 // ## Searching one crew's stretches
@@ -156,7 +165,7 @@ fn Tree.root(self) -> read Node { @nodes[@nodes.size - 1] }
 fn Tree.add_nodes(edit self, start: Size, end: Size) -> Size {
   first = copy @shapes[start]
   var node = Node {
-    bounds: first.segment.bounds(),
+    bounds: first.bounds,
     widest_margin: first.margin,
     lowest_index: first.index,
     working: first.working,
@@ -164,14 +173,14 @@ fn Tree.add_nodes(edit self, start: Size, end: Size) -> Size {
   }
 
   for shape in @shapes[start + 1..end] {
-    node.bounds = node.bounds.union(shape.segment.bounds())
+    node.bounds = node.bounds.union(shape.bounds)
     node.widest_margin = max(node.widest_margin, shape.margin)
     node.lowest_index = min(node.lowest_index, shape.index)
     if shape.working != first.working { node.working = none }
   }
 
   if end - start > 1 {
-    axis = (node.bounds.high - node.bounds.low).dominant_axis()
+    axis = node.bounds.widths().dominant_axis()
     @shapes[start..end].sort_by(shape => (shape.segment.start + shape.segment.end).component(axis))
     middle = start + (end - start) / 2
 
@@ -183,9 +192,9 @@ fn Tree.add_nodes(edit self, start: Size, end: Size) -> Size {
   @nodes.size - 1
 }
 
-// No shape below the node matches better than this. A micrometre is allowed for rounding.
+// No shape below the node matches better than this.
 fn Node.best_case(self, query: Shape, site: Site) -> Match {
-  distance = to_metres(@bounds.distance(query.segment.bounds()) - 1e-6)
+  distance = @bounds.distance(query.bounds)
   Match {
     rank: gap_between(distance, query.margin, @widest_margin, site).rank(),
     index: @lowest_index,

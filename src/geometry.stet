@@ -1,22 +1,9 @@
-// Distances between straight segments, and between the boxes around them.
+// Distances between straight segments.
 import vectors { Vec3 }
 
 pub type Vector = Vec3<F64>
 
 pub data Segment { start: Vector, end: Vector }
-
-// Its sides are parallel to the axes.
-pub data Bounds { low: Vector, high: Vector }
-
-pub fn Segment.bounds(self) -> Bounds { Bounds { low: @start.min(@end), high: @start.max(@end) } }
-
-pub fn Bounds.union(self, other: Bounds) -> Bounds {
-  Bounds { low: @low.min(other.low), high: @high.max(other.high) }
-}
-
-pub fn Bounds.distance(self, other: Bounds) -> F64 {
-  (@low - other.high).max(other.low - @high).max(Vector.zero()).length()
-}
 
 // The nearest points are at an end of one segment, or else where their two lines pass closest.
 pub fn Segment.distance(self, other: Segment) -> F64 {

@@ -25,5 +25,4 @@ test "a distance matches a search of points along both segments" (a: [Small; 6],
 
   // No point of a segment is more than 0.052 from one of those.
   expect nearest - 0.104 <= first.distance(second) <= nearest + 1e-9
-  expect first.bounds().distance(second.bounds()) <= first.distance(second) + 1e-9
 }

@@ -1,0 +1,88 @@
+// Boxes around stretches. They're in whole centimetres, so that no rounding can make a search skip
+// a box that has something close in it.
+import vectors
+import ./geometry { Vector }
+import ./measurement { Metres }
+import ./mine_map { Place }
+
+// Along any axis, boxes count as no more centimetres apart than this, so that squares fit in an
+// Int.
+const max_gap = 1_000_000_000
+
+data Span { low: Metres, high: Metres }
+
+fn Span.around(a: Metres, b: Metres) -> Span { Span { low: min(a, b), high: max(a, b) } }
+
+fn Span.union(self, other: Span) -> Span {
+  Span { low: min(@low, other.low), high: max(@high, other.high) }
+}
+
+fn Span.width(self) -> F64 { F64(@high) - F64(@low) }
+
+spec fn Span.contains(self, other: Span) -> Bool { @low <= other.low and other.high <= @high }
+
+fn Span.squared_gap(self, other: Span) -> Int {
+  claim 0 <= result <= max_gap * max_gap
+
+  above = i128(@low.units) - i128(other.high.units)
+  below = i128(other.low.units) - i128(@high.units)
+  gap = Int(max(above, below).clamp(0, max_gap))
+  gap * gap
+}
+
+// Its sides are parallel to the axes.
+pub type Bounds { east: Span, north: Span, up: Span }
+
+pub fn Bounds.around(a: Place, b: Place) -> Bounds {
+  Bounds {
+    east: Span.around(a.east, b.east),
+    north: Span.around(a.north, b.north),
+    up: Span.around(a.up, b.up),
+  }
+}
+
+pub fn Bounds.widths(self) -> Vector { vectors.vec3(@east.width(), @north.width(), @up.width()) }
+
+pub spec fn Bounds.contains(self, other: Bounds) -> Bool {
+  @east.contains(other.east) and @north.contains(other.north) and @up.contains(other.up)
+}
+
+pub fn Bounds.union(self, other: Bounds) -> Bounds {
+  Bounds {
+    east: @east.union(other.east),
+    north: @north.union(other.north),
+    up: @up.union(other.up),
+  }
+}
+
+// To the nearest centimetre, nothing in one box is closer than this to anything in the other.
+pub fn Bounds.distance(self, other: Bounds) -> Metres {
+  Metres.units(rounded_root(@squared_distance(other)))
+}
+
+pub proof fn larger_is_no_further(outer: Bounds, inner: Bounds, other: Bounds) {
+  require outer.contains(inner)
+  claim outer.distance(other) <= inner.distance(other)
+
+  prove outer.east.squared_gap(other.east) <= inner.east.squared_gap(other.east)
+  prove outer.north.squared_gap(other.north) <= inner.north.squared_gap(other.north)
+  prove outer.up.squared_gap(other.up) <= inner.up.squared_gap(other.up)
+
+  roots_are_in_order(outer.squared_distance(other), inner.squared_distance(other))
+}
+
+fn Bounds.squared_distance(self, other: Bounds) -> Int {
+  @east.squared_gap(other.east) + @north.squared_gap(other.north) + @up.squared_gap(other.up)
+}
+
+fn rounded_root(square: Int) -> Int {
+  root = square.isqrt()
+  if square - root * root > root { root + 1 } else { root }
+}
+
+proof fn roots_are_in_order(a: Int, b: Int) {
+  require 0 <= a <= b <= Int.max_value()
+  claim rounded_root(a) <= rounded_root(b)
+
+  prove a.isqrt() <= b.isqrt()
+}
