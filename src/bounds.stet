@@ -60,6 +60,8 @@ pub fn Bounds.distance(self, other: Bounds) -> Metres {
   Metres.units(rounded_root(@squared_distance(other)))
 }
 
+pub proof fn distance_is_mutual(a: Bounds, b: Bounds) { claim a.distance(b) == b.distance(a) }
+
 pub proof fn larger_is_no_further(outer: Bounds, inner: Bounds, other: Bounds) {
   require outer.contains(inner)
   claim outer.distance(other) <= inner.distance(other)

@@ -186,6 +186,10 @@ fn place_at(position: Vector, margin: F64) -> Place {
 }
 
 // Rounds to the nearest centimetre. `Metres.from_float` took a quarter of the time to draw a map.
+pub fn checked_metres(distance: F64) -> Metres? {
+  Metres.units(try (distance * 100.0).round_half_even().to_int())
+}
+
 pub fn to_metres(distance: F64) -> Metres {
-  Metres.units((distance * 100.0).round_half_even().to_int() else panic("a distance is finite"))
+  checked_metres(distance) else panic("a distance is finite")
 }
