@@ -4,49 +4,99 @@
 // stretches of one crew that join up at their markers.
 import graph
 import ./gaps { Gap, Level, Outline }
-import ./measurement { Marker, Name }
+import ./measurement { Marker, Measurement, Name }
 import ./mine_map { MineMap }
-import ./search { Shape, Tree }
+import ./search { is_among, Shape, Tree }
 import ./site { Site }
 
 pub data Stretch { crew: Name, from: Marker, to: Marker }
 pub Stretch is Ordered
 
+pub fn Stretch.of(measured: Measurement) -> Stretch {
+  Measurement { crew, from, to, .. } = measured
+  if from < to { Stretch { crew, from, to } } else { Stretch { crew, from: to, to: from } }
+}
+
+// Returns none if it's unlocated.
+fn Stretch.outline(self, map: MineMap) -> Outline? {
+  Outline.between(try try map.markers.get(@from), try try map.markers.get(@to))
+}
+
+// What two stretches rate, going by their places and margins on the map.
+pub spec fn level_between(a: Stretch, b: Stretch, map: MineMap, site: Site) -> Level {
+  first = a.outline(map) else return :far
+  second = b.outline(map) else return :far
+  if a < b { first.level(second, site) } else { second.level(first, site) }
+}
+
 // `first` and `second` are indexes of stretches, and `first` is the lower.
 pub data Approach { first: Size, second: Size, gap: Gap }
 pub data Approaches { stretches: List<Stretch>, found: List<Approach> }
 
+// Whether one of `a` and `b` is this stretch, and the other is that crew's.
+pub spec fn pairs(a: Stretch, b: Stretch, stretch: Stretch, crew: Name) -> Bool {
+  (a == stretch and b.crew == crew) or (b == stretch and a.crew == crew)
+}
+
+// Whether an approach that's at least this urgent pairs the stretch with one of that crew's.
+pub spec fn reports(
+  found: [Approach],
+  stretches: [Stretch],
+  stretch: Stretch,
+  crew: Name,
+  level: Level,
+) -> Bool {
+  level is :far or any approach in found {
+    approach.gap.level.is_as_urgent_as(level)
+      and approach.first < stretches.size
+      and approach.second < stretches.size
+      and pairs(stretches[approach.first], stretches[approach.second], stretch, crew)
+  }
+}
+
 // Pairs each stretch with the most urgent one that each crew has in another working, unless it's
 // far. Listing all the close pairs would bury a crew in lines that say the same thing.
 pub fn find(map: MineMap, site: Site) -> Approaches {
-  stretches = located_stretches(map)
-  shapes = shapes_of(stretches, map)
-  trees = shapes.chunks_by(shape => stretches[shape.index].crew[..]).map(crews => Tree(crews))
-
-  var found = List<Approach>(), paired = Set<(Int, Int)>()
-  for shape in shapes {
-    for tree in trees {
-      other = tree.most_urgent(shape, site) else continue
-      (first, second) = (min(shape.index, other), max(shape.index, other))
-      if paired.add((first, second)) {
-        found.push(Approach { first, second, gap: shape.gap(shapes[other], site) })
+  // **Warnings.** No stretch that's in range of another crew's is missed.
+  claim every own in map.legs {
+    every other in map.legs {
+      (a, b) = (Stretch.of(own.measurement), Stretch.of(other.measurement))
+      if a.crew != b.crew and own.status is not :unlocated and other.status is not :unlocated {
+        reports(result.found, result.stretches, a, b.crew, level_between(a, b, map, site))
       }
     }
   }
 
+  // And what's reported has the level that its own two stretches rate.
+  claim every approach in result.found {
+    result.stretches.get(approach.first) is some(a)
+      and result.stretches.get(approach.second) is some(b)
+      and approach.gap.level == level_between(a, b, map, site)
+      and approach.gap.level is not :far
+  }
+
+  stretches = located_stretches(map)
+  shapes = shapes_of(stretches, map)
+  prove every i, a in stretches {
+    every j, b in stretches {
+      shapes[i].level(shapes[j], site) == level_between(a, b, map, site)
+    }
+  }
+
+  found = pair_up(stretches, shapes, site)
   Approaches { stretches, found }
 }
 
 // A measurement that was set aside counts too, since its tunnel is no less real.
 fn located_stretches(map: MineMap) -> List<Stretch> {
+  claim every leg in map.legs {
+    leg.status is :unlocated or result.has(Stretch.of(leg.measurement))
+  }
+
+  claim result.strictly_sorted((a, b) => a < b)
+
   var stretches = map.legs.filter_map(leg => {
-    if leg.status is :unlocated { return none }
-    measured = leg.measurement
-    Stretch {
-      crew: measured.crew,
-      from: min(measured.from, measured.to),
-      to: max(measured.from, measured.to),
-    }
+    if leg.status is :unlocated { none } else { Stretch.of(leg.measurement) }
   })
 
   stretches.sort()
@@ -54,18 +104,156 @@ fn located_stretches(map: MineMap) -> List<Stretch> {
   stretches
 }
 
+// Each stretch has a shape, and no working spans two crews.
+spec fn are_shapes_of(shapes: [Shape], stretches: [Stretch]) -> Bool {
+  shapes.size == stretches.size and every index, shape in shapes {
+    shape.index == index
+      and shape.working < stretches.size
+      and stretches[shape.working].crew == stretches[index].crew
+  }
+}
+
 fn shapes_of(stretches: [Stretch], map: MineMap) -> List<Shape> {
+  claim are_shapes_of(result, stretches)
+  claim every index, shape in result {
+    stretches[index].outline(map) is some(outline) and identical(shape.outline, outline)
+  }
+
+  workings = workings_of(stretches)
+  List.filled_by(stretches.size, index => {
+    outline = stretches[index].outline(map) else panic("the stretch is located")
+    Shape { index, working: workings[index], outline }
+  })
+}
+
+// Labels each stretch with the index of the first one in its working.
+fn workings_of(stretches: [Stretch]) -> List<Size> {
+  claim result.size == stretches.size
+  claim every index, first in result {
+    first < stretches.size and stretches[first].crew == stretches[index].crew
+  }
+
   var workings = graph.UnionFind.new(), first_users = Map<(Name, Marker), Size>()
   for index, stretch in stretches {
+    invariant keeps_crews_apart(workings, first_users, stretches)
+
     for marker in [stretch.from, stretch.to] {
+      invariant keeps_crews_apart(workings, first_users, stretches)
+
       _ = workings.union(index, first_users.get_or_insert((stretch.crew, marker), index))
     }
   }
 
-  labels = workings.labels(stretches.size)
-  List.filled_by(stretches.size, index => {
-    from = map.markers[stretches[index].from] else panic("the stretch is located")
-    to = map.markers[stretches[index].to] else panic("the stretch is located")
-    Shape { index, working: labels[index], outline: Outline.between(from, to) }
-  })
+  workings.labels(stretches.size)
+}
+
+spec fn keeps_crews_apart(
+  workings: graph.UnionFind,
+  first_users: Map<(Name, Marker), Size>,
+  stretches: [Stretch],
+) -> Bool {
+  (every key, user in first_users { user < stretches.size and stretches[user].crew == key.0 })
+    and every index, stretch in stretches {
+      first = workings.smallest_in_set(index)
+      0 <= first < stretches.size and stretches[first].crew == stretch.crew
+    }
+}
+
+// ## Pairing
+
+// The tree has just the shapes of that crew's stretches.
+spec fn is_tree_of(tree: Tree, crew: Name, stretches: [Stretch], shapes: [Shape]) -> Bool {
+  every shape: Shape {
+    tree.has(shape) == (is_among(shape, shapes) and stretches.get(shape.index)?.crew == crew)
+  }
+}
+
+fn trees_by_crew(stretches: [Stretch], shapes: [Shape]) -> List<(Name, Tree)> {
+  proved require are_shapes_of(shapes, stretches)
+  claim every (crew, tree) in result { is_tree_of(tree, crew, stretches, shapes) }
+  claim every stretch in stretches {
+    any (crew, _) in result { crew == stretch.crew }
+  }
+
+  var crews = stretches.map(stretch => copy stretch.crew)
+  crews.dedup()
+  crews.map(crew => (copy crew, Tree(shapes.filter(shape => stretches[shape.index].crew == crew))))
+}
+
+spec fn are_real(found: [Approach], shapes: [Shape], site: Site) -> Bool {
+  every approach in found {
+    approach.first < shapes.size
+      and approach.second < shapes.size
+      and approach.gap.level == shapes[approach.first].level(shapes[approach.second], site)
+      and approach.gap.level is not :far
+  }
+}
+
+// Collects approaches, and has each pair of stretches once.
+type Pairing { found: List<Approach> = [], paired: Set<(Int, Int)> = Set() }
+  claim every pair in @paired {
+    any it in @found { it.first == pair.0 and it.second == pair.1 }
+  }
+
+fn Pairing.add(edit self, own: Size, other: Size, shapes: [Shape], site: Site) {
+  claim (old @found).is_prefix_of(@found)
+  claim any it in @found { it.first == min(own, other) and it.second == max(own, other) }
+  claim if are_real(old @found, shapes, site)
+      and own < shapes.size
+      and other < shapes.size
+      and shapes[min(own, other)].level(shapes[max(own, other)], site) is not :far {
+    are_real(@found, shapes, site)
+  }
+
+  (first, second) = (min(own, other), max(own, other))
+  if @paired.add((first, second)) {
+    @found.push(Approach { first, second, gap: shapes[first].gap(shapes[second], site) })
+  }
+}
+
+// All that the stretch at `own` rates with any stretch of that crew is reported.
+spec fn is_settled(
+  found: [Approach],
+  own: Int,
+  crew: Name,
+  stretches: [Stretch],
+  shapes: [Shape],
+  site: Site,
+) -> Bool {
+  0 <= own < stretches.size and shapes.size == stretches.size and every index, other in stretches {
+    if other.crew == crew and stretches[own].crew != crew {
+      reports(found, stretches, stretches[own], crew, shapes[own].level(shapes[index], site))
+    }
+  }
+}
+
+fn pair_up(stretches: [Stretch], shapes: [Shape], site: Site) -> List<Approach> {
+  proved require are_shapes_of(shapes, stretches)
+  claim are_real(result, shapes, site)
+  claim every own in 0..stretches.size {
+    every other in stretches { is_settled(result, own, other.crew, stretches, shapes, site) }
+  }
+
+  trees = trees_by_crew(stretches, shapes)
+  var pairing = Pairing {}
+  for own, shape in shapes {
+    invariant are_real(pairing.found, shapes, site)
+    invariant every earlier in 0..own {
+      every (crew, _) in trees {
+        is_settled(pairing.found, earlier, crew, stretches, shapes, site)
+      }
+    }
+
+    spec before = pairing.found
+    for done, (_, tree) in trees {
+      invariant are_real(pairing.found, shapes, site) and before.is_prefix_of(pairing.found)
+      invariant every (crew, _) in trees[..done] {
+        is_settled(pairing.found, own, crew, stretches, shapes, site)
+      }
+
+      if tree.most_urgent(shape, site) is some(other) { pairing.add(own, other, shapes, site) }
+    }
+  }
+
+  pairing.found
 }
