@@ -1,6 +1,7 @@
 // Puts a map into the lines that handhelds are sent. README.md describes them.
-import ./approaches { Stretch }
-import ./measurement { Measurement, Name }
+import ./approaches { Approach, Approaches, level_between, pairs, Stretch }
+import ./gaps { Level }
+import ./measurement { Marker, Measurement, Name }
 import ./mine_map { MineMap, Place, Status }
 import ./site { Site }
 
@@ -14,11 +15,50 @@ pub fn Audience.includes(self, crew: Str) -> Bool {
 }
 
 // A line is a subject and then a detail. An approach is one fact for both crews, so they can't be
-// told different things. A subject always has the same audience, since it names the crews.
+// told different things.
 pub data Fact { detail: Text, audience: Audience = :everyone }
+
+// A subject can only ever have one audience, since an approach's names its crews.
+pub spec fn Audience.fits(self, subject: [u8]) -> Bool {
+  is_public = subject.starts_with("MARKER ") or subject.starts_with("LEG ")
+  words = subject.parts(' ')
+  match self {
+    :everyone => is_public
+    :crews(first, second) =>
+      not is_public and words.size == 7 and words[1] == first.bytes and words[4] == second.bytes
+  }
+}
+
+pub spec fn are_addressed(facts: Map<Text, Fact>) -> Bool {
+  every subject, fact in facts { fact.audience.fits(subject) }
+}
+
+// Whether a fact for both crews, and at least this urgent, pairs the stretch with that crew's.
+spec fn tells_both(facts: Map<Text, Fact>, stretch: Stretch, crew: Name, level: Level) -> Bool {
+  level is :far or any subject, fact in facts {
+    fact.audience.includes(stretch.crew) and fact.audience.includes(crew) and any pair: Pair {
+      pair.level.is_as_urgent_as(level)
+        and pairs(pair.first, pair.second, stretch, crew)
+        and subject.bytes == pair.spelling()
+    }
+  }
+}
 
 // Returns the facts by subject, with the most urgent first.
 pub fn about(site: Site, measurements: [Measurement]) -> Map<Text, Fact> {
+  // **Warnings.** If the map has a measured stretch in range of another crew's, one line tells
+  // both.
+  claim if mine_map.draw(site.entrances, measurements) returns map {
+    every own in measurements {
+      every other in measurements {
+        (a, b) = (Stretch.of(own), Stretch.of(other))
+        a.crew == b.crew or tells_both(result, a, b.crew, level_between(a, b, map, site))
+      }
+    }
+  }
+
+  claim are_addressed(result)
+
   describe(mine_map.draw(site.entrances, measurements), site)
 }
 
@@ -33,38 +73,117 @@ pub proof fn order_is_ignored(site: Site, a: [Measurement], b: [Measurement]) {
 }
 
 fn describe(map: MineMap, site: Site) -> Map<Text, Fact> {
+  claim are_addressed(result)
+  claim every own in map.legs {
+    every other in map.legs {
+      (a, b) = (Stretch.of(own.measurement), Stretch.of(other.measurement))
+      if a.crew != b.crew and own.status is not :unlocated and other.status is not :unlocated {
+        tells_both(result, a, b.crew, level_between(a, b, map, site))
+      }
+    }
+  }
+
   close = approaches.find(map, site)
+  var facts = about_approaches(close)
+  add_map(edit facts, map)
+  prove every approach in close.found { states(facts, approach, close.stretches) }
+  facts
+}
+
+// ## Approaches
+
+// What the subject of a WARNING or a NEARBY says.
+data Pair { level: Level, first: Stretch, second: Stretch }
+
+spec fn Pair.spelling(self) -> [u8] {
+  kind = if @level is :warning { "WARNING" } else { "NEARBY" }
+  (a, b) = (@first, @second)
+  "{kind} {a.crew} {a.from} {a.to} {b.crew} {b.from} {b.to}"
+}
+
+fn Pair.subject(self) -> Text {
+  claim result.bytes == @spelling()
+  claim @audience().fits(result)
+
+  kind = match @level {
+    :warning => "WARNING"
+    :nearby => "NEARBY"
+    :far => panic("an approach is never far")
+  }
+
+  proof has_no_spaces(@first)
+  proof has_no_spaces(@second)
+  "{kind} {stretch_text(@first)} {stretch_text(@second)}"
+}
+
+fn Pair.audience(self) -> Audience { :crews(@first.crew, @second.crew) }
+
+fn stretch_text(stretch: Stretch) -> Text { "{stretch.crew} {stretch.from} {stretch.to}" }
+
+proof fn has_no_spaces(stretch: Stretch) {
+  claim not stretch.crew.has(' '), not stretch.from.has(' '), not stretch.to.has(' ')
+}
+
+spec fn states(facts: Map<Text, Fact>, approach: Approach, stretches: [Stretch]) -> Bool {
+  first = stretches.get(approach.first) else return false
+  second = stretches.get(approach.second) else return false
+  pair = Pair { level: approach.gap.level, first, second }
+  any subject, fact in facts {
+    subject.bytes == pair.spelling() and fact.audience == pair.audience()
+  }
+}
+
+// Every subject is still there, for the same audience.
+spec fn keeps(before: Map<Text, Fact>, after: Map<Text, Fact>) -> Bool {
+  every subject, fact in before {
+    after.get(subject) is some(kept) and kept.audience == fact.audience
+  }
+}
+
+fn add(edit facts: Map<Text, Fact>, take subject: Text, take fact: Fact) {
+  proved require are_addressed(facts) and fact.audience.fits(subject)
+  claim are_addressed(facts) and keeps(old facts, facts)
+  claim facts.get(old subject) == old fact
+
+  facts[subject] = fact
+}
+
+fn about_approaches(close: Approaches) -> Map<Text, Fact> {
+  claim are_addressed(result)
+  claim every approach in close.found { states(result, approach, close.stretches) }
 
   var facts = Map<Text, Fact>()
-  for approach in close.found.sorted_by(it => it.gap.rank()) {
-    (first, second) = (close.stretches[approach.first], close.stretches[approach.second])
-    kind = match approach.gap.level {
-      :warning => "WARNING"
-      :nearby => "NEARBY"
-      :far => panic("an approach is never far")
-    }
+  by_urgency = close.found.sorted_by(it => it.gap.rank())
+  for done, Approach { first, second, gap } in by_urgency {
+    invariant are_addressed(facts)
+    invariant every earlier in by_urgency[..done] { states(facts, earlier, close.stretches) }
 
-    facts["{kind} {stretch_text(first)} {stretch_text(second)}"] = Fact {
-      detail: "{approach.gap.least} {approach.gap.mapped}",
-      audience: :crews(first.crew, second.crew),
-    }
-  }
-
-  for marker, place in map.markers {
-    facts["MARKER {marker}"] = Fact { detail: place_text(place) }
-  }
-
-  for leg in map.legs {
-    Measurement { crew, from, to, length, bearing, slope } = leg.measurement
-    facts["LEG {crew} {from} {to} {length} {bearing} {slope}"] = Fact {
-      detail: status_text(leg.status),
-    }
+    pair = Pair { level: gap.level, first: close.stretches[first], second: close.stretches[second] }
+    add(edit facts, pair.subject(), Fact {
+      detail: "{gap.least} {gap.mapped}",
+      audience: pair.audience(),
+    })
   }
 
   facts
 }
 
-fn stretch_text(stretch: Stretch) -> Text { "{stretch.crew} {stretch.from} {stretch.to}" }
+// ## Markers and legs
+
+fn add_map(edit facts: Map<Text, Fact>, map: MineMap) {
+  proved require are_addressed(facts)
+  claim are_addressed(facts) and keeps(old facts, facts)
+
+  for marker, place in map.markers {
+    add(edit facts, "MARKER {marker}", Fact { detail: place_text(place) })
+  }
+
+  for leg in map.legs {
+    Measurement { crew, from, to, length, bearing, slope } = leg.measurement
+    subject = "LEG {crew} {from} {to} {length} {bearing} {slope}"
+    add(edit facts, subject, Fact { detail: status_text(leg.status) })
+  }
+}
 
 fn place_text(place: Place?) -> Text {
   Place { east, north, up, margin } = place else return "unlocated"
