@@ -1,5 +1,8 @@
 // Remembers when each fact last changed, so that a handheld is sent only what it has missed.
-import ./facts { Audience, Fact }
+import ./facts { are_addressed, Audience, Fact }
+import ./measurement { Name }
+
+part catching_up
 
 // `detail` is none once the subject is gone. `version` is the feed's when that last changed.
 data Entry { detail: Text?, audience: Audience, version: Size }
@@ -7,23 +10,29 @@ data Entry { detail: Text?, audience: Audience, version: Size }
 // Gone subjects are forgotten once they outnumber the rest by this many.
 const usual_slack = 10_000
 
+// Tells this run's versions from those of another run of the server.
+pub type RunId = Text where not it.has(':')
+
 pub type Feed {
-  run_id: Text,  // Tells this run's versions from those of another run of the server.
+  run_id: RunId,
   pub readonly version: Size = 0,
   oldest_version: Size = 0,  // A handheld that's further behind has to start again.
   entries: Map<Text, Entry> = Map(),
 }
+  claim @oldest_version <= @version
+  claim every subject, entry in @entries { entry.audience.fits(subject) }
 
-spec fn Feed.fact(self, subject: Text) -> Fact? {
+pub spec fn Feed.fact(self, subject: Text) -> Fact? {
   entry = try @entries.get(subject)
   Fact { detail: try entry.detail, audience: entry.audience }
 }
 
-pub fn Feed.new(run_id: Str) -> Feed { Feed { run_id } }
+pub fn Feed.new(run_id: RunId) -> Feed { Feed { run_id } }
 
 // Returns the feed's next version, in which just these facts hold.
 pub fn Feed.next(self, facts: Map<Text, Fact>, slack: Size = usual_slack) -> Feed {
-  claim result.version == @version + 1
+  proved require are_addressed(facts)
+  claim result.version == @version + 1 and result.run_id == @run_id
   claim every subject: Text { result.fact(subject) == facts.get(subject) }
 
   // **Catching up.** Whatever differs is marked as new, or else every handheld has to start again.
@@ -38,6 +47,8 @@ pub fn Feed.next(self, facts: Map<Text, Fact>, slack: Size = usual_slack) -> Fee
       result.entries.get(subject) is some(entry)
         and (entry.version == known.version or entry.version == result.version)
     })
+
+  claim result.follows(self)
 
   version = @version + 1
   entries = @entries_for(facts, version)
@@ -134,10 +145,23 @@ fn Entry.is_news(self, crew: Str, since: Size?) -> Bool {
   is_new and @audience.includes(crew)
 }
 
+// The entries that a handheld is sent, a line for each.
+spec fn Feed.news(self, crew: Str, since: Size?) -> [MapEntry<Text, Entry>] {
+  @entries.entry_list().filter(it => it.value.is_news(crew, since))
+}
+
+pub spec fn Feed.news_count(self, crew: Str, since: Size?) -> Int { @news(crew, since).size }
+
+pub spec fn Feed.news_lines(self, crew: Str, since: Size?) -> [u8] {
+  @news(crew, since).flat_map(it => "{it.key} {it.value.detail else "gone"}\n".bytes)
+}
+
 // The size of what `write_news` writes.
 pub data Extent { lines: Size = 0, bytes: Size = 0 }
 
 pub fn Feed.measure_news(self, crew: Str, since: Size?) -> Extent {
+  claim result.lines == @news_count(crew, since)
+
   var extent = Extent {}
   for subject, entry in @entries {
     if not entry.is_news(crew, since) { continue }
@@ -149,6 +173,8 @@ pub fn Feed.measure_news(self, crew: Str, since: Size?) -> Extent {
 }
 
 pub fn Feed.write_news(self, crew: Str, since: Size?, edit out: Text) {
+  claim out.bytes == (old out).bytes + @news_lines(crew, since)
+
   for subject, entry in @entries {
     if entry.is_news(crew, since) { out.add("{subject} {entry.detail else "gone"}\n") }
   }

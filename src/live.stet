@@ -6,7 +6,7 @@ import codec
 import cores
 import tasks
 import ./facts
-import ./feed { Feed }
+import ./feed { Feed, RunId }
 import ./measurement { Measurement }
 import ./site { Site }
 import ./state { database }
@@ -52,7 +52,7 @@ pub HelperThread is Drafter {
 
 // Runs until it's canceled.
 pub fn keep_drawing(site: Site) {
-  run_id = codec.hex(Random.bytes(8))
+  run_id = RunId(codec.hex(Random.bytes(8)))
   while not tasks.is_canceled() {
     revision = database.state().revision
     if includes(revision) {
@@ -68,7 +68,7 @@ pub fn keep_drawing(site: Site) {
   }
 }
 
-fn redraw(site: Site, run_id: Str) {
+fn redraw(site: Site, run_id: RunId) {
   (revision, measurements) = database.state().snapshot()
   previous = Latest.get()?.feed else Frozen.of(Feed(run_id))
   :drawn(feed) = Drafter.draw(previous, site, measurements) else return
