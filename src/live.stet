@@ -9,7 +9,7 @@ import ./facts
 import ./feed { Feed, RunId }
 import ./measurement { Measurement }
 import ./site { Site }
-import ./state { database }
+import ./state { database, State }
 
 const retry_delay = 10s
 
@@ -38,6 +38,7 @@ pub fn includes(revision: Size) -> Bool {
 pub port Drafter {
   draw(previous: Frozen<Feed>, site: Site, measurements: [Measurement]) within forever
     -> drawn(Frozen<Feed>)
+    claim if result is :drawn(feed) { feed.follows(previous) }
 }
 
 pub data HelperThread {}
@@ -45,6 +46,10 @@ default Drafter = HelperThread {}
 
 pub HelperThread is Drafter {
   fn draw(self, previous: Frozen<Feed>, site: Site, measurements: [Measurement]) -> Drafter.draw {
+    claim if result is :drawn(drawn) and facts.about(site, measurements) returns expected {
+      every subject: Text { drawn.fact(subject) == expected.get(subject) }
+    }
+
     feed = cores.compute(() => Frozen.of(previous.next(facts.about(site, measurements))))
     :drawn(feed else return :canceled)
   }
@@ -69,6 +74,25 @@ pub fn keep_drawing(site: Site) {
 }
 
 fn redraw(site: Site, run_id: RunId) {
+  // **Freshness.** An edition has the revision of the very measurements that it's drawn from.
+  claim State.snapshot.calls.size <= 1
+  claim before Drafter.draw(_, its_site, given) {
+    identical(its_site, site) and last State.snapshot returned taken and given == taken.1
+  }
+
+  claim before Latest.publish(edition) {
+    last State.snapshot returned taken
+      and edition.revision == taken.0
+      and last Drafter.draw returned outcome
+      and outcome is :drawn(drawn)
+      and identical(edition.feed, drawn)
+  }
+
+  // Handhelds can catch up with it from the one that it replaces.
+  claim before Latest.publish(edition) {
+    last Latest.get returned latest and if latest is some(it) { edition.feed.follows(it.feed) }
+  }
+
   (revision, measurements) = database.state().snapshot()
   previous = Latest.get()?.feed else Frozen.of(Feed(run_id))
   :drawn(feed) = Drafter.draw(previous, site, measurements) else return

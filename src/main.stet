@@ -27,6 +27,9 @@ claim before state.State.upload(_, crew, _) inside talk.handle_connection {
 // Nothing else writes to the store.
 claim never uses saved_state.Database.change except [fix_entrances, talk.save]
 
+// Every map that handhelds see meets the claims of `redraw`.
+claim never uses live.Latest.publish except [live.redraw]
+
 data Options is cli.Cli {
   listen: net.Address,  // where handhelds connect
   site: cli.File,       // the JSON file of entrances and distances

@@ -126,4 +126,9 @@ pub fn State.upload(edit self, crew: Name, edits: [Edit]) -> Receipt {
   receipt
 }
 
-pub fn State.snapshot(self) -> (Size, List<Measurement>) { (@revision, @measurements.all().keys()) }
+pub fn State.snapshot(self) -> (Size, List<Measurement>) {
+  claim result.0 == @revision
+  claim every measured: Measurement { result.1.has(measured) == @has(measured) }
+
+  (@revision, @measurements.all().keys())
+}

@@ -6,7 +6,7 @@ import server/config
 import server/listener
 import server/rules
 import server/saved_state
-import ./live { Latest }
+import ./live { Edition, Latest }
 import ./measurement { Edit, Marker, Name }
 import ./protocol { LineCount, max_line_size }
 import ./rejection { Rejection }
@@ -132,11 +132,27 @@ fn wait_for_news(edit connection: listener.Connection, crew: Name, cursor: Str) 
 }
 
 fn sync(edit connection: listener.Connection, crew: Name, cursor: Str) {
+  // A map is judged against what was saved once the request had arrived.
+  claim before update_for(_, _, _, wanted) {
+    any saved_state.Database<State>.state(_) returned saved { wanted == saved.revision }
+  }
+
   revision = database.state().revision
   connection.flush()
   _ = live.published.wait_until(max_drawing_wait, () => live.includes(revision))
   reply = update_for(edit connection, crew, cursor, revision)
   connection.send(reply)
+}
+
+// The update that README.md describes, for a request that arrived at this revision.
+spec fn update_from(edition: Edition, crew: Name, cursor: Str, revision: Size) -> [u8] {
+  feed = edition.feed
+  since = feed.resume(crew, cursor)
+  "MAP {feed.cursor(crew)}".bytes
+    + (if since is none { " full" } else { " changes" }).bytes
+    + (if edition.revision < revision { " behind" } else { " current" }).bytes
+    + " {feed.news_count(crew, since)}\n".bytes
+    + feed.news_lines(crew, since)
 }
 
 // This lets go of the map before anything is sent, or each slow handheld could keep an old one
@@ -147,6 +163,14 @@ fn update_for(
   cursor: Str,
   revision: Size,
 ) -> Text {
+  // Its cursor, freshness and lines all come from one edition.
+  claim if succeeds {
+    last Latest.get returned latest and match latest {
+      some(shown) => result.bytes == update_from(shown, crew, cursor, revision)
+      none => result == "ERR busy\n"
+    }
+  }
+
   edition = Latest.get() else return refusal(:busy)
   since = edition.feed.resume(crew, cursor)
   extent = edition.feed.measure_news(crew, since)
