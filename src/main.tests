@@ -2,8 +2,8 @@
 import sim
 import tasks
 import server/scenarios {
-  checkpoint, close, power_loss, run_command, send_sigterm, set_disk_fault, start, write_bytes,
-  write_file, wait,
+  checkpoint, close, count_writes_containing, power_loss, run_command, send_sigterm, set_disk_fault,
+  start, write_bytes, write_file, wait,
 }
 import ./feed { Feed }
 import ./live { Drafter, HelperThread }
@@ -64,6 +64,33 @@ test "a line that isn't a command closes the connection, and the lines after it 
 
     sign_in("condor again")
     expect upload("condor again", [first_leg]) == "OK 1 0"
+  })
+}
+
+test "a token, or a near miss, is never logged or saved" {
+  with_server(() => {
+    since = checkpoint()
+    power_loss()
+    start([])
+    expect send("stranger", "HELLO condor-0123456789aX\n") == "ERR denied"
+    sign_in("condor")
+    expect upload("condor", [first_leg]) == "OK 1 0"
+    set_disk_fault(:full)
+    expect upload("condor", [second_leg]) == "ERR down"
+    set_disk_fault(:ok)
+    expect send("condor", "HELLO condor-0123456789ab\n") == "ERR unknown"
+
+    expect since.places_reached("can't save") == [:log] and count_writes_containing("condor/1") > 0
+    expect since.places_reached("0123456789a") == [] and count_writes_containing("0123456789a") == 0
+  })
+}
+
+test "a connection is closed after 5 idle minutes, or 30 s partway through a request" {
+  with_server(() => {
+    sign_in("condor")
+    (text, limit) = each(("", 5m), ("UPLOAD 2\n{first_leg}\n", 30s))
+    expect not write_bytes("condor", text, limit - 2s).is_closed()
+    expect write_bytes("condor", "", 4s).is_closed()
   })
 }
 
@@ -249,6 +276,22 @@ test "both crews get the same warning, and are told when it ends" {
       == "OK 1 1"
     expect sync("condor", condor.cursor).lines.has("{their_warning} gone")
     expect sync("llama", llama.cursor).lines.has("{their_warning} gone")
+  })
+}
+
+test "a crew that has left can't sign in or be tied to, but its tunnels still warn" {
+  with_server(() => {
+    for crew in ["condor", "llama"] { sign_in(crew) }
+    expect upload("condor", [from_adit, "ADD condor/8 llama/8 5 0 0"]) == "OK 2 0"
+    expect upload("llama", [from_rosario]) == "OK 1 0"
+    send_sigterm()
+    start(["CREWS=condor:condor-0123456789ab"])
+
+    expect send("llama again", "HELLO llama-0123456789ab\n") == "ERR denied"
+    sign_in("condor again")
+    expect upload("condor again", ["ADD condor/1 llama/1 10 90 0"]) == "ERR marker 1"
+    expect upload("condor again", ["DROP condor/8 llama/8 5 0 0"]) == "OK 0 1"
+    expect sync("condor again").lines[0] == "{their_warning} 3.68 10.00"
   })
 }
 
