@@ -8,6 +8,8 @@ import server/scenarios {
 import ./feed { Feed }
 import ./live { Drafter, HelperThread }
 import ./measurement { Measurement }
+import ./facts
+import ./samples
 
 with scenarios
 
@@ -324,6 +326,99 @@ test "crews that upload at once each see their own work, and end up with the sam
     expect sync("condor").lines == sync("llama").lines
     expect sync("condor").lines[0] == "{their_warning} 3.68 10.00"
   })
+}
+
+// ## Any sequence of uploads, syncs and power failures
+
+type Crew = condor | llama | puma
+
+// Between them, these make warnings, loops, blunders and unlocated legs come and go.
+table Reading | line: Str {
+  west        | "adit condor/1 40 90 0"
+  east        | "rosario llama/1 50 270 0"
+  short       | "rosario llama/2 30 270 0"
+  tie         | "condor/1 llama/1 10.5 90 0"
+  slip        | "adit condor/1 4 90 0"
+}
+
+type Action = add(Crew, Reading) | drop_oldest(Crew) | sync(Crew) | swap_handhelds | power_loss
+type Actions = List<Action> where it.size <= 12
+
+// It does what README.md tells a client to.
+type Handheld { cursor: Text = "", shown: Map<Text, Text> = Map() }
+
+fn Handheld.catch_up(edit self, crew: Crew) {
+  update = sync(crew.name, @cursor)
+  if update.kind == "full current" {
+    @shown.clear()
+  } else {
+    expect update.kind == "changes current"
+  }
+
+  for line in update.lines {
+    words = line.words().list()
+    size = if words[0] == "MARKER" { 2 } else { 7 }
+    (subject, detail) = (words[..size].join(" "), words[size..].join(" "))
+    if detail == "gone" { @shown.swap_remove(subject) } else { @shown[subject] = detail }
+  }
+
+  @cursor = update.cursor
+}
+
+// Draws the map afresh, and keeps the approaches that name the crew.
+fn expected_view(saved: [(Crew, Reading)], crew: Crew) -> Map<Text, Text> {
+  lines = saved.map(((owner, reading)) => "{owner.name} {reading.line}")
+  var view = Map<Text, Text>()
+  for subject, fact in facts.about(samples.site(), samples.measurements(lines.map(it => it[..]))) {
+    words = subject.words().list()
+    if words[0] == "MARKER" or words[0] == "LEG" or words.has(crew.name) {
+      view[subject] = fact.detail
+    }
+  }
+
+  view
+}
+
+fn play(actions: [Action]) {
+  var saved = List<(Crew, Reading)>(), handhelds = List.filled(3, Handheld {})
+  for crew in Crew.all { sign_in(crew.name) }
+  for action in actions {
+    match action {
+      :add(crew, reading) => {
+        reply = if saved.has((crew, reading)) { "OK 0 0" } else { "OK 1 0" }
+        saved.push_unique((crew, reading))
+        expect upload(crew.name, ["ADD {reading.line}"]) == reply
+      }
+      // The oldest may be another crew's, and this crew may have the same reading of its own.
+      :drop_oldest(crew) => if saved.first() is some((_, reading)) {
+        reply = if saved.has((crew, reading)) { "OK 0 1" } else { "OK 0 0" }
+        expect upload(crew.name, ["DROP {reading.line}"]) == reply
+        saved.retain(it => it != (crew, reading))
+      }
+      :sync(crew) => {
+        handhelds[Int(crew)].catch_up(crew)
+        expect handhelds[Int(crew)].shown == expected_view(saved, crew)
+      }
+      :swap_handhelds => handhelds.swap(0, 2)
+      :power_loss => {
+        power_loss()
+        start([])
+        for crew in Crew.all {
+          close(crew.name)
+          sign_in(crew.name)
+        }
+      }
+    }
+  }
+}
+
+test "each handheld catches up with a plain list of what was uploaded" (
+  first: Actions,
+  second: Actions,
+) {
+  warning: List<Action> = [:add(:condor, :west), :add(:llama, :east)]
+  syncs = Crew.all.map(crew => Action.sync(crew))
+  with_server(() => play(warning + syncs + first + syncs + second + syncs))
 }
 
 // ## Waiting for news
