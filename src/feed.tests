@@ -1,4 +1,10 @@
-type Subject = marker | leg | ours | theirs
+table Subject | words: Str {
+  marker      | "MARKER a/1"
+  leg         | "LEG a adit a/1 1.00 0.00 0.00"
+  ours        | "WARNING b adit b/1 a a/1 adit"
+  theirs      | "WARNING b adit b/1 c adit c/1"
+}
+
 type Step = set(Subject, Bool) | remove(Subject) | publish | sync
 
 fn fact(subject: Subject, detail: Str) -> Fact {
@@ -25,7 +31,7 @@ fn Handheld.sync(edit self, feed: Feed) {
   since = feed.resume("a", @cursor)
   if since is none { @shown.clear() }
   for line in news(feed, since).lines() {
-    [subject, detail] = line.words().list() else panic("these subjects are one word")
+    (subject, some(detail)) = line.cut_last(' ') else panic("a line has a detail")
     if detail == "gone" { @shown.swap_remove(subject) } else { @shown[subject] = detail }
   }
 
@@ -40,12 +46,12 @@ test "a handheld that catches up shows the latest facts for its crew" (
   var expected = Map<Text, Text>()
   for step in steps + [:publish, :sync] {
     match step {
-      :set(subject, detail) => facts[subject.name] = fact(subject, "{detail}")
-      :remove(subject) => _ = facts.swap_remove(subject.name)
+      :set(subject, detail) => facts[subject.words] = fact(subject, "{detail}")
+      :remove(subject) => _ = facts.swap_remove(subject.words)
       :publish => {
         feed = feed.next(facts, slack: if forgets { 0 } else { 9 })
         expected = Map.of_pairs(facts.map((subject, it) => (copy subject, copy it.detail)))
-        expected.swap_remove("theirs")
+        expected.swap_remove(Subject.theirs.words)
       }
       :sync => {
         handheld.sync(feed)
@@ -56,14 +62,14 @@ test "a handheld that catches up shows the latest facts for its crew" (
 }
 
 fn facts_of(pairs: [(Subject, Str)]) -> Map<Text, Fact> {
-  Map.of(pairs, ((subject, detail)) => (Text(subject.name), fact(subject, detail)))
+  Map.of(pairs, ((subject, detail)) => (Text(subject.words), fact(subject, detail)))
 }
 
 test "only what has changed is sent" {
   first = Feed("run").next(facts_of([(:marker, "1"), (:leg, "1"), (:ours, "1"), (:theirs, "1")]))
   second = first.next(facts_of([(:marker, "2"), (:leg, "1")]))
-  expect news(second, first.version) == "marker 2\nours gone\n"
-  expect news(second, none) == "marker 2\nleg 1\n"
+  expect news(second, first.version) == "MARKER a/1 2\n{Subject.ours.words} gone\n"
+  expect news(second, none) == "MARKER a/1 2\n{Subject.leg.words} 1\n"
   expect news(second.next(facts_of([(:marker, "2"), (:leg, "1")])), second.version) == ""
 }
 
