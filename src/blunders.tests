@@ -32,3 +32,24 @@ test "whatever the budget, the measurements that are kept agree, and reach every
 
   expect parts.labels(node_count).all(root => root == 0)
 }
+
+test "setting aside in bulk leaves a loop that closes well alone" {
+  measurements = samples.measurements([
+    "a adit a/1 10 0 0",
+    "a adit a/1 10.1 0 0",
+    "a adit a/2 10 0 0",
+    "a adit a/2 18 0 0",
+  ])
+  links = List.filled_by(4, i => {
+    Link {
+      from: 0,
+      to: 1 + i / 2,
+      offset: measurements[i].offset(),
+      variance: measurements[i].variance(),
+    }
+  })
+
+  fit = fit_without_blunders(3, links, measurements, budget: 0)
+  expect fit.checks[..2].count(it => it is none) == 0
+    and fit.checks[2..].count(it => it is none) == 1
+}

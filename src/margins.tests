@@ -28,6 +28,38 @@ test "two readings that disagree leave a doubt beyond them, which a third one se
   expect margin(settled, "a/3") < 1.5
 }
 
+// Whether the marker may be this far due north of the adit.
+fn allows(map: MineMap, marker: Marker, north: Int) -> Bool {
+  place = map.markers[marker] else panic("unlocated")
+  (place.position() - vectors.vec3(0.0, F64(north), 4200.0)).length() <= F64(place.margin)
+}
+
+test "if three readings all disagree, the margin allows for any of them being right" {
+  lengths = each([10, 13, 40], [10, 33, 40], [40, 10, 13], [10, 40, 13], [40, 10, 33])
+  map = map_of([
+    "a adit a/1 {lengths[0]} 0 0",
+    "b adit a/1 {lengths[1]} 0 0",
+    "c adit a/1 {lengths[2]} 0 0",
+  ])
+  expect map.legs.count(leg => leg.status is :used) == 1
+  expect lengths.all(length => allows(map, "a/1", length))
+}
+
+test "the doubts along a tunnel add up" {
+  map = map_of(["a adit a/1 10 0 0", "a adit a/1 18 0 0", "a a/1 a/2 10 0 0", "a a/1 a/2 18 0 0"])
+  expect allows(map, "a/2", 10 + 10) and allows(map, "a/2", 18 + 18)
+}
+
+test "a loop that's too long to tell two readings apart doesn't settle the doubt" {
+  map = map_of([
+    "a adit a/1 10 0 0",
+    "a adit a/1 18 0 0",
+    "a adit a/2 200 0 0",
+    "a a/2 a/1 186 180 0",
+  ])
+  expect allows(map, "a/1", 10) and allows(map, "a/1", 18)
+}
+
 fn marker_name(index: Int) -> Text {
   if index == 0 { "adit" } else { "a/{index}" }
 }
