@@ -138,8 +138,6 @@ fn workings_of(stretches: [Stretch]) -> List<Size> {
     invariant keeps_crews_apart(workings, first_users, stretches)
 
     for marker in [stretch.from, stretch.to] {
-      invariant keeps_crews_apart(workings, first_users, stretches)
-
       _ = workings.union(index, first_users.get_or_insert((stretch.crew, marker), index))
     }
   }

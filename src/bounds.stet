@@ -69,8 +69,6 @@ pub proof fn larger_is_no_further(outer: Bounds, inner: Bounds, other: Bounds) {
   prove outer.east.squared_gap(other.east) <= inner.east.squared_gap(other.east)
   prove outer.north.squared_gap(other.north) <= inner.north.squared_gap(other.north)
   prove outer.up.squared_gap(other.up) <= inner.up.squared_gap(other.up)
-
-  roots_are_in_order(outer.squared_distance(other), inner.squared_distance(other))
 }
 
 fn Bounds.squared_distance(self, other: Bounds) -> Int {
@@ -80,11 +78,4 @@ fn Bounds.squared_distance(self, other: Bounds) -> Int {
 fn rounded_root(square: Int) -> Int {
   root = square.isqrt()
   if square - root * root > root { root + 1 } else { root }
-}
-
-proof fn roots_are_in_order(a: Int, b: Int) {
-  require 0 <= a <= b <= Int.max_value()
-  claim rounded_root(a) <= rounded_root(b)
-
-  prove a.isqrt() <= b.isqrt()
 }

@@ -48,16 +48,12 @@ pub proof fn catches_up(earlier: Feed, latest: Feed, crew: Name, subject: Text) 
   }
 
   cursor_reads_back(earlier, latest, crew, crew)
-  sends_just_the_news(latest, crew, none, subject, earlier.view(crew, subject))
-  sends_just_the_news(latest, crew, earlier.version, subject, earlier.view(crew, subject))
 }
 
 // So does one that's told to start again, whatever it showed.
 pub proof fn starts_again(latest: Feed, crew: Name, subject: Text, shown: Text?) {
   claim latest.resume(crew, "") is none
   claim latest.applied(crew, none, subject, shown) == latest.view(crew, subject)
-
-  sends_just_the_news(latest, crew, none, subject, shown)
 }
 
 // A cursor is accepted just for its own crew and run, while the feed remembers that far.
@@ -68,18 +64,4 @@ pub proof fn cursor_reads_back(issuer: Feed, reader: Feed, issued_to: Name, crew
       and reader.oldest_version <= issuer.version <= reader.version
     reader.resume(crew, cursor) == if is_good { some(issuer.version) } else { none }
   }
-
-  number_reads_back(issuer.version, 0)
-  prove not crew.has(':') and not issued_to.has(':')
-}
-
-proof fn sends_just_the_news(feed: Feed, crew: Name, since: Size?, subject: Text, shown: Text?) {
-  claim feed.applied(crew, since, subject, shown)
-    == if feed.entries.get(subject) is some(entry) and entry.is_news(crew, since) {
-      entry.detail
-    } else if since is none {
-      none
-    } else {
-      shown
-    }
 }

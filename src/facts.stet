@@ -155,7 +155,6 @@ fn about_approaches(close: Approaches) -> Map<Text, Fact> {
   var facts = Map<Text, Fact>()
   by_urgency = close.found.sorted_by(it => it.gap.rank())
   for done, Approach { first, second, gap } in by_urgency {
-    invariant are_addressed(facts)
     invariant every earlier in by_urgency[..done] { states(facts, earlier, close.stretches) }
 
     pair = Pair { level: gap.level, first: close.stretches[first], second: close.stretches[second] }

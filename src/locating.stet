@@ -35,7 +35,6 @@ pub fn number_located_markers(
 
   var joins = Joins()
   for name, _ in entrances {
-    invariant every other, _ in entrances { _rest.has(other) or joins.is_located(other) }
     invariant every island: Set<Text> {
       if is_island(island, entrances, measurements) { joins.keeps_apart(island) }
     }

@@ -135,6 +135,7 @@ fn place_markers(
 
   var markers = Map<Marker, Place?>()
   for done, measured in measurements {
+    // The prover takes many seconds to find this by itself.
     invariant every earlier in measurements[..done] {
       markers.has(earlier.from) and markers.has(earlier.to)
     }

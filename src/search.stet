@@ -57,9 +57,7 @@ fn Summary.of(shapes: [Shape]) -> Summary {
     working: first.working,
   }
 
-  for done, shape in shapes {
-    invariant every earlier in shapes[..done] { summary.covers(earlier) }
-
+  for shape in shapes {
     summary.bounds = summary.bounds.union(shape.outline.bounds)
     summary.widest_margin = max(summary.widest_margin, shape.outline.margin)
     summary.lowest_index = min(summary.lowest_index, shape.index)

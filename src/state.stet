@@ -103,8 +103,6 @@ pub fn State.upload(edit self, crew: Name, edits: [Edit]) -> Receipt {
 
   var receipt = Receipt {}
   for change in edits {
-    invariant receipt.added + receipt.dropped > 0 or identical(@measurements, old @measurements)
-
     match change {
       :add(measurement) => if not @measurements.has(measurement) {
         @measurements.insert(measurement, Present {})
