@@ -46,8 +46,14 @@ test "if three readings all disagree, the margin allows for any of them being ri
 }
 
 test "the doubts along a tunnel add up" {
-  map = map_of(["a adit a/1 10 0 0", "a adit a/1 18 0 0", "a a/1 a/2 10 0 0", "a a/1 a/2 18 0 0"])
-  expect allows(map, "a/2", 10 + 10) and allows(map, "a/2", 18 + 18)
+  other = each(15..20)  // With some of these, both guesses err the same way.
+  map = map_of([
+    "a adit a/1 10 0 0",
+    "a adit a/1 {other} 0 0",
+    "a a/1 a/2 10 0 0",
+    "a a/1 a/2 {other} 0 0",
+  ])
+  expect allows(map, "a/2", 10 + 10) and allows(map, "a/2", other + other)
 }
 
 test "a loop that's too long to tell two readings apart doesn't settle the doubt" {

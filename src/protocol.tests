@@ -34,3 +34,6 @@ test "any readings are parsed exactly" (length: Length, bearing: Bearing, slope:
 
 expect parse_request("UPLOAD 1000") == :upload(1000)
 expect parse_request("UPLOAD 1001") is none
+expect parse_request("WAIT") is none
+expect parse_edit("condor", "MOVE adit condor/1 5 0 0") fails :bad
+expect parse_edit("condor", [0xff]) fails :bad
