@@ -9,24 +9,31 @@ import ./mine_map { Place }
 // Int.
 const max_gap = 1_000_000_000
 
-data Span { low: Metres, high: Metres }
+// No marker is nearly this far out, and the difference of two such numbers fits in an Int.
+const max_coordinate = 1 << 60
+type Centimetres = Int where -max_coordinate <= it <= max_coordinate
 
-fn Span.around(a: Metres, b: Metres) -> Span { Span { low: min(a, b), high: max(a, b) } }
+data Span { low: Centimetres, high: Centimetres }
+
+fn Span.around(a: Metres, b: Metres) -> Span {
+  Span {
+    low: min(a, b).units.clamp(-max_coordinate, max_coordinate),
+    high: max(a, b).units.clamp(-max_coordinate, max_coordinate),
+  }
+}
 
 fn Span.union(self, other: Span) -> Span {
   Span { low: min(@low, other.low), high: max(@high, other.high) }
 }
 
-fn Span.width(self) -> F64 { F64(@high) - F64(@low) }
+fn Span.width(self) -> F64 { F64(@high - @low) }
 
 spec fn Span.contains(self, other: Span) -> Bool { @low <= other.low and other.high <= @high }
 
 fn Span.squared_gap(self, other: Span) -> Int {
   claim 0 <= result <= max_gap * max_gap
 
-  above = i128(@low.units) - i128(other.high.units)
-  below = i128(other.low.units) - i128(@high.units)
-  gap = Int(max(above, below).clamp(0, max_gap))
+  gap = max(@low - other.high, other.low - @high).clamp(0, max_gap)
   gap * gap
 }
 
@@ -56,7 +63,7 @@ pub fn Bounds.union(self, other: Bounds) -> Bounds {
 }
 
 // To the nearest centimetre, nothing in one box is closer than this to anything in the other.
-pub fn Bounds.distance(self, other: Bounds) -> Metres {
+pub inline fn Bounds.distance(self, other: Bounds) -> Metres {
   Metres.units(rounded_root(@squared_distance(other)))
 }
 

@@ -90,11 +90,11 @@ pub type Tree { summary: Summary, below: Below }
     if @below.has(shape) { @summary.covers(shape) }
   }
 
-type Below = shape(Shape) | halves(Tree, Tree)
+type Below = shape(Frozen<Shape>) | halves(Tree, Tree)
 
 spec fn Below.has(self, shape: Shape) -> Bool {
   match self {
-    :shape(only) => identical(only, shape)
+    :shape(only) => identical(only.value, shape)
     :halves(left, right) => left.below.has(shape) or right.below.has(shape)
   }
 }
@@ -109,7 +109,7 @@ pub fn Tree.new(take shapes: List<Shape>) -> Tree {
   claim every shape: Shape { result.has(shape) == is_among(shape, old shapes) }
 
   summary = Summary.of(shapes)
-  if shapes.size == 1 { return Tree { summary, below: :shape(shapes[0]) } }
+  if shapes.size == 1 { return Tree { summary, below: :shape(Frozen.of(shapes[0])) } }
 
   (left, right) = split(shapes, summary.bounds)
 
