@@ -75,6 +75,11 @@ fn receive_upload(
   // No upload is saved in part.
   claim before save(_, edits) { edits.size == count and save never called }
 
+  // Only `save` can confirm it.
+  claim before listener.Connection.send(_, sent) {
+    sent.starts_with("ERR") or any save(_, _) returned reply { sent == reply.bytes }
+  }
+
   // Read all of it before judging any, so that a refusal leaves the connection at the next request.
   var lines = List<List<u8>>()
   for _ in 0..count { lines.push(connection.read_line(max_line_size)) }
