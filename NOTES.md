@@ -5,6 +5,8 @@
 - **Which measurement is wrong, when one loop doesn't close?** Often nobody can tell. The likeliest is set aside, and the markers that depend on that guess get a wider margin until the crews measure again. That can raise needless warnings, and one tie to a misnamed marker far away can raise them across the mine until it's dropped. We chose that over missing a real one.
 - **How good are the instruments?** We assume a standard error of 5 cm for the tape and 1° for the compass and the slope gauge, with no steady bias. A surveyor should confirm that.
 - **Should a crew be warned about its own tunnels?** It is if they're separate workings, which its own measurements don't join. It isn't within one working, where every stretch is next to another.
+- **Should a reading that one crew copies from another count twice?** It does, since it looks like a second survey that agrees. That narrows the leg's margin by up to 30% for no good reason, and can outvote a correct reading.
+- **Does rule 7 protect a crew's markers too?** We take it to cover only the saved measurements. Another crew's measurements can still move those markers, or get a leg set aside.
 
 ## Rules that must always hold
 1. An entrance never moves.

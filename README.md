@@ -81,22 +81,36 @@ A marker may be anywhere within its margin. `mapped` is the distance on the map 
 | `ERR down` | The upload may or may not have been saved. Send it again. |
 | `ERR busy` | The server has just started, and has no map yet. Ask again. |
 
-A crew can have 10,000 measurements that close 1,000 loops. The mine can have 50 crews, with 50,000 and 5,000 between them. A mine that full is redrawn in about 2 s and 200 MB. The worst nonsense that we could fit in those quotas takes a minute or two and 3 GB. If that is over the limit in `STET_MEMORY`, the map stays `behind` until crews drop enough of it.
+A crew can have 10,000 measurements that close 1,000 loops. The mine can have 50 crews, with 50,000 and 5,000 between them. A mine that full is redrawn in about 2 s and 230 MB. The worst nonsense that we could fit in those quotas takes a minute or two and 3 GB. If that is over the limit in `STET_MEMORY`, the map stays `behind` until crews drop enough of it.
 
 ## How sure we are
 
-**Proved,** for every drawing of the map that finishes:
-- Each entrance is exactly where the site file says, whatever has been measured.
-- The same measurements give the same markers, margins and set-aside legs in any order.
-- Given two stretches' mapped distance and margins, they rate a warning exactly when those let them be within the warning distance, and `least` is no more than any distance that they allow. Finding the stretches, and working out their distance and margins, is only tested.
-- Each version of the feed behind `SYNC` holds just the facts that it was given. Whatever has changed is marked with that version or a later one, or else older cursors are no longer covered. Reading cursors and writing updates from those marks is only tested.
+The proofs cover each drawing and request that finishes. That a map does get drawn, that a valid upload is accepted and that replies get sent is only tested. The numbers are those of the rules in NOTES.md.
 
-**Checked at run time:** no change to the stored data moves or removes an entrance, and the server won't start with a site file that does.
+1. **Entrances.**
+   - Proved: each is drawn exactly where the site file says, whatever has been measured. No change to the stored data moves or removes one.
+   - Checked at run time: the store checks that again at each change, and the server won't start with a site file that moves or leaves out one.
+2. **Order.**
+   - Proved: the same measurements give the same markers, margins, legs and warnings, in any order and with any repeats.
+3. **Warnings.**
+   - Proved: if their mapped distance and margins let a stretch be within the warning distance of another crew's, a `WARNING` names it and a stretch of that crew, and that one line is for both crews. Within the nearby distance, there's at least a `NEARBY`. The search reports no pair that its distance and margins don't put in range.
+   - Proved: given a distance and two margins, `least` is no more than any distance that they allow.
+   - Only tested: working out the distance and the margins, and putting the numbers in the line. So is that the closest stretch is the one named, that no third crew gets the line, and that a crew is warned about its own separate workings.
+   - Only tested: that tunnels which are truly close get a warning, in simulated surveys of mines whose true shape is known. Nothing has been tried on real instruments.
+4. **Errors.**
+   - Proved: a measurement that's set aside stays on the map, keeps its markers' places and still warns.
+   - Only tested: the fit, against a slow and plain version, and what's set aside, against simulated surveys.
+5. **Unlocated measurements.**
+   - Proved: the map has every measurement and no others. A marker has a place, and its legs are located, exactly when measurements connect it to an entrance.
+   - Only tested: putting markers and legs into lines.
+6. **Catching up.**
+   - Proved: a handheld that applies the lines chosen for its cursor shows the latest map for its crew, however many versions it has missed, and so does one that starts afresh. A reply has just those lines, and counts them. A cursor of another crew, or with another run's id, gets the whole map.
+   - Proved: a reply says `current` exactly when its map was drawn from data at least as new as what was saved when the request was taken up. The store counts every change to the measurements for that, which is also checked at run time.
+   - Only tested: that a handheld can split the reply back into subjects and details, and that each run has a new id, which is 8 random bytes.
+7. **Uploads.**
+   - Proved: an upload is made as the crew whose token was accepted on its connection, and can't add or drop another crew's measurements. All of it takes effect in one change to the store, which loses no other measurement, and the reply is `OK` only if that change succeeded.
+   - Only tested: parsing its lines, checking tokens, quotas, and crews that upload at once. The proofs take Stet's store on trust, and it's tested that an upload is whole and kept through crashes and disk faults.
 
-**Only tested:**
-- The fit and the search for close workings, against slow and plain versions, and what's unlocated.
-- Margins and setting aside, against simulated surveys of mines whose true shape is known. They haven't been tried on real instruments.
-- That both crews get the same warning, that repeats change nothing, and that a handheld which catches up shows the same as a new one.
-- Signing in, quotas, crews that upload at once, and that an upload is whole and kept through crashes and disk faults.
+`behind` and `ERR busy` are tested with a drawing that's made slow, or made to fail. Really running out of memory was only tried by hand. It's tested that no token reaches the log or the disk.
 
-test/largest.py runs a full mine through the built server, and slow/nonsense.py runs the worst cases. Running out of memory and `ERR busy` were only tried by hand.
+test/largest.py runs a full mine through the built server, and slow/nonsense.py runs the worst cases.
