@@ -83,6 +83,7 @@ fn Bounds.squared_distance(self, other: Bounds) -> Int {
 }
 
 fn rounded_root(square: Int) -> Int {
+  if square == 0 { return 0 }  // Boxes often overlap, and a root is slow.
   root = square.isqrt()
   if square - root * root > root { root + 1 } else { root }
 }

@@ -171,10 +171,13 @@ fn Tree.search(self, query: Shape, site: Site, edit best: Match) {
     :halves(left, right) => {
       (on_left, on_right) =
         (left.summary.best_case(query, site), right.summary.best_case(query, site))
-      likelier = if on_left <= on_right { left } else { right }
-      other = if on_left <= on_right { right } else { left }
-      if min(on_left, on_right) < best { likelier.search(query, site, edit best) }
-      if max(on_left, on_right) < best { other.search(query, site, edit best) }
+      if on_left <= on_right {
+        if on_left < best { left.search(query, site, edit best) }
+        if on_right < best { right.search(query, site, edit best) }
+      } else {
+        if on_right < best { right.search(query, site, edit best) }
+        if on_left < best { left.search(query, site, edit best) }
+      }
     }
   }
 }
