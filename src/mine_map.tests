@@ -93,6 +93,17 @@ test "two readings that agree outvote a third" {
   expect map.at("a/1") == "0.00 10.01 4200.00"
 }
 
+test "a long loop decides between two readings that are far apart" {
+  map = map_of([
+    "a adit a/1 10 90 0",
+    "a adit a/1 12 240 10",  // This was to another marker.
+    "a adit a/2 100 0 0",
+    "a a/2 a/1 100.5 174.29 0",
+  ])
+  expect map.set_aside() == ["adit a/1 21.18"]
+  expect map.at("a/1") == "10.00 0.00 4200.00"
+}
+
 test "a measurement between two entrances is checked against them" {
   // Its standard error is 1.75 m, and five of those are 8.73 m.
   expect map_of(["a adit rosario 100 94.9 0"]).set_aside() == []
