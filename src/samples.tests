@@ -22,11 +22,11 @@ pub fn site() -> Site {
   Site { entrances, warning_distance: 10, nearby_distance: 30 }
 }
 
-// Reads the instruments, each with its usual error.
-pub fn readings(edit rng: random.Rng, offset: Vector) -> Text {
-  length = offset.length() + 0.05 * rng.normal()
-  bearing = offset.x.atan2(offset.y).to_degrees() + rng.normal()
-  slope = offset.z.atan2(offset.xy().length()).to_degrees() + rng.normal()
+// Reads the instruments, each with its usual error times `noise`.
+pub fn readings(edit rng: random.Rng, offset: Vector, noise: F64 = 1.0) -> Text {
+  length = offset.length() + noise * 0.05 * rng.normal()
+  bearing = offset.x.atan2(offset.y).to_degrees() + noise * rng.normal()
+  slope = offset.z.atan2(offset.xy().length()).to_degrees() + noise * rng.normal()
   numbers = [max(length, 0.01), (bearing + 360.0) % 360.0, slope.clamp(-90.0, 90.0)]
   numbers.map(it => it.to_fixed(2)).join(" ")
 }

@@ -1,0 +1,79 @@
+// These tests survey mines of many shapes, exactly but for one mistake. So whatever the map gets
+// wrong is due to how it handled that.
+import random
+import vectors
+import ./geometry { Vector }
+import ./mine_map { MineMap }
+import ./samples
+
+const mine_count = 1_500
+
+// `legs` are what's measured, and may have the same two markers more than once.
+data Mine { truth: Map<Text, Vector>, legs: List<(Text, Text)> }
+
+// It branches from two entrances, and has a few cross-cuts. Its legs are of very different lengths,
+// so that some loops check much better than others.
+fn dig(edit rng: random.Rng) -> Mine {
+  var truth = Map<Text, Vector>(), legs = List<(Text, Text)>()
+  for name, at in samples.site().entrances {
+    truth[name] = vectors.vec3(F64(at.east), F64(at.north), F64(at.up))
+  }
+
+  for index in 0..3 + rng.below(20) {
+    from = copy truth.key_at(if rng.chance(0.7) { truth.size - 1 } else { rng.below(truth.size) })
+    truth["a/{index}"] =
+      truth[from] + direction(edit rng) * [4.0, 4.0, 8.0, 20.0, 80.0][rng.below(5)]
+    legs.push((from, "a/{index}"))
+  }
+
+  for _ in 0..1 + rng.below(5) {
+    ends = rng.sample(truth.keys(), 2)
+    if (truth[ends[0]] - truth[ends[1]]).length() < 160.0 { legs.push((ends[0], ends[1])) }
+  }
+
+  share_measured_twice = [0.0, 0.3, 1.0][rng.below(3)]
+  for (from, to) in copy legs {
+    if rng.chance(share_measured_twice) { legs.push((to, from)) }
+  }
+
+  Mine { truth, legs }
+}
+
+fn direction(edit rng: random.Rng) -> Vector {
+  vectors.vec3(rng.normal(), rng.normal(), 0.3 * rng.normal()).normalize_or_zero()
+}
+
+// It's from 1 m to 32 m long.
+fn mistake(edit rng: random.Rng) -> Vector { direction(edit rng) * (3.5 * rng.float()).exp() }
+
+// `errors[i]` is added to the true offset of `legs[i]`.
+fn Mine.map(self, errors: [Vector]) -> MineMap {
+  var rng = random.new(0), lines = List<Text>()
+  for index, (from, to) in @legs {
+    offset = @truth[to] - @truth[from] + errors[index]
+    lines.push("a {from} {to} {samples.readings(edit rng, offset, noise: 0.0)}")
+  }
+
+  mine_map.draw(samples.site().entrances, samples.measurements(lines.map(line => line[..])))
+}
+
+fn Mine.map_with_bad_reading(self, edit rng: random.Rng) -> MineMap {
+  var errors = @legs.map(_ => Vector.zero())
+  errors[rng.below(errors.size)] = mistake(edit rng)
+  @map(errors)
+}
+
+fn count_set_aside(map: MineMap) -> Int { map.legs.count(leg => leg.status is :set_aside(_)) }
+
+test "one bad reading never gets more than one measurement set aside" {
+  var noticed = 0, overdone = List<Int>()
+  for seed in 0..mine_count {
+    var rng = random.new(u64(seed))
+    count = count_set_aside(dig(edit rng).map_with_bad_reading(edit rng))
+    if count > 0 { noticed += 1 }
+    if count > 1 { overdone.push(seed) }
+  }
+
+  expect overdone == []
+  expect noticed > mine_count / 3
+}
