@@ -14,8 +14,9 @@ const max_score = 5.0
 // Less redundancy than this is rounding noise. A loop's redundancies add up to at least 1.
 const min_redundancy = 1e-6
 
-// Scores that are within this ratio of the worst are tied with it, as those along one loop are.
-const tie_ratio = 0.99
+// Setting a measurement aside improves the fit by the square of its score. Those that come within
+// this much of the worst are tied with it, as those along one loop are.
+const max_tie_gap = 1.0
 
 // How many operations to spend on setting aside one measurement at a time. It isn't a time limit,
 // since the map mustn't depend on the machine.
@@ -59,13 +60,17 @@ pub fn largest_hidden_error(link: Link, check: Check) -> F64 {
   max_score * (link.variance / check.redundancy).sqrt()
 }
 
+fn is_tied(its_score: F64, worst: F64) -> Bool {
+  its_score > max_score and worst * worst - its_score * its_score <= max_tie_gap
+}
+
 // Of the measurements that are tied for worst, picks the one that a single slip explains best. If
 // no slip explains any, a marker was probably misnamed, and that's likeliest where crews' work
 // joins.
 fn likeliest_blunder(measurements: [Measurement], fit: Fit, scores: [F64], worst: F64) -> Size {
   var tied = List<Size>()
   for index, its_score in scores {
-    if its_score >= worst * tie_ratio { tied.push(index) }
+    if is_tied(its_score, worst) { tied.push(index) }
   }
 
   tied.min_by(index => {
