@@ -66,6 +66,18 @@ test "a loop that's too long to tell two readings apart doesn't settle the doubt
   expect allows(map, "a/1", 10) and allows(map, "a/1", 18)
 }
 
+test "a doubt reaches a marker that also has a rougher way to the entrance, in fewer legs" {
+  map = map_of([
+    "a adit a/1 10 0 0",
+    "a adit a/1 22 0 0",
+    "a a/1 a/2 5 0 0",
+    "a a/2 a/3 5 0 0",
+    "a adit a/9 150 90 0",
+    "a a/9 a/3 152.24 279.83 0",  // This puts a/3 26 m north, give or take 4 m.
+  ])
+  expect allows(map, "a/3", 20) and allows(map, "a/3", 32)
+}
+
 fn marker_name(index: Int) -> Text {
   if index == 0 { "adit" } else { "a/{index}" }
 }
