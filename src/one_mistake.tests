@@ -6,7 +6,7 @@ import ./geometry { Vector }
 import ./mine_map { MineMap }
 import ./samples
 
-const mine_count = 1_500
+const mine_count = 10_000
 
 // `legs` are what's measured, and may have the same two markers more than once.
 data Mine { truth: Map<Text, Vector>, legs: List<(Text, Text)> }
@@ -76,4 +76,23 @@ test "one bad reading never gets more than one measurement set aside" {
 
   expect overdone == []
   expect noticed > mine_count / 3
+}
+
+// Whether every marker is truly within its margin.
+fn Mine.is_covered_by(self, map: MineMap) -> Bool {
+  map.markers.all((marker, place) => {
+    place is some(it) and (it.position() - @truth[marker]).length() <= F64(it.margin)
+  })
+}
+
+test "once a bad reading is noticed, margins cover every marker, whatever was set aside" {
+  var uncovered = List<Int>()
+  for seed in 0..mine_count {
+    var rng = random.new(u64(seed))
+    mine = dig(edit rng)
+    map = mine.map_with_bad_reading(edit rng)
+    if count_set_aside(map) > 0 and not mine.is_covered_by(map) { uncovered.push(seed) }
+  }
+
+  expect uncovered == []
 }
