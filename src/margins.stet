@@ -5,7 +5,7 @@
 // use, and all that's beyond it is out by as much as the loop was.
 import graph
 import ./blunders
-import ./least_squares { Fit, ground, Link }
+import ./least_squares { Check, Fit, ground, Link }
 
 // This many standard errors cover the true position 999 times in 1,000.
 const margin_in_errors = 4.0
@@ -23,7 +23,7 @@ data Tree { branches: List<Branch>, order: List<Size> }
 
 // Returns each node's margin in metres.
 pub fn for_nodes(links: [Link], fit: Fit) -> List<F64> {
-  tree = spanning_tree(links, fit)
+  tree = surest_routes(links, fit)
   var doubts = List.filled(fit.estimates.size, 0.0)
   for index, link in links {
     if fit.checks[index] is none { tree.add_doubt(link, fit.miss(link), edit doubts) }
@@ -37,31 +37,39 @@ pub fn for_nodes(links: [Link], fit: Fit) -> List<F64> {
   )
 }
 
-fn spanning_tree(links: [Link], fit: Fit) -> Tree {
+// Each node is reached by the route of least variance, which has the most say in its position. On
+// another route, a doubtful leg could move a node that isn't beyond it in the tree.
+fn surest_routes(links: [Link], fit: Fit) -> Tree {
+  var ends = List<(Int, Int)>(), used = List<(Link, Check)>()
+  for index, link in links {
+    used.push((link, fit.checks[index] else continue))
+    ends.push((link.from, link.to))
+  }
+
   node_count = fit.estimates.size
-  network = graph.Network.undirected(node_count, links.map(link => (Int(link.from), Int(link.to))))
-    else panic("every link joins two nodes")
+  network = graph.Network.undirected(node_count, ends) else panic("every link joins two nodes")
+  routes = network.shortest_paths([ground], used.map(((link, _)) => cost_of(link.variance)))
+  nodes = List<Size>.filled_by(node_count, node => node)
+  order = nodes.sorted_by(node => routes.cost(node) else panic("every node is connected"))
 
-  var tree = Tree { branches: List.filled(node_count, Branch {}), order: [ground] }, visited = 0
-  while visited < tree.order.size {
-    parent = tree.order[visited]
-    visited += 1
-    for position, node in network.successors(parent) {
-      index = network.out_edges(parent)[position]
-      check = fit.checks[index] else continue
-      if node == ground or tree.branches[node].depth > 0 { continue }
-      tree.branches[node] = Branch {
-        parent,
-        depth: tree.branches[parent].depth + 1,
-        variance: links[index].variance,
-        largest_hidden: blunders.largest_hidden_error(links[index], check),
-      }
-
-      tree.order.push(node)
+  var branches = List.filled(node_count, Branch {})
+  for node in order[1..] {
+    (parent, edge) = routes.last_step(node) else panic("only the ground has no parent")
+    (link, check) = used[edge]
+    branches[node] = Branch {
+      parent,
+      depth: branches[parent].depth + 1,
+      variance: link.variance,
+      largest_hidden: blunders.largest_hidden_error(link, check),
     }
   }
 
-  tree
+  Tree { branches, order }
+}
+
+// In square millimetres. It's rounded up, so that a node always costs more than its parent.
+fn cost_of(variance: F64) -> u32 {
+  u32((variance * 1e6).ceil().to_int() else panic("a variance is finite"))
 }
 
 // Climbs from both ends of a link that was set aside, until they meet. On each side, the doubt
