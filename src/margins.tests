@@ -78,6 +78,32 @@ test "a doubt reaches a marker that also has a rougher way to the entrance, in f
   expect allows(map, "a/3", 20) and allows(map, "a/3", 32)
 }
 
+// A straight tunnel from the adit to rosario, whose legs of 5 m are each measured from both ends.
+// The one from a/10 really leads to a/11, but is written down as leading to `misnamed`.
+fn tunnel_with(misnamed: Str) -> MineMap {
+  markers = List<Text>.filled_by(21, i => if i == 20 { "rosario" } else { marker_name(i) })
+  var lines = List<Text>()
+  for index in 0..20 {
+    (from, to) = (markers[index][..], if index == 10 { misnamed } else { markers[index + 1][..] })
+    lines.extend(["a {from} {to} 5 90 0", "a {to} {from} 5 270 0"])
+  }
+
+  map_of(lines.map(line => line[..]))
+}
+
+test "a loop that's 5 m out is noticed, even if each leg was measured from both ends" {
+  expect tunnel_with("a/11").legs.all(leg => leg.status is :used)
+  expect tunnel_with("a/12").legs.count(leg => leg.status is :set_aside(_)) == 2
+}
+
+test "two readings that agree don't clear a leg of having a misnamed marker" {
+  map = tunnel_with("a/17")
+  for index in 1..20 {
+    place = map.markers[Marker(marker_name(index))] else panic("unlocated")
+    expect (F64(place.east) - 5.0 * F64(index)).abs() <= F64(place.margin)
+  }
+}
+
 fn marker_name(index: Int) -> Text {
   if index == 0 { "adit" } else { "a/{index}" }
 }
