@@ -63,6 +63,14 @@ fn Mine.map_with_bad_reading(self, edit rng: random.Rng) -> MineMap {
   @map(errors)
 }
 
+// Every measurement between two of its markers is out by the same amount, as it is if one of them
+// was misnamed.
+fn Mine.map_with_bad_leg(self, leg: (Text, Text), error: Vector) -> MineMap {
+  @map(@legs.map(it => {
+    if it == leg { error } else if (it.1, it.0) == leg { -error } else { Vector.zero() }
+  }))
+}
+
 fn count_set_aside(map: MineMap) -> Int { map.legs.count(leg => leg.status is :set_aside(_)) }
 
 test "one bad reading never gets more than one measurement set aside" {
@@ -95,4 +103,34 @@ test "once a bad reading is noticed, margins cover every marker, whatever was se
   }
 
   expect uncovered == []
+}
+
+test "once a misnamed marker is noticed, margins cover every marker too" {
+  var noticed = 0, uncovered = List<Int>()
+  for seed in 0..mine_count {
+    var rng = random.new(u64(seed))
+    mine = dig(edit rng)
+    map = mine.map_with_bad_leg(mine.legs[rng.below(mine.legs.size)], mistake(edit rng))
+    if count_set_aside(map) == 0 { continue }
+    noticed += 1
+    if not mine.is_covered_by(map) { uncovered.push(seed) }
+  }
+
+  expect uncovered.size == 0
+  expect noticed > mine_count / 4
+}
+
+test "measuring every leg from its other end too never hides a misnamed marker" {
+  var hidden = List<Int>()
+  for seed in 0..mine_count {
+    var rng = random.new(u64(seed))
+    mine = dig(edit rng)
+    (leg, error) = (mine.legs[rng.below(mine.legs.size)], mistake(edit rng))
+    if count_set_aside(mine.map_with_bad_leg(leg, error)) == 0 { continue }
+
+    checked = Mine { ..mine, legs: mine.legs + mine.legs.map(it => (copy it.1, copy it.0)) }
+    if count_set_aside(checked.map_with_bad_leg(leg, error)) == 0 { hidden.push(seed) }
+  }
+
+  expect hidden.size == 0
 }
