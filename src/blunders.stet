@@ -4,7 +4,8 @@
 // worst is set aside, and then the rest are fitted again. Only a measurement that's on a loop can
 // disagree, so every marker stays connected.
 import graph
-import ./least_squares { Check, Fit, Link, Plan }
+import ./bundles { Average, Bundle, Member }
+import ./least_squares { Fit, Link, Plan }
 import ./measurement { Measurement }
 
 // A measurement disagrees badly if it misses by more than this many standard errors. By chance,
@@ -14,7 +15,7 @@ const max_score = 5.0
 // Less redundancy than this is rounding noise. A loop's redundancies add up to at least 1.
 const min_redundancy = 1e-6
 
-// Setting a measurement aside improves the fit by the square of its score. Those that come within
+// Setting a suspect aside improves the fit by the square of its score. Those that come within
 // this much of the worst are tied with it, as those along one loop are.
 const max_tie_gap = 1.0
 
@@ -28,69 +29,100 @@ pub fn fit_without_blunders(
   node_count: Size,
   links: [Link],
   measurements: [Measurement],
+  bundles: [Bundle],
   budget: Int = usual_budget,
 ) -> Fit {
+  // A slip spoils one measurement, and a misnamed marker spoils a whole bundle.
+  singles = List.filled_by(links.size, index => Bundle.just(index))
+  suspects = singles + bundles.filter(bundle => bundle.members.size > 1)
+
   plan = Plan(node_count, links)
   work_per_round = plan.work() + work_per_link * links.size
   var is_used = List.filled(links.size, true), spent = 0
   loop {
     fit = plan.fit(links, is_used)
-    scores = List.filled_by(links.size, i => fit.checks[i].map(it => score(links[i], it)) else 0.0)
+    scores = suspects.map(suspect => suspect.average(links, fit).map(it => score(it)) else 0.0)
     worst = scores.find_max_by(it => it) else return fit
     if scores[worst] <= max_score { return fit }
 
     spent += work_per_round
     if spent <= budget {
-      is_used[likeliest_blunder(measurements, fit, scores, scores[worst])] = false
+      tied = tied_with(scores[worst], scores)
+      likeliest = tied.min_by(it => unlikeliness(suspects[it], links, measurements, fit))
+        else panic("the worst is tied with itself")
+
+      for member in suspects[likeliest].members { is_used[member.index] = false }
     } else {
-      set_aside_in_bulk(links, scores, edit is_used)
+      set_aside_in_bulk(links, suspects, scores, edit is_used)
     }
   }
 }
 
-// By how many standard errors a link misses what the others say.
-fn score(link: Link, check: Check) -> F64 {
+// By how many standard errors it misses what the others say.
+fn score(average: Average) -> F64 {
+  Average { variance, check } = average
   if check.redundancy < min_redundancy { return 0.0 }
-  check.residual.length() / (link.variance * check.redundancy).sqrt()
+  check.residual.length() / (variance * check.redundancy).sqrt()
 }
 
-// The largest error that a link could have without disagreeing badly.
-pub fn largest_hidden_error(link: Link, check: Check) -> F64 {
+// The largest error that it could have without disagreeing badly.
+pub fn largest_hidden_error(average: Average) -> F64 {
+  Average { variance, check } = average
   if check.redundancy < min_redundancy { return F64.infinity() }
-  max_score * (link.variance / check.redundancy).sqrt()
+  max_score * (variance / check.redundancy).sqrt()
 }
 
-fn is_tied(its_score: F64, worst: F64) -> Bool {
-  its_score > max_score and worst * worst - its_score * its_score <= max_tie_gap
-}
-
-// Of the measurements that are tied for worst, picks the one that a single slip explains best. If
-// no slip explains any, a marker was probably misnamed, and that's likeliest where crews' work
-// joins.
-fn likeliest_blunder(measurements: [Measurement], fit: Fit, scores: [F64], worst: F64) -> Size {
+// Returns indexes of `scores`.
+fn tied_with(worst: F64, scores: [F64]) -> List<Size> {
   var tied = List<Size>()
   for index, its_score in scores {
-    if is_tied(its_score, worst) { tied.push(index) }
+    if its_score > max_score and worst * worst - its_score * its_score <= max_tie_gap {
+      tied.push(index)
+    }
   }
 
-  tied.min_by(index => {
+  tied
+}
+
+// Of suspects that are tied, the likeliest is the measurement that a single slip explains best. If
+// no slip explains any, a marker was probably misnamed, and that's likeliest where crews' work
+// joins. Failing that, one measurement is likelier to be wrong than several.
+fn unlikeliness(
+  suspect: Bundle,
+  links: [Link],
+  measurements: [Measurement],
+  fit: Fit,
+) -> (F64, Bool, Size, F64) {
+  Average { variance, check } = suspect.average(links, fit) else panic("it has a score")
+  error = check.residual * (1.0 / check.redundancy)
+  var count: Size = 0, miss = 0.0, joins_crews = false
+  for Member { index, sign } in suspect.members {
+    if fit.checks[index] is none { continue }
     measured = measurements[index]
-    check = fit.checks[index] else panic("only a link that's used has a score")
-    implied = measured.offset() - check.residual * (1.0 / check.redundancy)
-    unexplained =
-      measured.miss_after_one_slip(implied) / (measured.variance() / check.redundancy).sqrt()
-    (min(unexplained, max_score), not measured.names_another_crew())
-  }) else panic("the worst is tied with itself")
+    count += 1
+    miss += measured.miss_after_one_slip(measured.offset() - error * sign)
+    if measured.names_another_crew() { joins_crews = true }
+  }
+
+  unexplained = min(miss / (variance / check.redundancy).sqrt(), max_score)
+  (if count == 1 { unexplained } else { max_score }, not joins_crews, count, unexplained)
 }
 
 // Sets aside every link that disagrees, apart from the least bad ones that keep all nodes
 // connected. That can take good ones too, but a flood of nonsense then can't hold up everyone's
 // warnings.
-fn set_aside_in_bulk(links: [Link], scores: [F64], edit is_used: [Bool]) {
+fn set_aside_in_bulk(links: [Link], suspects: [Bundle], scores: [F64], edit is_used: [Bool]) {
+  var by_link = List.filled(links.size, 0.0)
+  for position, suspect in suspects {
+    for member in suspect.members {
+      by_link[member.index] = max(by_link[member.index], scores[position])
+    }
+  }
+
   var parts = graph.UnionFind.new()
-  for index in List<Size>.filled_by(links.size, i => i).sorted_by(i => scores[i]) {
+  for index in List<Size>.filled_by(links.size, i => i).sorted_by(i => by_link[i]) {
     if not is_used[index] { continue }
     is_needed = parts.union(links[index].from, links[index].to)
-    is_used[index] = is_needed or scores[index] <= max_score
+    is_used[index] = is_needed or by_link[index] <= max_score
   }
 }

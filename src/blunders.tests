@@ -6,13 +6,10 @@ test "whatever the budget, the measurements that are kept agree, and reach every
   node_count = 2 + rng.below(8)
   for index in 1..node_count + rng.below(20) {
     to = if index < node_count { index } else { 1 + rng.below(node_count - 1) }
-    measured = samples.measurements(["a a/1 a/2 {1 + rng.below(5)} {20 * rng.below(3)} 0"])[0]
-    links.push(Link {
-      from: rng.below(to),
-      to,
-      offset: measured.offset(),
-      variance: measured.variance(),
-    })
+    from = rng.below(to)
+    measured =
+      samples.measurements(["a a/{from} a/{to} {1 + rng.below(5)} {20 * rng.below(3)} 0"])[0]
+    links.push(Link { from, to, offset: measured.offset(), variance: measured.variance() })
 
     measurements.push(measured)
   }
@@ -21,6 +18,7 @@ test "whatever the budget, the measurements that are kept agree, and reach every
     node_count,
     links,
     measurements,
+    bundles.of(measurements),
     budget: [0, 1_000, usual_budget][rng.below(3)],
   )
   var parts = graph.UnionFind.new()
@@ -49,7 +47,7 @@ test "setting aside in bulk leaves a loop that closes well alone" {
     }
   })
 
-  fit = fit_without_blunders(3, links, measurements, budget: 0)
+  fit = fit_without_blunders(3, links, measurements, bundles.of(measurements), budget: 0)
   expect fit.checks[..2].count(it => it is none) == 0
     and fit.checks[2..].count(it => it is none) == 1
 }

@@ -5,28 +5,35 @@
 // use, and all that's beyond it is out by as much as the loop was.
 import graph
 import ./blunders
-import ./least_squares { Check, Fit, ground, Link }
+import ./bundles { Average, Bundle }
+import ./least_squares { Fit, ground, Link }
 
 // This many standard errors cover the true position 999 times in 1,000.
 const margin_in_errors = 4.0
 
-// A node's place in a tree of the links that are in use.
+// A node's place in a tree of the bundles that are in use.
 data Branch {
   parent: Size = ground,
   depth: Size = 0,
-  variance: F64 = 0.0,        // That of the link to the parent.
-  largest_hidden: F64 = 0.0,  // The largest error which that link could have without disagreeing.
+  variance: F64 = 0.0,        // That of the bundle to the parent.
+  largest_hidden: F64 = 0.0,  // The largest error that it could have without disagreeing.
 }
 
 // `order` has each node after its parent.
 data Tree { branches: List<Branch>, order: List<Size> }
 
 // Returns each node's margin in metres.
-pub fn for_nodes(links: [Link], fit: Fit) -> List<F64> {
-  tree = surest_routes(links, fit)
+pub fn for_nodes(links: [Link], bundles: [Bundle], fit: Fit) -> List<F64> {
+  tree = surest_routes(links, bundles, fit)
   var doubts = List.filled(fit.estimates.size, 0.0)
-  for index, link in links {
-    if fit.checks[index] is none { tree.add_doubt(link, fit.miss(link), edit doubts) }
+  for Bundle { members } in bundles {
+    set_aside = members.filter(it => fit.checks[it.index] is none).map(it => links[it.index])
+    is_outvoted = 2 * set_aside.size < members.size
+    if is_outvoted { continue }
+
+    // The two markers have only one true offset, so the furthest reading allows for them all.
+    furthest = set_aside.max_by(link => fit.miss(link)) else panic("a bundle isn't empty")
+    tree.add_doubt(furthest, fit.miss(furthest), edit doubts)
   }
 
   for node in tree.order[1..] { doubts[node] += doubts[tree.branches[node].parent] }
@@ -39,28 +46,30 @@ pub fn for_nodes(links: [Link], fit: Fit) -> List<F64> {
 
 // Each node is reached by the route of least variance, which has the most say in its position. On
 // another route, a doubtful leg could move a node that isn't beyond it in the tree.
-fn surest_routes(links: [Link], fit: Fit) -> Tree {
-  var ends = List<(Int, Int)>(), used = List<(Link, Check)>()
-  for index, link in links {
-    used.push((link, fit.checks[index] else continue))
+fn surest_routes(links: [Link], bundles: [Bundle], fit: Fit) -> Tree {
+  var ends = List<(Int, Int)>(), averages = List<Average>()
+  for bundle in bundles {
+    averages.push(bundle.average(links, fit) else continue)
+    link = links[bundle.members[0].index]
     ends.push((link.from, link.to))
   }
 
   node_count = fit.estimates.size
   network = graph.Network.undirected(node_count, ends) else panic("every link joins two nodes")
-  routes = network.shortest_paths([ground], used.map(((link, _)) => cost_of(link.variance)))
+
+  // allow(slow-guard): the list that it checks has one item.
+  routes = network.shortest_paths([ground], averages.map(it => cost_of(it.variance)))
   nodes = List<Size>.filled_by(node_count, node => node)
   order = nodes.sorted_by(node => routes.cost(node) else panic("every node is connected"))
 
   var branches = List.filled(node_count, Branch {})
   for node in order[1..] {
     (parent, edge) = routes.last_step(node) else panic("only the ground has no parent")
-    (link, check) = used[edge]
     branches[node] = Branch {
       parent,
       depth: branches[parent].depth + 1,
-      variance: link.variance,
-      largest_hidden: blunders.largest_hidden_error(link, check),
+      variance: averages[edge].variance,
+      largest_hidden: blunders.largest_hidden_error(averages[edge]),
     }
   }
 
@@ -73,7 +82,7 @@ fn cost_of(variance: F64) -> u32 {
 }
 
 // Climbs from both ends of a link that was set aside, until they meet. On each side, the doubt
-// begins at the highest link that could be hiding the error.
+// begins at the highest bundle that could be hiding the error.
 fn Tree.add_doubt(self, set_aside: Link, miss: F64, edit doubts: [F64]) {
   var ends = [set_aside.from, set_aside.to], suspects: [Size?; 2] = [none, none]
   var loop_variance = set_aside.variance

@@ -2,6 +2,7 @@
 // so nothing about it can depend on when each one arrived.
 import vectors
 import ./blunders
+import ./bundles
 import ./geometry { Vector }
 import ./least_squares { Fit, ground, Link }
 import ./locating { is_island, Nodes }
@@ -100,8 +101,9 @@ fn draw_in_order(entrances: Map<Name, Entrance>, measurements: [Measurement]) ->
   nodes = locating.number_located_markers(entrances, measurements)
   located = measurements.filter(measured => nodes.numbers.has(measured.from))
   links = located.map(measured => link_for(measured, entrances, nodes))
-  fit = blunders.fit_without_blunders(nodes.count, links, located)
-  node_margins = margins.for_nodes(links, fit)
+  by_ends = bundles.of(located)
+  fit = blunders.fit_without_blunders(nodes.count, links, located, by_ends)
+  node_margins = margins.for_nodes(links, by_ends, fit)
 
   var legs = located_legs(located, links, fit)
   unlocated = measurements.filter(measured => not nodes.numbers.has(measured.from))

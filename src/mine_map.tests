@@ -121,6 +121,18 @@ test "a tie to the wrong marker of another crew doesn't drag either tunnel" {
   expect map.at("a/2") == "0.00 20.00 4200.00"
 }
 
+test "a wrong tie is set aside even if it was measured from both ends, or by both crews" {
+  map = map_of([
+    "a adit a/1 10 0 0",
+    "a a/1 a/2 10 0 0",
+    "b rosario b/1 10 135 -40",
+    "b b/1 a/2 5 10 10",
+    each("b a/2 b/1 5.02 190 -10", "a b/1 a/2 5.02 10 10"),
+  ])
+  expect map.set_aside() is [first, second] and first.contains("b/1") and second.contains("b/1")
+  expect map.at("a/2") == "0.00 20.00 4200.00" and map.at("b/1") == "105.42 -5.42 4193.57"
+}
+
 // ## Any measurements
 
 // These are among a few markers, and mostly disagree, often by equal amounts.

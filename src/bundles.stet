@@ -1,0 +1,45 @@
+// Groups the measurements that are between the same two markers.
+//
+// Two that agree show that the instruments were read correctly. They don't show that the markers
+// were named correctly, so the loops have to check them as one.
+import ./geometry { Vector }
+import ./least_squares { Check, Fit, Link }
+import ./measurement { Measurement }
+
+// `index` is that of a measurement and its link. `sign` is 1 if it runs the same way as the
+// bundle's first, or else -1.
+pub data Member { index: Size, sign: F64 }
+
+pub data Bundle { members: List<Member> }
+
+// Each measurement is in one of these, whoever made it and from whichever end.
+pub fn of(measurements: [Measurement]) -> List<Bundle> {
+  var by_ends = Map<(Text, Text), List<Member>>()
+  for index, Measurement { from, to, .. } in measurements {
+    edit members = by_ends.get_or_insert((min(from, to), max(from, to)), [])
+    is_reversed = members.first() is some(first) and measurements[first.index].from != from
+    members.push(Member { index, sign: if is_reversed { -1.0 } else { 1.0 } })
+  }
+
+  by_ends.map((_, members) => Bundle { members })
+}
+
+pub fn Bundle.just(index: Size) -> Bundle { Bundle { members: [Member { index, sign: 1.0 }] } }
+
+// The one link that would do the same to the fit as the bundle's members that are in use.
+pub data Average { variance: F64, check: Check }
+
+// Returns none if they're all set aside.
+pub fn Bundle.average(self, links: [Link], fit: Fit) -> Average? {
+  var weight = 0.0, pull = Vector.zero(), redundancy = 1.0
+  for Member { index, sign } in @members {
+    check = fit.checks[index] else continue
+    weight += 1.0 / links[index].variance
+    pull += check.residual * (sign / links[index].variance)
+    redundancy -= 1.0 - check.redundancy
+  }
+
+  if weight == 0.0 { return none }
+  variance = 1.0 / weight
+  Average { variance, check: Check { residual: pull * variance, redundancy } }
+}
