@@ -1,4 +1,5 @@
 import random
+import vectors
 import ./samples
 
 test "whatever the budget, the measurements that are kept agree, and reach every node" (seed: u64) {
@@ -50,4 +51,34 @@ test "setting aside in bulk leaves a loop that closes well alone" {
   fit = fit_without_blunders(3, links, measurements, bundles.of(measurements), budget: 0)
   expect fit.checks[..2].count(it => it is none) == 0
     and fit.checks[2..].count(it => it is none) == 1
+}
+
+test "even in bulk, one bad reading ends with at most one leg set aside" (seed: u64) {
+  var rng = random.new(seed), links = List<Link>(), lines = List<Text>()
+  truth = List.filled_by(2 + rng.below(12), node => {
+    vectors.vec3(5.0 * F64(node), 20.0 * rng.float(), 20.0 * rng.float())
+  })
+
+  link_count = truth.size + rng.below(20)
+  bad_link = rng.below(link_count)
+  for index in 0..link_count {
+    to = if index + 1 < truth.size { index + 1 } else { 1 + rng.below(truth.size - 1) }
+    from = rng.below(to)
+    error = vectors.vec3(0.0, if index == bad_link { 100.0 * rng.float() } else { 0.0 }, 0.0)
+    offset = truth[to] - truth[from] + error
+    lines.push("a a/{from} a/{to} {samples.readings(edit rng, offset, noise: 0.0)}")
+    links.push(Link {
+      from,
+      to,
+      offset,
+      variance: samples.measurements([lines[index]])[0].variance(),
+    })
+  }
+
+  measurements = samples.measurements(lines.map(line => line[..]))
+  by_ends = bundles.of(measurements)
+  fit = fit_without_blunders(truth.size, links, measurements, by_ends, budget: 0)
+
+  // If no loop tells them apart, that may be a good leg with several readings.
+  expect by_ends.count(bundle => bundle.members.any(it => fit.checks[it.index] is none)) <= 1
 }
