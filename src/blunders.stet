@@ -24,6 +24,15 @@ const max_tie_gap = 1.0
 const usual_budget = 1_000_000_000
 const work_per_link = 20
 
+// Setting aside in bulk takes good measurements too. In an *appeal*, those that miss by no more
+// than this come back. It's below `max_score`, so that a borderline one doesn't go back and forth.
+const max_returning_score = 4.0
+
+// An appeal can bring back a few bad ones too, so it has a budget of its own for setting those
+// aside one at a time. If that runs out as well, there's another appeal.
+const appeal_budget = 300_000_000
+const max_appeals = 3
+
 // `links[i]` stands for `measurements[i]`. In the result, one that's set aside has no check.
 pub fn fit_without_blunders(
   node_count: Size,
@@ -38,15 +47,21 @@ pub fn fit_without_blunders(
 
   plan = Plan(node_count, links)
   work_per_round = plan.work() + work_per_link * links.size
-  var is_used = List.filled(links.size, true), spent = 0
+  var is_used = List.filled(links.size, true), budget_left = budget, appeals = 0
   loop {
     fit = plan.fit(links, is_used)
     scores = suspects.map(suspect => suspect.average(links, fit).map(it => score(it)) else 0.0)
     worst = scores.find_max_by(it => it) else return fit
-    if scores[worst] <= max_score { return fit }
+    if scores[worst] <= max_score {
+      may_appeal = budget_left < 0 and appeals < max_appeals and work_per_round <= appeal_budget
+      if not may_appeal or not bring_back_agreeing(links, fit, edit is_used) { return fit }
+      appeals += 1
+      budget_left = appeal_budget
+      continue
+    }
 
-    spent += work_per_round
-    if spent <= budget {
+    budget_left -= work_per_round
+    if budget_left >= 0 {
       tied = tied_with(scores[worst], scores)
       likeliest = tied.min_by(it => unlikeliness(suspects[it], links, measurements, fit))
         else panic("the worst is tied with itself")
@@ -125,4 +140,18 @@ fn set_aside_in_bulk(links: [Link], suspects: [Bundle], scores: [F64], edit is_u
     is_needed = parts.union(links[index].from, links[index].to)
     is_used[index] = is_needed or by_link[index] <= max_score
   }
+}
+
+// Returns whether there were any.
+fn bring_back_agreeing(links: [Link], fit: Fit, edit is_used: [Bool]) -> Bool {
+  var has_changed = false
+  for index, link in links {
+    standard_error = (link.variance + fit.offset_variances[index]).sqrt()
+    if not is_used[index] and fit.miss(link) <= max_returning_score * standard_error {
+      is_used[index] = true
+      has_changed = true
+    }
+  }
+
+  has_changed
 }

@@ -24,8 +24,11 @@ pub data Check {
   redundancy: F64,
 }
 
-// It has an estimate for each node, and a check for each link that was used.
-pub data Fit { estimates: List<Estimate>, checks: List<Check?> }
+pub data Fit {
+  estimates: List<Estimate>,    // For each node.
+  offset_variances: List<F64>,  // For each link, that of the offset between its ends' positions.
+  checks: List<Check?>,         // For each link that was used.
+}
 
 // How far a link is from what the positions say, whether or not it was used.
 pub fn Fit.miss(self, link: Link) -> F64 {
@@ -124,9 +127,7 @@ pub fn Plan.fit(self, links: [Link], is_used: [Bool]) -> Fit {
   totals = @eliminate(edit equations)
   (estimates, covariances) = @substitute(equations, totals)
 
-  checks = List<Check?>.filled_by(links.size, index => {
-    if not is_used[index] { return none }
-    link = links[index]
+  offset_variances = links.map(link => {
     (from, to) = (@steps[link.from], @steps[link.to])
     shared = if link.from == ground or link.to == ground {
       0.0
@@ -134,14 +135,20 @@ pub fn Plan.fit(self, links: [Link], is_used: [Bool]) -> Fit {
       covariances[@slot(from, to)]
     }
 
-    fitted_variance = estimates[from].variance + estimates[to].variance - 2.0 * shared
+    estimates[from].variance + estimates[to].variance - 2.0 * shared
+  })
+
+  checks = List<Check?>.filled_by(links.size, index => {
+    if not is_used[index] { return none }
+    link = links[index]
+    (from, to) = (@steps[link.from], @steps[link.to])
     Check {
       residual: link.offset - (estimates[to].position - estimates[from].position),
-      redundancy: 1.0 - fitted_variance / link.variance,
+      redundancy: 1.0 - offset_variances[index] / link.variance,
     }
   })
 
-  Fit { estimates: @steps.map(step => estimates[step]), checks }
+  Fit { estimates: @steps.map(step => estimates[step]), offset_variances, checks }
 }
 
 fn Plan.equations(self, links: [Link], is_used: [Bool]) -> Equations {

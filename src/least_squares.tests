@@ -90,8 +90,9 @@ test "it matches a dense inverse on any network" (seed: u64) {
 
   for index, Link { from, to, variance, .. } in links {
     expect (fit.checks[index] is not none) == is_used[index]
-    check = fit.checks[index] else continue
     fitted = covariances[from][from] + covariances[to][to] - 2.0 * covariances[from][to]
+    expect is_close(fit.offset_variances[index], fitted)
+    check = fit.checks[index] else continue
     expect is_close(check.redundancy, 1.0 - fitted / variance)
   }
 }
