@@ -2,7 +2,7 @@
 
 A TCP server that joins crews' tape, compass and slope measurements into one live map. It spreads small errors around loops, sets aside measurements that disagree badly, and warns both crews when their workings draw close.
 
-It only knows the tunnels that have been measured and connected to an entrance, so the lack of a warning doesn't mean that the rock ahead is solid.
+It only knows the tunnels that have been measured and connected to an entrance, and it can't notice every mistake in measuring them. So the lack of a warning doesn't mean that the rock ahead is solid.
 
 ## Running it
 
@@ -85,7 +85,7 @@ A crew can have 10,000 measurements that close 1,000 loops. The mine can have 50
 
 ## How sure we are
 
-The proofs cover each drawing and request that finishes. That a map does get drawn, that a valid upload is accepted and that replies get sent is only tested. The numbers are those of the rules in NOTES.md.
+The proofs cover each drawing and request that finishes. That a map does get drawn, that a valid upload is accepted and that replies get sent is only tested. So is putting the map's markers, legs and distances into lines. The numbers are those of the rules in NOTES.md.
 
 1. **Entrances.**
    - Proved: each is drawn exactly where the site file says, whatever has been measured. No change to the stored data moves or removes one.
@@ -95,14 +95,13 @@ The proofs cover each drawing and request that finishes. That a map does get dra
 3. **Warnings.**
    - Proved: if their mapped distance and margins let a stretch be within the warning distance of another crew's, a `WARNING` names it and a stretch of that crew, and that one line is for both crews. Within the nearby distance, there's at least a `NEARBY`. The search reports no pair that its distance and margins don't put in range.
    - Proved: given a distance and two margins, `least` is no more than any distance that they allow.
-   - Only tested: working out the distance and the margins, and putting the numbers in the line. So is that the closest stretch is the one named, that no third crew gets the line, and that a crew is warned about its own separate workings.
+   - Only tested: working out the distance and the margins, which the proofs take as given. So is that the closest stretch is the one named, that no third crew gets the line, and that a crew is warned about its own separate workings.
    - Only tested: that tunnels which are truly close get a warning, in simulated surveys of mines whose true shape is known. Nothing has been tried on real instruments.
 4. **Errors.**
    - Proved: a measurement that's set aside stays on the map, keeps its markers' places and still warns.
-   - Only tested: the fit, against a slow and plain version, and what's set aside, against simulated surveys.
+   - Only tested: the fit, against a slow and plain version, and what's set aside, against simulated surveys. In those, once a single bad reading or misnamed marker is noticed, the margins cover it. NOTES.md says which mistakes they may not cover.
 5. **Unlocated measurements.**
    - Proved: the map has every measurement and no others. A marker has a place, and its legs are located, exactly when measurements connect it to an entrance.
-   - Only tested: putting markers and legs into lines.
 6. **Catching up.**
    - Proved: a handheld that applies the lines chosen for its cursor shows the latest map for its crew, however many versions it has missed, and so does one that starts afresh. A reply has just those lines, and counts them. A cursor of another crew, or with another run's id, gets the whole map.
    - Proved: a reply says `current` exactly when its map was drawn from data at least as new as what was saved when the request was taken up. The store counts every change to the measurements for that, which is also checked at run time.
@@ -113,4 +112,4 @@ The proofs cover each drawing and request that finishes. That a map does get dra
 
 `behind` and `ERR busy` are tested with a drawing that's made slow, or made to fail. Really running out of memory was only tried by hand. It's tested that no token reaches the log or the disk.
 
-test/largest.py runs a full mine through the built server, and slow/nonsense.py runs the worst cases.
+test/largest.py runs a full mine through the built server, test/many_slips.py runs one with 200 misread legs, and slow/nonsense.py runs the worst cases.
