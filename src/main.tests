@@ -328,6 +328,71 @@ test "crews that upload at once each see their own work, and end up with the sam
   })
 }
 
+// ## Whose tunnel it is
+
+fn with_three_crews(scenario: fn()) {
+  with_server(() => {
+    for crew in ["condor", "llama", "puma"] { sign_in(crew) }
+    scenario()
+  })
+}
+
+fn add(crew: Str, lines: [Str]) { expect upload(crew, lines) == "OK {lines.size} 0" }
+
+fn approach_lines(crew: Str) -> List<Text> {
+  sync(crew).lines.filter(line => line.starts_with("WARNING") or line.starts_with("NEARBY"))
+}
+
+// Condor and llama are told of just these approaches, and puma of none.
+fn expect_approaches(lines: [Text]) {
+  expect approach_lines("condor") == lines
+  expect approach_lines("llama") == lines
+  expect approach_lines("puma") == []
+}
+
+test "a crew is warned about its tunnel, though another crew measured it" {
+  with_three_crews(() => {
+    surveyor = each("puma", "llama")
+    add(surveyor, [from_adit])
+    add("llama", [from_rosario])
+    expect_approaches(["{their_warning} 3.68 10.00"])
+
+    expect sync("condor").lines.has("LEG {surveyor} adit condor/1 40.00 90.00 0.00 used")
+    expect upload("condor", ["DROP adit condor/1 40 90 0"]) == "OK 0 0"
+    expect upload(surveyor, ["DROP adit condor/1 40 90 0"]) == "OK 0 1"
+    expect_approaches([])
+  })
+}
+
+test "two crews are warned if a third measured both tunnels from one entrance" {
+  with_three_crews(() => {
+    add("puma", [from_adit, "ADD adit llama/1 40 95 0"])
+    expect_approaches(["WARNING condor adit condor/1 llama adit llama/1 0.00 0.00"])
+  })
+}
+
+const tie = "ADD condor/1 llama/1 20 0 0"
+const tie_warning = "WARNING condor adit condor/1 llama condor/1 llama/1 0.00 0.00"
+
+test "a tie with one of its uploader's markers is that crew's alone" {
+  with_three_crews(() => {
+    add("condor", [from_adit])
+    add("llama", [tie])
+    expect_approaches([tie_warning])
+  })
+}
+
+test "a tie that a third crew measured is a stretch of both crews that it names" {
+  with_three_crews(() => {
+    add("condor", [from_adit])
+    add("puma", [tie])
+    expect_approaches([
+      tie_warning,
+      "WARNING condor condor/1 llama/1 llama condor/1 llama/1 0.00 0.00",
+    ])
+  })
+}
+
 // ## Any sequence of uploads, syncs and power failures
 
 type Crew = condor | llama | puma
