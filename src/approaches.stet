@@ -17,6 +17,12 @@ pub fn Stretch.of(measured: Measurement) -> Stretch {
   if from < to { Stretch { crew, from, to } } else { Stretch { crew, from: to, to: from } }
 }
 
+pub spec fn Stretch.is_made_by(self, measured: Measurement) -> Bool {
+  measured.is_tunnel_of(@crew)
+    and @from == min(measured.from, measured.to)
+    and @to == max(measured.from, measured.to)
+}
+
 // Returns none if it's unlocated.
 fn Stretch.outline(self, map: MineMap) -> Outline? {
   Outline.between(try try map.markers.get(@from), try try map.markers.get(@to))

@@ -46,13 +46,18 @@ spec fn tells_both(facts: Map<Text, Fact>, stretch: Stretch, crew: Name, level: 
 
 // Returns the facts by subject, with the most urgent first.
 pub fn about(site: Site, measurements: [Measurement]) -> Map<Text, Fact> {
-  // **Warnings.** If the map has a measured stretch in range of another crew's, one line tells
-  // both.
+  // **Warnings.** If the map has one crew's tunnel in range of another's, one line tells both,
+  // whoever measured them.
   claim if mine_map.draw(site.entrances, measurements) returns map {
     every own in measurements {
       every other in measurements {
-        (a, b) = (Stretch.of(own), Stretch.of(other))
-        a.crew == b.crew or tells_both(result, a, b.crew, level_between(a, b, map, site))
+        every a: Stretch {
+          every b: Stretch {
+            if a.is_made_by(own) and b.is_made_by(other) and a.crew != b.crew {
+              tells_both(result, a, b.crew, level_between(a, b, map, site))
+            }
+          }
+        }
       }
     }
   }

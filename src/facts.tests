@@ -47,6 +47,29 @@ test "a warning goes to both crews, and to no other" {
   expect not lines_for("c").has(warning)
 }
 
+fn all_but_legs(lines: [Text]) -> Map<Text, Fact> {
+  var facts = about(samples.site(), samples.measurements(lines.map(line => line[..])))
+  facts.retain((subject, _) => not subject.starts_with("LEG"))
+  facts
+}
+
+test "crews are told the same of their tunnels, whoever measured each leg" (seed: u64) {
+  var rng = random.new(seed), by_owners = List<Text>(), by_anyone = List<Text>()
+  for crew in ["a", "b", "c"] {
+    var markers: List<Text> = ["adit", "rosario"]
+    for index in 0..rng.below(8) {
+      var ends = [copy markers[rng.below(markers.size)], "{crew}/{index}"]
+      rng.shuffle(edit ends)
+      markers.push("{crew}/{index}")
+      leg = "{ends.join(" ")} {1 + rng.below(40)} {rng.below(360)} {rng.between(-60, 60)}"
+      by_owners.push("{crew} {leg}")
+      by_anyone.push("{["a", "b", "c", "d"][rng.below(4)]} {leg}")
+    }
+  }
+
+  expect all_but_legs(by_anyone) == all_but_legs(by_owners)
+}
+
 // ## Tunnels whose true shape is known
 
 // `name` is the stretch's in a warning.

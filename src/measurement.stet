@@ -84,6 +84,20 @@ pub fn Measurement.names_another_crew(self) -> Bool {
   [@from, @to].any(marker => owner(marker) is some(crew) and crew != @crew)
 }
 
+// Whose tunnel it measures, which the claims about warnings go by.
+pub spec fn Measurement.is_tunnel_of(self, crew: Name) -> Bool {
+  // Whoever uploads it, a crew can't lose a tunnel that has its markers and no other crew's.
+  claim if owner(@from) == crew and (owner(@to) == crew or owner(@to) is none) { result }
+  claim if owner(@to) == crew and owner(@from) is none { result }
+
+  (first, second) = (owner(@from), owner(@to))
+  if first == @crew or second == @crew or (first is none and second is none) {
+    crew == @crew
+  } else {
+    first == crew or second == crew
+  }
+}
+
 pub type Edit = add(Measurement) | drop(Measurement)
 
 pub fn Edit.crew(self) -> Str {
