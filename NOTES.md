@@ -8,12 +8,11 @@
 - **Should a crew be warned about its own tunnels?** It is if they're separate workings, which its own measurements don't join. It isn't within one working, where every stretch is next to another.
 - **Should a copied reading count twice?** It does if another crew uploads it, or if it's written another way, such as backward or with 360° for 0°, since it looks like a second survey that agrees. That narrows the leg's margin by up to 30% for no good reason, and can outvote a correct reading.
 - **Does rule 7 protect a crew's markers too?** We take it to cover only the saved measurements. Another crew can still move those markers by outvoting a leg with two wrong readings, or leave them unlocated by dropping the tunnel that leads to them. Either can end a real warning. The alternative is to keep a doubt whenever a crew's reading of its own markers is outvoted only by others.
-- **Whose is a tunnel that one crew measures for another?** It's the measuring crew's, so the crew whose markers it has gets no warning for it. The alternative is to warn the markers' owners too.
 
 ## Rules that must always hold
 1. An entrance never moves.
 2. The same measurements give the same map, in whatever order they were uploaded, and however often.
-3. If my tunnel may be within the warning distance of another crew's, allowing for measuring error, we both get the same warning.
+3. If my tunnel may be within the warning distance of another crew's, allowing for measuring error, we both get the same warning, whoever measured it.
 4. A small error is spread around its loop. A bad one is set aside, and that never takes a tunnel off the map.
 5. A measurement that isn't connected to an entrance is shown as unlocated, and is never given a made-up position.
 6. A handheld that has caught up shows the same as one that has just fetched the whole map.

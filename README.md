@@ -49,6 +49,8 @@ Requests and replies are lines of words. A request's line can have 256 bytes.
 
 A marker is an entrance, or `crew/name`. Any crew can tie its work to another's marker by naming it. A name is 1 to 24 of `a-z`, `0-9`, `-` and `.`. A length is over 0 and up to 200 m. A bearing is 0 to 360° clockwise from the site file's north, so a handheld has to correct for magnetic declination. A slope is -90 to 90° up from level. Numbers have at most two decimal places.
 
+**Name the markers in your tunnels as your own,** and have anyone who measures for you do the same, since warnings go by those names. A measurement that names another crew's marker, and none of the uploader's, is a tunnel of each crew that it names. Any other is the uploader's tunnel alone. The `LEG` line, the quota and the right to drop it are always the uploader's.
+
 A measurement has no id but its crew and contents, so it's safe to repeat an upload that got no reply. To correct one of your own, drop it and add the right one in the same upload.
 
 ### Updates
@@ -93,7 +95,7 @@ The proofs cover each drawing and request that finishes. That a map does get dra
 2. **Order.**
    - Proved: the same measurements give the same markers, margins, legs and warnings, in any order and with any repeats.
 3. **Warnings.**
-   - Proved: if their mapped distance and margins let a stretch be within the warning distance of another crew's, a `WARNING` names it and a stretch of that crew, and that one line is for both crews. Within the nearby distance, there's at least a `NEARBY`. The search reports no pair that its distance and margins don't put in range.
+   - Proved: if their mapped distance and margins let a stretch be within the warning distance of another crew's, a `WARNING` names it and a stretch of that crew, and that one line is for both crews, whoever measured the two. Within the nearby distance, there's at least a `NEARBY`. The search reports no pair that its distance and margins don't put in range, and gives no crew a tunnel that isn't its own.
    - Proved: given a distance and two margins, `least` is no more than any distance that they allow.
    - Only tested: working out the distance and the margins, which the proofs take as given. So is that the closest stretch is the one named, that no third crew gets the line, and that a crew is warned about its own separate workings.
    - Only tested: that tunnels which are truly close get a warning, in simulated surveys of mines whose true shape is known. Nothing has been tried on real instruments.

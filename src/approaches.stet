@@ -1,26 +1,35 @@
 // Finds where separate workings are close to each other.
 //
-// A *stretch* is the tunnel between two markers that a crew has measured. A *working* is all the
+// A *stretch* is a crew's tunnel between two markers, whoever measured it. A *working* is all the
 // stretches of one crew that join up at their markers.
 import graph
 import ./gaps { Gap, Level, Outline }
 import ./measurement { Marker, Measurement, Name }
-import ./mine_map { MineMap }
+import ./mine_map { Leg, MineMap }
 import ./search { is_among, Shape, Tree }
 import ./site { Site }
 
 pub data Stretch { crew: Name, from: Marker, to: Marker }
 pub Stretch is Ordered
 
-pub fn Stretch.of(measured: Measurement) -> Stretch {
-  Measurement { crew, from, to, .. } = measured
-  if from < to { Stretch { crew, from, to } } else { Stretch { crew, from: to, to: from } }
-}
-
 pub spec fn Stretch.is_made_by(self, measured: Measurement) -> Bool {
   measured.is_tunnel_of(@crew)
     and @from == min(measured.from, measured.to)
     and @to == max(measured.from, measured.to)
+}
+
+fn stretches_made_by(measured: Measurement) -> List<Stretch> {
+  claim every stretch: Stretch { result.has(stretch) == stretch.is_made_by(measured) }
+
+  Measurement { from, to, .. } = measured
+  measured.tunnel_owners().map(crew => Stretch { crew, from: min(from, to), to: max(from, to) })
+}
+
+// A measurement that was set aside counts too, since its tunnel is no less real.
+pub spec fn Stretch.is_located_by(self, legs: [Leg]) -> Bool {
+  any leg in legs {
+    leg.status is not :unlocated and @is_made_by(leg.measurement)
+  }
 }
 
 // Returns none if it's unlocated.
@@ -64,10 +73,9 @@ pub spec fn reports(
 // far. Listing all the close pairs would bury a crew in lines that say the same thing.
 pub fn find(map: MineMap, site: Site) -> Approaches {
   // **Warnings.** No stretch that's in range of another crew's is missed.
-  claim every own in map.legs {
-    every other in map.legs {
-      (a, b) = (Stretch.of(own.measurement), Stretch.of(other.measurement))
-      if a.crew != b.crew and own.status is not :unlocated and other.status is not :unlocated {
+  claim every a: Stretch {
+    every b: Stretch {
+      if a.crew != b.crew and a.is_located_by(map.legs) and b.is_located_by(map.legs) {
         reports(result.found, result.stretches, a, b.crew, level_between(a, b, map, site))
       }
     }
@@ -81,6 +89,9 @@ pub fn find(map: MineMap, site: Site) -> Approaches {
       and approach.gap.level is not :far
   }
 
+  // No crew is given a stretch of a tunnel that isn't its own.
+  claim every stretch in result.stretches { stretch.is_located_by(map.legs) }
+
   stretches = located_stretches(map)
   shapes = shapes_of(stretches, map)
   prove every i, a in stretches {
@@ -93,17 +104,16 @@ pub fn find(map: MineMap, site: Site) -> Approaches {
   Approaches { stretches, found }
 }
 
-// A measurement that was set aside counts too, since its tunnel is no less real.
 fn located_stretches(map: MineMap) -> List<Stretch> {
-  claim every leg in map.legs {
-    leg.status is :unlocated or result.has(Stretch.of(leg.measurement))
-  }
-
+  claim every stretch: Stretch { result.has(stretch) == stretch.is_located_by(map.legs) }
   claim result.strictly_sorted((a, b) => a < b)
 
-  var stretches = map.legs.filter_map(leg => {
-    if leg.status is :unlocated { none } else { Stretch.of(leg.measurement) }
-  })
+  var stretches = List<Stretch>()
+  for done, leg in map.legs {
+    invariant every it: Stretch { stretches.has(it) == it.is_located_by(map.legs[..done]) }
+
+    if leg.status is not :unlocated { stretches.append(stretches_made_by(leg.measurement)) }
+  }
 
   stretches.sort()
   stretches.dedup()

@@ -37,6 +37,10 @@ test "a tunnel that branches from another crew's is warned about all along" {
   expect found == ["warning a/1-adit adit-b/1 0.00 0.00", "warning a/1-adit b/1-b/2 0.71 5.00"]
 }
 
+test "checking another crew's leg, or measuring its next one, warns of nothing" {
+  expect approaches_in(["a adit a/1 40 90 0", "b a/1 adit 40.02 270 0", "b a/1 a/2 5 0 0"]) == []
+}
+
 test "a stretch that's unlocated is near nothing" {
   expect approaches_in(["a adit a/1 40 90 0", "b b/1 b/2 5 0 0"]) == []
 }
@@ -74,6 +78,21 @@ fn random_map(seed: u64) -> MineMap {
   mine_map.draw(samples.site().entrances, samples.measurements(lines.map(line => line[..])))
 }
 
+fn plain_stretches(map: MineMap) -> List<Stretch> {
+  var stretches = Set<Stretch>()
+  for leg in map.legs {
+    ends = [leg.measurement.from, leg.measurement.to].sorted()
+    var crews: List<Name> = ["a", "b", "c"]
+    crews.retain(crew => ends.any(end => end.starts_with("{crew}/")))
+    if crews.is_empty() or crews.has(leg.measurement.crew) { crews = [leg.measurement.crew] }
+    for crew in crews {
+      _ = stretches.add(Stretch { crew, from: ends[0], to: ends[1] })
+    }
+  }
+
+  stretches.keys().sorted()
+}
+
 // Labels each stretch with the lowest index that it's joined to by its own crew's stretches.
 fn plain_workings(stretches: [Stretch]) -> List<Int> {
   var labels = List.filled_by(stretches.size, i => Int(i))
@@ -109,13 +128,7 @@ fn plain_gap(map: MineMap, a: Stretch, b: Stretch) -> Gap {
 test "it finds just what a comparison of every pair does" (seed: u64) {
   map = random_map(seed)
   Approaches { stretches, found } = find(map, samples.site())
-  for leg in map.legs {
-    measured = leg.measurement
-    expect stretches.any(
-      it => it.crew == measured.crew
-        and [it.from, it.to].sorted() == [measured.from, measured.to].sorted()
-    )
-  }
+  expect stretches == plain_stretches(map)
 
   workings = plain_workings(stretches)
   var expected = List<Approach>()

@@ -79,10 +79,9 @@ pub proof fn order_is_ignored(site: Site, a: [Measurement], b: [Measurement]) {
 
 fn describe(map: MineMap, site: Site) -> Map<Text, Fact> {
   claim are_addressed(result)
-  claim every own in map.legs {
-    every other in map.legs {
-      (a, b) = (Stretch.of(own.measurement), Stretch.of(other.measurement))
-      if a.crew != b.crew and own.status is not :unlocated and other.status is not :unlocated {
+  claim every a: Stretch {
+    every b: Stretch {
+      if a.crew != b.crew and a.is_located_by(map.legs) and b.is_located_by(map.legs) {
         tells_both(result, a, b.crew, level_between(a, b, map, site))
       }
     }

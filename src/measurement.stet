@@ -80,6 +80,8 @@ pub fn Measurement.miss_after_one_slip(self, implied: Vector) -> F64 {
   min(min(tape, compass), min(gauge, swapped))
 }
 
+pub fn Measurement.names_own_crew(self) -> Bool { owner(@from) == @crew or owner(@to) == @crew }
+
 pub fn Measurement.names_another_crew(self) -> Bool {
   [@from, @to].any(marker => owner(marker) is some(crew) and crew != @crew)
 }
@@ -96,6 +98,16 @@ pub spec fn Measurement.is_tunnel_of(self, crew: Name) -> Bool {
   } else {
     first == crew or second == crew
   }
+}
+
+pub fn Measurement.tunnel_owners(self) -> List<Name> {
+  claim every crew: Name { result.has(crew) == @is_tunnel_of(crew) }
+
+  if @names_own_crew() or not @names_another_crew() { return [@crew] }
+  var crews = List<Name>()
+  if owner(@from) is some(crew) { crews.push(Name(crew)) }
+  if owner(@to) is some(crew) { _ = crews.push_unique(Name(crew)) }
+  crews
 }
 
 pub type Edit = add(Measurement) | drop(Measurement)
