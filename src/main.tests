@@ -393,6 +393,45 @@ test "a tie that a third crew measured is a stretch of both crews that it names"
   })
 }
 
+// ## Outvoted readings
+
+fn detail(subject: Str) -> Text {
+  lines = sync("condor").lines
+  line = lines.first_where(it => it.starts_with("{subject} ")) else panic("there's no {subject}")
+  line.trim_prefix("{subject} ")
+}
+
+test "a crew that others outvote stays warned, until it agrees or drops its reading" {
+  with_three_crews(() => {
+    add("condor", [from_adit])
+    add("llama", [from_rosario, "ADD adit condor/1 40 270 0", "ADD adit condor/1 40.02 270 0"])
+    expect detail("LEG condor adit condor/1 40.00 90.00 0.00") == "set-aside 80.01"
+    expect detail("MARKER condor/1") == "-40.01 0.00 4200.00 85.43"
+    expect_approaches(["{their_warning} 0.00 50.00"])
+
+    (condor, llama) = (sync("condor"), sync("llama"))
+    (line, reply, margin) = each(
+      ("ADD adit condor/1 40.01 270 0", "OK 1 0", "1.63"),
+      ("DROP adit condor/1 40 90 0", "OK 0 1", "2.00"),
+    )
+    expect upload("condor", [line]) == reply
+    expect detail("MARKER condor/1") == "-40.01 0.00 4200.00 {margin}"
+    expect sync("condor", condor.cursor).lines.has("{their_warning} gone")
+    expect sync("llama", llama.cursor).lines.has("{their_warning} gone")
+    expect_approaches([])
+  })
+}
+
+test "an outvoted reading of another crew's leg widens no margin" {
+  with_three_crews(() => {
+    add("condor", [from_adit, "ADD adit condor/1 40.02 90 0"])
+    add("llama", [from_rosario, "ADD adit condor/1 40 270 0"])
+    expect detail("LEG llama adit condor/1 40.00 270.00 0.00") == "set-aside 80.01"
+    expect detail("MARKER condor/1") == "40.01 0.00 4200.00 2.00"
+    expect_approaches(["{their_warning} 4.48 9.99"])
+  })
+}
+
 // ## Any sequence of uploads, syncs and power failures
 
 type Crew = condor | llama | puma
