@@ -45,6 +45,25 @@ test "if three readings all disagree, the margin allows for any of them being ri
   expect lengths.all(length => allows(map, "a/1", length))
 }
 
+test "an outvoted reading leaves a doubt just if a marker's owner has none in use" (seed: u64) {
+  var rng = random.new(seed), lines: List<Text> = ["a adit a/1 5 0 0", "b b/1 b/2 5 0 0"]
+  crews = ["a", "b", "c", "d"]
+  majority = List.filled_by(4, _ => crews[rng.below(4)])
+  for index, crew in majority { lines.push("{crew} a/1 b/1 10.0{index} 0 0") }
+
+  var furthest = 10
+  for length in rng.sample([20, 40, 60, 80], 1 + rng.below(3)) {
+    crew = crews[rng.below(4)]
+    lines.push("{crew} b/1 a/1 {length} 180 0")
+    if crew is "a" | "b" and not majority.has(crew) { furthest = max(furthest, length) }
+  }
+
+  map = map_of(lines.map(line => line[..]))
+  expect margin(map, "a/1") < 1.0
+  expect allows(map, "b/1", 5 + furthest) and allows(map, "b/2", 10 + furthest)
+  expect not allows(map, "b/1", 15 + furthest)
+}
+
 test "the doubts along a tunnel add up" {
   other = each(15..20)  // With some of these, both guesses err the same way.
   map = map_of([

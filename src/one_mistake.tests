@@ -46,9 +46,9 @@ fn direction(edit rng: random.Rng) -> Vector {
 // It's from 1 m to 32 m long.
 fn mistake(edit rng: random.Rng) -> Vector { direction(edit rng) * (3.5 * rng.float()).exp() }
 
-// `errors[i]` is added to the true offset of `legs[i]`.
-fn Mine.map(self, errors: [Vector]) -> MineMap {
-  var rng = random.new(0), lines = List<Text>()
+// `errors[i]` is added to the true offset of `legs[i]`. `others` are other crews' measurements.
+fn Mine.map(self, errors: [Vector], others: [Text] = []) -> MineMap {
+  var rng = random.new(0), lines = copy others
   for index, (from, to) in @legs {
     offset = @truth[to] - @truth[from] + errors[index]
     lines.push("a {from} {to} {samples.readings(edit rng, offset, noise: 0.0)}")
@@ -133,4 +133,33 @@ test "measuring every leg from its other end too never hides a misnamed marker" 
   }
 
   expect hidden.size == 0
+}
+
+// Other crews measure a leg several times, from either end, and are all out by about as much.
+fn Mine.wrong_majority(self, edit rng: random.Rng) -> List<Text> {
+  (from, to) = @legs[rng.below(@legs.size)]
+  wrong = @truth[to] - @truth[from] + mistake(edit rng)
+  var lines = List<Text>()
+  for _ in 0..2 + rng.below(8) {
+    (ends, offset) = if rng.chance(0.5) { ("{from} {to}", wrong) } else { ("{to} {from}", -wrong) }
+    crew = ["b", "c"][rng.below(2)]
+    lines.push("{crew} {ends} {samples.readings(edit rng, offset, noise: 0.2)}")
+  }
+
+  lines
+}
+
+test "however many readings of other crews outvote a leg, margins cover every marker" {
+  var outvoted = 0, uncovered = List<Int>()
+  for seed in 0..mine_count {
+    var rng = random.new(u64(seed))
+    mine = dig(edit rng)
+    map = mine.map(mine.legs.map(_ => Vector.zero()), mine.wrong_majority(edit rng))
+    if map.legs.all(leg => leg.measurement.crew != "a" or leg.status is :used) { continue }
+    outvoted += 1
+    if not mine.is_covered_by(map) { uncovered.push(seed) }
+  }
+
+  expect uncovered.size == 0
+  expect outvoted > mine_count / 4
 }
