@@ -1,13 +1,13 @@
 # Notes
 
 ## Open questions
+- **Should an outvoted reading widen the margins all around its loop?** It widens them only there and beyond, as any doubt does. If the leg is on a loop that's too rough to show the majority's error, that error also moves the loop's other markers. Some were outside their margins, by up to 2 m, in 28 of 10,000 simulated mines with a wrong majority. We take that for a mistake that a long loop hides.
 - **Should margins allow for a mistake that a long loop is too rough to show?** They don't. In a loop of four legs of about 100 m, a 16 m leg written as 1.6 m is taken for ordinary error, and its marker is drawn 14 m out with a margin of 0.24 m. So a warning can be missed. Allowing for that would widen the margins on every long loop. Measuring each leg from both ends catches such a slip, but not a misnamed marker.
 - **Should tunnels that are known to meet still warn?** SPEC.md doesn't say. They do, because a crew can branch off another's tunnel and then dig right beside it. So a shared entrance has a warning that never ends.
 - **Which measurement is wrong, when one loop doesn't close?** Often nobody can tell. The likeliest is set aside, and the markers that depend on that guess get a wider margin until the crews measure again. That can raise needless warnings, and one tie to a misnamed marker far away can raise them across the mine until it's dropped. We chose that over missing a real one.
 - **How good are the instruments?** We assume a standard error of 5 cm for the tape and 1° for the compass and the slope gauge, with no steady bias. A surveyor should confirm that.
 - **Should a crew be warned about its own tunnels?** It is if they're separate workings, which its own measurements don't join. It isn't within one working, where every stretch is next to another.
 - **Should a copied reading count twice?** It does if another crew uploads it, or if it's written another way, such as backward or with 360° for 0°, since it looks like a second survey that agrees. That narrows the leg's margin by up to 30% for no good reason, and can outvote a correct reading.
-- **Does rule 7 protect a crew's markers too?** We take it to cover only the saved measurements. Another crew can still move those markers by outvoting a leg with two wrong readings, or leave them unlocated by dropping the tunnel that leads to them. Either can end a real warning. The alternative is to keep a doubt whenever a crew's reading of its own markers is outvoted only by others.
 
 ## Rules that must always hold
 1. An entrance never moves.
@@ -17,6 +17,7 @@
 5. A measurement that isn't connected to an entrance is shown as unlocated, and is never given a made-up position.
 6. A handheld that has caught up shows the same as one that has just fetched the whole map.
 7. An upload that was confirmed is never lost, none is saved in part, and no other crew can change it.
+8. If only other crews' readings outvote mine on the one leg that leads to my marker, its margin still covers where I measured it.
 
 ## Other rules
 - Errors are spread by least squares, so a long leg takes more of one than a short leg. Entrances count as exact.
@@ -25,7 +26,8 @@
 - Two bad readings on the same loops can get good ones set aside in their place, and the margins don't always cover that.
 - In a large mine, once there are from about 50 to 1,000 bad readings, depending on its loops, the rest are set aside in bulk. Which leg of a loop gets the blame is then arbitrary. With thousands, margins can be so wide that everything warns.
 - Before dropping a measurement that was set aside, measure its loop again. Dropping it ends the wider margins, even if the fault was in another leg.
-- A margin is four standard errors. Beyond any leg that could be the cause of a loop's failure to close, it also has the size of that failure. A leg that was measured twice could still be the cause. A reading that's set aside adds nothing to margins once most of its own leg's readings are in use.
+- A margin is four standard errors. Beyond any leg that could be the cause of a loop's failure to close, it also has the size of that failure. A leg that was measured twice could still be the cause.
+- A reading that's set aside adds nothing to margins once most of its own leg's readings are in use, unless the leg has a marker of that reading's crew, and none of that crew's readings of the leg is in use. Then it widens them as if it weren't outvoted, until the crew drops it or has one in use.
 - A stretch is a straight line between its markers, with the wider of their margins. A tunnel's width isn't known, so the warning distance has to allow for it.
 - Each stretch is paired with just one stretch of each crew in range: the closest on the map of those that rate a warning, or else of those that are nearby. It's also named where it is another stretch's pair.
 - A stretch whose measurement was set aside still warns. An unlocated one can't, and its loops aren't checked.

@@ -5,8 +5,9 @@
 // use, and all that's beyond it is out by as much as the loop was.
 import graph
 import ./blunders
-import ./bundles { Average, Bundle }
+import ./bundles { Average, Bundle, Member }
 import ./least_squares { Fit, ground, Link }
+import ./measurement { Name }
 
 // This many standard errors cover the true position 999 times in 1,000.
 const margin_in_errors = 4.0
@@ -22,17 +23,16 @@ data Branch {
 // `order` has each node after its parent.
 data Tree { branches: List<Branch>, order: List<Size> }
 
-// Returns each node's margin in metres.
-pub fn for_nodes(links: [Link], bundles: [Bundle], fit: Fit) -> List<F64> {
+// Returns each node's margin in metres. `owners[i]` are the crews that measured `links[i]` and have
+// one of its markers.
+pub fn for_nodes(links: [Link], owners: [List<Name>], bundles: [Bundle], fit: Fit) -> List<F64> {
   tree = surest_routes(links, bundles, fit)
   var doubts = List.filled(fit.estimates.size, 0.0)
-  for Bundle { members } in bundles {
-    set_aside = members.filter(it => fit.checks[it.index] is none).map(it => links[it.index])
-    is_outvoted = 2 * set_aside.size < members.size
-    if is_outvoted { continue }
+  for bundle in bundles {
+    unsettled = unsettled_members(bundle, owners, fit).map(it => links[it.index])
 
     // The two markers have only one true offset, so the furthest reading allows for them all.
-    furthest = set_aside.max_by(link => fit.miss(link)) else panic("a bundle isn't empty")
+    furthest = unsettled.max_by(link => fit.miss(link)) else continue
     tree.add_doubt(furthest, fit.miss(furthest), edit doubts)
   }
 
@@ -42,6 +42,26 @@ pub fn for_nodes(links: [Link], bundles: [Bundle], fit: Fit) -> List<F64> {
     doubts.size,
     node => margin_in_errors * fit.estimates[node].variance.sqrt() + doubts[node],
   )
+}
+
+// Returns those that are set aside, but may still be right. A majority that's in use settles that,
+// except against an owner that has no reading in it. Otherwise other crews could end its warnings.
+fn unsettled_members(bundle: Bundle, owners: [List<Name>], fit: Fit) -> List<Member> {
+  var set_aside = List<Member>(), agreeing = Set<Name>()
+  for member in bundle.members {
+    if fit.checks[member.index] is none {
+      set_aside.push(member)
+    } else {
+      agreeing.extend(owners[member.index])
+    }
+  }
+
+  is_outvoted = 2 * set_aside.size < bundle.members.size
+  if is_outvoted {
+    set_aside.retain(it => owners[it.index].any(crew => not agreeing.has(crew)))
+  }
+
+  set_aside
 }
 
 // Each node is reached by the route of least variance, which has the most say in its position. On

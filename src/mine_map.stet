@@ -103,7 +103,8 @@ fn draw_in_order(entrances: Map<Name, Entrance>, measurements: [Measurement]) ->
   links = located.map(measured => link_for(measured, entrances, nodes))
   by_ends = bundles.of(located)
   fit = blunders.fit_without_blunders(nodes.count, links, located, by_ends)
-  node_margins = margins.for_nodes(links, by_ends, fit)
+  owners: List<List<Name>> = located.map(it => if it.names_own_crew() { [it.crew] } else { [] })
+  node_margins = margins.for_nodes(links, owners, by_ends, fit)
 
   var legs = located_legs(located, links, fit)
   unlocated = measurements.filter(measured => not nodes.numbers.has(measured.from))
