@@ -7,7 +7,7 @@ const survey: List<Text> = [
   "a adit a/1 40 90 0",
   "b rosario b/1 50 270 0",
   "c rosario c/1 5 0 0",
-  "c c/1 rosario 5 180 0",
+  "c c/1 rosario 5 180.01 0",
   "c rosario c/1 5 90 0",
   "c c/8 c/9 1 2 -3",
 ]
@@ -34,7 +34,7 @@ test "a crew is told its own approaches, closest first, and then the whole map" 
     "MARKER c/9 unlocated",
     "LEG a adit a/1 40.00 90.00 0.00 used",
     "LEG b rosario b/1 50.00 270.00 0.00 used",
-    "LEG c c/1 rosario 5.00 180.00 0.00 used",
+    "LEG c c/1 rosario 5.00 180.01 0.00 used",
     "LEG c rosario c/1 5.00 0.00 0.00 used",
     "LEG c rosario c/1 5.00 90.00 0.00 set-aside 7.07",
     "LEG c c/8 c/9 1.00 2.00 -3.00 unlocated",

@@ -104,7 +104,7 @@ fn tunnel_with(misnamed: Str) -> MineMap {
   var lines = List<Text>()
   for index in 0..20 {
     (from, to) = (markers[index][..], if index == 10 { misnamed } else { markers[index + 1][..] })
-    lines.extend(["a {from} {to} 5 90 0", "a {to} {from} 5 270 0"])
+    lines.extend(["a {from} {to} 5 90 0", "a {to} {from} 5 270.01 0"])
   }
 
   map_of(lines.map(line => line[..]))

@@ -50,7 +50,11 @@ fn mistake(edit rng: random.Rng) -> Vector { direction(edit rng) * (3.5 * rng.fl
 fn Mine.map(self, errors: [Vector], others: [Text] = []) -> MineMap {
   var rng = random.new(0), lines = copy others
   for index, (from, to) in @legs {
-    offset = @truth[to] - @truth[from] + errors[index]
+    var offset = @truth[to] - @truth[from] + errors[index]
+
+    // Each time that a leg is measured again, it's a centimetre longer, so as not to be a copy.
+    repeats = @legs[..index].count(leg => leg == (from, to) or leg == (to, from))
+    offset += offset.normalize_or_zero() * (0.01 * F64(repeats))
     lines.push("a {from} {to} {samples.readings(edit rng, offset, noise: 0.0)}")
   }
 
