@@ -432,6 +432,59 @@ test "an outvoted reading of another crew's leg widens no margin" {
   })
 }
 
+// ## Copies
+
+test "a slip that's uploaded again backward doesn't outvote the right reading" {
+  with_three_crews(() => {
+    add("llama", [from_rosario])
+    add("condor", [from_adit, "ADD adit condor/1 40 270 0"])
+    expect detail("MARKER condor/1").ends_with(" 86.77")
+    expect detail(their_warning).starts_with("0.00 ")
+    expect_approaches(["{their_warning} {detail(their_warning)}"])
+
+    (cursor, status) = (sync("condor").cursor, detail("LEG condor adit condor/1 40.00 270.00 0.00"))
+    add("condor", ["ADD condor/1 adit 40 90 0"])
+    expect sync("condor", cursor).lines == ["LEG condor condor/1 adit 40.00 90.00 0.00 {status}"]
+  })
+}
+
+test "copies narrow no margin, but each is saved, listed and dropped by itself" {
+  with_three_crews(() => {
+    add("condor", [from_adit])
+    add("condor", ["ADD condor/1 adit 40 270 0"])
+    add("llama", [from_adit])
+    expect detail("MARKER condor/1") == "40.00 0.00 4200.00 2.81"
+    expect_approaches([])
+    before = sync("condor")
+    expect before.lines.filter(line => line.starts_with("LEG")) == [
+      "LEG condor adit condor/1 40.00 90.00 0.00 used",
+      "LEG condor condor/1 adit 40.00 270.00 0.00 used",
+      "LEG llama adit condor/1 40.00 90.00 0.00 used",
+    ]
+
+    drops = ["DROP adit condor/1 40 90 0", "DROP condor/1 adit 40 270 0"]
+    expect upload("condor", drops) == "OK 0 2"
+    expect sync("condor", before.cursor).lines == [
+      "LEG condor adit condor/1 40.00 90.00 0.00 gone",
+      "LEG condor condor/1 adit 40.00 270.00 0.00 gone",
+    ]
+  })
+}
+
+test "360° copies 0°, and any bearing copies a reading that's straight up or down" {
+  with_three_crews(() => {
+    add("condor", [
+      "ADD adit condor/n 40 0 0",
+      "ADD adit condor/n 40 360 0",
+      "ADD adit condor/w 40 0 -90",
+      "ADD condor/w adit 40 123 90",
+    ])
+    expect detail("MARKER condor/n") == "0.00 40.00 4200.00 2.81"
+    expect detail("MARKER condor/w") == "0.00 0.00 4160.00 2.81"
+    expect_approaches([])
+  })
+}
+
 // ## Any sequence of uploads, syncs and power failures
 
 type Crew = condor | llama | puma
