@@ -80,6 +80,24 @@ pub fn Measurement.miss_after_one_slip(self, implied: Vector) -> F64 {
   min(min(tape, compass), min(gauge, swapped))
 }
 
+// Whether they give the same length and direction between the same two markers. The claims about
+// copies go by this.
+pub spec fn Measurement.is_copy_of(self, other: Measurement) -> Bool {
+  is_vertical = @slope == 90 or @slope == -90
+  turn = max(@bearing, other.bearing) - min(@bearing, other.bearing)
+  is_forward = @from == other.from and @to == other.to and @slope == other.slope
+  is_backward = @from == other.to and @to == other.from and @slope == -other.slope
+  @length == other.length
+    and ((is_forward and (is_vertical or turn == 0 or turn == 360))
+      or (is_backward and (is_vertical or turn == 180)))
+}
+
+pub spec fn has_no_copies(measurements: [Measurement]) -> Bool {
+  every i, a in measurements {
+    every j, b in measurements { i == j or not a.is_copy_of(b) }
+  }
+}
+
 pub fn Measurement.names_own_crew(self) -> Bool { owner(@from) == @crew or owner(@to) == @crew }
 
 pub fn Measurement.names_another_crew(self) -> Bool {

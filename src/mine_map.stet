@@ -7,7 +7,7 @@ import ./geometry { Vector }
 import ./least_squares { Fit, ground, Link }
 import ./locating { is_island, Nodes }
 import ./margins
-import ./measurement { Marker, Measurement, Metres, Name }
+import ./measurement { has_no_copies, Marker, Measurement, Metres, Name }
 import ./site { Entrance }
 
 // The marker is taken to be anywhere within `margin` of this point.
@@ -36,6 +36,9 @@ pub fn draw(entrances: Map<Name, Entrance>, uploaded: [Measurement]) -> MineMap 
   claim lists_just(result.legs, uploaded)
   claim every leg in result.legs { shows_ends(result.markers, leg) }
 
+  // **Copies.** They all have the same status.
+  claim treats_copies_alike(result.legs)
+
   draw_in_order(entrances, in_order(uploaded))
 }
 
@@ -47,6 +50,14 @@ spec fn lists_just(legs: [Leg], measurements: [Measurement]) -> Bool {
   (every measured in measurements {
     any leg in legs { leg.measurement == measured }
   }) and (every leg in legs { measurements.has(leg.measurement) })
+}
+
+spec fn treats_copies_alike(legs: [Leg]) -> Bool {
+  every a in legs {
+    every b in legs {
+      a.status == b.status or not a.measurement.is_copy_of(b.measurement)
+    }
+  }
 }
 
 spec fn shows_ends(markers: Map<Marker, Place?>, leg: Leg) -> Bool {
@@ -97,6 +108,10 @@ fn draw_in_order(entrances: Map<Name, Entrance>, measurements: [Measurement]) ->
 
   claim lists_just(result.legs, measurements)
   claim every leg in result.legs { shows_ends(result.markers, leg) }
+  claim treats_copies_alike(result.legs)
+
+  // **Copies.** No reading goes into the fit twice.
+  claim before blunders.fit_without_blunders(measurements: fitted) { has_no_copies(fitted) }
 
   nodes = locating.number_located_markers(entrances, measurements)
   located = measurements.filter(measured => nodes.numbers.has(measured.from))

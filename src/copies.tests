@@ -1,0 +1,113 @@
+// These tests write a reading in every way that makes a copy of it, and look at the map.
+import random
+import ./measurement { Bearing, Length, Measurement, Name, Slope }
+import ./mine_map { MineMap, Status }
+import ./samples
+
+fn map_of(measurements: [Measurement]) -> MineMap {
+  mine_map.draw(samples.site().entrances, measurements)
+}
+
+fn status_of(map: MineMap, measured: Measurement) -> Status {
+  map.legs.first_where(leg => leg.measurement == measured)?.status else panic("it isn't listed")
+}
+
+// It's often due north or south, or straight up or down.
+fn any_reading(edit rng: random.Rng, crew: Str, from: Str, to: Str, length: Int) -> Measurement {
+  bearing = ["0", "0.01", "90", "179.99", "180", "270", "359.99", "360"][rng.below(8)]
+  slope = ["-90", "-20", "0", "0", "89.99", "90"][rng.below(6)]
+  samples.measurements(["{crew} {from} {to} {length} {bearing} {slope}"])[0]
+}
+
+fn any_copy(edit rng: random.Rng, original: Measurement, crew: Name) -> Measurement {
+  Measurement { from, to, length, slope, .. } = original
+  is_backward = rng.chance(0.5)
+  var hundredths = (original.bearing.units + if is_backward { 18_000 } else { 0 }) % 36_000
+  if hundredths == 0 and rng.chance(0.5) { hundredths = 36_000 }
+  if slope == 90 or slope == -90 { hundredths = rng.below(36_001) }
+
+  bearing = Bearing(measurement.Degrees.units(hundredths))
+  if is_backward {
+    Measurement { crew, from: to, to: from, length, bearing, slope: -slope }
+  } else {
+    Measurement { crew, from, to, length, bearing, slope }
+  }
+}
+
+const crews: List<Name> = ["a", "b", "c"]
+
+test "with any number of copies, the map is what one of them gives alone" {
+  for seed in 0..2_000 {
+    var rng = random.new(u64(seed)), others = List<Measurement>()
+    for index in 0..1 + rng.below(10) {
+      ends = rng.sample(["adit", "a/1", "a/2", "b/1"], 2)
+      others.push(any_reading(edit rng, crews[index % 3], ends[0], ends[1], 40 + index))
+    }
+
+    original = others.remove(0)
+    copies = List.filled_by(2 + rng.below(4), i => any_copy(edit rng, original, crews[i % 3]))
+    map = map_of(others + copies)
+    expect copies.any(only => {
+      alone = map_of(others + [only])
+      alone.markers == map.markers
+        and alone.legs.all(leg => map.legs.has(leg))
+        and copies.all(it => status_of(map, it) == status_of(alone, only))
+    })
+  }
+}
+
+test "a difference of 0.01 makes a separate reading" {
+  (first, second) = each(
+    ("adit a/1 40 90 0", "adit a/1 40.01 90 0"),
+    ("adit a/1 40 90 0", "a/1 adit 40 270.01 0"),
+    ("adit a/1 40 90 0.01", "a/1 adit 40 270 0.01"),
+    ("adit a/1 40 360 0", "adit a/1 40 0.01 0"),
+    ("adit a/1 40 0 0", "adit a/1 40 359.99 0"),
+    ("adit a/1 40 0 90", "adit a/1 40 0 89.99"),
+    ("adit a/1 40 0 89.99", "adit a/1 40 0.01 89.99"),
+  )
+  expect map_of(samples.measurements(["a {first}", "a {second}"])).markers["a/1"]?.margin == 1.99
+}
+
+test "an outvoted reading is its owner's, whoever else has a copy" (seed: u64) {
+  var rng = random.new(seed)
+  vote = samples.measurements([
+    "a b/1 c/1 40 90 0",
+    "a b/1 c/1 40 270 0",
+    "a b/1 c/1 40.02 270 0",
+    "b adit b/1 1 0 0",
+  ])
+
+  // Each crew may copy the outvoted reading, and may copy one that's in use.
+  var all = copy vote, is_doubted = false
+  for crew in crews {
+    (dissents, agrees) = (rng.chance(0.7), rng.chance(0.4))
+    if dissents { all.push(any_copy(edit rng, vote[0], crew)) }
+    if agrees { all.push(any_copy(edit rng, vote[1], crew)) }
+    if crew != "a" and dissents and not agrees { is_doubted = true }
+  }
+
+  place = map_of(all).markers["c/1"] else panic("unlocated")
+  expect place.east == -40.01
+  expect if is_doubted { place.margin > 80.01 } else { place.margin < 2.10 }
+}
+
+test "how two readings of a leg are copied never decides between them" {
+  for seed in 0..2_000 {
+    var rng = random.new(u64(seed))
+    rivals = List.filled_by(2, _ => {
+      length = [10, 40][rng.below(2)]
+      any_reading(edit rng, "b", "adit", "b/1", length)
+    })
+
+    // The bearing of a vertical one says whether its slope could be a slip, so that may decide.
+    var all = copy rivals
+    for original in rivals.filter(it => -90 < it.slope < 90) {
+      for crew in crews {
+        if rng.chance(0.5) { all.push(any_copy(edit rng, original, crew)) }
+      }
+    }
+
+    expect map_of(all).markers == map_of(rivals).markers
+  }
+}
