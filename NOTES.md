@@ -1,13 +1,13 @@
 # Notes
 
 ## Open questions
+- **May a copy change which of several equally suspect legs is blamed?** It can, though it adds no weight or vote. That choice goes partly by who measured a leg and how it was written, and is to stay. So the map is drawn as if just one of the copies were there, and a new copy may become that one. The margins allow for each of those legs. To rule it out, the choice would have to ignore the uploader and the spelling.
 - **Should an outvoted reading widen the margins all around its loop?** It widens them only there and beyond, as any doubt does. If the leg is on a loop that's too rough to show the majority's error, that error also moves the loop's other markers. Some were outside their margins, by up to 2 m, in 28 of 10,000 simulated mines with a wrong majority. We take that for a mistake that a long loop hides.
 - **Should margins allow for a mistake that a long loop is too rough to show?** They don't. In a loop of four legs of about 100 m, a 16 m leg written as 1.6 m is taken for ordinary error, and its marker is drawn 14 m out with a margin of 0.24 m. So a warning can be missed. Allowing for that would widen the margins on every long loop. Measuring each leg from both ends catches such a slip, but not a misnamed marker.
 - **Should tunnels that are known to meet still warn?** SPEC.md doesn't say. They do, because a crew can branch off another's tunnel and then dig right beside it. So a shared entrance has a warning that never ends.
 - **Which measurement is wrong, when one loop doesn't close?** Often nobody can tell. The likeliest is set aside, and the markers that depend on that guess get a wider margin until the crews measure again. That can raise needless warnings, and one tie to a misnamed marker far away can raise them across the mine until it's dropped. We chose that over missing a real one.
 - **How good are the instruments?** We assume a standard error of 5 cm for the tape and 1° for the compass and the slope gauge, with no steady bias. A surveyor should confirm that.
 - **Should a crew be warned about its own tunnels?** It is if they're separate workings, which its own measurements don't join. It isn't within one working, where every stretch is next to another.
-- **Should a copied reading count twice?** It does if another crew uploads it, or if it's written another way, such as backward or with 360° for 0°, since it looks like a second survey that agrees. That narrows the leg's margin by up to 30% for no good reason, and can outvote a correct reading.
 
 ## Rules that must always hold
 1. An entrance never moves.
@@ -18,11 +18,14 @@
 6. A handheld that has caught up shows the same as one that has just fetched the whole map.
 7. An upload that was confirmed is never lost, none is saved in part, and no other crew can change it.
 8. If only other crews' readings outvote mine on the one leg that leads to my marker, its margin still covers where I measured it.
+9. However many copies of a reading there are, they count as one.
 
 ## Other rules
 - Errors are spread by least squares, so a long leg takes more of one than a short leg. Entrances count as exact.
 - A measurement is set aside if it misses what the others say by more than five standard errors. So are all the measurements between two markers if their average does, as when one of the markers is misnamed. It's judged afresh after each upload, so later measurements can bring it back.
-- An error in a dead end can't be noticed, and no margin covers it. Measuring the leg again from its other end checks its readings. Identical readings from one crew count once.
+- An error in a dead end can't be noticed, and no margin covers it. Measuring the leg again from its other end checks its readings.
+- The copy that stands for a reading is the first by crew, markers and numbers, but one that names no other crew's marker comes before any that does.
+- If two readings of one leg are equally likely to be the slip, one that names another crew's marker is set aside first. After that it goes by their lengths and directions, however they were written.
 - Two bad readings on the same loops can get good ones set aside in their place, and the margins don't always cover that.
 - In a large mine, once there are from about 50 to 1,000 bad readings, depending on its loops, the rest are set aside in bulk. Which leg of a loop gets the blame is then arbitrary. With thousands, margins can be so wide that everything warns.
 - Before dropping a measurement that was set aside, measure its loop again. Dropping it ends the wider margins, even if the fault was in another leg.

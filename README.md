@@ -53,6 +53,8 @@ A marker is an entrance, or `crew/name`. Any crew can tie its work to another's 
 
 A measurement has no id but its crew and contents, so it's safe to repeat an upload that got no reply. To correct one of your own, drop it and add the right one in the same upload.
 
+Readings between the same two markers are *copies* if they give exactly the same length and direction, whoever uploaded them. That includes one written backward, 360° for 0°, and any bearing at a slope of 90° or -90°. Copies count as one on the map, even if one is an honest backsight, and all show the same status. Each is still saved, counted in replies and quotas, listed as written and dropped by itself. Every crew that has a copy counts as having made that reading.
+
 ### Updates
 
 An update is `MAP cursor scope freshness n` and then n lines. Apply all of them before showing any, and send that cursor next time.
@@ -113,6 +115,9 @@ The proofs cover each drawing and request that finishes. That a map does get dra
    - Only tested: parsing its lines, checking tokens, quotas, and crews that upload at once. The proofs take Stet's store on trust, and it's tested that an upload is whole and kept through crashes and disk faults.
 8. **Outvoted readings.**
    - Only tested: margins still cover where a crew measured its markers when other crews outvote the one leg that leads to them, in simulated surveys, and narrow again once it agrees or drops its reading.
+9. **Copies.**
+   - Proved: no two copies go into the fit, which decides the positions and what's set aside, and all copies have the same status.
+   - Only tested: that the positions and margins are then what one of the copies gives alone, and that a difference of 0.01 makes a second reading count.
 
 `behind` and `ERR busy` are tested with a drawing that's made slow, or made to fail. Really running out of memory was only tried by hand. It's tested that no token reaches the log or the disk.
 

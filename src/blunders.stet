@@ -5,6 +5,7 @@
 // disagree, so every marker stays connected.
 import graph
 import ./bundles { Average, Bundle, Member }
+import ./copies { Reading }
 import ./least_squares { Fit, Link, Plan }
 import ./measurement { Measurement }
 
@@ -18,6 +19,9 @@ const min_redundancy = 1e-6
 // Setting a suspect aside improves the fit by the square of its score. Those that come within
 // this much of the worst are tied with it, as those along one loop are.
 const max_tie_gap = 1.0
+
+// A smaller difference in unlikeliness than this, in standard errors, is rounding noise.
+const min_unlikeliness_gap = 1e-4
 
 // How many operations to spend on setting aside one measurement at a time. It isn't a time limit,
 // since the map mustn't depend on the machine.
@@ -62,11 +66,8 @@ pub fn fit_without_blunders(
 
     budget_left -= work_per_round
     if budget_left >= 0 {
-      tied = tied_with(scores[worst], scores)
-      likeliest = tied.min_by(it => unlikeliness(suspects[it], links, measurements, fit))
-        else panic("the worst is tied with itself")
-
-      for member in suspects[likeliest].members { is_used[member.index] = false }
+      blamed = likeliest(tied_with(scores[worst], scores), suspects, links, measurements, fit)
+      for member in suspects[blamed].members { is_used[member.index] = false }
     } else {
       set_aside_in_bulk(links, suspects, scores, edit is_used)
     }
@@ -97,6 +98,32 @@ fn tied_with(worst: F64, scores: [F64]) -> List<Size> {
   }
 
   tied
+}
+
+// `tied` and the result are indexes of `suspects`.
+fn likeliest(
+  tied: [Size],
+  suspects: [Bundle],
+  links: [Link],
+  measurements: [Measurement],
+  fit: Fit,
+) -> Size {
+  ranked = tied.map(it => (unlikeliness(suspects[it], links, measurements, fit), it))
+  (best_rank, best) = ranked.min_by(it => it.0) else panic("the worst is tied with itself")
+
+  // Two readings of one leg are often just as likely. Their order and rounding depend on which copy
+  // of each was kept, so go by what they say instead.
+  leg = measurements[suspects[best].first_in_use(fit)]
+  rivals = ranked.filter(((rank, suspect)) => {
+    rank.0 - best_rank.0 < min_unlikeliness_gap
+      and measurements[suspects[suspect].first_in_use(fit)].has_same_ends(leg)
+  })
+
+  (_, blamed) = rivals.min_by(((rank, suspect)) => {
+    (rank.1, rank.2, Reading.of(measurements[suspects[suspect].first_in_use(fit)]))
+  }) else panic("the best is one of them")
+
+  blamed
 }
 
 // Of suspects that are tied, the likeliest is the measurement that a single slip explains best. If

@@ -26,6 +26,11 @@ pub fn of(measurements: [Measurement]) -> List<Bundle> {
 
 pub fn Bundle.just(index: Size) -> Bundle { Bundle { members: [Member { index, sign: 1.0 }] } }
 
+// Returns the index of its measurement and link.
+pub fn Bundle.first_in_use(self, fit: Fit) -> Size {
+  @members.first_where(it => fit.checks[it.index] is not none)?.index else panic("one is in use")
+}
+
 // The one link that would do the same to the fit as the bundle's members that are in use.
 pub data Average { variance: F64, check: Check }
 

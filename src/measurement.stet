@@ -80,6 +80,10 @@ pub fn Measurement.miss_after_one_slip(self, implied: Vector) -> F64 {
   min(min(tape, compass), min(gauge, swapped))
 }
 
+pub fn Measurement.has_same_ends(self, other: Measurement) -> Bool {
+  (@from == other.from and @to == other.to) or (@from == other.to and @to == other.from)
+}
+
 // Whether they give the same length and direction between the same two markers. The claims about
 // copies go by this.
 pub spec fn Measurement.is_copy_of(self, other: Measurement) -> Bool {

@@ -3,6 +3,7 @@
 import vectors
 import ./blunders
 import ./bundles
+import ./copies
 import ./geometry { Vector }
 import ./least_squares { Fit, ground, Link }
 import ./locating { is_island, Nodes }
@@ -113,15 +114,19 @@ fn draw_in_order(entrances: Map<Name, Entrance>, measurements: [Measurement]) ->
   // **Copies.** No reading goes into the fit twice.
   claim before blunders.fit_without_blunders(measurements: fitted) { has_no_copies(fitted) }
 
-  nodes = locating.number_located_markers(entrances, measurements)
+  distinct = copies.one_of_each(measurements)
+  nodes = locating.number_located_markers(entrances, distinct)
+  counted = distinct.filter(measured => nodes.numbers.has(measured.from))
+  links = counted.map(measured => link_for(measured, entrances, nodes))
+  by_ends = bundles.of(counted)
+  fit = blunders.fit_without_blunders(nodes.count, links, counted, by_ends)
+
   located = measurements.filter(measured => nodes.numbers.has(measured.from))
-  links = located.map(measured => link_for(measured, entrances, nodes))
-  by_ends = bundles.of(located)
-  fit = blunders.fit_without_blunders(nodes.count, links, located, by_ends)
-  owners: List<List<Name>> = located.map(it => if it.names_own_crew() { [it.crew] } else { [] })
+  link_indexes = copies.positions(located, counted)
+  owners = link_owners(located, link_indexes, links.size)
   node_margins = margins.for_nodes(links, owners, by_ends, fit)
 
-  var legs = located_legs(located, links, fit)
+  var legs = located_legs(located, link_indexes, links, fit)
   unlocated = measurements.filter(measured => not nodes.numbers.has(measured.from))
   legs.append(unlocated.map(measured => Leg { measurement: measured, status: :unlocated }))
 
@@ -131,13 +136,29 @@ fn draw_in_order(entrances: Map<Name, Entrance>, measurements: [Measurement]) ->
   MineMap { markers, legs }
 }
 
-fn located_legs(located: [Measurement], links: [Link], fit: Fit) -> List<Leg> {
+// For each link, the crews that uploaded a copy of its reading and have one of its markers.
+fn link_owners(located: [Measurement], link_indexes: [Size], link_count: Size) -> List<List<Name>> {
+  var owners = List.filled(link_count, List<Name>())
+  for index, measured in located {
+    if measured.names_own_crew() { owners[link_indexes[index]].push(measured.crew) }
+  }
+
+  owners
+}
+
+fn located_legs(
+  located: [Measurement],
+  link_indexes: [Size],
+  links: [Link],
+  fit: Fit,
+) -> List<Leg> {
   claim lists_just(result, located)
   claim every leg in result { leg.status is not :unlocated }
 
   List.filled_by(located.size, index => {
-    miss = to_metres(fit.miss(links[index]))
-    status: Status = if fit.checks[index] is none { :set_aside(miss) } else { :used }
+    link_index = link_indexes[index]
+    miss = to_metres(fit.miss(links[link_index]))
+    status: Status = if fit.checks[link_index] is none { :set_aside(miss) } else { :used }
     Leg { measurement: located[index], status }
   })
 }
