@@ -1,13 +1,10 @@
 # Notes
 
 ## Open questions
+- **Should a margin cover a crew's reading that others outweigh, but don't get set aside?** It doesn't, since that reading is in use. Many readings from another crew can move a marker by nearly five standard errors, which is 3.5 m on a 40 m leg, and narrow its margin too. That can end a real warning.
+- **Should a reading that one crew made for another keep its doubt when it's outvoted?** It doesn't, since its leg has none of the uploader's markers. So two wrong readings can still end that tunnel's warning. The markers' crew can prevent that by uploading a copy.
 - **May a copy change which of several equally suspect legs is blamed?** It can, though it adds no weight or vote. That choice goes partly by who measured a leg and how it was written, and is to stay. So the map is drawn as if just one of the copies were there, and a new copy may become that one. The margins allow for each of those legs. To rule it out, the choice would have to ignore the uploader and the spelling.
 - **Should an outvoted reading widen the margins all around its loop?** It widens them only there and beyond, as any doubt does. If the leg is on a loop that's too rough to show the majority's error, that error also moves the loop's other markers. Some were outside their margins, by up to 2 m, in 28 of 10,000 simulated mines with a wrong majority. We take that for a mistake that a long loop hides.
-- **Should margins allow for a mistake that a long loop is too rough to show?** They don't. In a loop of four legs of about 100 m, a 16 m leg written as 1.6 m is taken for ordinary error, and its marker is drawn 14 m out with a margin of 0.24 m. So a warning can be missed. Allowing for that would widen the margins on every long loop. Measuring each leg from both ends catches such a slip, but not a misnamed marker.
-- **Should tunnels that are known to meet still warn?** SPEC.md doesn't say. They do, because a crew can branch off another's tunnel and then dig right beside it. So a shared entrance has a warning that never ends.
-- **Which measurement is wrong, when one loop doesn't close?** Often nobody can tell. The likeliest is set aside, and the markers that depend on that guess get a wider margin until the crews measure again. That can raise needless warnings, and one tie to a misnamed marker far away can raise them across the mine until it's dropped. We chose that over missing a real one.
-- **How good are the instruments?** We assume a standard error of 5 cm for the tape and 1° for the compass and the slope gauge, with no steady bias. A surveyor should confirm that.
-- **Should a crew be warned about its own tunnels?** It is if they're separate workings, which its own measurements don't join. It isn't within one working, where every stretch is next to another.
 
 ## Rules that must always hold
 1. An entrance never moves.
@@ -21,21 +18,26 @@
 9. However many copies of a reading there are, they count as one.
 
 ## Other rules
+- The instruments are taken to have a standard error of 5 cm for the tape and 1° for the compass and the slope gauge, with no steady bias.
 - Errors are spread by least squares, so a long leg takes more of one than a short leg. Entrances count as exact.
 - A measurement is set aside if it misses what the others say by more than five standard errors. So are all the measurements between two markers if their average does, as when one of the markers is misnamed. It's judged afresh after each upload, so later measurements can bring it back.
-- An error in a dead end can't be noticed, and no margin covers it. Measuring the leg again from its other end checks its readings.
+- When a loop doesn't close, the likeliest leg is set aside, and the markers that depend on that guess get a wider margin until the crews measure again. That can raise needless warnings, and one tie to a misnamed marker far away can raise them across the mine until it's dropped.
+- No margin covers a mistake in a dead end, or one that a long loop is too rough to show. Measuring the leg again from its other end checks its readings, but not its markers' names.
 - The copy that stands for a reading is the first by crew, markers and numbers, but one that names no other crew's marker comes before any that does.
 - If two readings of one leg are equally likely to be the slip, one that names another crew's marker is set aside first. After that it goes by their lengths and directions, however they were written.
-- Two bad readings on the same loops can get good ones set aside in their place, and the margins don't always cover that.
+- Two mistakes on the same loops can get good readings set aside in their place, and the margins don't always cover that.
 - In a large mine, once there are from about 50 to 1,000 bad readings, depending on its loops, the rest are set aside in bulk. Which leg of a loop gets the blame is then arbitrary. With thousands, margins can be so wide that everything warns.
 - Before dropping a measurement that was set aside, measure its loop again. Dropping it ends the wider margins, even if the fault was in another leg.
 - A margin is four standard errors. Beyond any leg that could be the cause of a loop's failure to close, it also has the size of that failure. A leg that was measured twice could still be the cause.
 - A reading that's set aside adds nothing to margins once most of its own leg's readings are in use, unless the leg has a marker of that reading's crew, and none of that crew's readings of the leg is in use. Then it widens them as if it weren't outvoted, until the crew drops it or has one in use.
 - A stretch is a straight line between its markers, with the wider of their margins. A tunnel's width isn't known, so the warning distance has to allow for it.
+- Tunnels that meet still warn, because a crew can branch off another's tunnel and then dig right beside it. So a shared entrance has a warning that never ends, and so does a tie between two crews that a third measured.
+- A crew is warned about its separate workings, which its own stretches don't join. It isn't warned within one working.
 - Each stretch is paired with just one stretch of each crew in range: the closest on the map of those that rate a warning, or else of those that are nearby. It's also named where it is another stretch's pair.
 - A stretch whose measurement was set aside still warns. An unlocated one can't, and its loops aren't checked.
+- A crew may drop a tunnel that others depend on, which leaves theirs unlocated and without warnings.
 - Every crew sees every marker and measurement. A warning is a state and not a message, so one that ends before a handheld asks is never shown there.
 - Entrances can be added and the two distances changed, by a restart. An entrance that was entered wrongly stays, so add it again under another name.
 - A crew that's taken out of `CREWS` keeps its measurements on the map, and nobody can add a tie to its markers. To lock a crew out, change its token instead.
-- For the quota, a measurement closes a loop if its crew's own work already joins its ends, counting all entrances and other crews' markers as joined. Measuring a stretch again isn't a loop.
+- For the quota, a measurement closes a loop if its crew's own work already joins its ends, counting all entrances and other crews' markers as joined. So each stretch that it measures for another crew is a loop. Measuring a stretch again isn't one.
 - A connection is closed after 5 minutes without a request, or 30 s of silence partway through one.

@@ -4,6 +4,11 @@ A TCP server that joins crews' tape, compass and slope measurements into one liv
 
 It only knows the tunnels that have been measured and connected to an entrance, and it can't notice every mistake in measuring them. So the lack of a warning doesn't mean that the rock ahead is solid.
 
+- Margins don't cover a mistake in a dead end, or one that a long loop hides. In a loop of 400 m, a 16 m leg written as 1.6 m can put a marker 14 m out, with a margin of 0.24 m.
+- They don't always cover two mistakes on the same loops.
+
+**Measure each leg from both ends.** That catches a misread instrument, though not a misnamed marker.
+
 ## Running it
 
     stet build
@@ -51,7 +56,7 @@ A marker is an entrance, or `crew/name`. Any crew can tie its work to another's 
 
 **Name the markers in your tunnels as your own,** and have anyone who measures for you do the same, since warnings go by those names. A measurement that names another crew's marker, and none of the uploader's, is a tunnel of each crew that it names. Any other is the uploader's tunnel alone. The `LEG` line, the quota and the right to drop it are always the uploader's.
 
-A measurement has no id but its crew and contents, so it's safe to repeat an upload that got no reply. To correct one of your own, drop it and add the right one in the same upload.
+A measurement has no id but its crew and contents, so it's safe to repeat an upload that got no reply. To correct one of your own, drop it and add the right one in the same upload. A crew may drop a tunnel that others depend on, which leaves theirs unlocated and without warnings.
 
 Readings between the same two markers are *copies* if they give exactly the same length and direction, whoever uploaded them. That includes one written backward, 360° for 0°, and any bearing at a slope of 90° or -90°. Copies count as one on the map, even if one is an honest backsight, and all show the same status. Each is still saved, counted in replies and quotas, listed as written and dropped by itself. Every crew that has a copy counts as having made that reading.
 
@@ -103,7 +108,7 @@ The proofs cover each drawing and request that finishes. That a map does get dra
    - Only tested: that tunnels which are truly close get a warning, in simulated surveys of mines whose true shape is known. Nothing has been tried on real instruments.
 4. **Errors.**
    - Proved: a measurement that's set aside stays on the map, keeps its markers' places and still warns.
-   - Only tested: the fit, against a slow and plain version, and what's set aside, against simulated surveys. In those, once a single bad reading or misnamed marker is noticed, the margins cover it. NOTES.md says which mistakes they may not cover.
+   - Only tested: the fit, against a slow and plain version, and what's set aside, against simulated surveys. In those, once a single bad reading or misnamed marker is noticed, the margins cover it. The top of this page says which mistakes they may not cover.
 5. **Unlocated measurements.**
    - Proved: the map has every measurement and no others. A marker has a place, and its legs are located, exactly when measurements connect it to an entrance.
 6. **Catching up.**

@@ -393,6 +393,16 @@ test "a tie that a third crew measured is a stretch of both crews that it names"
   })
 }
 
+test "a crew may drop a tunnel that another's depends on, which ends their warnings" {
+  with_three_crews(() => {
+    add("condor", [from_adit])
+    add("llama", [tie])
+    expect upload("condor", ["DROP adit condor/1 40 90 0"]) == "OK 0 1"
+    expect sync("llama").lines.has("MARKER llama/1 unlocated")
+    expect_approaches([])
+  })
+}
+
 // ## Outvoted readings
 
 fn detail(subject: Str) -> Text {
