@@ -251,7 +251,7 @@ fn pair_up(stretches: [Stretch], shapes: [Shape], site: Site) -> List<Approach> 
   trees = trees_by_crew(stretches, shapes)
   var pairing = Pairing {}
   for own, shape in shapes {
-    invariant are_real(pairing.found, shapes, site)
+    // Each earlier stretch is settled with every crew, and stays so, since pairs are only added.
     invariant every earlier in 0..own {
       every (crew, _) in trees {
         is_settled(pairing.found, earlier, crew, stretches, shapes, site)

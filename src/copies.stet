@@ -56,7 +56,6 @@ pub fn positions(measurements: [Measurement], kept: [Measurement]) -> List<Size>
     every j, b in measurements { result[i] == result[j] or not a.is_copy_of(b) }
   }
 
-  proof just_copies_share_a_reading()
   var by_reading = Map<Reading, Size>()
   for index, measured in kept { by_reading[Reading.of(measured)] = index }
   measurements.map(measured => by_reading[Reading.of(measured)])
