@@ -104,7 +104,7 @@ The proofs cover each drawing and request that finishes. That a map does get dra
 3. **Warnings.**
    - Proved: if their mapped distance and margins let a stretch be within the warning distance of another crew's, a `WARNING` names it and a stretch of that crew, and that one line is for both crews, whoever measured the two. Within the nearby distance, there's at least a `NEARBY`. The search reports no pair that its distance and margins don't put in range, and gives no crew a tunnel that isn't its own.
    - Proved: given a distance and two margins, `least` is no more than any distance that they allow.
-   - Only tested: working out the distance and the margins, which the proofs take as given. So is that the closest stretch is the one named, that no third crew gets the line, and that a crew is warned about its own separate workings.
+   - Only tested: working out the distance, the margins and the crew in a marker's name, which the proofs take as given. So is that the closest stretch is the one named, that no third crew gets the line, and that a crew is warned about its own separate workings.
    - Only tested: that tunnels which are truly close get a warning, in simulated surveys of mines whose true shape is known. Nothing has been tried on real instruments.
 4. **Errors.**
    - Proved: a measurement that's set aside stays on the map, keeps its markers' places and still warns.

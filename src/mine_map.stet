@@ -112,7 +112,9 @@ fn draw_in_order(entrances: Map<Name, Entrance>, measurements: [Measurement]) ->
   claim treats_copies_alike(result.legs)
 
   // **Copies.** No reading goes into the fit twice.
-  claim before blunders.fit_without_blunders(measurements: fitted) { has_no_copies(fitted) }
+  claim before blunders.fit_without_blunders(links: its_links, measurements: fitted) {
+    has_no_copies(fitted) and its_links.size == fitted.size
+  }
 
   distinct = copies.one_of_each(measurements)
   nodes = locating.number_located_markers(entrances, distinct)
