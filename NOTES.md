@@ -1,14 +1,11 @@
 # Notes
 
 ## Open questions
-- **Should a margin cover a crew's reading that others outweigh, but don't get set aside?** It doesn't, since that reading is in use. Many readings from another crew can move a marker by nearly five standard errors, which is 3.5 m on a 40 m leg, and narrow its margin too. That can end a real warning.
-- **Should a reading that one crew made for another keep its doubt when it's outvoted?** It doesn't, since its leg has none of the uploader's markers. So two wrong readings can still end that tunnel's warning. The markers' crew can prevent that by uploading a copy.
-- **May a copy change which of several equally suspect legs is blamed?** It can, though it adds no weight or vote. That choice goes partly by who measured a leg and how it was written, and is to stay. So the map is drawn as if just one of the copies were there, and a new copy may become that one. The margins allow for each of those legs. To rule it out, the choice would have to ignore the uploader and the spelling.
-- **Should an outvoted reading widen the margins all around its loop?** It widens them only there and beyond, as any doubt does. If the leg is on a loop that's too rough to show the majority's error, that error also moves the loop's other markers. Some were outside their margins, by up to 2 m, in 28 of 10,000 simulated mines with a wrong majority. We take that for a mistake that a long loop hides.
+- **Should another crew's readings be able to narrow the allowance for my compass?** They can, by the rule for margins below. A crew that claims a tolerance of 0 and measures my legs again takes its share of the weight from my compass. One that copies legs from two of my compasses, with a tolerance at least as wide, can make their errors cancel. The margins are right if its check is honest. If it isn't, that can end a real warning.
 
 ## Rules that must always hold
 1. An entrance never moves.
-2. The same measurements give the same map, in whatever order they were uploaded, and however often.
+2. The same measurements and checks give the same map, in whatever order they were uploaded, and however often.
 3. If my tunnel may be within the warning distance of another crew's, allowing for measuring error, we both get the same warning, whoever measured it.
 4. A small error is spread around its loop. A bad one is set aside, and that never takes a tunnel off the map.
 5. A measurement that isn't connected to an entrance is shown as unlocated, and is never given a made-up position.
@@ -16,20 +13,29 @@
 7. An upload that was confirmed is never lost, none is saved in part, and no other crew can change it.
 8. If only other crews' readings outvote mine on the one leg that leads to my marker, its margin still covers where I measured it.
 9. However many copies of a reading there are, they count as one.
+10. A corrected reading puts every marker where the right bearing would have, whether I checked the compass before or after uploading it. A tolerance never changes a position or what's set aside.
+11. If readings are wrong only by steady compass errors within their tolerances, every located marker is within its margin.
+12. A confirmed check is never lost, and no other crew can change it.
 
 ## Other rules
-- The instruments are taken to have a standard error of 5 cm for the tape and 1° for the compass and the slope gauge, with no steady bias.
+- The instruments are taken to have a standard error of 5 cm for the tape and 1° for the compass and the slope gauge. Only a compass is taken to have a steady error too.
+- Positions, setting aside and copies go by corrected bearings, and never by a compass's name. A bearing that's corrected to due north counts as written 0°, and a correction of 0 leaves 360° as it was written.
+- For each compass, a margin also has the distance that its marker would move if all that compass's readings in use were turned by its tolerance, with the same readings set aside. Copies count as made with whichever of their compasses has the widest tolerance, or the first of those by crew and then name.
 - Errors are spread by least squares, so a long leg takes more of one than a short leg. Entrances count as exact.
 - A measurement is set aside if it misses what the others say by more than five standard errors. So are all the measurements between two markers if their average does, as when one of the markers is misnamed. It's judged afresh after each upload, so later measurements can bring it back.
 - When a loop doesn't close, the likeliest leg is set aside, and the markers that depend on that guess get a wider margin until the crews measure again. That can raise needless warnings, and one tie to a misnamed marker far away can raise them across the mine until it's dropped.
 - No margin covers a mistake in a dead end, or one that a long loop is too rough to show. Measuring the leg again from its other end checks its readings, but not its markers' names.
 - The copy that stands for a reading is the first by crew, markers and numbers, but one that names no other crew's marker comes before any that does.
+- A copy adds no weight or vote, but can change which of several equally suspect legs is blamed, since that goes partly by who measured a leg and how it was written. The margins allow for each of those legs.
 - If two readings of one leg are equally likely to be the slip, one that names another crew's marker is set aside first. After that it goes by their lengths and directions, however they were written.
 - Two mistakes on the same loops can get good readings set aside in their place, and the margins don't always cover that.
 - In a large mine, once there are from about 50 to 1,000 bad readings, depending on its loops, the rest are set aside in bulk. Which leg of a loop gets the blame is then arbitrary. With thousands, margins can be so wide that everything warns.
 - Before dropping a measurement that was set aside, measure its loop again. Dropping it ends the wider margins, even if the fault was in another leg.
-- A margin is four standard errors. Beyond any leg that could be the cause of a loop's failure to close, it also has the size of that failure. A leg that was measured twice could still be the cause.
+- A margin starts at four standard errors. Beyond any leg that could be the cause of a loop's failure to close, it also has the size of that failure. A leg that was measured twice could still be the cause.
 - A reading that's set aside adds nothing to margins once most of its own leg's readings are in use, unless the leg has a marker of that reading's crew, and none of that crew's readings of the leg is in use. Then it widens them as if it weren't outvoted, until the crew drops it or has one in use.
+- A reading that one crew made for another keeps no doubt when it's outvoted, so two wrong readings can end that tunnel's warning. The markers' crew can prevent that by uploading a copy.
+- A margin doesn't cover a reading that others outweigh while it stays in use. Many readings from another crew can move a marker by nearly five standard errors and narrow its margin, which can end a real warning.
+- An outvoted reading widens margins only at its leg and beyond. If the leg is on a loop that's too rough to show the majority's error, the loop's other markers can be outside their margins, as with any mistake that a long loop hides.
 - A stretch is a straight line between its markers, with the wider of their margins. A tunnel's width isn't known, so the warning distance has to allow for it.
 - Tunnels that meet still warn, because a crew can branch off another's tunnel and then dig right beside it. So a shared entrance has a warning that never ends, and so does a tie between two crews that a third measured.
 - A crew is warned about its separate workings, which its own stretches don't join. It isn't warned within one working.
@@ -38,6 +44,7 @@
 - A crew may drop a tunnel that others depend on, which leaves theirs unlocated and without warnings.
 - Every crew sees every marker and measurement. A warning is a state and not a message, so one that ends before a handheld asks is never shown there.
 - Entrances can be added and the two distances changed, by a restart. An entrance that was entered wrongly stays, so add it again under another name.
-- A crew that's taken out of `CREWS` keeps its measurements on the map, and nobody can add a tie to its markers. To lock a crew out, change its token instead.
+- A crew that's taken out of `CREWS` keeps its measurements and checks on the map, and nobody can add a tie to its markers. To lock a crew out, change its token instead.
 - For the quota, a measurement closes a loop if its crew's own work already joins its ends, counting all entrances and other crews' markers as joined. So each stretch that it measures for another crew is a loop. Measuring a stretch again isn't one.
+- A check of `main` is one of a crew's 8, and an unchecked `main` isn't. A crew that has only checks isn't one of the mine's 50.
 - A connection is closed after 5 minutes without a request, or 30 s of silence partway through one.
