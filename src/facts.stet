@@ -1,5 +1,6 @@
 // Puts a map into the lines that handhelds are sent. README.md describes them.
 import ./approaches { Approach, Approaches, level_between, pairs, Stretch }
+import ./compass { Checks }
 import ./gaps { Level }
 import ./measurement { Marker, Measurement, Name }
 import ./mine_map { MineMap, Place, Status }
@@ -20,7 +21,8 @@ pub data Fact { detail: Text, audience: Audience = :everyone }
 
 // A subject can only ever have one audience, since an approach's names its crews.
 pub spec fn Audience.fits(self, subject: [u8]) -> Bool {
-  is_public = subject.starts_with("MARKER ") or subject.starts_with("LEG ")
+  is_public =
+    subject.starts_with("MARKER ") or subject.starts_with("LEG ") or subject.starts_with("COMPASS ")
   words = subject.parts(' ')
   match self {
     :everyone => is_public
@@ -45,7 +47,7 @@ spec fn tells_both(facts: Map<Text, Fact>, stretch: Stretch, crew: Name, level: 
 }
 
 // Returns the facts by subject, with the most urgent first.
-pub fn about(site: Site, measurements: [Measurement]) -> Map<Text, Fact> {
+pub fn about(site: Site, measurements: [Measurement], checks: Checks) -> Map<Text, Fact> {
   // **Warnings.** If the map has one crew's tunnel in range of another's, one line tells both,
   // whoever measured them.
   claim if mine_map.draw(site.entrances, measurements) returns map {
@@ -64,20 +66,20 @@ pub fn about(site: Site, measurements: [Measurement]) -> Map<Text, Fact> {
 
   claim are_addressed(result)
 
-  describe(mine_map.draw(site.entrances, measurements), site)
+  describe(mine_map.draw(site.entrances, measurements), site, checks)
 }
 
-// **Order.** The same measurements give the same lines and warnings, in the same order.
-pub proof fn order_is_ignored(site: Site, a: [Measurement], b: [Measurement]) {
+// **Order.** The same measurements and checks give the same lines, in the same order.
+pub proof fn order_is_ignored(site: Site, a: [Measurement], b: [Measurement], checks: Checks) {
   require mine_map.have_same_measurements(a, b)
-  claim if about(site, a) returns first {
-    if about(site, b) returns second { identical(first, second) }
+  claim if about(site, a, checks) returns first {
+    if about(site, b, checks) returns second { identical(first, second) }
   }
 
   mine_map.order_is_ignored(site.entrances, a, b)
 }
 
-fn describe(map: MineMap, site: Site) -> Map<Text, Fact> {
+fn describe(map: MineMap, site: Site, checks: Checks) -> Map<Text, Fact> {
   claim are_addressed(result)
   claim every a: Stretch {
     every b: Stretch {
@@ -90,6 +92,7 @@ fn describe(map: MineMap, site: Site) -> Map<Text, Fact> {
   close = approaches.find(map, site)
   var facts = about_approaches(close)
   add_map(edit facts, map)
+  add_checks(edit facts, checks)
   prove every approach in close.found { states(facts, approach, close.stretches) }
   facts
 }
@@ -198,5 +201,17 @@ fn status_text(status: Status) -> Text {
     :used => "used"
     :set_aside(miss) => "set-aside {miss}"
     :unlocated => "unlocated"
+  }
+}
+
+// ## Compasses
+
+fn add_checks(edit facts: Map<Text, Fact>, checks: Checks) {
+  proved require are_addressed(facts)
+  claim are_addressed(facts) and keeps(old facts, facts)
+
+  for checked, found in checks {
+    subject = "COMPASS {checked.crew} {checked.name}"
+    add(edit facts, subject, Fact { detail: "{found.correction} {found.tolerance}" })
   }
 }

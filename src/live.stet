@@ -1,10 +1,11 @@
-// Keeps the map up to date with the stored measurements.
+// Keeps the map up to date with the stored measurements and checks.
 //
-// The map isn't saved, since the measurements determine it. One task redraws it on a helper thread,
-// so uploads never wait for that, and a burst of them shares one drawing.
+// The map isn't saved, since those determine it. One task redraws it on a helper thread, so uploads
+// never wait for that, and a burst of them shares one drawing.
 import codec
 import cores
 import tasks
+import ./compass { Checks }
 import ./facts
 import ./feed { Feed, RunId }
 import ./measurement { Measurement }
@@ -36,8 +37,12 @@ pub fn includes(revision: Size) -> Bool {
 
 // Work takes no time in a simulation, so this is a port, which a test can make slow.
 pub port Drafter {
-  draw(previous: Frozen<Feed>, site: Site, measurements: [Measurement]) within forever
-    -> drawn(Frozen<Feed>)
+  draw(
+    previous: Frozen<Feed>,
+    site: Site,
+    measurements: [Measurement],
+    checks: Checks,
+  ) within forever -> drawn(Frozen<Feed>)
     claim if result is :drawn(feed) { feed.follows(previous) }
 }
 
@@ -45,12 +50,18 @@ pub data HelperThread {}
 default Drafter = HelperThread {}
 
 pub HelperThread is Drafter {
-  fn draw(self, previous: Frozen<Feed>, site: Site, measurements: [Measurement]) -> Drafter.draw {
-    claim if result is :drawn(drawn) and facts.about(site, measurements) returns expected {
+  fn draw(
+    self,
+    previous: Frozen<Feed>,
+    site: Site,
+    measurements: [Measurement],
+    checks: Checks,
+  ) -> Drafter.draw {
+    claim if result is :drawn(drawn) and facts.about(site, measurements, checks) returns expected {
       every subject: Text { drawn.fact(subject) == expected.get(subject) }
     }
 
-    feed = cores.compute(() => Frozen.of(previous.next(facts.about(site, measurements))))
+    feed = cores.compute(() => Frozen.of(previous.next(facts.about(site, measurements, checks))))
     :drawn(feed else return :canceled)
   }
 }
@@ -74,15 +85,18 @@ pub fn keep_drawing(site: Site) {
 }
 
 fn redraw(site: Site, run_id: RunId) {
-  // **Freshness.** An edition has the revision of the very measurements that it's drawn from.
+  // **Freshness.** An edition has the revision of the very data that it's drawn from.
   claim State.snapshot.calls.size <= 1
-  claim before Drafter.draw(_, its_site, given) {
-    identical(its_site, site) and last State.snapshot returned taken and given == taken.1
+  claim before Drafter.draw(_, its_site, measurements, checks) {
+    identical(its_site, site)
+      and last State.snapshot returned taken
+      and measurements == taken.measurements
+      and identical(checks, taken.checks)
   }
 
   claim before Latest.publish(edition) {
     last State.snapshot returned taken
-      and edition.revision == taken.0
+      and edition.revision == taken.revision
       and last Drafter.draw returned outcome
       and outcome is :drawn(drawn)
       and identical(edition.feed, drawn)
@@ -93,10 +107,10 @@ fn redraw(site: Site, run_id: RunId) {
     last Latest.get returned latest and if latest is some(it) { edition.feed.follows(it.feed) }
   }
 
-  (revision, measurements) = database.state().snapshot()
+  saved = database.state().snapshot()
   previous = Latest.get()?.feed else Frozen.of(Feed(run_id))
-  :drawn(feed) = Drafter.draw(previous, site, measurements) else return
-  Latest.publish(Edition { revision, feed })
+  :drawn(feed) = Drafter.draw(previous, site, saved.measurements, saved.checks) else return
+  Latest.publish(Edition { revision: saved.revision, feed })
 }
 
 fn wait_for_upload(revision: Size) {

@@ -5,6 +5,7 @@ import server/scenarios {
   checkpoint, close, count_writes_containing, power_loss, run_command, send_sigterm, set_disk_fault,
   start, write_bytes, write_file, wait,
 }
+import ./compass { Checks }
 import ./feed { Feed }
 import ./live { Drafter, HelperThread }
 import ./measurement { Measurement }
@@ -495,6 +496,89 @@ test "360° copies 0°, and any bearing copies a reading that's straight up or d
   })
 }
 
+// ## Checking compasses
+
+fn compass_lines(crew: Str) -> List<Text> {
+  sync(crew).lines.filter(line => line.starts_with("COMPASS"))
+}
+
+test "every crew sees a check, and only its own crew can change it" {
+  with_three_crews(() => {
+    add("condor", ["CHECK main -9 0.5"])
+    expect upload("condor", ["CHECK main -9.00 0.50"]) == "OK 0 0"
+    expect upload("llama", ["UNCHECK main"]) == "OK 0 0"
+    add("llama", ["CHECK main 1 2"])
+    expect compass_lines("puma")
+      == ["COMPASS condor main -9.00 0.50", "COMPASS llama main 1.00 2.00"]
+
+    cursor = sync("puma").cursor
+    add("llama", ["CHECK main 1 3"])
+    expect upload("condor", ["UNCHECK main"]) == "OK 0 1"
+    expect sync("puma", cursor).lines
+      == ["COMPASS llama main 1.00 3.00", "COMPASS condor main gone"]
+  })
+}
+
+test "the checks in an upload apply in order" {
+  with_three_crews(() => {
+    lines: List<Str> = ["UNCHECK a", "CHECK a 1 1", "CHECK a 2 2", "CHECK b 3 3", "UNCHECK b"]
+    expect upload("condor", lines) == "OK 3 1"
+    expect compass_lines("condor") == ["COMPASS condor a 2.00 2.00"]
+  })
+}
+
+test "a malformed line about a compass is refused" {
+  with_three_crews(() => {
+    for line in [
+      "CHECK b 180.01 1",
+      "CHECK b 0 10.01",
+      "CHECK b 0 -1",
+      "CHECK b 0",
+      "CHECK llama/b 0 1",
+      "UNCHECK",
+    ] {
+      expect upload("condor", [line]) == "ERR bad 1"
+      expect upload("condor", ["CHECK a 0 0", line]) == "ERR bad 2"
+    }
+
+    expect compass_lines("condor") == []
+  })
+}
+
+const eight_checks = List<Text>.filled_by(8, i => "CHECK c{i + 1} -180 10")
+
+test "each crew may have 8 checks when its upload ends" {
+  with_three_crews(() => {
+    for crew in ["condor", "llama"] { add(crew, eight_checks.map(line => line[..])) }
+    expect upload("condor", [from_adit, "CHECK main 0 1"]) == "ERR full"
+    expect not sync("condor").lines.any(line => line.starts_with("LEG"))
+    expect upload("condor", ["CHECK main 0 1", "UNCHECK c8"]) == "OK 1 1"
+  })
+}
+
+test "when several handhelds race for a crew's last check, one gets it" {
+  with_three_crews(() => {
+    add("condor", eight_checks[..7].map(line => line[..]))
+    replies = simulate(only: [], () => tasks.map_index(3, i => {
+      send("handheld-{i}", "HELLO condor-0123456789ab\nUPLOAD 1\nCHECK new{i} 0 1\n")
+    }))
+
+    expect replies.sorted() == ["OK condor\nERR full", "OK condor\nERR full", "OK condor\nOK 1 0"]
+    expect compass_lines("llama").size == 8
+  })
+}
+
+test "whatever fails, a check is saved with the rest of its upload, and a confirmed one is kept" {
+  with_server(() => {
+    sign_in("condor")
+    reply = simulate(() => upload("condor", [first_leg, "CHECK main 1 2"]))
+
+    sign_in("condor again")
+    again = upload("condor again", [first_leg, "CHECK main 1 2"])
+    expect again == "OK 0 0" or (again == "OK 2 0" and reply != "OK 2 0")
+  })
+}
+
 // ## Any sequence of uploads, syncs and power failures
 
 type Crew = condor | llama | puma
@@ -536,7 +620,11 @@ fn Handheld.catch_up(edit self, crew: Crew) {
 fn expected_view(saved: [(Crew, Reading)], crew: Crew) -> Map<Text, Text> {
   lines = saved.map(((owner, reading)) => "{owner.name} {reading.line}")
   var view = Map<Text, Text>()
-  for subject, fact in facts.about(samples.site(), samples.measurements(lines.map(it => it[..]))) {
+  for subject, fact in facts.about(
+    samples.site(),
+    samples.measurements(lines.map(it => it[..])),
+    Map(),
+  ) {
     words = subject.words().list()
     if words[0] == "MARKER" or words[0] == "LEG" or words.has(crew.name) {
       view[subject] = fact.detail
@@ -614,6 +702,17 @@ test "a handheld that's waiting is warned as soon as another crew uploads" {
   })
 }
 
+test "a changed check ends a wait, and a repeated one doesn't" {
+  with_three_crews(() => {
+    add("llama", ["CHECK b 1 2"])
+    expect receive("condor", "WAIT {sync("condor").cursor}\n", 1s) == ""
+    expect upload("llama", ["CHECK b 1 2"]) == "OK 0 0"
+    expect receive("condor", "", 1s) == ""
+    add("llama", ["CHECK b 1 3"])
+    expect parse_update(receive("condor", "", 1s)).lines == ["COMPASS llama b 1.00 3.00"]
+  })
+}
+
 test "a wait ends after 30 quiet seconds, or at the next request" {
   with_server(() => {
     sign_in("condor")
@@ -645,10 +744,16 @@ test "a shutdown doesn't wait for a handheld that's waiting" {
 type SlowDrafter {}
 
 SlowDrafter is Drafter {
-  fn draw(self, previous: Frozen<Feed>, site: Site, measurements: [Measurement]) -> Drafter.draw {
+  fn draw(
+    self,
+    previous: Frozen<Feed>,
+    site: Site,
+    measurements: [Measurement],
+    checks: Checks,
+  ) -> Drafter.draw {
     if measurements.size > 2 { panic("out of memory") }
     _ = tasks.sleep(15s * measurements.size)
-    with Drafter = HelperThread {} { Drafter.draw(previous, site, measurements) }
+    with Drafter = HelperThread {} { Drafter.draw(previous, site, measurements, checks) }
   }
 }
 
@@ -673,6 +778,19 @@ test "a map that lacks another crew's upload is behind, until it has the warning
 
     third = parse_update(receive("condor", "WAIT {second.cursor}\n", 29s))
     expect third.kind == "changes current" and third.lines[0] == "{their_warning} 3.68 10.00"
+  })
+}
+
+test "a map that lacks a check is behind" with Drafter = SlowDrafter {} {
+  with_three_crews(() => {
+    add("condor", [from_adit])
+    wait(20s)
+    cursor = sync("condor").cursor
+    add("llama", ["CHECK b 1 2"])
+    expect sync("condor", cursor) == Update { cursor, kind: "changes behind", lines: [] }
+
+    update = sync("condor", cursor)
+    expect update.kind == "changes current" and update.lines == ["COMPASS llama b 1.00 2.00"]
   })
 }
 

@@ -1,6 +1,7 @@
 // What crews measure. Each range is part of a type, so it's checked once, where a value is read
 // from a client or from the disk.
 import vectors
+import ./compass { Compass, CompassCheck }
 import ./geometry { Vector }
 
 // The standard errors of one reading. The tape's includes holding it at the marker.
@@ -132,10 +133,15 @@ pub fn Measurement.tunnel_owners(self) -> List<Name> {
   crews
 }
 
-pub type Edit = add(Measurement) | drop(Measurement)
+pub type Edit =
+  | add(Measurement)
+  | drop(Measurement)
+  | check(Compass, CompassCheck)
+  | uncheck(Compass)
 
 pub fn Edit.crew(self) -> Str {
   match self {
     :add(measured) | :drop(measured) => measured.crew
+    :check(checked, _) | :uncheck(checked) => checked.crew
   }
 }

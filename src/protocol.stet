@@ -1,4 +1,5 @@
 // Parses the lines that clients send. README.md describes them.
+import ./compass { Compass, CompassCheck, Correction, Tolerance }
 import ./measurement { Bearing, Degrees, Edit, Length, Marker, Measurement, Metres, Name, Slope }
 import ./rejection { Rejection }
 
@@ -26,7 +27,22 @@ pub fn parse_edit(crew: Name, line: [u8]) -> Edit {
   match words {
     ["ADD", ..] => :add(parse_measurement(crew, words[1..]) else fail Rejection.bad)
     ["DROP", ..] => :drop(parse_measurement(crew, words[1..]) else fail Rejection.bad)
+    ["CHECK", name, ..] =>
+      :check(parse_compass(crew, name), parse_check(words[2..]) else fail Rejection.bad)
+    ["UNCHECK", name] => :uncheck(parse_compass(crew, name))
     else => fail Rejection.bad
+  }
+}
+
+fn parse_compass(crew: Name, name: Str) -> Compass {
+  Compass { crew, name: Name.of(name) else fail Rejection.bad }
+}
+
+fn parse_check(words: [Str]) -> CompassCheck? {
+  [correction, tolerance] = words else return none
+  CompassCheck {
+    correction: try Correction.of(try Degrees.read(correction)),
+    tolerance: try Tolerance.of(try Degrees.read(tolerance)),
   }
 }
 

@@ -32,6 +32,21 @@ test "any readings are parsed exactly" (length: Length, bearing: Bearing, slope:
     == :drop(Measurement { crew: "condor", from: "adit", to: "llama/1", length, bearing, slope })
 }
 
+test "any check is parsed exactly" (correction: Correction, tolerance: Tolerance) {
+  expect parse_edit("condor", "CHECK old {correction} {tolerance}")
+    == :check(Compass { crew: "condor", name: "old" }, CompassCheck { correction, tolerance })
+}
+
+test "a check has a proper name, and two numbers in range" {
+  expect parse_edit("condor", each("CHECK b -180 0", "CHECK b +180 10")) is :check(_, _)
+  for line in [
+    "CHECK", "CHECK b -180.01 0", "CHECK b 0.001 0", "CHECK b 0 nan", "CHECK b 0 0 0",
+    "CHECK B 0 0", "UNCHECK a/b", "UNCHECK b 0",
+  ] {
+    expect parse_edit("condor", line) fails :bad
+  }
+}
+
 expect parse_request("UPLOAD 1000") == :upload(1000)
 expect parse_request("UPLOAD 1001") is none
 expect parse_request("WAIT") is none

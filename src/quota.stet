@@ -11,6 +11,8 @@ const max_per_crew = Usage { measurements: 10_000, loops: 1_000 }
 const max_for_mine = Usage { measurements: 50_000, loops: 5_000 }
 const max_crews = 50
 
+pub const max_checks_per_crew = 8
+
 // Takes the usage of each crew that has any measurements.
 pub fn allows(crews: [Usage]) -> Bool {
   total = Usage { measurements: crews.sum(it => it.measurements), loops: crews.sum(it => it.loops) }

@@ -1,6 +1,7 @@
 // The stored data, and the rules that every change to it has to follow.
 import server/saved_state
 import server/store
+import ./compass { Checks, Compass, CompassCheck }
 import ./measurement { Edit, Measurement, Name }
 import ./quota { Usage }
 import ./site { Entrance }
@@ -12,9 +13,17 @@ MeasurementIndexes is store.Indexes<Measurement, Present> {
   fn add_keys(edit self, measured: Measurement, _row: Present) { @crew.add(measured.crew) }
 }
 
+data CheckIndexes { crew: store.Index<Name> }
+
+CheckIndexes is store.Indexes<Compass, CompassCheck> {
+  fn add_keys(edit self, checked: Compass, _row: CompassCheck) { @crew.add(checked.crew) }
+}
+
 pub type State {
   measurements: store.Table<Measurement, Present, store.InMemory, MeasurementIndexes> =
     store.Table(),
+
+  checks: store.Table<Compass, CompassCheck, store.InMemory, CheckIndexes> = store.Table(),
 
   usage: store.Table<Name, Usage> = store.Table(),  // For each crew that has any measurements.
 
@@ -37,9 +46,11 @@ pub State is saved_state.Stored {
 
     // Otherwise a map that lacks a change could pass for current.
     is_unchanged = after.measurements.all_changes(before.measurements, (_, _, _) => false)
+      and after.checks.all_changes(before.checks, (_, _, _) => false)
     is_counted =
       after.revision > before.revision or (after.revision == before.revision and is_unchanged)
-    kept_count = tx.keeps_rule("the revision rises whenever the measurements change", is_counted)
+    kept_count =
+      tx.keeps_rule("the revision rises whenever a measurement or a check changes", is_counted)
     proved require kept_count
   }
 }
@@ -63,7 +74,7 @@ pub fn State.fix_entrances(edit self, entrances: Map<Name, Entrance>) {
   }
 }
 
-// ## Measurements
+// ## Measurements and checks
 
 // How many lines of an upload changed something.
 pub data Receipt { added: Size = 0, dropped: Size = 0 }
@@ -78,6 +89,14 @@ spec fn is_there_after(edits: [Edit], measured: Measurement, was_there: Bool) ->
   if last == :add(measured) { return true }
   if last == :drop(measured) { return false }
   is_there_after(edits[..edits.size - 1], measured, was_there)
+}
+
+// Likewise, the last line that names a compass decides its check.
+spec fn check_after(edits: [Edit], checked: Compass, before: CompassCheck?) -> CompassCheck? {
+  last = edits.last() else return before
+  if last is :check(named, found) and named == checked { return found }
+  if last == :uncheck(checked) { return none }
+  check_after(edits[..edits.size - 1], checked, before)
 }
 
 // If this fails, the State has to be discarded, as a store's change does.
@@ -96,9 +115,22 @@ pub fn State.upload(edit self, crew: Name, edits: [Edit]) -> Receipt {
     measured.crew == crew or @has(measured) == (old self).has(measured)
   }
 
+  // **Checks.** The same goes for them.
+  claim every checked: Compass {
+    if succeeds {
+      @checks.row(checked) == check_after(edits, checked, (old self).checks.row(checked))
+    }
+  }
+
+  claim every checked: Compass {
+    checked.crew == crew or @checks.row(checked) == (old self).checks.row(checked)
+  }
+
   claim if succeeds {
     @revision > old @revision
-      or (@revision == old @revision and identical(@measurements, old @measurements))
+      or (@revision == old @revision
+        and identical(@measurements, old @measurements)
+        and identical(@checks, old @checks))
   }
 
   var receipt = Receipt {}
@@ -112,6 +144,14 @@ pub fn State.upload(edit self, crew: Name, edits: [Edit]) -> Receipt {
         @measurements.remove(measurement)
         receipt.dropped += 1
       }
+      :check(checked, found) => if @checks.get(checked) != found {
+        @checks.put(checked, found)
+        receipt.added += 1
+      }
+      :uncheck(checked) => if @checks.has(checked) {
+        @checks.remove(checked)
+        receipt.dropped += 1
+      }
     }
   }
 
@@ -120,13 +160,22 @@ pub fn State.upload(edit self, crew: Name, edits: [Edit]) -> Receipt {
   usage = quota.usage_of(@measurements.all_with_key(it => it.crew, crew).keys())
   if usage.measurements == 0 { @usage.remove(crew) } else { @usage.put(crew, usage) }
   if not quota.allows(@usage.all().values()) { fail OverQuota {} }
+  if @checks.count_by(it => it.crew, crew) > quota.max_checks_per_crew { fail OverQuota {} }
   @revision += 1
   receipt
 }
 
-pub fn State.snapshot(self) -> (Size, List<Measurement>) {
-  claim result.0 == @revision
-  claim every measured: Measurement { result.1.has(measured) == @has(measured) }
+// What a map is drawn from.
+pub data Snapshot { revision: Size, measurements: List<Measurement>, checks: Checks }
 
-  (@revision, @measurements.all().keys())
+pub fn State.snapshot(self) -> Snapshot {
+  claim result.revision == @revision
+  claim every measured: Measurement { result.measurements.has(measured) == @has(measured) }
+  claim every checked: Compass { result.checks.get(checked) == @checks.row(checked) }
+
+  Snapshot {
+    revision: @revision,
+    measurements: @measurements.all().keys(),
+    checks: @checks.all().to_map(),
+  }
 }

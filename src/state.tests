@@ -24,6 +24,11 @@ test "the store refuses any change that would let an old map pass for current" {
   expect not is_allowed(state => state.measurements.insert(measured(2), Present {}))
   expect not is_allowed(state => state.measurements.remove(measured(1)))
   expect not is_allowed(state => state.revision = 0)
+
+  (checked, found) =
+    (Compass { crew: "a", name: "b" }, CompassCheck { correction: 1, tolerance: 2 })
+  expect is_allowed(state => _ = state.upload("a", [:check(checked, found)]))
+  expect not is_allowed(state => state.checks.put(checked, found))
 }
 
 test "a crew's usage counts only its own measurements, and ends with the last of them" {
