@@ -579,6 +579,50 @@ test "whatever fails, a check is saved with the rest of its upload, and a confir
   })
 }
 
+// ## Corrections
+
+fn sign_in_again() {
+  for crew in ["condor", "llama", "puma"] {
+    close(crew)
+    sign_in(crew)
+  }
+}
+
+test "a check corrects the bearings that were uploaded before it, until it's removed" {
+  with_three_crews(() => {
+    add("llama", [from_rosario])
+    add("condor", ["ADD adit condor/1 40 99 0"])
+    expect detail("MARKER condor/1") == "39.51 -6.26 4200.00 2.81"
+    expect_approaches(["{their_warning} 5.90 12.22"])
+
+    crew = each("condor", "llama")
+    first = sync(crew)
+    add("condor", ["CHECK main -9 0"])
+    expect sync(crew, first.cursor).lines == [
+      "{their_warning} 3.68 10.00",
+      "MARKER condor/1 40.00 0.00 4200.00 2.81",
+      "COMPASS condor main -9.00 0.00",
+    ]
+
+    before_restart = sync(crew)
+    expect upload("condor", ["CHECK main -9 0"]) == "OK 0 0"
+    power_loss()
+    start([])
+    sign_in_again()
+    second = sync(crew)
+    expect second.lines == before_restart.lines
+
+    expect upload("llama", ["UNCHECK main"]) == "OK 0 0"
+    expect upload("condor", ["UNCHECK main"]) == "OK 0 1"
+    expect sync(crew, second.cursor).lines == [
+      "{their_warning} 5.90 12.22",
+      "MARKER condor/1 39.51 -6.26 4200.00 2.81",
+      "COMPASS condor main gone",
+    ]
+    expect sync(crew).lines == first.lines
+  })
+}
+
 // ## Any sequence of uploads, syncs and power failures
 
 type Crew = condor | llama | puma

@@ -3,6 +3,7 @@
 import vectors
 import ./blunders
 import ./bundles
+import ./compass { Checks, corrected }
 import ./copies
 import ./geometry { Vector }
 import ./least_squares { Fit, ground, Link }
@@ -23,7 +24,7 @@ pub data Leg { measurement: Measurement, status: Status }
 // A marker that isn't connected to an entrance has no place.
 pub data MineMap { markers: Map<Marker, Place?>, legs: List<Leg> }
 
-pub fn draw(entrances: Map<Name, Entrance>, uploaded: [Measurement]) -> MineMap {
+pub fn draw(entrances: Map<Name, Entrance>, uploaded: [Measurement], checks: Checks) -> MineMap {
   // **Entrances.** Whatever is measured, each one is exactly where the site file says.
   claim shows_entrances(result.markers, entrances)
 
@@ -37,10 +38,10 @@ pub fn draw(entrances: Map<Name, Entrance>, uploaded: [Measurement]) -> MineMap 
   claim lists_just(result.legs, uploaded)
   claim every leg in result.legs { shows_ends(result.markers, leg) }
 
-  // **Copies.** They all have the same status.
-  claim treats_copies_alike(result.legs)
+  // **Copies.** Going by their corrected bearings, they all have the same status.
+  claim treats_copies_alike(result.legs, checks)
 
-  draw_in_order(entrances, in_order(uploaded))
+  draw_in_order(entrances, in_order(uploaded), checks)
 }
 
 spec fn places_none_of(markers: Map<Marker, Place?>, island: Set<Text>) -> Bool {
@@ -53,10 +54,11 @@ spec fn lists_just(legs: [Leg], measurements: [Measurement]) -> Bool {
   }) and (every leg in legs { measurements.has(leg.measurement) })
 }
 
-spec fn treats_copies_alike(legs: [Leg]) -> Bool {
+spec fn treats_copies_alike(legs: [Leg], checks: Checks) -> Bool {
   every a in legs {
     every b in legs {
-      a.status == b.status or not a.measurement.is_copy_of(b.measurement)
+      a.status == b.status
+        or not corrected(a.measurement, checks).is_copy_of(corrected(b.measurement, checks))
     }
   }
 }
@@ -77,10 +79,15 @@ spec fn shows_entrances(markers: Map<Marker, Place?>, entrances: Map<Name, Entra
 }
 
 // **Order.** The same measurements give the same map, however they're ordered or repeated.
-pub proof fn order_is_ignored(entrances: Map<Name, Entrance>, a: [Measurement], b: [Measurement]) {
+pub proof fn order_is_ignored(
+  entrances: Map<Name, Entrance>,
+  a: [Measurement],
+  b: [Measurement],
+  checks: Checks,
+) {
   require have_same_measurements(a, b)
-  claim if draw(entrances, a) returns first {
-    if draw(entrances, b) returns second { identical(first, second) }
+  claim if draw(entrances, a, checks) returns first {
+    if draw(entrances, b, checks) returns second { identical(first, second) }
   }
 
   prove identical(in_order(a), in_order(b)) by {
@@ -101,7 +108,11 @@ fn in_order(uploaded: [Measurement]) -> List<Measurement> {
   measurements
 }
 
-fn draw_in_order(entrances: Map<Name, Entrance>, measurements: [Measurement]) -> MineMap {
+fn draw_in_order(
+  entrances: Map<Name, Entrance>,
+  measurements: [Measurement],
+  checks: Checks,
+) -> MineMap {
   claim shows_entrances(result.markers, entrances)
   claim every island: Set<Text> {
     if is_island(island, entrances, measurements) { places_none_of(result.markers, island) }
@@ -109,14 +120,15 @@ fn draw_in_order(entrances: Map<Name, Entrance>, measurements: [Measurement]) ->
 
   claim lists_just(result.legs, measurements)
   claim every leg in result.legs { shows_ends(result.markers, leg) }
-  claim treats_copies_alike(result.legs)
+  claim treats_copies_alike(result.legs, checks)
 
   // **Copies.** No reading goes into the fit twice.
   claim before blunders.fit_without_blunders(links: its_links, measurements: fitted) {
     has_no_copies(fitted) and its_links.size == fitted.size
   }
 
-  distinct = copies.one_of_each(measurements)
+  // Their order can decide which leg is blamed, so it has to go by the corrected bearings too.
+  distinct = copies.one_of_each(in_order(measurements.map(it => corrected(it, checks))))
   nodes = locating.number_located_markers(entrances, distinct)
   counted = distinct.filter(measured => nodes.numbers.has(measured.from))
   links = counted.map(measured => link_for(measured, entrances, nodes))
@@ -124,7 +136,7 @@ fn draw_in_order(entrances: Map<Name, Entrance>, measurements: [Measurement]) ->
   fit = blunders.fit_without_blunders(nodes.count, links, counted, by_ends)
 
   located = measurements.filter(measured => nodes.numbers.has(measured.from))
-  link_indexes = copies.positions(located, counted)
+  link_indexes = copies.positions(located.map(it => corrected(it, checks)), counted)
   owners = link_owners(located, link_indexes, links.size)
   node_margins = margins.for_nodes(links, owners, by_ends, fit)
 
