@@ -20,7 +20,7 @@ fn any_reading(edit rng: random.Rng, crew: Str, from: Str, to: Str, length: Int)
 }
 
 fn any_copy(edit rng: random.Rng, original: Measurement, crew: Name) -> Measurement {
-  Measurement { from, to, length, slope, .. } = original
+  Measurement { from, to, slope, .. } = original
   is_backward = rng.chance(0.5)
   var hundredths = (original.bearing.units + if is_backward { 18_000 } else { 0 }) % 36_000
   if hundredths == 0 and rng.chance(0.5) { hundredths = 36_000 }
@@ -28,9 +28,9 @@ fn any_copy(edit rng: random.Rng, original: Measurement, crew: Name) -> Measurem
 
   bearing = Bearing(measurement.Degrees.units(hundredths))
   if is_backward {
-    Measurement { crew, from: to, to: from, length, bearing, slope: -slope }
+    Measurement { ..original, crew, from: to, to: from, bearing, slope: -slope }
   } else {
-    Measurement { crew, from, to, length, bearing, slope }
+    Measurement { ..original, crew, bearing }
   }
 }
 

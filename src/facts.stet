@@ -1,6 +1,6 @@
 // Puts a map into the lines that handhelds are sent. README.md describes them.
 import ./approaches { Approach, Approaches, level_between, pairs, Stretch }
-import ./compass { Checks }
+import ./compass { Checks, main_compass }
 import ./gaps { Level }
 import ./measurement { Marker, Measurement, Name }
 import ./mine_map { MineMap, Place, Status }
@@ -185,10 +185,15 @@ fn add_map(edit facts: Map<Text, Fact>, map: MineMap) {
   }
 
   for leg in map.legs {
-    Measurement { crew, from, to, length, bearing, slope } = leg.measurement
-    subject = "LEG {crew} {from} {to} {length} {bearing} {slope}"
+    Measurement { crew, from, to, length, slope, .. } = leg.measurement
+    subject = "LEG {crew} {from} {to} {length} {bearing_text(leg.measurement)} {slope}"
     add(edit facts, subject, Fact { detail: status_text(leg.status) })
   }
+}
+
+fn bearing_text(measured: Measurement) -> Text {
+  if measured.compass == main_compass { return "{measured.bearing}" }
+  "{measured.bearing}@{measured.compass}"
 }
 
 fn place_text(place: Place?) -> Text {

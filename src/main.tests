@@ -536,6 +536,7 @@ test "a malformed line about a compass is refused" {
       "CHECK b 0",
       "CHECK llama/b 0 1",
       "UNCHECK",
+      "ADD adit condor/1 40 90@ 0",
     ] {
       expect upload("condor", [line]) == "ERR bad 1"
       expect upload("condor", ["CHECK a 0 0", line]) == "ERR bad 2"
@@ -620,6 +621,34 @@ test "a check corrects the bearings that were uploaded before it, until it's rem
       "COMPASS condor main gone",
     ]
     expect sync(crew).lines == first.lines
+  })
+}
+
+// ## Named compasses
+
+test "a named compass needs its own crew's check, for as long as a measurement names it" {
+  with_three_crews(() => {
+    add("llama", ["CHECK b 0 0"])
+    expect upload("condor", ["ADD adit condor/1 40 90@b 0"]) == "ERR compass"
+    add("condor", ["ADD adit condor/1 40 90@b 0", "CHECK b 0 0"])
+    expect detail("LEG condor adit condor/1 40.00 90.00@b 0.00") == "used"
+    expect upload("condor", ["DROP adit condor/1 40 90 0"]) == "OK 0 0"
+    expect upload("condor", ["UNCHECK b"]) == "ERR compass"
+    expect upload("llama", ["UNCHECK b"]) == "OK 0 1"
+
+    expect upload("condor", ["UNCHECK b", "DROP adit condor/1 40 90@b 0"]) == "OK 0 2"
+    expect upload("condor", ["UNCHECK b", "DROP adit condor/1 40 90@b 0"]) == "OK 0 0"
+  })
+}
+
+test "an unchecked compass is judged before the quotas, and saves nothing" {
+  with_three_crews(() => {
+    add("condor", eight_checks.map(line => line[..]))
+    before = sync("condor")
+    expect upload("condor", [first_leg, "CHECK c9 0 0", "ADD adit condor/2 5 0@b 0"])
+      == "ERR compass"
+    expect sync("condor") == before
+    add("condor", [first_leg])
   })
 }
 

@@ -47,6 +47,7 @@ pub data Measurement {
   length: Length,
   bearing: Bearing,
   slope: Slope,
+  compass: Name,  // Which of the crew's compasses gave the bearing.
 } where from != to
 
 pub Measurement is Ordered

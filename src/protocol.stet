@@ -1,5 +1,5 @@
 // Parses the lines that clients send. README.md describes them.
-import ./compass { Compass, CompassCheck, Correction, Tolerance }
+import ./compass { Compass, CompassCheck, Correction, main_compass, Tolerance }
 import ./measurement { Bearing, Degrees, Edit, Length, Marker, Measurement, Metres, Name, Slope }
 import ./rejection { Rejection }
 
@@ -47,8 +47,9 @@ fn parse_check(words: [Str]) -> CompassCheck? {
 }
 
 fn parse_measurement(crew: Name, words: [Str]) -> Measurement? {
-  [from, to, length, bearing, slope] = words else return none
+  [from, to, length, sighting, slope] = words else return none
   if from == to { return none }
+  (bearing, compass_name) = sighting.cut('@')
   Measurement {
     crew,
     from: try Marker.of(from),
@@ -56,5 +57,6 @@ fn parse_measurement(crew: Name, words: [Str]) -> Measurement? {
     length: try Length.of(try Metres.read(length)),
     bearing: try Bearing.of(try Degrees.read(bearing)),
     slope: try Slope.of(try Degrees.read(slope)),
+    compass: try Name.of(compass_name else main_compass),
   }
 }

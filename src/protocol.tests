@@ -22,14 +22,29 @@ test "a reading that no instrument gives is refused" {
   expect parse_edit("condor", "ADD adit condor/1 {readings}") fails :bad
 }
 
+test "only a bearing can name a compass, and just one, by a proper name" {
+  readings =
+    each("5 @b 0", "5 0@B 0", "5 0@a@b 0", "5 0@llama/b 0", "5 360.01@b 0", "5@b 0 0", "5 0 0@b")
+  expect parse_edit("condor", "ADD adit condor/1 {readings}") fails :bad
+}
+
 test "a measurement joins two different markers that have proper names" {
   markers = each("adit adit", "adit /1", "adit condor/", "adit a/b/c", "adit Condor/1")
   expect parse_edit("condor", "DROP {markers} 5 0 0") fails :bad
 }
 
 test "any readings are parsed exactly" (length: Length, bearing: Bearing, slope: Slope) {
-  expect parse_edit("condor", "DROP adit llama/1 {length} {bearing} {slope}")
-    == :drop(Measurement { crew: "condor", from: "adit", to: "llama/1", length, bearing, slope })
+  (suffix, name) = each(("", "main"), ("@main", "main"), ("@old", "old"))
+  expect parse_edit("condor", "DROP adit llama/1 {length} {bearing}{suffix} {slope}")
+    == :drop(Measurement {
+      crew: "condor",
+      from: "adit",
+      to: "llama/1",
+      length,
+      bearing,
+      slope,
+      compass: Name(name),
+    })
 }
 
 test "any check is parsed exactly" (correction: Correction, tolerance: Tolerance) {

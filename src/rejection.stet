@@ -4,6 +4,7 @@ pub type Rejection =
   | denied   // The client hasn't signed in, or its token is wrong.
   | bad      // A line of an upload is malformed, or has a number that's out of range.
   | marker   // A line of an upload names an entrance or a crew that doesn't exist.
+  | compass  // The upload would leave a measurement whose compass needs a check, and has none.
   | full     // The upload would take its crew or the mine over a quota.
   | busy     // The server has just started, and is still drawing its first map.
   | down     // The upload couldn't be confirmed. It may have been saved, and is safe to repeat.

@@ -1,8 +1,8 @@
 // The stored data, and the rules that every change to it has to follow.
 import server/saved_state
 import server/store
-import ./compass { Checks, Compass, CompassCheck }
-import ./measurement { Edit, Measurement, Name }
+import ./compass { Checks, Compass, CompassCheck, main_compass }
+import ./measurement { Bearing, Edit, Length, Marker, Measurement, Name, Slope }
 import ./quota { Usage }
 import ./site { Entrance }
 
@@ -34,7 +34,24 @@ pub type State {
   entrances: store.Table<Name, Entrance> = store.Table(),
 }
 
-pub State is store.Tables
+pub State is store.Tables { measurements as store.key_version(2, by: with_main_compass) }
+
+// How measurements were saved before they named their compasses.
+data MeasurementV1 {
+  crew: Name,
+  from: Marker,
+  to: Marker,
+  length: Length,
+  bearing: Bearing,
+  slope: Slope,
+} where from != to
+
+MeasurementV1 is Ordered
+
+fn with_main_compass(saved: MeasurementV1) -> Measurement? {
+  MeasurementV1 { crew, from, to, length, bearing, slope } = saved
+  Measurement { crew, from, to, length, bearing, slope, compass: main_compass }
+}
 
 pub const database = saved_state.Database<State>.new()
 
@@ -79,6 +96,7 @@ pub fn State.fix_entrances(edit self, entrances: Map<Name, Entrance>) {
 // How many lines of an upload changed something.
 pub data Receipt { added: Size = 0, dropped: Size = 0 }
 
+pub data UncheckedCompass {}
 pub data OverQuota {}
 
 spec fn State.has(self, measured: Measurement) -> Bool { @measurements.row(measured) is not none }
@@ -157,7 +175,12 @@ pub fn State.upload(edit self, crew: Name, edits: [Edit]) -> Receipt {
 
   if receipt.added + receipt.dropped == 0 { return receipt }
 
-  usage = quota.usage_of(@measurements.all_with_key(it => it.crew, crew).keys())
+  own = @measurements.all_with_key(it => it.crew, crew).keys()
+  if own.any(it => it.compass != main_compass and not @checks.has(Compass.of(it))) {
+    fail UncheckedCompass {}
+  }
+
+  usage = quota.usage_of(own)
   if usage.measurements == 0 { @usage.remove(crew) } else { @usage.put(crew, usage) }
   if not quota.allows(@usage.all().values()) { fail OverQuota {} }
   if @checks.count_by(it => it.crew, crew) > quota.max_checks_per_crew { fail OverQuota {} }

@@ -11,7 +11,7 @@ import ./measurement { Edit, Marker, Name }
 import ./protocol { LineCount, max_line_size }
 import ./rejection { Rejection }
 import ./site { Site }
-import ./state { database, OverQuota, State }
+import ./state { database, OverQuota, State, UncheckedCompass }
 
 // How long a SYNC waits for the map to take in earlier uploads, before it settles for an older one.
 const max_drawing_wait = 10s
@@ -116,6 +116,7 @@ fn save(crew: Name, edits: [Edit]) -> Text {
   }
 
   receipt = database.change(rules.no_caller(), (state, _) => state.upload(crew, edits)) catch e {
+    if e is UncheckedCompass(_) { return refusal(:compass) }
     if e is OverQuota(_) { return refusal(:full) }
     Log.line("can't save an upload: {e}")
     return refusal(:down)
