@@ -229,3 +229,47 @@ fn Plan.substitute(self, equations: Equations, totals: [F64]) -> (List<Estimate>
 
   (estimates, covariances)
 }
+
+// ## Changing the offsets
+
+// Says how a fit would move if its offsets changed. That leaves the weights alone, so they're
+// eliminated just once, and each answer costs far less than a fit.
+pub type Response { plan: read Plan, weights: List<F64>, totals: List<F64> }
+
+// Takes the same links as `fit`.
+pub fn Plan.response(self, links: [Link], is_used: [Bool]) -> Response {
+  var equations = @equations(links, is_used)
+  totals = @eliminate(edit equations)
+  Response { plan: self, weights: equations.weights, totals }
+}
+
+// Returns how each node would move. Each change is a link that's in use, but with just the change
+// for its offset.
+pub fn Response.shifts(self, changes: [Link]) -> List<Vector> {
+  Plan { steps, neighbors } = @plan
+  var by_step = List.filled(steps.size, Vector.zero())
+  for Link { from, to, offset, variance } in changes {
+    if to != ground { by_step[steps[to]] += offset * (1.0 / variance) }
+    if from != ground { by_step[steps[from]] -= offset * (1.0 / variance) }
+  }
+
+  // Each pull is passed on, and becomes the shift that it would cause if the neighbors stood still.
+  for step, total in @totals {
+    shift = by_step[step] * (1.0 / total)
+    by_step[step] = shift
+    for slot in neighbors.first_edge(step)..neighbors.first_edge(step + 1) {
+      by_step[neighbors.targets[slot]] += shift * @weights[slot]
+    }
+  }
+
+  for step, total in reverse @totals {
+    var pull = Vector.zero()
+    for slot in neighbors.first_edge(step)..neighbors.first_edge(step + 1) {
+      pull += by_step[neighbors.targets[slot]] * @weights[slot]
+    }
+
+    by_step[step] += pull * (1.0 / total)
+  }
+
+  steps.map(step => by_step[step])
+}

@@ -58,21 +58,31 @@ fn random_link(edit rng: random.Rng, from: Size, to: Size) -> Link {
   Link { from, to, offset, variance: 0.01 + rng.float() }
 }
 
-test "it matches a dense inverse on any network" (seed: u64) {
-  var rng = random.new(seed), links = List<Link>()
+// Returns the number of nodes, the links and whether each is in use.
+fn random_network(edit rng: random.Rng) -> (Size, List<Link>, List<Bool>) {
+  var links = List<Link>()
   node_count = 1 + rng.below(20)
   for node in 1..node_count {
     parent = rng.below(node)
     links.push(random_link(edit rng, parent, node))
   }
 
-  var is_used = links.map(_ => true), used = copy links
+  var is_used = links.map(_ => true)
   for _ in 0..rng.below(40) {
     (from, to) = (rng.below(node_count), rng.below(node_count))
     if from == to and from != ground { continue }
     links.push(random_link(edit rng, from, to))
     is_used.push(rng.chance(0.8))
-    if is_used[links.size - 1] { used.push(links[links.size - 1]) }
+  }
+
+  (node_count, links, is_used)
+}
+
+test "it matches a dense inverse on any network" (seed: u64) {
+  var rng = random.new(seed), used = List<Link>()
+  (node_count, links, is_used) = random_network(edit rng)
+  for index, link in links {
+    if is_used[index] { used.push(link) }
   }
 
   fit = Plan(node_count, links).fit(links, is_used)
@@ -94,5 +104,27 @@ test "it matches a dense inverse on any network" (seed: u64) {
     expect is_close(fit.offset_variances[index], fitted)
     check = fit.checks[index] else continue
     expect is_close(check.redundancy, 1.0 - fitted / variance)
+  }
+}
+
+test "the shifts from changing some offsets are what a second fit gives" (seed: u64) {
+  var rng = random.new(seed)
+  (node_count, links, is_used) = random_network(edit rng)
+  var changed = copy links, changes = List<Link>()
+  for index, link in links {
+    if not is_used[index] or rng.chance(0.5) { continue }
+    offset = random_link(edit rng, link.from, link.to).offset
+    changes.push(Link { ..link, offset })
+    changed[index].offset += offset
+  }
+
+  plan = Plan(node_count, links)
+  (before, after) = (plan.fit(links, is_used), plan.fit(changed, is_used))
+  shifts = plan.response(links, is_used).shifts(changes)
+  for node, estimate in after.estimates {
+    expect is_close(
+      (before.estimates[node].position + shifts[node] - estimate.position).length(),
+      0.0,
+    )
   }
 }
