@@ -43,6 +43,7 @@
 - A stretch whose measurement was set aside still warns. An unlocated one can't, and its loops aren't checked.
 - A crew may drop a tunnel that others depend on, which leaves theirs unlocated and without warnings.
 - Every crew sees every marker and measurement. A warning is a state and not a message, so one that ends before a handheld asks is never shown there.
+- `compass_tolerance` is read as the site file's other numbers are, so it has at most two decimal places, and may be in quotes.
 - Entrances can be added and the two distances changed, by a restart. An entrance that was entered wrongly stays, so add it again under another name.
 - A crew that's taken out of `CREWS` keeps its measurements and checks on the map, and nobody can add a tie to its markers. To lock a crew out, change its token instead.
 - For the quota, a measurement closes a loop if its crew's own work already joins its ends, counting all entrances and other crews' markers as joined. So each stretch that it measures for another crew is a loop. Measuring a stretch again isn't one.

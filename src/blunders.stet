@@ -39,7 +39,7 @@ const max_appeals = 3
 
 // `links[i]` stands for `measurements[i]`. In the result, one that's set aside has no check.
 pub fn fit_without_blunders(
-  node_count: Size,
+  plan: Plan,
   links: [Link],
   measurements: [Measurement],
   bundles: [Bundle],
@@ -49,7 +49,6 @@ pub fn fit_without_blunders(
   singles = List.filled_by(links.size, index => Bundle.just(index))
   suspects = singles + bundles.filter(bundle => bundle.members.size > 1)
 
-  plan = Plan(node_count, links)
   work_per_round = plan.work() + work_per_link * links.size
   var is_used = List.filled(links.size, true), budget_left = budget, appeals = 0
   loop {

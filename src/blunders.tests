@@ -16,7 +16,7 @@ test "whatever the budget, the measurements that are kept agree, and reach every
   }
 
   fit = fit_without_blunders(
-    node_count,
+    Plan(node_count, links),
     links,
     measurements,
     bundles.of(measurements),
@@ -48,7 +48,13 @@ test "setting aside in bulk leaves a loop that closes well alone" {
     }
   })
 
-  fit = fit_without_blunders(3, links, measurements, bundles.of(measurements), budget: 0)
+  fit = fit_without_blunders(
+    Plan(3, links),
+    links,
+    measurements,
+    bundles.of(measurements),
+    budget: 0,
+  )
   expect fit.checks[..2].count(it => it is none) == 0
     and fit.checks[2..].count(it => it is none) == 1
 }
@@ -77,7 +83,7 @@ test "even in bulk, one bad reading ends with at most one leg set aside" (seed: 
 
   measurements = samples.measurements(lines.map(line => line[..]))
   by_ends = bundles.of(measurements)
-  fit = fit_without_blunders(truth.size, links, measurements, by_ends, budget: 0)
+  fit = fit_without_blunders(Plan(truth.size, links), links, measurements, by_ends, budget: 0)
 
   // If no loop tells them apart, that may be a good leg with several readings.
   expect by_ends.count(bundle => bundle.members.any(it => fit.checks[it.index] is none)) <= 1

@@ -9,7 +9,7 @@ test "a corrected bearing wraps at 360°" {
 }
 
 fn map_of(lines: [Text], checks: Checks) -> MineMap {
-  mine_map.draw(samples.site().entrances, samples.measurements(lines.map(it => it[..])), checks)
+  mine_map.draw(samples.site(), samples.measurements(lines.map(it => it[..])), checks)
 }
 
 const compasses: List<Compass> = [
@@ -57,4 +57,27 @@ fn layout(lines: [Text], checks: Checks) -> List<Text> {
   positions + samples.measurements(lines.map(it => it[..])).map(measured => {
     "{map.legs.first_where(it => it.measurement == measured)?.status else panic("it isn't listed")}"
   })
+}
+
+// The tunnel doubles back, so a steady error cancels if the same compass measured both its legs.
+fn margin_after_copy(original: Compass, copier: Compass, its_tolerance: Tolerance) -> Text {
+  var checks = Checks()
+  checks[original] = CompassCheck { correction: 0, tolerance: 2 }
+  checks[copier] = CompassCheck { correction: 10, tolerance: its_tolerance }
+  lines = [
+    "{original.crew} adit a/1 40 90@{original.name} 0",
+    "{original.crew} a/1 a/2 40 270@{original.name} 0",
+    "{copier.crew} a/2 a/1 40 80@{copier.name} 0",
+  ]
+
+  "{map_of(lines, checks).markers["a/2"]?.margin else panic("unlocated")}"
+}
+
+test "copies count as made with the widest compass, or the first of those by crew and name" {
+  (original, copier) = (each(0..4), each(0..4))
+  if original == copier { return }
+  expect margin_after_copy(compasses[original], compasses[copier], each(0, 1.99)) == "3.97"
+  expect margin_after_copy(compasses[original], compasses[copier], 2.01) == "6.77"
+  expect margin_after_copy(compasses[original], compasses[copier], 2)
+    == if original < copier { "3.97" } else { "6.77" }
 }

@@ -5,7 +5,7 @@ import ./mine_map { MineMap, Status }
 import ./samples
 
 fn map_of(measurements: [Measurement]) -> MineMap {
-  mine_map.draw(samples.site().entrances, measurements, Map())
+  mine_map.draw(samples.site(), measurements, Map())
 }
 
 fn status_of(map: MineMap, measured: Measurement) -> Status {

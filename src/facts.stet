@@ -50,7 +50,7 @@ spec fn tells_both(facts: Map<Text, Fact>, stretch: Stretch, crew: Name, level: 
 pub fn about(site: Site, measurements: [Measurement], checks: Checks) -> Map<Text, Fact> {
   // **Warnings.** If the map has one crew's tunnel in range of another's, one line tells both,
   // whoever measured them.
-  claim if mine_map.draw(site.entrances, measurements, checks) returns map {
+  claim if mine_map.draw(site, measurements, checks) returns map {
     every own in measurements {
       every other in measurements {
         every a: Stretch {
@@ -66,7 +66,7 @@ pub fn about(site: Site, measurements: [Measurement], checks: Checks) -> Map<Tex
 
   claim are_addressed(result)
 
-  describe(mine_map.draw(site.entrances, measurements, checks), site, checks)
+  describe(mine_map.draw(site, measurements, checks), site, checks)
 }
 
 // **Order.** The same measurements and checks give the same lines, in the same order.
@@ -76,7 +76,7 @@ pub proof fn order_is_ignored(site: Site, a: [Measurement], b: [Measurement], ch
     if about(site, b, checks) returns second { identical(first, second) }
   }
 
-  mine_map.order_is_ignored(site.entrances, a, b, checks)
+  mine_map.order_is_ignored(site, a, b, checks)
 }
 
 fn describe(map: MineMap, site: Site, checks: Checks) -> Map<Text, Fact> {

@@ -18,11 +18,11 @@ const crews = "CREWS=condor:condor-0123456789ab,llama:llama-0123456789ab,puma:pu
 
 const site_file = embed "../site.example.json"
 
-fn with_server(scenario: fn()) {
+fn with_server(scenario: fn(), site_text: [u8] = site_file) {
   scenarios.run(
     main,
     settings: ["--listen", "127.0.0.1:8090", "--site", "site.json", crews],
-    files: [("site.json", site_file)],
+    files: [("site.json", site_text)],
     scenario,
   )
 }
@@ -649,6 +649,127 @@ test "an unchecked compass is judged before the quotas, and saves nothing" {
       == "ERR compass"
     expect sync("condor") == before
     add("condor", [first_leg])
+  })
+}
+
+// ## Steady errors
+
+fn site_with_tolerance(tolerance: Str) -> List<u8> {
+  site_file.replace(`"entrances"`, "\"compass_tolerance\": {tolerance}, \"entrances\"")
+}
+
+fn restart_crews_with(contents: [u8]) {
+  send_sigterm()
+  write_file("site.json", contents)
+  start([])
+  sign_in_again()
+}
+
+test "an unchecked main has the site's tolerance, and a checked one has its own" {
+  with_three_crews(() => {
+    restart_crews_with(site_with_tolerance("2"))
+    add("condor", [from_adit])
+    add("llama", [from_rosario])
+    expect detail("MARKER condor/1") == "40.00 0.00 4200.00 4.21"
+    expect detail("MARKER llama/1") == "50.00 0.00 4200.00 5.26"
+    expect_approaches(["{their_warning} 0.53 10.00"])
+    expect compass_lines("condor") == []
+
+    add("condor", ["CHECK main 0 0.5"])
+    expect detail("MARKER condor/1") == "40.00 0.00 4200.00 3.16"
+    expect detail("MARKER llama/1") == "50.00 0.00 4200.00 5.26"
+    expect_approaches(["{their_warning} 1.58 10.00"])
+  })
+}
+
+test "the allowances for two compasses add up, and a shaft needs none" {
+  with_three_crews(() => {
+    restart_crews_with(site_with_tolerance("2"))
+    add("condor", [from_adit, "ADD condor/1 condor/2 30 0 0", "ADD adit condor/w 40 0 -90"])
+    expect detail("MARKER condor/2") == "40.00 30.00 4200.00 5.26"
+    expect detail("MARKER condor/w") == "0.00 0.00 4160.00 2.81"
+
+    expect upload("condor", [
+      "DROP condor/1 condor/2 30 0@main 0",
+      "ADD condor/1 condor/2 30 355@b 0",
+      "CHECK b 5 2",
+    ]) == "OK 2 1"
+    expect detail("MARKER condor/2") == "40.00 30.00 4200.00 5.96"
+    expect detail("LEG condor condor/1 condor/2 30.00 355.00@b 0.00") == "used"
+  })
+}
+
+test "a tie shares out both crews' steady errors, and the entrances get none" {
+  with_three_crews(() => {
+    restart_crews_with(site_with_tolerance("2"))
+    add("condor", [from_adit])
+    add("llama", [from_rosario, "ADD llama/1 condor/1 10 270 0"])
+    expect detail("MARKER condor/1") == "40.00 0.00 4200.00 3.88"
+    expect detail("MARKER llama/1") == "50.00 0.00 4200.00 3.57"
+    expect detail("MARKER adit") == "0.00 0.00 4200.00 0.00"
+    expect detail("MARKER rosario") == "100.00 0.00 4200.00 0.00"
+  })
+}
+
+fn add_long_tunnel(crew: Str, entrance: Str, bearing: Int) {
+  lines = List<Text>.filled_by(50, i => {
+    from: Text = if i == 0 { entrance } else { "{crew}/{i}" }
+    "ADD {from} {crew}/{i + 1} 10 {bearing} 0"
+  })
+
+  add(crew, lines.map(line => line[..]))
+}
+
+test "faces 5 m apart and 500 m in get a warning, once the site allows for their compasses" {
+  with_server(site_text: site_file.replace("100", "1005"), scenario: () => {
+    for crew in ["condor", "llama", "puma"] { sign_in(crew) }
+    add_long_tunnel("condor", "adit", 93)
+    add_long_tunnel("llama", "rosario", 273)
+    expect detail("MARKER condor/50") == "499.31 -26.17 4200.00 5.15"
+    expect_approaches([])
+
+    restart_crews_with(site_with_tolerance("3").replace("100", "1005"))
+    expect detail("MARKER condor/50") == "499.31 -26.17 4200.00 31.33"
+    warning = "WARNING condor condor/49 condor/50 llama llama/49 llama/50 0.00 52.73"
+    expect sync("condor").lines.has(warning) and sync("llama").lines.has(warning)
+  })
+}
+
+test "a check can bring back a reading, and make or unmake a copy" {
+  with_three_crews(() => {
+    add("condor", [from_adit])
+    add("llama", ["CHECK b 0 0", "ADD condor/1 adit 40 250@b 0"])
+    backsight = "LEG llama condor/1 adit 40.00 250.00@b 0.00"
+    expect detail(backsight) == "set-aside 13.89"
+    expect detail("MARKER condor/1") == "40.00 0.00 4200.00 20.67"
+
+    // A reading that's set aside moves nothing, whatever its tolerance.
+    add("llama", ["CHECK b 0 10"])
+    expect detail("MARKER condor/1") == "40.00 0.00 4200.00 20.67"
+
+    add("llama", ["CHECK b 20 3"])
+    expect detail(backsight) == "used"
+    expect detail("LEG condor adit condor/1 40.00 90.00 0.00") == "used"
+    expect detail("MARKER condor/1") == "40.00 0.00 4200.00 4.91"
+
+    add("llama", ["CHECK b 20.01 3"])
+    expect detail("MARKER condor/1") == "40.00 0.00 4200.00 3.04"
+  })
+}
+
+test "the server won't start with a compass_tolerance that isn't 0 to 10" {
+  with_three_crews(() => {
+    // Like the site file's other numbers, it may be in quotes.
+    for tolerance in ["0", "0.25", "10", `"2"`] {
+      restart_crews_with(site_with_tolerance(tolerance))
+    }
+
+    send_sigterm()
+    for tolerance in ["10.01", "10.001", "-0.01", "-0.001", "null", "true", `"11"`, `"two"`] {
+      write_file("site.json", site_with_tolerance(tolerance))
+      result = run_command("--listen 127.0.0.1:8090 --site site.json")
+      expect result.exit_code == 2 and result.stderr.contains("compass_tolerance")
+    }
   })
 }
 

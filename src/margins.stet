@@ -1,4 +1,4 @@
-// Works out how far each node may be from its fitted position.
+// Works out how far each node may be from its fitted position, apart from steady compass errors.
 //
 // Ordinary measuring error is one part of that. The other is doubt: a loop that doesn't close shows
 // that some leg is wrong, but seldom which. If a good one was set aside, the bad one is still in

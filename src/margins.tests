@@ -7,7 +7,7 @@ import ./mine_map { MineMap }
 import ./samples
 
 fn map_of(lines: [Str]) -> MineMap {
-  mine_map.draw(samples.site().entrances, samples.measurements(lines), Map())
+  mine_map.draw(samples.site(), samples.measurements(lines), Map())
 }
 
 fn margin(map: MineMap, marker: Marker) -> F64 {

@@ -6,11 +6,12 @@ import ./bundles
 import ./compass { Checks, corrected }
 import ./copies
 import ./geometry { Vector }
-import ./least_squares { Fit, ground, Link }
+import ./least_squares { Fit, ground, Link, Plan }
 import ./locating { is_island, Nodes }
 import ./margins
 import ./measurement { has_no_copies, Marker, Measurement, Metres, Name }
-import ./site { Entrance }
+import ./site { Entrance, Site }
+import ./steady_errors { Source }
 
 // The marker is taken to be anywhere within `margin` of this point.
 pub data Place { east: Metres, north: Metres, up: Metres, margin: Metres }
@@ -24,13 +25,13 @@ pub data Leg { measurement: Measurement, status: Status }
 // A marker that isn't connected to an entrance has no place.
 pub data MineMap { markers: Map<Marker, Place?>, legs: List<Leg> }
 
-pub fn draw(entrances: Map<Name, Entrance>, uploaded: [Measurement], checks: Checks) -> MineMap {
+pub fn draw(site: Site, uploaded: [Measurement], checks: Checks) -> MineMap {
   // **Entrances.** Whatever is measured, each one is exactly where the site file says.
-  claim shows_entrances(result.markers, entrances)
+  claim shows_entrances(result.markers, site.entrances)
 
   // **Unlocated.** A marker that no measurements lead to from an entrance has no place.
   claim every island: Set<Text> {
-    if is_island(island, entrances, uploaded) { places_none_of(result.markers, island) }
+    if is_island(island, site.entrances, uploaded) { places_none_of(result.markers, island) }
   }
 
   // Every measurement is shown, even if it's set aside. Its ends both have a place or both lack
@@ -41,7 +42,7 @@ pub fn draw(entrances: Map<Name, Entrance>, uploaded: [Measurement], checks: Che
   // **Copies.** Going by their corrected bearings, they all have the same status.
   claim treats_copies_alike(result.legs, checks)
 
-  draw_in_order(entrances, in_order(uploaded), checks)
+  draw_in_order(site, in_order(uploaded), checks)
 }
 
 spec fn places_none_of(markers: Map<Marker, Place?>, island: Set<Text>) -> Bool {
@@ -79,15 +80,10 @@ spec fn shows_entrances(markers: Map<Marker, Place?>, entrances: Map<Name, Entra
 }
 
 // **Order.** The same measurements give the same map, however they're ordered or repeated.
-pub proof fn order_is_ignored(
-  entrances: Map<Name, Entrance>,
-  a: [Measurement],
-  b: [Measurement],
-  checks: Checks,
-) {
+pub proof fn order_is_ignored(site: Site, a: [Measurement], b: [Measurement], checks: Checks) {
   require have_same_measurements(a, b)
-  claim if draw(entrances, a, checks) returns first {
-    if draw(entrances, b, checks) returns second { identical(first, second) }
+  claim if draw(site, a, checks) returns first {
+    if draw(site, b, checks) returns second { identical(first, second) }
   }
 
   prove identical(in_order(a), in_order(b)) by {
@@ -108,14 +104,10 @@ fn in_order(uploaded: [Measurement]) -> List<Measurement> {
   measurements
 }
 
-fn draw_in_order(
-  entrances: Map<Name, Entrance>,
-  measurements: [Measurement],
-  checks: Checks,
-) -> MineMap {
-  claim shows_entrances(result.markers, entrances)
+fn draw_in_order(site: Site, measurements: [Measurement], checks: Checks) -> MineMap {
+  claim shows_entrances(result.markers, site.entrances)
   claim every island: Set<Text> {
-    if is_island(island, entrances, measurements) { places_none_of(result.markers, island) }
+    if is_island(island, site.entrances, measurements) { places_none_of(result.markers, island) }
   }
 
   claim lists_just(result.legs, measurements)
@@ -129,23 +121,30 @@ fn draw_in_order(
 
   // Their order can decide which leg is blamed, so it has to go by the corrected bearings too.
   distinct = copies.one_of_each(in_order(measurements.map(it => corrected(it, checks))))
-  nodes = locating.number_located_markers(entrances, distinct)
+  nodes = locating.number_located_markers(site.entrances, distinct)
   counted = distinct.filter(measured => nodes.numbers.has(measured.from))
-  links = counted.map(measured => link_for(measured, entrances, nodes))
+  links = counted.map(measured => link_for(measured, site.entrances, nodes))
   by_ends = bundles.of(counted)
-  fit = blunders.fit_without_blunders(nodes.count, links, counted, by_ends)
+  plan = Plan(nodes.count, links)
+  fit = blunders.fit_without_blunders(plan, links, counted, by_ends)
 
   located = measurements.filter(measured => nodes.numbers.has(measured.from))
   link_indexes = copies.positions(located.map(it => corrected(it, checks)), counted)
   owners = link_owners(located, link_indexes, links.size)
-  node_margins = margins.for_nodes(links, owners, by_ends, fit)
+  var node_margins = margins.for_nodes(links, owners, by_ends, fit)
+
+  sources = located.map(it => Source.of(it, checks, site.compass_tolerance))
+  link_sources = steady_errors.by_link(sources, link_indexes)
+  for node, distance in steady_errors.for_nodes(link_sources, counted, links, plan, fit) {
+    node_margins[node] += distance
+  }
 
   var legs = located_legs(located, link_indexes, links, fit)
   unlocated = measurements.filter(measured => not nodes.numbers.has(measured.from))
   legs.append(unlocated.map(measured => Leg { measurement: measured, status: :unlocated }))
 
   var markers = place_markers(measurements, nodes, fit, node_margins)
-  place_entrances(edit markers, entrances)
+  place_entrances(edit markers, site.entrances)
   prove every marker, place in markers { (place is not none) == nodes.numbers.has(marker) }
   MineMap { markers, legs }
 }

@@ -1,9 +1,7 @@
 import random
 import ./samples
 
-fn map_of(lines: [Str]) -> MineMap {
-  draw(samples.site().entrances, samples.measurements(lines), Map())
-}
+fn map_of(lines: [Str]) -> MineMap { draw(samples.site(), samples.measurements(lines), Map()) }
 
 fn MineMap.place(self, marker: Marker) -> Place { @markers[marker] else panic("it's unlocated") }
 
@@ -54,9 +52,10 @@ test "measurements are unlocated until one connects them to an entrance" {
 }
 
 test "with no entrances, everything is unlocated" {
-  map = draw(Map(), samples.measurements(["a a/1 a/2 10 0 0"]), Map())
+  sealed = Site { ..samples.site(), entrances: Map() }
+  map = draw(sealed, samples.measurements(["a a/1 a/2 10 0 0"]), Map())
   expect map.at("a/1") == "unlocated"
-  expect draw(Map(), [], Map()).markers.is_empty()
+  expect draw(sealed, [], Map()).markers.is_empty()
 }
 
 // ## Blunders
@@ -155,8 +154,7 @@ test "the order of measurements and their repeats make no difference" (seed: u64
   measurements = jumble(edit rng)
   var again = measurements + rng.sample(measurements, measurements.size / 3)
   rng.shuffle(edit again)
-  expect draw(samples.site().entrances, again, Map())
-    == draw(samples.site().entrances, measurements, Map())
+  expect draw(samples.site(), again, Map()) == draw(samples.site(), measurements, Map())
 }
 
 test "a marker has a place exactly when measurements lead to it from an entrance" (seed: u64) {
@@ -168,7 +166,7 @@ test "a marker has a place exactly when measurements lead to it from an entrance
     }
   }
 
-  map = draw(samples.site().entrances, measurements, Map())
+  map = draw(samples.site(), measurements, Map())
   for measured in measurements {
     expect (map.markers[measured.from] is not none) == reached.has(measured.from)
     expect (map.markers[measured.to] is not none) == reached.has(measured.to)

@@ -58,7 +58,7 @@ fn Mine.map(self, errors: [Vector], others: [Text] = []) -> MineMap {
     lines.push("a {from} {to} {samples.readings(edit rng, offset, noise: 0.0)}")
   }
 
-  mine_map.draw(samples.site().entrances, samples.measurements(lines.map(line => line[..])), Map())
+  mine_map.draw(samples.site(), samples.measurements(lines.map(line => line[..])), Map())
 }
 
 fn Mine.map_with_bad_reading(self, edit rng: random.Rng) -> MineMap {

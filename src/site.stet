@@ -1,5 +1,6 @@
 // What the cooperative has settled about its mountain, as read from the site file.
 import json { Json }
+import ./compass { Tolerance }
 import ./measurement { Metres, Name }
 
 // A UTM northing fits in this.
@@ -12,4 +13,5 @@ pub data Site is Json {
   entrances: Map<Name, Entrance>,
   warning_distance: Range,
   nearby_distance: Range,
+  compass_tolerance: Tolerance = 0,  // For each crew's `main`, until it's checked.
 } where warning_distance <= nearby_distance, "nearby_distance can't be less than warning_distance"

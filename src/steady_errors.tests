@@ -1,0 +1,133 @@
+// These tests survey a mine whose true shape is known, with compasses that each err steadily.
+import random
+import ./compass { CompassCheck, Correction }
+import ./measurement { Degrees, Marker }
+import ./mine_map { MineMap, Place }
+import ./samples
+import ./site { Site }
+
+const site_tolerance: Tolerance = 2
+
+// `error` is in degrees, and is what's left once a bearing is corrected.
+data Instrument { compass: Compass, check: CompassCheck?, error: F64 }
+
+fn Instrument.tolerance(self) -> F64 { F64(@check?.tolerance else site_tolerance) }
+
+// Most are as far out as their tolerances allow.
+fn instruments(edit rng: random.Rng, max_hundredths: Int) -> List<Instrument> {
+  names = [("a", "main"), ("a", "old"), ("b", "main"), ("b", "old")]
+  rng.sample(names, 1 + rng.below(4)).map(((crew, name)) => {
+    var instrument = Instrument { compass: Compass { crew, name }, check: none, error: 0.0 }
+    if name != "main" or rng.chance(0.5) {
+      instrument.check = CompassCheck {
+        correction: Correction(Degrees.units(rng.below(36_001) - 18_000)),
+        tolerance: Tolerance(Degrees.units(rng.below(max_hundredths + 1))),
+      }
+    }
+
+    instrument.error = instrument.tolerance() * (2.0 * rng.normal()).clamp(-1.0, 1.0)
+    instrument
+  })
+}
+
+data TrueLeg { from: Text, to: Text, instrument: Size }
+data TrueMine { markers: Map<Text, Vector>, legs: List<TrueLeg> }
+
+// Long tunnels that branch, with a few loops, some of which join the two entrances.
+fn dig(edit rng: random.Rng, instrument_count: Size) -> TrueMine {
+  var mine = TrueMine { markers: Map(), legs: [] }
+  mine.markers["rosario"] = vectors.vec3(100.0, 0.0, 4200.0)
+  mine.markers["adit"] = vectors.vec3(0.0, 0.0, 4200.0)
+  for index in 2..60 {
+    parent = if rng.chance(0.9) { index - 1 } else { rng.below(index) }
+    step = vectors.vec3(2.0 * rng.normal(), 5.0 + rng.float(), rng.normal())
+    (to, position) = ("a/{index}", mine.markers.value_at(parent) + step)
+    mine.markers[to] = position
+    for other in 0..index {
+      is_in_reach = (mine.markers.value_at(other) - position).length() < 150.0
+      if other == parent or (is_in_reach and rng.chance(0.003)) {
+        from = mine.markers.key_at(other)
+        mine.legs.push(TrueLeg { from, to, instrument: rng.below(instrument_count) })
+      }
+    }
+  }
+
+  mine
+}
+
+fn TrueMine.survey(self, used: [Instrument]) -> MineMap {
+  var checks = Checks(), rng = random.new(0)
+  for instrument in used {
+    if instrument.check is some(found) { checks[instrument.compass] = found }
+  }
+
+  lines = @legs.map(leg => {
+    instrument = used[leg.instrument]
+    angle = (F64(instrument.check?.correction else 0) - instrument.error).to_radians()
+    offset = @markers[leg.to] - @markers[leg.from]
+    level = offset.xy().rotate(vectors.vec2(angle.cos(), angle.sin()))
+    readings = samples.readings(edit rng, vectors.vec3(level.x, level.y, offset.z), noise: 0.0)
+    [length, bearing, slope] = readings.words().list() else panic("there are three")
+    Compass { crew, name } = instrument.compass
+    "{crew} {leg.from} {leg.to} {length} {bearing}@{name} {slope}"
+  })
+
+  settings = Site { ..samples.site(), compass_tolerance: site_tolerance }
+  mine_map.draw(settings, samples.measurements(lines.map(line => line[..])), checks)
+}
+
+fn place(map: MineMap, marker: Str) -> Place { map.markers[Marker(marker)] else panic("unlocated") }
+
+// The same instruments, if they were wrongly believed to have no steady error.
+fn trusted(used: [Instrument]) -> List<Instrument> {
+  used.map(it => Instrument {
+    ..it,
+    check: CompassCheck { correction: it.check?.correction else 0, tolerance: 0 },
+  })
+}
+
+fn TrueMine.strays(self, map: MineMap) -> Int {
+  @markers.count((marker, truth) => {
+    (place(map, marker).position() - truth).length() > F64(place(map, marker).margin)
+  })
+}
+
+test "with only steady errors within their tolerances, every marker is within its margin" {
+  var saved_by_tolerances = 0, with_set_aside = 0
+  for seed in 0..1_000 {
+    var rng = random.new(u64(seed))
+    used = instruments(edit rng, 1_000)
+    mine = dig(edit rng, used.size)
+    map = mine.survey(used)
+    expect mine.strays(map) == 0
+    if mine.strays(mine.survey(trusted(used))) > 0 { saved_by_tolerances += 1 }
+    if map.legs.any(leg => leg.status is :set_aside(_)) { with_set_aside += 1 }
+  }
+
+  // The errors are often large enough to escape the other margins, and to get readings set aside.
+  expect saved_by_tolerances >= 500 and with_set_aside >= 100
+}
+
+test "a margin grows by how far its marker moves, as each compass in turn is out by its tolerance" {
+  for seed in 0..200 {
+    var rng = random.new(u64(seed))
+
+    // Tolerances this small get nothing set aside, so each map is of the same readings.
+    used = instruments(edit rng, 100).map(it => Instrument { ..it, error: 0.0 })
+    mine = dig(edit rng, used.size)
+    (map, plain) = (mine.survey(used), mine.survey(trusted(used)))
+    turned_maps = List.filled_by(used.size, index => {
+      var turned = trusted(used)
+      turned[index].error = used[index].tolerance()
+      mine.survey(turned)
+    })
+
+    expect turned_maps.all(it => it.legs.all(leg => leg.status is :used))
+    for marker, _ in mine.markers {
+      before = place(plain, marker)
+      moved = turned_maps.sum(it => (place(it, marker).position() - before.position()).length())
+      growth = F64(place(map, marker).margin - before.margin)
+      expect (growth - moved).abs() <= 0.01 + 0.015 * F64(used.size)  // Each map is rounded.
+    }
+  }
+}
