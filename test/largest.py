@@ -67,7 +67,7 @@ class Handheld:
                 self.shown.clear()
             for _ in range(int(count)):
                 words = self.file.readline().split()
-                size = 2 if words[0] == "MARKER" else 7
+                size = {"MARKER": 2, "COMPASS": 3}.get(words[0], 7)
                 subject, detail = tuple(words[:size]), words[size:]
                 if detail == ["gone"]:
                     self.shown.pop(subject, None)
