@@ -2,7 +2,7 @@
 // so nothing about it can depend on when each one arrived.
 import vectors
 import ./blunders
-import ./bundles
+import ./bundles { Bundle }
 import ./compass { Checks, corrected }
 import ./copies
 import ./geometry { Vector }
@@ -91,6 +91,80 @@ pub proof fn order_is_ignored(site: Site, a: [Measurement], b: [Measurement], ch
   }
 }
 
+// **Corrections.** Each marker is where it would be if the right bearings had been uploaded, with
+// no checks, no compass names and no tolerance.
+pub proof fn corrections_give_the_right_places(
+  site: Site,
+  as_read: [Measurement],
+  checks: Checks,
+  right: [Measurement],
+) {
+  require are_corrected(right, as_read, checks)
+  claim if draw(site, as_read, checks) returns first {
+    if draw(Site { ..site, compass_tolerance: 0 }, right, Map()) returns second {
+      every measured in as_read {
+        place_alike(first, second, measured.from) and place_alike(first, second, measured.to)
+      }
+    }
+  }
+
+  same_readings(as_read, checks, right)
+  if draw(site, as_read, checks) returns first {
+    if draw(Site { ..site, compass_tolerance: 0 }, right, Map()) returns second {
+      prove every measured in as_read {
+        first.markers.has(measured.from) and first.markers.has(measured.to)
+      }
+
+      prove every measured in right {
+        second.markers.has(measured.from) and second.markers.has(measured.to)
+      }
+
+      prove every measured in as_read {
+        second.markers.has(measured.from) and second.markers.has(measured.to)
+      }
+
+      spec survey = fit_survey(site.entrances, right_readings(in_order(as_read), checks))
+      prove survey.decides_places(first.markers, site.entrances)
+      prove survey.decides_places(second.markers, site.entrances)
+      prove every marker: Marker {
+        if first.markers.has(marker) and second.markers.has(marker) {
+          place_alike(first, second, marker)
+        }
+      }
+    }
+  }
+}
+
+proof fn same_readings(as_read: [Measurement], checks: Checks, right: [Measurement]) {
+  require are_corrected(right, as_read, checks)
+  claim identical(right_readings(in_order(as_read), checks), right_readings(in_order(right), Map()))
+
+  spec a = right_readings(in_order(as_read), checks)
+  spec b = right_readings(in_order(right), Map())
+  prove are_corrected(a, as_read, checks)
+  prove have_same_measurements(a, right)
+
+  // A right bearing has nothing left to correct.
+  prove every measured in right { corrected(measured, Map()) == measured }
+  prove are_corrected(b, right, Map())
+  prove have_same_measurements(b, right)
+  prove have_same_measurements(a, b)
+  prove identical(a, b) by { same_members_sorted(a, b, (x, y) => x < y) }
+}
+
+pub spec fn are_corrected(right: [Measurement], as_read: [Measurement], checks: Checks) -> Bool {
+  (every measured in as_read { right.has(corrected(measured, checks)) })
+    and every reading in right {
+      any measured in as_read { corrected(measured, checks) == reading }
+    }
+}
+
+spec fn place_alike(first: MineMap, second: MineMap, marker: Marker) -> Bool {
+  first.markers.get(marker) is some(a)
+    and second.markers.get(marker) is some(b)
+    and (a?.east, a?.north, a?.up) == (b?.east, b?.north, b?.up)
+}
+
 pub spec fn have_same_measurements(a: [Measurement], b: [Measurement]) -> Bool {
   (every measured in a { b.has(measured) }) and (every measured in b { a.has(measured) })
 }
@@ -104,6 +178,59 @@ fn in_order(uploaded: [Measurement]) -> List<Measurement> {
   measurements
 }
 
+// Their order can decide which leg is blamed, so it has to go by the corrected bearings too.
+fn right_readings(measurements: [Measurement], checks: Checks) -> List<Measurement> {
+  claim are_corrected(result, measurements, checks)
+  claim result.strictly_sorted((x, y) => x < y)
+
+  in_order(measurements.map(it => corrected(it, checks)))
+}
+
+// The positions and what's set aside. `links[i]` stands for `counted[i]` and its copies.
+data Survey {
+  nodes: Nodes,
+  counted: List<Measurement>,
+  links: List<Link>,
+  by_ends: List<Bundle>,
+  plan: Plan,
+  fit: Fit,
+}
+
+// This knows nothing of compasses, so no name or tolerance can move a marker.
+fn fit_survey(entrances: Map<Name, Entrance>, readings: [Measurement]) -> Survey {
+  // **Copies.** No reading goes into the fit twice.
+  claim before blunders.fit_without_blunders(links: its_links, measurements: fitted) {
+    has_no_copies(fitted) and its_links.size == fitted.size
+  }
+
+  distinct = copies.one_of_each(readings)
+  nodes = locating.number_located_markers(entrances, distinct)
+  counted = distinct.filter(measured => nodes.numbers.has(measured.from))
+  links = counted.map(measured => link_for(measured, entrances, nodes))
+  by_ends = bundles.of(counted)
+  plan = Plan(nodes.count, links)
+  fit = blunders.fit_without_blunders(plan, links, counted, by_ends)
+  Survey { nodes, counted, links, by_ends, plan, fit }
+}
+
+spec fn Survey.decides_places(
+  self,
+  markers: Map<Marker, Place?>,
+  entrances: Map<Name, Entrance>,
+) -> Bool {
+  every marker, place in markers {
+    is_fitted(place, @nodes.numbers.get(marker), @fit)
+      or any name, _ in entrances { name == marker }
+  }
+}
+
+spec fn is_fitted(place: Place?, node: Size?, fit: Fit) -> Bool {
+  Place { east, north, up, .. } = place else return node is none
+  index = node else return false
+  at = fit.estimates.get(index)?.position else return false
+  checked_metres(at.x) == east and checked_metres(at.y) == north and checked_metres(at.z) == up
+}
+
 fn draw_in_order(site: Site, measurements: [Measurement], checks: Checks) -> MineMap {
   claim shows_entrances(result.markers, site.entrances)
   claim every island: Set<Text> {
@@ -114,22 +241,20 @@ fn draw_in_order(site: Site, measurements: [Measurement], checks: Checks) -> Min
   claim every leg in result.legs { shows_ends(result.markers, leg) }
   claim treats_copies_alike(result.legs, checks)
 
-  // **Copies.** No reading goes into the fit twice.
-  claim before blunders.fit_without_blunders(links: its_links, measurements: fitted) {
-    has_no_copies(fitted) and its_links.size == fitted.size
+  claim fit_survey(site.entrances, right_readings(measurements, checks)) returns _
+  claim if fit_survey(site.entrances, right_readings(measurements, checks)) returns survey {
+    survey.decides_places(result.markers, site.entrances)
   }
 
-  // Their order can decide which leg is blamed, so it has to go by the corrected bearings too.
-  distinct = copies.one_of_each(in_order(measurements.map(it => corrected(it, checks))))
-  nodes = locating.number_located_markers(site.entrances, distinct)
-  counted = distinct.filter(measured => nodes.numbers.has(measured.from))
-  links = counted.map(measured => link_for(measured, site.entrances, nodes))
-  by_ends = bundles.of(counted)
-  plan = Plan(nodes.count, links)
-  fit = blunders.fit_without_blunders(plan, links, counted, by_ends)
+  Survey { nodes, counted, links, by_ends, plan, fit } =
+    fit_survey(site.entrances, right_readings(measurements, checks))
+
+  prove every measured in measurements {
+    nodes.numbers.has(measured.from) == nodes.numbers.has(measured.to)
+  }
 
   located = measurements.filter(measured => nodes.numbers.has(measured.from))
-  link_indexes = copies.positions(located.map(it => corrected(it, checks)), counted)
+  link_indexes = copy_positions(located, checks, counted)
   owners = link_owners(located, link_indexes, links.size)
   var node_margins = margins.for_nodes(links, owners, by_ends, fit)
 
@@ -140,6 +265,7 @@ fn draw_in_order(site: Site, measurements: [Measurement], checks: Checks) -> Min
   }
 
   var legs = located_legs(located, link_indexes, links, fit)
+  prove treats_copies_alike(legs, checks)
   unlocated = measurements.filter(measured => not nodes.numbers.has(measured.from))
   legs.append(unlocated.map(measured => Leg { measurement: measured, status: :unlocated }))
 
@@ -147,6 +273,18 @@ fn draw_in_order(site: Site, measurements: [Measurement], checks: Checks) -> Min
   place_entrances(edit markers, site.entrances)
   prove every marker, place in markers { (place is not none) == nodes.numbers.has(marker) }
   MineMap { markers, legs }
+}
+
+// For each measurement, the index of the reading that stands for it.
+fn copy_positions(located: [Measurement], checks: Checks, counted: [Measurement]) -> List<Size> {
+  claim result.size == located.size
+  claim every i, a in located {
+    every j, b in located {
+      result[i] == result[j] or not corrected(a, checks).is_copy_of(corrected(b, checks))
+    }
+  }
+
+  copies.positions(located.map(it => corrected(it, checks)), counted)
 }
 
 // For each link, the crews that uploaded a copy of its reading and have one of its markers.
@@ -184,6 +322,7 @@ fn place_markers(
 ) -> Map<Marker, Place?> {
   claim every measured in measurements { result.has(measured.from) and result.has(measured.to) }
   claim every marker, place in result { (place is not none) == nodes.numbers.has(marker) }
+  claim every marker, place in result { is_fitted(place, nodes.numbers.get(marker), fit) }
 
   var markers = Map<Marker, Place?>()
   for done, measured in measurements {

@@ -23,6 +23,14 @@ fn Source.outranks(self, other: Source) -> Bool {
 // Chooses each link's source among those of its copies. `sources[i]` is that of a copy of the link
 // at `link_indexes[i]`.
 pub fn by_link(sources: [Source], link_indexes: [Size]) -> Map<Size, Source> {
+  require sources.size == link_indexes.size
+
+  // A reading has the widest tolerance of its copies, so no crew's copy can lower it.
+  claim every index, source in sources {
+    link_indexes.get(index) is some(link)
+      and source.tolerance <= (result.get(link)?.tolerance else 0)
+  }
+
   var chosen = Map<Size, Source>()
   for index, source in sources {
     if source.tolerance == 0 { continue }  // It moves nothing, and any that does would outrank it.
