@@ -111,15 +111,7 @@ pub proof fn corrections_give_the_right_places(
   same_readings(as_read, checks, right)
   if draw(site, as_read, checks) returns first {
     if draw(Site { ..site, compass_tolerance: 0 }, right, Map()) returns second {
-      prove every measured in as_read {
-        first.markers.has(measured.from) and first.markers.has(measured.to)
-      }
-
       prove every measured in right {
-        second.markers.has(measured.from) and second.markers.has(measured.to)
-      }
-
-      prove every measured in as_read {
         second.markers.has(measured.from) and second.markers.has(measured.to)
       }
 
@@ -141,14 +133,11 @@ proof fn same_readings(as_read: [Measurement], checks: Checks, right: [Measureme
 
   spec a = right_readings(in_order(as_read), checks)
   spec b = right_readings(in_order(right), Map())
-  prove are_corrected(a, as_read, checks)
   prove have_same_measurements(a, right)
 
   // A right bearing has nothing left to correct.
   prove every measured in right { corrected(measured, Map()) == measured }
   prove are_corrected(b, right, Map())
-  prove have_same_measurements(b, right)
-  prove have_same_measurements(a, b)
   prove identical(a, b) by { same_members_sorted(a, b, (x, y) => x < y) }
 }
 
