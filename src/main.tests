@@ -5,7 +5,7 @@ import server/scenarios {
   checkpoint, close, count_writes_containing, power_loss, run_command, send_sigterm, set_disk_fault,
   start, write_bytes, write_file, wait,
 }
-import ./compass { Checks }
+import ./compass { Checks, Compass, CompassCheck }
 import ./feed { Feed }
 import ./live { Drafter, HelperThread }
 import ./measurement { Measurement }
@@ -773,7 +773,7 @@ test "the server won't start with a compass_tolerance that isn't 0 to 10" {
   })
 }
 
-// ## Any sequence of uploads, syncs and power failures
+// ## Any sequence of uploads, checks, syncs and power failures
 
 type Crew = condor | llama | puma
 
@@ -786,7 +786,15 @@ table Reading | line: Str {
   slip        | "adit condor/1 4 90 0"
 }
 
-type Action = add(Crew, Reading) | drop_oldest(Crew) | sync(Crew) | swap_handhelds | power_loss
+type Action =
+  | add(Crew, Reading)
+  | drop_oldest(Crew)
+  | check(Crew, CompassCheck)
+  | uncheck(Crew)
+  | sync(Crew)
+  | swap_handhelds
+  | power_loss
+
 type Actions = List<Action> where it.size <= 12
 
 // It does what README.md tells a client to.
@@ -802,7 +810,7 @@ fn Handheld.catch_up(edit self, crew: Crew) {
 
   for line in update.lines {
     words = line.words().list()
-    size = if words[0] == "MARKER" { 2 } else { 7 }
+    size = if words[0] == "MARKER" { 2 } else if words[0] == "COMPASS" { 3 } else { 7 }
     (subject, detail) = (words[..size].join(" "), words[size..].join(" "))
     if detail == "gone" { @shown.swap_remove(subject) } else { @shown[subject] = detail }
   }
@@ -811,16 +819,16 @@ fn Handheld.catch_up(edit self, crew: Crew) {
 }
 
 // Draws the map afresh, and keeps the approaches that name the crew.
-fn expected_view(saved: [(Crew, Reading)], crew: Crew) -> Map<Text, Text> {
+fn expected_view(saved: [(Crew, Reading)], checks: Checks, crew: Crew) -> Map<Text, Text> {
   lines = saved.map(((owner, reading)) => "{owner.name} {reading.line}")
   var view = Map<Text, Text>()
   for subject, fact in facts.about(
     samples.site(),
     samples.measurements(lines.map(it => it[..])),
-    Map(),
+    checks,
   ) {
     words = subject.words().list()
-    if words[0] == "MARKER" or words[0] == "LEG" or words.has(crew.name) {
+    if words[0] is "MARKER" | "LEG" | "COMPASS" or words.has(crew.name) {
       view[subject] = fact.detail
     }
   }
@@ -828,8 +836,10 @@ fn expected_view(saved: [(Crew, Reading)], crew: Crew) -> Map<Text, Text> {
   view
 }
 
+fn Crew.main_compass(self) -> Compass { Compass { crew: Name(@name), name: "main" } }
+
 fn play(actions: [Action]) {
-  var saved = List<(Crew, Reading)>(), handhelds = List.filled(3, Handheld {})
+  var saved = List<(Crew, Reading)>(), handhelds = List.filled(3, Handheld {}), checks = Checks()
   for crew in Crew.all { sign_in(crew.name) }
   for action in actions {
     match action {
@@ -844,18 +854,24 @@ fn play(actions: [Action]) {
         expect upload(crew.name, ["DROP {reading.line}"]) == reply
         saved.retain(it => it != (crew, reading))
       }
+      :check(crew, found) => {
+        reply = if checks.get(crew.main_compass()) == found { "OK 0 0" } else { "OK 1 0" }
+        checks[crew.main_compass()] = found
+        expect upload(crew.name, ["CHECK main {found.correction} {found.tolerance}"]) == reply
+      }
+      :uncheck(crew) => {
+        reply = if checks.swap_remove(crew.main_compass()) is none { "OK 0 0" } else { "OK 0 1" }
+        expect upload(crew.name, ["UNCHECK main"]) == reply
+      }
       :sync(crew) => {
         handhelds[Int(crew)].catch_up(crew)
-        expect handhelds[Int(crew)].shown == expected_view(saved, crew)
+        expect handhelds[Int(crew)].shown == expected_view(saved, checks, crew)
       }
       :swap_handhelds => handhelds.swap(0, 2)
       :power_loss => {
         power_loss()
         start([])
-        for crew in Crew.all {
-          close(crew.name)
-          sign_in(crew.name)
-        }
+        sign_in_again()
       }
     }
   }
