@@ -2,10 +2,15 @@
 
 A TCP server that joins crews' tape, compass and slope measurements into one live map. It spreads small errors around loops, sets aside measurements that disagree badly, and warns both crews when their workings draw close.
 
+**Put `"compass_tolerance": 2` in the site file.** A compass errs the same way on every leg, and 1° moves a face 500 m in by almost 9 m. Without that setting, a compass that hasn't been checked is taken to have no such error.
+
 It only knows the tunnels that have been measured and connected to an entrance, and it can't notice every mistake in measuring them. So the lack of a warning doesn't mean that the rock ahead is solid.
 
 - Margins don't cover a mistake in a dead end, or one that a long loop hides. In a loop of 400 m, a 16 m leg written as 1.6 m can put a marker 14 m out, with a margin of 0.24 m.
 - They don't always cover two mistakes on the same loops.
+- They don't cover a compass that's further out than its tolerance.
+- Another crew can end a real warning with many readings that are only a little wrong, since yours then stays in use but is outweighed. They can move a marker by nearly five standard errors, which is 3.5 m on a 40 m leg, and narrow its margin too.
+- If another crew measured your tunnel for you, two wrong readings can outvote its reading and end your warning. Upload a copy of that reading to prevent this.
 
 **Measure each leg from both ends.** That catches a misread instrument, though not a misnamed marker.
 
@@ -15,7 +20,9 @@ It only knows the tunnels that have been measured and connected to an entrance, 
     export CREWS=condor:condor-0123456789ab,llama:llama-0123456789ab
     tmp/main --listen 127.0.0.1:7000 --site site.example.json --data data
 
-`CREWS` has each crew's name and token. Make real tokens from 16 random bytes. Nothing is encrypted, so keep the server on the cooperative's own network. The site file gives the entrances, and the warning and nearby distances, all in metres.
+`CREWS` has each crew's name and token. Make real tokens from 16 random bytes. Nothing is encrypted, so keep the server on the cooperative's own network. The site file gives the entrances, and the warning and nearby distances, all in metres. Its `compass_tolerance` is 0 to 10°, or 0 if it's left out, as in site.example.json. Any other value stops the server, and a restart may change it.
+
+Data from before compasses had names still opens, with every bearing from `main`. An earlier build can't open it after that, so copy it first if you may go back.
 
 Then, in another bash shell:
 
@@ -36,6 +43,18 @@ The second crew sees this, with another cursor. The two faces are 10 m apart on 
     LEG condor adit condor/1 40.00 90.00 0.00 used
     LEG llama rosario llama/1 50.00 270.00 0.00 used
 
+## Checking a compass
+
+1. Choose two entrances that can see each other, as far apart as you can. Work out the true bearing between them from the site file, which is `atan2(difference in east, difference in north)`. From adit to rosario, it's 90°.
+2. Sight from one to the other several times, away from rails and other iron, and average the bearings as the handheld would upload them. Say that's 99°.
+3. The correction is the true bearing less that average, which is -9° here. Add or subtract 360° if it's outside -180 to 180°.
+4. The tolerance is how far the correction could still be out. Allow for the spread of your sightings, and for the entrances' positions, where 1 m in 100 m is 0.6°.
+5. Upload the two, as in `CHECK main -9 1`.
+
+**Magnetic declination goes in the handheld or in the correction, never both.** These steps put it in the correction, unless the handheld has already allowed for it.
+
+**A compass that has changed needs a new name,** as after a knock, a repair or a new declination in its handheld. A check applies to every bearing of its compass, whenever that was uploaded, so checking it again under the old name would turn its earlier tunnels too.
+
 ## The protocol
 
 Requests and replies are lines of words. A request's line can have 256 bytes.
@@ -51,14 +70,22 @@ Requests and replies are lines of words. A request's line can have 256 bytes.
 
     ADD from to length bearing slope
     DROP from to length bearing slope
+    CHECK name correction tolerance
+    UNCHECK name
 
-A marker is an entrance, or `crew/name`. Any crew can tie its work to another's marker by naming it. A name is 1 to 24 of `a-z`, `0-9`, `-` and `.`. A length is over 0 and up to 200 m. A bearing is 0 to 360° clockwise from the site file's north, so a handheld has to correct for magnetic declination. A slope is -90 to 90° up from level. Numbers have at most two decimal places.
+A marker is an entrance, or `crew/name`. Any crew can tie its work to another's marker by naming it. A name is 1 to 24 of `a-z`, `0-9`, `-` and `.`. A length is over 0 and up to 200 m. A bearing is 0 to 360°, and once corrected is clockwise from the site file's north. A slope is -90 to 90° up from level. Numbers have at most two decimal places.
+
+A bearing may end with the name of one of the uploader's compasses, as in `90@old`. A plain one means its compass `main`, so `90@main` is the same as `90`. The compass is part of a measurement's contents.
+
+`CHECK` sets or replaces the check of one of the uploader's compasses, and `UNCHECK` removes it. The correction, -180 to 180°, is added to every bearing of that compass, wrapping at 360°. The tolerance, 0 to 10°, is the steady error that may remain. An unchecked `main` has no correction, and the site file's `compass_tolerance`. When an upload ends, any other compass that the crew's measurements name must have a check.
+
+Lines apply in order. An `ADD` or a `CHECK` that changes something counts as added, and such a `DROP` or `UNCHECK` as dropped.
 
 **Name the markers in your tunnels as your own,** and have anyone who measures for you do the same, since warnings go by those names. A measurement that names another crew's marker, and none of the uploader's, is a tunnel of each crew that it names. Any other is the uploader's tunnel alone. The `LEG` line, the quota and the right to drop it are always the uploader's.
 
 A measurement has no id but its crew and contents, so it's safe to repeat an upload that got no reply. To correct one of your own, drop it and add the right one in the same upload. A crew may drop a tunnel that others depend on, which leaves theirs unlocated and without warnings.
 
-Readings between the same two markers are *copies* if they give exactly the same length and direction, whoever uploaded them. That includes one written backward, 360° for 0°, and any bearing at a slope of 90° or -90°. Copies count as one on the map, even if one is an honest backsight, and all show the same status. Each is still saved, counted in replies and quotas, listed as written and dropped by itself. Every crew that has a copy counts as having made that reading.
+Readings between the same two markers are *copies* if they give exactly the same length and corrected direction, whoever uploaded them and with whichever compass. That includes one written backward, 360° for 0°, and any bearing at a slope of 90° or -90°. Copies count as one on the map, even if one is an honest backsight, and all show the same status. Each is still saved, counted in replies and quotas, listed as written and dropped by itself. Every crew that has a copy counts as having made that reading. Its compass is whichever of theirs has the widest tolerance, or the first of those by crew and then name.
 
 ### Updates
 
@@ -75,8 +102,11 @@ Each line is a subject and a detail, which replaces the subject's earlier one. T
 | `NEARBY crew from to crew from to` | `least mapped` |
 | `MARKER name` | `east north up margin`, or `unlocated` |
 | `LEG crew from to length bearing slope` | `used`, `unlocated`, or `set-aside` and the metres that it's out by |
+| `COMPASS crew name` | `correction tolerance`, for each check |
 
-A marker may be anywhere within its margin. `mapped` is the distance on the map between two stretches of tunnel, and `least` is that less both stretches' margins. It's `least` that is compared with the warning and nearby distances. Those two kinds of line go only to the crews that they name.
+A `LEG` has its bearing as it was uploaded, as in `90.00@old`, or `90.00` for `main`.
+
+A marker may be anywhere within its margin. That includes, for each compass of every crew, how far the marker would move if all that compass's readings in use were turned by its tolerance. `mapped` is the distance on the map between two stretches of tunnel, and `least` is that less both stretches' margins. It's `least` that is compared with the warning and nearby distances. Those two kinds of line go only to the crews that they name.
 
 ### Errors
 
@@ -86,21 +116,23 @@ A marker may be anywhere within its margin. `mapped` is the distance on the map 
 | `ERR unknown` | That's not a request, or the line is too long. The connection closes. |
 | `ERR bad n` | Line n of the upload is malformed or out of range. Nothing was saved. |
 | `ERR marker n` | Line n names an entrance or a crew that doesn't exist. Nothing was saved. |
+| `ERR compass` | The upload would leave one of the crew's measurements naming a compass, other than `main`, that has no check. This is judged before the quotas. Nothing was saved. |
 | `ERR full` | The upload is over a quota. Nothing was saved. |
 | `ERR down` | The upload may or may not have been saved. Send it again. |
 | `ERR busy` | The server has just started, and has no map yet. Ask again. |
 
-A crew can have 10,000 measurements that close 1,000 loops. The mine can have 50 crews, with 50,000 and 5,000 between them. A mine that full is redrawn in about 2 s and 230 MB. The worst nonsense that we could fit in those quotas takes a minute or two and 3 GB. If that is over the limit in `STET_MEMORY`, the map stays `behind` until crews drop enough of it.
+A crew can have 8 checks, and 10,000 measurements that close 1,000 loops. The mine can have 50 crews, with 50,000 measurements and 5,000 loops between them. A mine that full is redrawn in about 2 s and 250 MB, or 3 s with 8 compasses per crew. The worst nonsense that we could fit in those quotas takes a minute or two and 3 GB. If that is over the limit in `STET_MEMORY`, the map stays `behind` until crews drop enough of it.
 
 ## How sure we are
 
-The proofs cover each drawing and request that finishes. That a map does get drawn, that a valid upload is accepted and that replies get sent is only tested. So is putting the map's markers, legs and distances into lines. The numbers are those of the rules in NOTES.md.
+The proofs cover each drawing and request that finishes. That a map does get drawn, that a valid upload is accepted and that replies get sent is only tested. So is putting the map's markers, legs, distances and checks into lines. The numbers are those of the rules in NOTES.md.
 
 1. **Entrances.**
    - Proved: each is drawn exactly where the site file says, whatever has been measured. No change to the stored data moves or removes one.
    - Checked at run time: the store checks that again at each change, and the server won't start with a site file that moves or leaves out one.
 2. **Order.**
-   - Proved: the same measurements give the same markers, margins, legs and warnings, in any order and with any repeats.
+   - Proved: with the same checks, the same measurements give the same markers, margins, legs and warnings, in any order and with any repeats.
+   - Only tested: that the order in which different compasses were checked doesn't matter.
 3. **Warnings.**
    - Proved: if their mapped distance and margins let a stretch be within the warning distance of another crew's, a `WARNING` names it and a stretch of that crew, and that one line is for both crews, whoever measured the two. Within the nearby distance, there's at least a `NEARBY`. The search reports no pair that its distance and margins don't put in range, and gives no crew a tunnel that isn't its own.
    - Proved: given a distance and two margins, `least` is no more than any distance that they allow.
@@ -113,7 +145,7 @@ The proofs cover each drawing and request that finishes. That a map does get dra
    - Proved: the map has every measurement and no others. A marker has a place, and its legs are located, exactly when measurements connect it to an entrance.
 6. **Catching up.**
    - Proved: a handheld that applies the lines chosen for its cursor shows the latest map for its crew, however many versions it has missed, and so does one that starts afresh. A reply has just those lines, and counts them. A cursor of another crew, or with another run's id, gets the whole map.
-   - Proved: a reply says `current` exactly when its map was drawn from data at least as new as what was saved when the request was taken up. The store counts every change to the measurements for that, which is also checked at run time.
+   - Proved: a reply says `current` exactly when its map was drawn from data at least as new as what was saved when the request was taken up. The store counts every change to the measurements and checks for that, which is also checked at run time.
    - Only tested: that a handheld can split the reply back into subjects and details, and that each run has a new id, which is 8 random bytes.
 7. **Uploads.**
    - Proved: an upload is made as the crew whose token was accepted on its connection, and can't add or drop another crew's measurements. All of it takes effect in one change to the store, which loses no other measurement, and the reply is `OK` only if that change succeeded.
@@ -121,9 +153,18 @@ The proofs cover each drawing and request that finishes. That a map does get dra
 8. **Outvoted readings.**
    - Only tested: margins still cover where a crew measured its markers when other crews outvote the one leg that leads to them, in simulated surveys, and narrow again once it agrees or drops its reading.
 9. **Copies.**
-   - Proved: no two copies go into the fit, which decides the positions and what's set aside, and all copies have the same status.
+   - Proved: going by corrected bearings, no two copies go into the fit, which decides the positions and what's set aside, and all copies have the same status.
    - Only tested: that the positions and margins are then what one of the copies gives alone, and that a difference of 0.01 makes a second reading count.
+10. **Corrections.**
+    - Proved: a corrected bearing is the uploaded one plus its own compass's correction, give or take 360°. Each marker is where it would be if those bearings had been uploaded plainly, with no checks and no tolerance. So neither a tolerance nor a compass's name moves one.
+    - Only tested: that the same readings are then set aside.
+11. **Steady errors.**
+    - Proved: the tolerance that's chosen for a reading is at least as wide as that of each of its copies.
+    - Only tested: finding each copy's tolerance, and all that margins get from it. In simulated surveys with only steady errors, of up to 10°, every marker is within its margin. In others, margins grow by as much as markers move when each compass is really turned.
+12. **Checks.**
+    - Proved: after an upload that's confirmed, each compass has the check that the last line naming it left, or else the one that it had. No upload changes another crew's check.
+    - Only tested: that a check is kept through crashes and disk faults, `ERR compass`, and the limit of 8.
 
 `behind` and `ERR busy` are tested with a drawing that's made slow, or made to fail. Really running out of memory was only tried by hand. It's tested that no token reaches the log or the disk.
 
-test/largest.py runs a full mine through the built server, test/many_slips.py runs one with 200 misread legs, and slow/nonsense.py runs the worst cases.
+test/largest.py runs a full mine through the built server, test/many_slips.py runs one with 200 misread legs, test/many_compasses.py runs one with 400 compasses, and slow/nonsense.py runs the worst cases. test/old_data.sh opens data from before compasses had names.
