@@ -1,7 +1,7 @@
 # Notes
 
 ## Open questions
-- **Should another crew's readings be able to narrow the allowance for my compass?** They can, by the rule for margins below. A crew that claims a tolerance of 0 and measures my legs again takes its share of the weight from my compass. One that copies legs from two of my compasses, with a tolerance at least as wide, can make their errors cancel. The margins are right if its check is honest. If it isn't, that can end a real warning.
+None.
 
 ## Rules that must always hold
 1. An entrance never moves.
@@ -9,18 +9,21 @@
 3. If my tunnel may be within the warning distance of another crew's, allowing for measuring error, we both get the same warning, whoever measured it.
 4. A small error is spread around its loop. A bad one is set aside, and that never takes a tunnel off the map.
 5. A measurement that isn't connected to an entrance is shown as unlocated, and is never given a made-up position.
-6. A handheld that has caught up shows the same as one that has just fetched the whole map.
+6. A handheld that has caught up shows the same as one that has just fetched the whole map, even if it fetched just its warnings in between.
 7. An upload that was confirmed is never lost, none is saved in part, and no other crew can change it.
 8. If only other crews' readings outvote mine on the one leg that leads to my marker, its margin still covers where I measured it.
 9. However many copies of a reading there are, they count as one.
 10. A corrected reading puts every marker where the right bearing would have, whether I checked the compass before or after uploading it. A tolerance never changes a position or what's set aside.
 11. If readings are wrong only by steady compass errors within their tolerances, every located marker is within its margin.
 12. A confirmed check is never lost, and no other crew can change it.
+13. Once it has applied the reply to `WARNINGS`, my handheld shows exactly the `WARNING` and `NEARBY` lines that my crew has on that map.
+14. That reply never has another kind of line, or one that doesn't name my crew.
 
 ## Other rules
 - The instruments are taken to have a standard error of 5 cm for the tape and 1° for the compass and the slope gauge. Only a compass is taken to have a steady error too.
 - Positions, setting aside and copies go by corrected bearings, and never by a compass's name. A bearing that's corrected to due north counts as written 0°, and a correction of 0 leaves 360° as it was written.
 - For each compass, a margin also has the distance that its marker would move if all that compass's readings in use were turned by its tolerance, with the same readings set aside. Copies count as made with whichever of their compasses has the widest tolerance, or the first of those by crew and then name.
+- Another crew's readings can narrow the allowance for my compass. A crew that claims a tolerance of 0 and measures my legs again takes its share of the weight from my compass. One that copies legs from two of my compasses, with a tolerance at least as wide, can make their errors cancel. The margins are right if its checks and compass names are honest. If they aren't, that can end a real warning.
 - Errors are spread by least squares, so a long leg takes more of one than a short leg. Entrances count as exact.
 - A measurement is set aside if it misses what the others say by more than five standard errors. So are all the measurements between two markers if their average does, as when one of the markers is misnamed. It's judged afresh after each upload, so later measurements can bring it back.
 - When a loop doesn't close, the likeliest leg is set aside, and the markers that depend on that guess get a wider margin until the crews measure again. That can raise needless warnings, and one tie to a misnamed marker far away can raise them across the mine until it's dropped.
@@ -33,7 +36,7 @@
 - Before dropping a measurement that was set aside, measure its loop again. Dropping it ends the wider margins, even if the fault was in another leg.
 - A margin starts at four standard errors. Beyond any leg that could be the cause of a loop's failure to close, it also has the size of that failure. A leg that was measured twice could still be the cause.
 - A reading that's set aside adds nothing to margins once most of its own leg's readings are in use, unless the leg has a marker of that reading's crew, and none of that crew's readings of the leg is in use. Then it widens them as if it weren't outvoted, until the crew drops it or has one in use.
-- A reading that one crew made for another keeps no doubt when it's outvoted, so two wrong readings can end that tunnel's warning. The markers' crew can prevent that by uploading a copy.
+- A reading that one crew made for another keeps no doubt when it's outvoted, so two wrong readings can end that tunnel's warning. The markers' crew can prevent that by uploading a copy. Such copies need a separate compass name for each compass that really made them, with that one's correction and tolerance, or their margins can be too narrow.
 - A margin doesn't cover a reading that others outweigh while it stays in use. Many readings from another crew can move a marker by nearly five standard errors and narrow its margin, which can end a real warning.
 - An outvoted reading widens margins only at its leg and beyond. If the leg is on a loop that's too rough to show the majority's error, the loop's other markers can be outside their margins, as with any mistake that a long loop hides.
 - A stretch is a straight line between its markers, with the wider of their margins. A tunnel's width isn't known, so the warning distance has to allow for it.
@@ -43,6 +46,7 @@
 - A stretch whose measurement was set aside still warns. An unlocated one can't, and its loops aren't checked.
 - A crew may drop a tunnel that others depend on, which leaves theirs unlocated and without warnings.
 - Every crew sees every marker and measurement. A warning is a state and not a message, so one that ends before a handheld asks is never shown there.
+- `WARNINGS` carries on from a cursor for as long as the server remembers the handheld's warnings, even once it has forgotten the handheld's older map. The next `SYNC` or `WAIT` is then `full`.
 - `compass_tolerance` is read as the site file's other numbers are, so it has at most two decimal places, and may be in quotes.
 - Entrances can be added and the two distances changed, by a restart. An entrance that was entered wrongly stays, so add it again under another name.
 - A crew that's taken out of `CREWS` keeps its measurements and checks on the map, and nobody can add a tie to its markers. To lock a crew out, change its token instead.
