@@ -9,8 +9,9 @@ It only knows the tunnels that have been measured and connected to an entrance, 
 - Margins don't cover a mistake in a dead end, or one that a long loop hides. In a loop of 400 m, a 16 m leg written as 1.6 m can put a marker 14 m out, with a margin of 0.24 m.
 - They don't always cover two mistakes on the same loops.
 - They don't cover a compass that's further out than its tolerance.
+- Another crew's readings can narrow the allowance for your compass. It can measure your legs again under a tolerance of 0, or copy legs from two of your compasses under one name, so that their errors cancel. If its checks or compass names aren't honest, that can end a real warning.
 - Another crew can end a real warning with many readings that are only a little wrong, since yours then stays in use but is outweighed. They can move a marker by nearly five standard errors, which is 3.5 m on a 40 m leg, and narrow its margin too.
-- If another crew measured your tunnel for you, two wrong readings can outvote its reading and end your warning. Upload a copy of that reading to prevent this.
+- If another crew measured your tunnel for you, two wrong readings can outvote its reading and end your warning. Upload a copy of that reading to prevent this. **Give such copies a separate compass name for each compass that really made them, with that one's correction and tolerance,** as in `CHECK llama-main -9 1` and a bearing of `99@llama-main`. Under your own `main`, different compasses' errors are taken to cancel where a tunnel doubles back, which cut one margin from 22.60 m to 5.91 m.
 
 **Measure each leg from both ends.** That catches a misread instrument, though not a misnamed marker.
 

@@ -757,6 +757,32 @@ test "a check can bring back a reading, and make or unmake a copy" {
   })
 }
 
+test "copies keep their margin if they name the compasses that made them, but not under one name" {
+  with_three_crews(() => {
+    restart_crews_with(site_with_tolerance("2"))
+    add("llama", ["ADD adit condor/1 200 0 0"])
+    add("puma", ["CHECK main 5 2", "ADD condor/1 condor/2 190 175 0"])  // It doubles back.
+    expect detail("MARKER condor/2") == "0.00 10.00 4200.00 32.89"
+
+    add("condor", [
+      "CHECK llama 0 2",
+      "CHECK puma 5 2",
+      "ADD adit condor/1 200 0@llama 0",
+      "ADD condor/1 condor/2 190 175@puma 0",
+    ])
+    expect detail("MARKER condor/2") == "0.00 10.00 4200.00 32.89"
+
+    // Taken as one compass's, the two errors would all but cancel.
+    expect upload("condor", [
+      "DROP adit condor/1 200 0@llama 0",
+      "DROP condor/1 condor/2 190 175@puma 0",
+      "ADD adit condor/1 200 0 0",
+      "ADD condor/1 condor/2 190 180 0",
+    ]) == "OK 2 2"
+    expect detail("MARKER condor/2") == "0.00 10.00 4200.00 19.62"
+  })
+}
+
 test "the server won't start with a compass_tolerance that isn't 0 to 10" {
   with_three_crews(() => {
     // Like the site file's other numbers, it may be in quotes.
