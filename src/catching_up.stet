@@ -8,8 +8,8 @@ pub spec fn Feed.view(self, crew: Str, subject: Text) -> Text? {
 }
 
 // What a handheld shows for a subject, once it has applied an update as README.md says.
-spec fn Feed.applied(self, crew: Str, since: Size?, subject: Text, shown: Text?) -> Text? {
-  if @news(crew, since).first_where(it => it.key == subject) is some(line) {
+spec fn Feed.applied(self, crew: Str, since: Versions?, subject: Text, shown: Text?) -> Text? {
+  if @news(crew, :everything, since).first_where(it => it.key == subject) is some(line) {
     return line.value.detail
   }
 
@@ -41,7 +41,7 @@ pub proof fn follows_all_versions(first: Feed, second: Feed, third: Feed) {
 pub proof fn catches_up(earlier: Feed, latest: Feed, crew: Name, subject: Text) {
   require latest.follows(earlier)
   claim if earlier.cursor(crew) returns cursor {
-    if latest.resume(crew, cursor) returns since {
+    if latest.resume(crew, :everything, cursor) returns since {
       latest.applied(crew, since, subject, earlier.view(crew, subject))
         == latest.view(crew, subject)
     }
@@ -52,7 +52,7 @@ pub proof fn catches_up(earlier: Feed, latest: Feed, crew: Name, subject: Text) 
 
 // So does one that's told to start again, whatever it showed.
 pub proof fn starts_again(latest: Feed, crew: Name, subject: Text, shown: Text?) {
-  claim latest.resume(crew, "") is none
+  claim latest.resume(crew, :everything, "") is none
   claim latest.applied(crew, none, subject, shown) == latest.view(crew, subject)
 }
 
@@ -62,6 +62,7 @@ pub proof fn cursor_reads_back(issuer: Feed, reader: Feed, issued_to: Name, crew
     is_good = issued_to == crew
       and issuer.run_id == reader.run_id
       and reader.oldest_version <= issuer.version <= reader.version
-    reader.resume(crew, cursor) == if is_good { some(issuer.version) } else { none }
+    versions = Versions { map: issuer.version, warnings: issuer.version }
+    reader.resume(crew, :everything, cursor) == if is_good { some(versions) } else { none }
   }
 }

@@ -130,41 +130,76 @@ fn gone(known: Entry, version: Size) -> Entry {
   }
 }
 
+// What a handheld asks for. Its warnings are its WARNING and NEARBY lines, and its map is the rest.
+pub type Wanted = everything | warnings
+
+// The versions that a handheld shows. Fetching just its warnings leaves its map behind, and `map`
+// is none if it has no map that the feed can carry on from.
+pub data Versions { map: Size?, warnings: Size }
+
 // A cursor names its crew, so that a handheld which changes hands gets its new crew's warnings.
 pub fn Feed.cursor(self, crew: Str) -> Text { "{crew}:{@run_id}:{@version}" }
 
-// Returns the version that a cursor stands for, or none if the feed can't carry on from it.
-pub fn Feed.resume(self, crew: Str, cursor: Str) -> Size? {
-  version = try (try cursor.strip_prefix("{crew}:{@run_id}:")).parse_digits(10)
+// The cursor for this version's warnings, and a map that may be older.
+fn Feed.cursor_with_map(self, crew: Str, map: Size?) -> Text {
+  version = map else return "{crew}:{@run_id}:none:{@version}"
+  if version == @version { @cursor(crew) } else { "{crew}:{@run_id}:{version}:{@version}" }
+}
+
+// The cursor that goes with the news. It mustn't stand for a map that wasn't sent, or the next SYNC
+// would skip that.
+pub fn Feed.cursor_after(self, crew: Str, wanted: Wanted, since: Versions?) -> Text {
+  match wanted {
+    :everything => @cursor(crew)
+    :warnings => @cursor_with_map(crew, since?.map)
+  }
+}
+
+// Returns the versions that a cursor stands for, or none if the feed can't carry on from it with
+// what's wanted.
+pub fn Feed.resume(self, crew: Str, wanted: Wanted, cursor: Str) -> Versions? {
+  (first, second) = (try cursor.strip_prefix("{crew}:{@run_id}:")).cut(':')
+  map = @remembered_version(first)
+  if map is none and wanted is :everything { return none }
+  Versions { map, warnings: try @remembered_version(second else first) }
+}
+
+fn Feed.remembered_version(self, digits: Str) -> Size? {
+  version = try digits.parse_digits(10)
   if @oldest_version <= version <= @version { version } else { none }
 }
 
 // With no version to start from, a handheld needs all that isn't gone.
-fn Entry.is_news(self, crew: Str, since: Size?) -> Bool {
-  is_new = if since is some(version) { @version > version } else { @detail is not none }
+fn Entry.is_news(self, crew: Str, wanted: Wanted, since: Versions?) -> Bool {
+  is_of_map = @audience is :everyone
+  if is_of_map and wanted is :warnings { return false }
+  shown: Size? = if is_of_map { since?.map } else { since?.warnings }
+  is_new = if shown is some(version) { @version > version } else { @detail is not none }
   is_new and @audience.includes(crew)
 }
 
 // The entries that a handheld is sent, a line for each.
-spec fn Feed.news(self, crew: Str, since: Size?) -> [MapEntry<Text, Entry>] {
-  @entries.entry_list().filter(it => it.value.is_news(crew, since))
+spec fn Feed.news(self, crew: Str, wanted: Wanted, since: Versions?) -> [MapEntry<Text, Entry>] {
+  @entries.entry_list().filter(it => it.value.is_news(crew, wanted, since))
 }
 
-pub spec fn Feed.news_count(self, crew: Str, since: Size?) -> Int { @news(crew, since).size }
+pub spec fn Feed.news_count(self, crew: Str, wanted: Wanted, since: Versions?) -> Int {
+  @news(crew, wanted, since).size
+}
 
-pub spec fn Feed.news_lines(self, crew: Str, since: Size?) -> [u8] {
-  @news(crew, since).flat_map(it => "{it.key} {it.value.detail else "gone"}\n".bytes)
+pub spec fn Feed.news_lines(self, crew: Str, wanted: Wanted, since: Versions?) -> [u8] {
+  @news(crew, wanted, since).flat_map(it => "{it.key} {it.value.detail else "gone"}\n".bytes)
 }
 
 // The size of what `write_news` writes.
 pub data Extent { lines: Size = 0, bytes: Size = 0 }
 
-pub fn Feed.measure_news(self, crew: Str, since: Size?) -> Extent {
-  claim result.lines == @news_count(crew, since)
+pub fn Feed.measure_news(self, crew: Str, wanted: Wanted, since: Versions?) -> Extent {
+  claim result.lines == @news_count(crew, wanted, since)
 
   var extent = Extent {}
   for subject, entry in @entries {
-    if not entry.is_news(crew, since) { continue }
+    if not entry.is_news(crew, wanted, since) { continue }
     extent.lines += 1
     extent.bytes += subject.size + (entry.detail?.size else "gone".size) + 2
   }
@@ -172,10 +207,10 @@ pub fn Feed.measure_news(self, crew: Str, since: Size?) -> Extent {
   extent
 }
 
-pub fn Feed.write_news(self, crew: Str, since: Size?, edit out: Text) {
-  claim out.bytes == (old out).bytes + @news_lines(crew, since)
+pub fn Feed.write_news(self, crew: Str, wanted: Wanted, since: Versions?, edit out: Text) {
+  claim out.bytes == (old out).bytes + @news_lines(crew, wanted, since)
 
   for subject, entry in @entries {
-    if entry.is_news(crew, since) { out.add("{subject} {entry.detail else "gone"}\n") }
+    if entry.is_news(crew, wanted, since) { out.add("{subject} {entry.detail else "gone"}\n") }
   }
 }

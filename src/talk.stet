@@ -153,12 +153,12 @@ fn sync(edit connection: listener.Connection, crew: Name, cursor: Str) {
 // The update that README.md describes, for a request that arrived at this revision.
 spec fn update_from(edition: Edition, crew: Name, cursor: Str, revision: Size) -> [u8] {
   feed = edition.feed
-  since = feed.resume(crew, cursor)
+  since = feed.resume(crew, :everything, cursor)
   "MAP {feed.cursor(crew)}".bytes
     + (if since is none { " full" } else { " changes" }).bytes
     + (if edition.revision < revision { " behind" } else { " current" }).bytes
-    + " {feed.news_count(crew, since)}\n".bytes
-    + feed.news_lines(crew, since)
+    + " {feed.news_count(crew, :everything, since)}\n".bytes
+    + feed.news_lines(crew, :everything, since)
 }
 
 // This lets go of the map before anything is sent, or each slow handheld could keep an old one
@@ -178,13 +178,13 @@ fn update_for(
   }
 
   edition = Latest.get() else return refusal(:busy)
-  since = edition.feed.resume(crew, cursor)
-  extent = edition.feed.measure_news(crew, since)
+  since = edition.feed.resume(crew, :everything, cursor)
+  extent = edition.feed.measure_news(crew, :everything, since)
   scope = if since is none { "full" } else { "changes" }
   freshness = if edition.revision >= revision { "current" } else { "behind" }
   var reply = "MAP {edition.feed.cursor(crew)} {scope} {freshness} {extent.lines}\n"
   connection.reserve_memory(2 * extent.bytes)  // A growing text takes up to twice its size.
-  edition.feed.write_news(crew, since, edit reply)
+  edition.feed.write_news(crew, :everything, since, edit reply)
   reply
 }
 
