@@ -65,6 +65,7 @@ Requests and replies are lines of words. A request's line can have 256 bytes.
 | `HELLO token`, which comes first | `OK crew` |
 | `UPLOAD n`, and then n lines, up to 1,000 | `OK added dropped`, once all of it is on disk |
 | `SYNC` or `SYNC cursor` | An update |
+| `WARNINGS` or `WARNINGS cursor` | An update with just the crew's `WARNING` and `NEARBY` lines |
 | `WAIT cursor` | An update, once the map changes, 30 s pass or another request arrives |
 
 ### Uploads
@@ -108,6 +109,17 @@ Each line is a subject and a detail, which replaces the subject's earlier one. T
 A `LEG` has its bearing as it was uploaded, as in `90.00@old`, or `90.00` for `main`.
 
 A marker may be anywhere within its margin. That includes, for each compass of every crew, how far the marker would move if all that compass's readings in use were turned by its tolerance. `mapped` is the distance on the map between two stretches of tunnel, and `least` is that less both stretches' margins. It's `least` that is compared with the warning and nearby distances. Those two kinds of line go only to the crews that they name.
+
+### Just the warnings
+
+`WARNINGS` is for a crew that's about to go down, and can't wait for the map. On a full mine, a `SYNC` after a restart is 5 MB, of which one crew's warnings are about 0.3 MB.
+
+Its reply is an update like any other, and waits for the drawing as `SYNC` does. It has only the crew's `WARNING` and `NEARBY` lines, written and ordered as `SYNC` has them. There's no waiting form of it.
+
+- With the cursor of the handheld's last update, the scope is `changes`, and the lines are those that have appeared, changed or gone since. The handheld's markers, legs and checks stay as they were, so a warning may name a marker that it doesn't have yet.
+- With no cursor, or one that the server can't carry on from, the scope is `full`, and the lines are all that stand now. The handheld forgets its map too, as with any `full`.
+
+A handheld keeps just one cursor, whichever request it came from. The next `SYNC` or `WAIT` with it brings the part of the map that was left out, and `WAIT` does so at once. That update is `full` if the handheld has no map to carry on from.
 
 ### Errors
 

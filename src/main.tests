@@ -799,6 +799,120 @@ test "the server won't start with a compass_tolerance that isn't 0 to 10" {
   })
 }
 
+// ## Just the warnings
+
+fn warnings(connection: Str, cursor: Str = "") -> Update {
+  parse_update(send(connection, "WARNINGS {cursor}\n"))
+}
+
+fn Update.expect_to_be(self, kind: Str, lines: [Text]) { expect @kind == kind and @lines == lines }
+
+fn with_a_warning(scenario: fn()) {
+  with_three_crews(() => {
+    add("condor", [from_adit])
+    add("llama", [from_rosario])
+    scenario()
+  })
+}
+
+test "WARNINGS has a crew's own warnings, and nothing else" {
+  with_three_crews(() => {
+    warnings("condor").expect_to_be("full current", [])
+    add("condor", [from_adit])
+    add("llama", [from_rosario])
+    for crew in ["condor", "llama"] {
+      warnings(crew).expect_to_be("full current", ["{their_warning} 3.68 10.00"])
+    }
+
+    warnings("puma").expect_to_be("full current", [])
+    warnings("condor", warnings("condor").cursor).expect_to_be("changes current", [])
+  })
+}
+
+test "WARNINGS carries on from a SYNC, and leaves the rest for the next SYNC or WAIT" {
+  with_a_warning(() => {
+    whole = sync("condor")
+    expect whole.kind == "full current" and whole.lines.size == 7
+    add("llama", ["CHECK main 0 2"])
+    update = warnings("condor", whole.cursor)
+    update.expect_to_be("changes current", ["{their_warning} 1.93 10.00"])
+
+    cursor = each(update.cursor, warnings("condor", update.cursor).cursor)
+    parse_update(receive("condor", "{each("SYNC", "WAIT")} {cursor}\n", 1s))
+      .expect_to_be("changes current", [
+        "MARKER llama/1 50.00 0.00 4200.00 5.26",
+        "COMPASS llama main 0.00 2.00",
+      ])
+  })
+}
+
+test "a handheld that has only its warnings gets the whole map from a SYNC or WAIT" {
+  with_a_warning(() => {
+    first = warnings("condor")
+    cursor = each(first.cursor, warnings("condor", first.cursor).cursor)
+    update = parse_update(receive("condor", "{each("SYNC", "WAIT")} {cursor}\n", 1s))
+    expect update == sync("condor")
+  })
+}
+
+test "a handheld that has the latest map can still wait after WARNINGS" {
+  with_a_warning(() => {
+    cursor = warnings("condor", sync("condor").cursor).cursor
+    expect receive("condor", "WAIT {cursor}\n", 29s) == ""
+  })
+}
+
+test "WARNINGS says when a warning has gone, and a NEARBY has taken its place" {
+  with_a_warning(() => {
+    cursor = warnings("condor").cursor
+    expect upload("llama", ["DROP rosario llama/1 50 270 0", "ADD rosario llama/1 30 270 0"])
+      == "OK 1 1"
+    nearby = "NEARBY condor adit condor/1 llama llama/1 rosario 25.07 30.00"
+    warnings("condor", cursor).expect_to_be("changes current", [nearby, "{their_warning} gone"])
+    warnings("condor").expect_to_be("full current", [nearby])
+  })
+}
+
+test "WARNINGS has no lines for a change that's only to the map" {
+  with_a_warning(() => {
+    cursor = warnings("condor").cursor
+    add("puma", ["ADD puma/1 puma/2 10 0 0"])
+    warnings("condor", cursor).expect_to_be("changes current", [])
+  })
+}
+
+test "WARNINGS has a warning between a crew's own workings, for that crew alone" {
+  with_three_crews(() => {
+    add("condor", [from_adit])
+    add("condor", ["ADD rosario condor/2 50 270 0"])
+    own = "WARNING condor adit condor/1 condor condor/2 rosario 3.68 10.00"
+    warnings("condor").expect_to_be("full current", [own])
+    warnings("llama").expect_to_be("full current", [])
+  })
+}
+
+test "WARNINGS starts afresh from nonsense, another crew's cursor or one from before a restart" {
+  with_a_warning(() => {
+    (own, lines) = (warnings("condor").cursor, ["{their_warning} 3.68 10.00"])
+    warnings("condor", "x").expect_to_be("full current", lines)
+    warnings("condor", warnings("llama").cursor).expect_to_be("full current", lines)
+    power_loss()
+    start([])
+    sign_in_again()
+    warnings("condor", own).expect_to_be("full current", lines)
+  })
+}
+
+test "WARNINGS needs a HELLO, and takes one word at most" {
+  with_three_crews(() => {
+    (connection, line, error) =
+      each(("stranger", "WARNINGS", "denied"), ("condor", "WARNINGS a b", "unknown"))
+    reply = write_bytes(connection, "{line}\n", 1s)
+    expect reply.bytes() == "ERR {error}\n"
+    expect reply.is_closed()
+  })
+}
+
 // ## Any sequence of uploads, checks, syncs and power failures
 
 type Crew = condor | llama | puma
@@ -1030,6 +1144,21 @@ test "a map that lacks a check is behind" with Drafter = SlowDrafter {} {
   })
 }
 
+test "WARNINGS is behind after 10 s, and has the warning once that's drawn"
+    with Drafter = SlowDrafter {} {
+  with_three_crews(() => {
+    add("condor", [from_adit])
+    wait(20s)
+    add("llama", [from_rosario])
+    expect receive("condor", "WARNINGS\n", 9s) == ""
+    first = parse_update(receive("condor", "", 2s))
+    first.expect_to_be("full behind", [])
+
+    wait(13s)  // The next request has to wait for the last of the drawing.
+    warnings("condor", first.cursor).expect_to_be("changes current", ["{their_warning} 3.68 10.00"])
+  })
+}
+
 test "a SYNC waits for a map that's nearly drawn" with Drafter = SlowDrafter {} {
   with_server(() => {
     sign_in("condor")
@@ -1050,7 +1179,7 @@ test "after a restart the server is busy until it has a map, but takes uploads"
     start([])
 
     for connection in ["condor again", "llama"] { sign_in(connection) }
-    expect send("condor again", "{each("SYNC", "WAIT")} {cursor}\n") == "ERR busy"
+    expect send("condor again", "{each("SYNC", "WAIT", "WARNINGS")} {cursor}\n") == "ERR busy"
     expect upload("llama", [from_rosario]) == "OK 1 0"
     expect sync("condor again", cursor).kind == "full behind"
 

@@ -7,7 +7,13 @@ pub const max_line_size = 256
 pub const max_upload_lines = 1_000
 
 pub type LineCount = Int where 0 <= it <= max_upload_lines
-pub type Request = hello(token: Text) | upload(LineCount) | sync(cursor: Text) | wait(cursor: Text)
+
+pub type Request =
+  | hello(token: Text)
+  | upload(LineCount)
+  | sync(cursor: Text)
+  | warnings(cursor: Text)
+  | wait(cursor: Text)
 
 pub fn parse_request(line: [u8]) -> Request? {
   match (try line.utf8()).words().list() {
@@ -15,6 +21,8 @@ pub fn parse_request(line: [u8]) -> Request? {
     ["UPLOAD", count] => :upload(try LineCount.of(try count.parse_digits(10)))
     ["SYNC"] => :sync("")
     ["SYNC", cursor] => :sync(cursor)
+    ["WARNINGS"] => :warnings("")
+    ["WARNINGS", cursor] => :warnings(cursor)
     ["WAIT", cursor] => :wait(cursor)
     else => none
   }

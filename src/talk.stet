@@ -6,6 +6,7 @@ import server/config
 import server/listener
 import server/rules
 import server/saved_state
+import ./feed { Wanted }
 import ./live { Edition, Latest }
 import ./measurement { Edit, Marker, Name }
 import ./protocol { LineCount, max_line_size }
@@ -13,7 +14,8 @@ import ./rejection { Rejection }
 import ./site { Site }
 import ./state { database, OverQuota, State, UncheckedCompass }
 
-// How long a SYNC waits for the map to take in earlier uploads, before it settles for an older one.
+// How long a SYNC or WARNINGS waits for the map to take in earlier uploads, before it settles for
+// an older one.
 const max_drawing_wait = 10s
 
 // A WAIT is answered after this long even if there's no news, so that a handheld can tell a quiet
@@ -43,10 +45,11 @@ pub fn handle_connection(edit connection: listener.Connection, cooperative: Coop
     connection.mark_idle()  // A shutdown doesn't wait for a connection that is between requests.
     match protocol.parse_request(connection.read_line(max_line_size)) {
       some(:upload(count)) => receive_upload(edit connection, cooperative, crew, count)
-      some(:sync(cursor)) => sync(edit connection, crew, cursor)
+      some(:sync(cursor)) => sync(edit connection, crew, :everything, cursor)
+      some(:warnings(cursor)) => sync(edit connection, crew, :warnings, cursor)
       some(:wait(cursor)) => {
         wait_for_news(edit connection, crew, cursor)
-        sync(edit connection, crew, cursor)
+        sync(edit connection, crew, :everything, cursor)
       }
 
       // The lines that follow may belong to this one, so they mustn't run as commands.
@@ -127,7 +130,8 @@ fn save(crew: Name, edits: [Edit]) -> Text {
 
 // ## Catching up
 
-// The next request ends the wait too, so a handheld needn't hold back an upload.
+// The next request ends the wait too, so a handheld needn't hold back an upload. One whose warnings
+// are ahead of its map has another cursor than the latest, and so doesn't wait.
 fn wait_for_news(edit connection: listener.Connection, crew: Name, cursor: Str) {
   connection.mark_idle()
   _ = connection.wait_for_input_or(
@@ -137,28 +141,34 @@ fn wait_for_news(edit connection: listener.Connection, crew: Name, cursor: Str) 
   )
 }
 
-fn sync(edit connection: listener.Connection, crew: Name, cursor: Str) {
+fn sync(edit connection: listener.Connection, crew: Name, wanted: Wanted, cursor: Str) {
   // A map is judged against what was saved once the request had arrived.
-  claim before update_for(_, _, _, wanted) {
-    any saved_state.Database<State>.state(_) returned saved { wanted == saved.revision }
+  claim before update_for(revision: needed) {
+    any saved_state.Database<State>.state(_) returned saved { needed == saved.revision }
   }
 
   revision = database.state().revision
   connection.flush()
   _ = live.published.wait_until(max_drawing_wait, () => live.includes(revision))
-  reply = update_for(edit connection, crew, cursor, revision)
+  reply = update_for(edit connection, crew, wanted, cursor, revision)
   connection.send(reply)
 }
 
 // The update that README.md describes, for a request that arrived at this revision.
-spec fn update_from(edition: Edition, crew: Name, cursor: Str, revision: Size) -> [u8] {
+spec fn update_from(
+  edition: Edition,
+  crew: Name,
+  wanted: Wanted,
+  cursor: Str,
+  revision: Size,
+) -> [u8] {
   feed = edition.feed
-  since = feed.resume(crew, :everything, cursor)
-  "MAP {feed.cursor(crew)}".bytes
+  since = feed.resume(crew, wanted, cursor)
+  "MAP {feed.cursor_after(crew, wanted, since)}".bytes
     + (if since is none { " full" } else { " changes" }).bytes
     + (if edition.revision < revision { " behind" } else { " current" }).bytes
-    + " {feed.news_count(crew, :everything, since)}\n".bytes
-    + feed.news_lines(crew, :everything, since)
+    + " {feed.news_count(crew, wanted, since)}\n".bytes
+    + feed.news_lines(crew, wanted, since)
 }
 
 // This lets go of the map before anything is sent, or each slow handheld could keep an old one
@@ -166,25 +176,27 @@ spec fn update_from(edition: Edition, crew: Name, cursor: Str, revision: Size) -
 fn update_for(
   edit connection: listener.Connection,
   crew: Name,
+  wanted: Wanted,
   cursor: Str,
   revision: Size,
 ) -> Text {
   // Its cursor, freshness and lines all come from one edition.
   claim if succeeds {
     last Latest.get returned latest and match latest {
-      some(shown) => result.bytes == update_from(shown, crew, cursor, revision)
+      some(shown) => result.bytes == update_from(shown, crew, wanted, cursor, revision)
       none => result == "ERR busy\n"
     }
   }
 
   edition = Latest.get() else return refusal(:busy)
-  since = edition.feed.resume(crew, :everything, cursor)
-  extent = edition.feed.measure_news(crew, :everything, since)
+  since = edition.feed.resume(crew, wanted, cursor)
+  extent = edition.feed.measure_news(crew, wanted, since)
   scope = if since is none { "full" } else { "changes" }
   freshness = if edition.revision >= revision { "current" } else { "behind" }
-  var reply = "MAP {edition.feed.cursor(crew)} {scope} {freshness} {extent.lines}\n"
+  next_cursor = edition.feed.cursor_after(crew, wanted, since)
+  var reply = "MAP {next_cursor} {scope} {freshness} {extent.lines}\n"
   connection.reserve_memory(2 * extent.bytes)  // A growing text takes up to twice its size.
-  edition.feed.write_news(crew, :everything, since, edit reply)
+  edition.feed.write_news(crew, wanted, since, edit reply)
   reply
 }
 
