@@ -340,8 +340,12 @@ fn with_three_crews(scenario: fn()) {
 
 fn add(crew: Str, lines: [Str]) { expect upload(crew, lines) == "OK {lines.size} 0" }
 
+fn is_approach(line: Str) -> Bool { line.starts_with("WARNING ") or line.starts_with("NEARBY ") }
+
 fn approach_lines(crew: Str) -> List<Text> {
-  sync(crew).lines.filter(line => line.starts_with("WARNING") or line.starts_with("NEARBY"))
+  lines = sync(crew).lines.filter(line => is_approach(line))
+  expect warnings(crew).lines == lines
+  lines
 }
 
 // Condor and llama are told of just these approaches, and puma of none.
@@ -903,6 +907,27 @@ test "WARNINGS starts afresh from nonsense, another crew's cursor or one from be
   })
 }
 
+test "a crew that fetches its warnings while another uploads misses none of them, or of the map" {
+  with_three_crews(() => {
+    add("condor", [from_adit])
+    var handheld = Handheld {}
+    handheld.catch_up(:condor, "SYNC")
+    _ = simulate(
+      only: [],
+      () => tasks.all(
+        () => handheld.catch_up(:condor, "WARNINGS"),
+        () => add("llama", [from_rosario]),
+      ),
+    )
+
+    expected = expected_view([(:condor, :west), (:llama, :east)], Checks(), :condor)
+    handheld.catch_up(:condor, "WARNINGS")
+    expect approaches_in(handheld.shown) == approaches_in(expected)
+    handheld.catch_up(:condor, "SYNC")
+    expect handheld.shown == expected
+  })
+}
+
 test "WARNINGS needs a HELLO, and takes one word at most" {
   with_three_crews(() => {
     (connection, line, error) =
@@ -932,6 +957,7 @@ type Action =
   | check(Crew, CompassCheck)
   | uncheck(Crew)
   | sync(Crew)
+  | warnings(Crew)
   | swap_handhelds
   | power_loss
 
@@ -940,8 +966,8 @@ type Actions = List<Action> where it.size <= 12
 // It does what README.md tells a client to.
 type Handheld { cursor: Text = "", shown: Map<Text, Text> = Map() }
 
-fn Handheld.catch_up(edit self, crew: Crew) {
-  update = sync(crew.name, @cursor)
+fn Handheld.catch_up(edit self, crew: Crew, request: Str) {
+  update = parse_update(send(crew.name, "{request} {@cursor}\n"))
   if update.kind == "full current" {
     @shown.clear()
   } else {
@@ -950,6 +976,7 @@ fn Handheld.catch_up(edit self, crew: Crew) {
 
   for line in update.lines {
     words = line.words().list()
+    if request == "WARNINGS" { expect is_approach(line) and words.has(crew.name) }
     size = if words[0] == "MARKER" { 2 } else if words[0] == "COMPASS" { 3 } else { 7 }
     (subject, detail) = (words[..size].join(" "), words[size..].join(" "))
     if detail == "gone" { @shown.swap_remove(subject) } else { @shown[subject] = detail }
@@ -973,6 +1000,11 @@ fn expected_view(saved: [(Crew, Reading)], checks: Checks, crew: Crew) -> Map<Te
     }
   }
 
+  view
+}
+
+fn approaches_in(take view: Map<Text, Text>) -> Map<Text, Text> {
+  view.retain((subject, _) => is_approach(subject))
   view
 }
 
@@ -1004,8 +1036,13 @@ fn play(actions: [Action]) {
         expect upload(crew.name, ["UNCHECK main"]) == reply
       }
       :sync(crew) => {
-        handhelds[Int(crew)].catch_up(crew)
+        handhelds[Int(crew)].catch_up(crew, "SYNC")
         expect handhelds[Int(crew)].shown == expected_view(saved, checks, crew)
+      }
+      :warnings(crew) => {
+        handhelds[Int(crew)].catch_up(crew, "WARNINGS")
+        expect approaches_in(handhelds[Int(crew)].shown)
+          == approaches_in(expected_view(saved, checks, crew))
       }
       :swap_handhelds => handhelds.swap(0, 2)
       :power_loss => {

@@ -57,12 +57,12 @@ class Handheld:
     def upload(self, lines):
         return self.ask("\n".join([f"UPLOAD {len(lines)}", *lines]))
 
-    def catch_up(self):
-        """Syncs until the map is current, and returns what's shown."""
+    def catch_up(self, request="SYNC"):
+        """Asks until the map is current, and returns what's shown."""
         freshness, deadline = "behind", time.time() + 600
         while freshness == "behind":
             assert time.time() < deadline, "the map was never drawn"
-            _, self.cursor, scope, freshness, count = self.ask(f"SYNC {self.cursor}").split()
+            _, self.cursor, scope, freshness, count = self.ask(f"{request} {self.cursor}").split()
             if scope == "full":
                 self.shown.clear()
             for _ in range(int(count)):
@@ -114,11 +114,16 @@ def upload_all(uploads):
     return handhelds
 
 
+def approaches(shown):
+    return {
+        subject: detail for subject, detail in shown.items() if subject[0] in ("WARNING", "NEARBY")
+    }
+
+
 def shared_approaches(handheld, other):
     return {
-        subject: detail for subject, detail in handheld.catch_up().items()
-        if subject[0] in ("WARNING", "NEARBY")
-        and {subject[1], subject[4]} == {handheld.crew, other.crew}
+        subject: detail for subject, detail in approaches(handheld.catch_up()).items()
+        if {subject[1], subject[4]} == {handheld.crew, other.crew}
     }
 
 
@@ -143,11 +148,20 @@ def main():
 
         assert shared_approaches(first, second) == shared_approaches(second, first) != {}
 
+        hurried = Handheld(first.crew)
+        assert list(hurried.catch_up("WARNINGS").items()) == list(approaches(shown).items())
+
         started = time.time()
         assert second.upload([uploads[1][-1].replace("ADD", "DROP")]) == "OK 0 1"
         first.catch_up()
         print(f"a full mine's map was redrawn in {time.time() - started:.1f} s")
         assert first.shown == Handheld(first.crew).catch_up()
+
+        assert hurried.catch_up("WARNINGS") == approaches(first.shown)
+        assert hurried.catch_up() == first.shown
+        fresh = Handheld(second.crew).catch_up()
+        assert approaches(second.catch_up("WARNINGS")) == approaches(fresh)
+        assert second.catch_up() == fresh
 
     with server():
         uploads[1].pop()
