@@ -158,6 +158,7 @@ The proofs cover each drawing and request that finishes. That a map does get dra
    - Proved: the map has every measurement and no others. A marker has a place, and its legs are located, exactly when measurements connect it to an entrance.
 6. **Catching up.**
    - Proved: a handheld that applies the lines chosen for its cursor shows the latest map for its crew, however many versions it has missed, and so does one that starts afresh. A reply has just those lines, and counts them. A cursor of another crew, or with another run's id, gets the whole map.
+   - Proved: that holds too with any number of `WARNINGS` in between. The cursor of such a reply stands for the map that the handheld still shows, or for none.
    - Proved: a reply says `current` exactly when its map was drawn from data at least as new as what was saved when the request was taken up. The store counts every change to the measurements and checks for that, which is also checked at run time.
    - Only tested: that a handheld can split the reply back into subjects and details, and that each run has a new id, which is 8 random bytes.
 7. **Uploads.**
@@ -177,6 +178,11 @@ The proofs cover each drawing and request that finishes. That a map does get dra
 12. **Checks.**
     - Proved: after an upload that's confirmed, each compass has the check that the last line naming it left, or else the one that it had. No upload changes another crew's check.
     - Only tested: that a check is kept through crashes and disk faults, `ERR compass`, and the limit of 8.
+13. **All my warnings.**
+    - Proved: a handheld that applies the lines chosen for `WARNINGS` shows exactly its crew's `WARNING` and `NEARBY` lines on that map, whether it carries on from its last cursor or starts afresh. A reply has just those lines, and counts them.
+    - Only tested: that the request is read as one for just the warnings, and that `changes` leaves out the lines that haven't changed.
+14. **Only my warnings.**
+    - Proved: whatever the cursor, each line that's chosen for `WARNINGS` is a `WARNING` or a `NEARBY` that names the crew.
 
 `behind` and `ERR busy` are tested with a drawing that's made slow, or made to fail. Really running out of memory was only tried by hand. It's tested that no token reaches the log or the disk.
 

@@ -19,6 +19,10 @@ pub fn Audience.includes(self, crew: Str) -> Bool {
 // told different things.
 pub data Fact { detail: Text, audience: Audience = :everyone }
 
+pub spec fn is_approach(subject: [u8]) -> Bool {
+  subject.starts_with("WARNING ") or subject.starts_with("NEARBY ")
+}
+
 // A subject can only ever have one audience, since an approach's names its crews.
 pub spec fn Audience.fits(self, subject: [u8]) -> Bool {
   is_public =
@@ -26,8 +30,11 @@ pub spec fn Audience.fits(self, subject: [u8]) -> Bool {
   words = subject.parts(' ')
   match self {
     :everyone => is_public
-    :crews(first, second) =>
-      not is_public and words.size == 7 and words[1] == first.bytes and words[4] == second.bytes
+    :crews(first, second) => not is_public
+      and is_approach(subject)
+      and words.size == 7
+      and words[1] == first.bytes
+      and words[4] == second.bytes
   }
 }
 

@@ -1,5 +1,5 @@
 // Remembers when each fact last changed, so that a handheld is sent only what it has missed.
-import ./facts { are_addressed, Audience, Fact }
+import ./facts { are_addressed, Audience, Fact, is_approach }
 import ./measurement { Name }
 
 part catching_up
@@ -149,6 +149,8 @@ fn Feed.cursor_with_map(self, crew: Str, map: Size?) -> Text {
 // The cursor that goes with the news. It mustn't stand for a map that wasn't sent, or the next SYNC
 // would skip that.
 pub fn Feed.cursor_after(self, crew: Str, wanted: Wanted, since: Versions?) -> Text {
+  claim if wanted is :everything { result == @cursor(crew) }
+
   match wanted {
     :everything => @cursor(crew)
     :warnings => @cursor_with_map(crew, since?.map)
