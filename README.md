@@ -112,7 +112,7 @@ A marker may be anywhere within its margin. That includes, for each compass of e
 
 ### Just the warnings
 
-`WARNINGS` is for a crew that's about to go down, and can't wait for the map. On a full mine, a `SYNC` after a restart is 5 MB, of which one crew's warnings are about 0.3 MB.
+`WARNINGS` is for a crew that's about to go down, and can't wait for the map. On a full mine, a `SYNC` after a restart is 5 MB, of which one crew's warnings have been 0.1 to 0.3 MB.
 
 Its reply is an update like any other, and waits for the drawing as `SYNC` does. It has only the crew's `WARNING` and `NEARBY` lines, written and ordered as `SYNC` has them. There's no waiting form of it.
 

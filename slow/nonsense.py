@@ -9,7 +9,7 @@ import sys
 import time
 
 sys.path.insert(0, os.path.join(os.path.dirname(__file__), "..", "test"))
-from largest import CREWS, LEGS, LOOPS, server, upload_all
+from largest import CREWS, LEGS, LOOPS, Handheld, approaches, server, upload_all
 
 rng = random.Random(1)
 
@@ -48,6 +48,7 @@ for nonsense in [quarrel, tangle, pile]:
         handhelds = upload_all(uploads)
         line_count = len(handhelds[0].catch_up())
         print(f"{nonsense.__name__}: {line_count} lines after {time.time() - started:.1f} s", flush=True)
+        assert handhelds[1].catch_up("WARNINGS") == approaches(Handheld(CREWS[1]).catch_up())
 
         for handheld, lines in zip(handhelds, uploads):
             assert handheld.upload([line.replace("ADD", "DROP") for line in lines]) == f"OK 0 {len(lines)}"
