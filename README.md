@@ -138,7 +138,12 @@ A crew can have 8 checks, and 10,000 measurements that close 1,000 loops. The mi
 
 ## How sure we are
 
-The proofs cover each drawing and request that finishes. That a map does get drawn, that a valid upload is accepted and that replies get sent is only tested. So is putting the map's markers, legs, distances and checks into lines. The numbers are those of the rules in NOTES.md.
+The numbers below are those of the rules in NOTES.md. Several of them share these gaps:
+
+- **Nothing proves that a marker is really within its margin.** The proofs about warnings take the map's places and margins as given.
+- The proofs cover each drawing and request that finishes. It's only tested that a map does get drawn, that a valid upload is accepted and that replies get sent.
+- It's only tested that the map's markers, legs, distances and checks are written correctly as lines.
+- It's only tested that a `SYNC`, `WAIT` or `WARNINGS` is answered as that kind of request, for the crew that signed in and the cursor that it sent.
 
 1. **Entrances.**
    - Proved: each is drawn exactly where the site file says, whatever has been measured. No change to the stored data moves or removes one.
@@ -147,25 +152,27 @@ The proofs cover each drawing and request that finishes. That a map does get dra
    - Proved: with the same checks, the same measurements give the same markers, margins, legs and warnings, in any order and with any repeats.
    - Only tested: that the order in which different compasses were checked doesn't matter.
 3. **Warnings.**
-   - Proved: if their mapped distance and margins let a stretch be within the warning distance of another crew's, a `WARNING` names it and a stretch of that crew, and that one line is for both crews, whoever measured the two. Within the nearby distance, there's at least a `NEARBY`. The search reports no pair that its distance and margins don't put in range, and gives no crew a tunnel that isn't its own.
+   - Proved: if the map and its margins put a stretch of my tunnel within the warning distance of another crew's, we both get the same `WARNING`, whoever measured them. It names my stretch and one of theirs. Within the nearby distance, there's at least a `NEARBY`.
+   - Proved: no pair is chosen for such a line unless it's in range, and no crew is given a tunnel that isn't its own.
    - Proved: given a distance and two margins, `least` is no more than any distance that they allow.
-   - Only tested: working out the distance, the margins and the crew in a marker's name, which the proofs take as given. So is that the closest stretch is the one named, that no third crew gets the line, and that a crew is warned about its own separate workings.
+   - Only tested: working out the distance between two stretches, and the crew in a marker's name. So is that the closest stretch is the one named, that no third crew gets the line, and that a crew is warned about its own separate workings.
    - Only tested: that tunnels which are truly close get a warning, in simulated surveys of mines whose true shape is known. Nothing has been tried on real instruments.
 4. **Errors.**
-   - Proved: a measurement that's set aside stays on the map, keeps its markers' places and still warns.
-   - Only tested: the fit, against a slow and plain version, and what's set aside, against simulated surveys. In those, once a single bad reading or misnamed marker is noticed, the margins cover it. The top of this page says which mistakes they may not cover.
+   - Proved: a measurement that's set aside stays on the map, and its markers stay located. They go where the other readings put them, which may be far from where it did, and its stretch warns from there.
+   - Only tested: the fit, against a slow and plain version, and what's set aside, against simulated surveys. In those, the margins cover one mistake once it's noticed, where it spoils just one leg and every other reading is exact.
+   - **Margins can miss even one mistake that's noticed, and a real warning is then lost.** That happens if a misnamed marker has two legs on a loop, or if compasses also err within their tolerances. REVIEWS.md gives both bugs, and the top of this page gives the other limits.
 5. **Unlocated measurements.**
    - Proved: the map has every measurement and no others. A marker has a place, and its legs are located, exactly when measurements connect it to an entrance.
 6. **Catching up.**
-   - Proved: a handheld that applies the lines chosen for its cursor shows the latest map for its crew, however many versions it has missed, and so does one that starts afresh. A reply has just those lines, and counts them. A cursor of another crew, or with another run's id, gets the whole map.
-   - Proved: that holds too with any number of `WARNINGS` in between. The cursor of such a reply stands for the map that the handheld still shows, or for none.
-   - Proved: a reply says `current` exactly when its map was drawn from data at least as new as what was saved when the request was taken up. The store counts every change to the measurements and checks for that, which is also checked at run time.
+   - Proved: a handheld that applies the lines chosen for its cursor shows the latest map for its crew, however many versions it has missed, and so does one that starts afresh. A reply has just those lines, and counts them. A cursor of another crew, or with another run's id, gets a `full` update.
+   - Proved: that holds too with any number of `WARNINGS` in between. The next `SYNC` brings all of the map that they left out.
+   - Proved: a reply says `current` exactly when its map includes every change that was saved when the server took up the request. That relies on the store counting every change, which is proved and also checked at run time.
    - Only tested: that a handheld can split the reply back into subjects and details, and that each run has a new id, which is 8 random bytes.
 7. **Uploads.**
    - Proved: an upload is made as the crew whose token was accepted on its connection, and can't add or drop another crew's measurements. All of it takes effect in one change to the store, which loses no other measurement, and the reply is `OK` only if that change succeeded.
    - Only tested: parsing its lines, checking tokens, quotas, and crews that upload at once. The proofs take Stet's store on trust, and it's tested that an upload is whole and kept through crashes and disk faults.
 8. **Outvoted readings.**
-   - Only tested: margins still cover where a crew measured its markers when other crews outvote the one leg that leads to them, in simulated surveys, and narrow again once it agrees or drops its reading.
+   - Only tested: margins still cover where a crew measured its markers when other crews outvote the one leg that leads to them, in simulated surveys, and narrow again once it agrees or drops its reading. That's for readings of that same leg. It fails if they reach the marker by two other legs, as in bug 1 of REVIEWS.md.
 9. **Copies.**
    - Proved: going by corrected bearings, no two copies go into the fit, which decides the positions and what's set aside, and all copies have the same status.
    - Only tested: that the positions and margins are then what one of the copies gives alone, and that a difference of 0.01 makes a second reading count.
@@ -180,7 +187,7 @@ The proofs cover each drawing and request that finishes. That a map does get dra
     - Only tested: that a check is kept through crashes and disk faults, `ERR compass`, and the limit of 8.
 13. **All my warnings.**
     - Proved: a handheld that applies the lines chosen for `WARNINGS` shows exactly its crew's `WARNING` and `NEARBY` lines on that map, whether it carries on from its last cursor or starts afresh. A reply has just those lines, and counts them.
-    - Only tested: that the request is read as one for just the warnings, and that `changes` leaves out the lines that haven't changed.
+    - Only tested: that `changes` leaves out the lines that haven't changed.
 14. **Only my warnings.**
     - Proved: whatever the cursor, each line that's chosen for `WARNINGS` is a `WARNING` or a `NEARBY` that names the crew.
 
