@@ -78,3 +78,54 @@ README.md or NOTES.md names each of these, but for the last. C is condor's `ADD 
 - A chain of 50,000 legs of 200 m at UTM coordinates, and 50,000 readings of one leg, each drawn in about a second or less. 4,000 reversed backsights took 9 s.
 - 100 full `SYNC`s at once, and one that was read over 76 s.
 - Writes that fail at a file size limit. Those uploads got `ERR down`, and just the confirmed ones were on the map, before and after a restart.
+
+## 2027-01-08, a second look
+
+One more bug, which loses a real warning. No code has changed since the review above, so its two are still open. The runs were set up as its were.
+
+### Bug 3: a tape that's misread by 10 m isn't caught by measuring from both ends
+
+Condor's face is 9.50 m from llama's tunnel. After these two, both crews get `WARNING condor adit condor/1 llama llama/1 rosario 2.74 9.50`.
+
+    llama:  ADD rosario llama/1 5 0 0
+    condor: ADD adit condor/1 90.5 90 0
+
+Condor then measures its leg from the other end, as README.md advises, and misreads the tape by 10 m.
+
+    condor: ADD condor/1 adit 80.5 270 0
+
+**The right answer:** one of the two readings is set aside, condor/1's margin covers (90.5, 0), and both crews keep a `WARNING`. README.md says that measuring from both ends "catches a misread instrument". NOTES.md gives the tape a standard error of 5 cm, and sets aside a miss of over five standard errors. These two agree exactly in direction, and their lengths differ by 140 standard errors. No error of a compass or slope gauge could explain that. SPEC.md has the server set aside measurements that disagree badly.
+
+**What it did:** both readings are `used`, and are averaged, so nothing tells condor to measure again. The face is 5.58 m out, with a margin of 4.22 m. The `WARNING` is gone, and the line in its place says that the tunnels are at least 10.44 m apart.
+
+    NEARBY condor adit condor/1 llama llama/1 rosario 10.44 15.08
+    MARKER condor/1 84.92 0.00 4200.00 4.22
+    LEG condor adit condor/1 90.50 90.00 0.00 used
+    LEG condor condor/1 adit 80.50 270.00 0.00 used
+
+Shorter legs do the same. With 20 and 18 m, 30 and 27 m, or 50 and 45 m, both are `used`, and the longer one is outside the margin. With `"compass_tolerance": 2`, both readings above are still `used`, but the wider margin keeps the warning.
+
+### More known gaps that could hurt, for the owner to decide
+
+README.md or NOTES.md names or implies each of the first six. L is as above.
+
+- **Using a marker's name again can hide a face, even though it's noticed.** Condor has a loop that closes: `adit condor/1 20 90 0`, `condor/1 condor/2 20 0 0` and `condor/2 adit 28.28 225 0`. It digs on, and calls the new marker `condor/2` too: `condor/1 condor/2 40 90 0` and `condor/2 condor/4 2 90 0`. Its face is really 3 m from llama's, which is at `rosario llama/1 35 270 0`. The 40 m leg is set aside, condor/4 is 44.72 m out with a margin of 1.44 m, and llama's `WARNINGS` gets `full current 0`. This is a mistake in a dead end, but it's close to bug 1, so try it when that's fixed.
+- **One slip can stop everyone's warnings in a full mine that shares a main tunnel.** I had 50 crews branch off one 500 m tunnel, with 49,500 right legs and a tolerance of 2.
+  - With no mistake, a redraw took 4 s and 0.8 GB, and one crew's `WARNINGS` was 1.6 MB. README.md gives 2 to 3 s, 250 MB and 0.3 MB for a full mine.
+  - One backsight of 200 m for 20 m, on the first leg, made that 8 s, 2.1 GB and 73,000 lines.
+  - With `STET_MEMORY=1500M`, every map was then `behind`, and after a restart `WARNINGS` got `ERR busy`. No handheld can see which leg to drop. Once it's dropped, the map is back within about 35 s.
+- **Error that two tunnels share is counted against both.** Two 10 m branches, 900 and 980 m along one straight tunnel with a tolerance of 2, get a `WARNING` of `0.00 80.00`. Deep in a shared mine, needless warnings will bury the real ones.
+- **A slope gauge's steady error gets no margin.** A level tunnel runs 240 m out, 20 m across and 240 m back, with a gauge that reads 2° high and a compass tolerance of 2. Its face is 17.45 m out, with a margin of 7.77 m, and a tunnel 5 m below it gets just a `NEARBY` of `13.44 22.44`.
+- **My own reading doesn't protect the leg that my tunnel hangs from.** Condor measures `adit puma/1 35 90 0` and `puma/1 condor/1 5 90 0`, and is warned about L. Puma's readings of 3.5 and 3.51 m for the first leg leave condor/1 31.50 m out, with a margin of 0.48 m and no line about llama.
+- **A tie to a crew that has left can't be corrected.** Dropping it and adding the right reading gets `ERR marker 2`, so the crew has to keep the slip or leave its tunnel unlocated.
+- **The copies that README.md advises go stale.** Llama measures 500 m for condor, which copies it under `llama-main`. Llama then changes its own correction by 6°, to the right one. Condor's copies now count as second readings, nothing is set aside, and the face is 26 m out with a margin of 13.73 m. Without the copies, it's in the right place. README.md doesn't say to keep that check up to date.
+- **A server that can't find its data says that there are no warnings.** With the folder moved away, it starts empty and answers `full current 0`. Its log advises `DATA_THERE=1`, which README.md doesn't mention.
+
+### What else was tried, and held
+
+- 11,000 simulated surveys with ordinary random error and one noticed slip, of seven kinds. Three had a marker outside its margin, by 7 cm at most, which is within chance.
+- 6,600 more, in mines where two other crews had 6,000 bad backsights, so that much was set aside in bulk. Two had a marker outside its margin, by 21 cm at most.
+- A lattice of 6,500 legs with 122 slips of the tape. It was drawn in 5 s, with 122 legs set aside and every marker within its margin. It was the same after a SIGTERM during a drawing.
+- The data folder removed, replaced, moved and put back while in use, reached through a link, and opened by a second server. Uploads that couldn't be saved got `ERR down`. After it was put back, the map had just the confirmed ones, before and after a restart.
+- An upload that's cut off within its last number, has the wrong count, or takes 70 s among 900 silent strangers. CRLF, bytes that aren't UTF-8, HTTP, and a sign-in after 200 wrong tokens.
+- Site files with a misspelled, repeated, null or misplaced key. Each stops the server.
