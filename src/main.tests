@@ -447,6 +447,60 @@ test "an outvoted reading of another crew's leg widens no margin" {
   })
 }
 
+// ## Mistakes that are noticed
+
+// Whether the marker is drawn within its margin of this place, at the entrances' height.
+fn covers(marker: Str, east: F64, north: F64) -> Bool {
+  numbers = detail("MARKER {marker}").words().map(it => it.to_float() else panic("unlocated"))
+  (numbers[0] - east).hypot(numbers[1] - north).hypot(numbers[2] - 4200.0) <= numbers[3]
+}
+
+// Whether both crews get the same warning about each other.
+fn are_warned(crew: Str, other: Str) -> Bool {
+  others_lines = approach_lines(other)
+  approach_lines(crew).any(line => line.starts_with("WARNING ") and others_lines.has(line))
+}
+
+fn set_aside_lines() -> List<Text> {
+  sync("condor").lines.filter(line => line.contains(" set-aside "))
+}
+
+test "measuring from both ends catches a misread tape, and a third reading settles it" {
+  with_three_crews(() => {
+    add("llama", ["ADD rosario llama/1 5 0 0"])
+    add("condor", ["ADD adit condor/1 90.5 90 0", "ADD condor/1 adit 80.5 270 0"])
+    expect set_aside_lines() is [line] and line.ends_with(" set-aside 10.00")
+    expect covers("condor/1", 90.5, 0.0) and covers("condor/1", 80.5, 0.0)
+    expect are_warned("condor", "llama")
+
+    add("condor", ["ADD adit condor/1 90.4 90 0"])
+    expect set_aside_lines() == ["LEG condor condor/1 adit 80.50 270.00 0.00 set-aside 9.95"]
+    expect detail("MARKER condor/1") == "90.45 0.00 4200.00 4.48"
+  })
+}
+
+test "two lengths of a leg may differ by 0.50 m, and no more" {
+  with_three_crews(() => {
+    add("condor", ["ADD adit condor/1 90.5 90 0", "ADD condor/1 adit 90 270 0"])
+    expect set_aside_lines() == []
+    expect detail("MARKER condor/1") == "90.25 0.00 4200.00 4.47"
+
+    correction = ["DROP condor/1 adit 90 270 0", "ADD condor/1 adit 89.99 270 0"]
+    expect upload("condor", correction) == "OK 1 1"
+    expect set_aside_lines() is [line] and line.ends_with(" set-aside 0.51")
+  })
+}
+
+test "another crew's many shorter readings don't leave my marker outside its margin" {
+  with_three_crews(() => {
+    add("condor", [from_adit])
+    shorter = List.filled_by(20, i => "ADD adit condor/1 36.{80 + i} 90 0")
+    add("puma", shorter.map(line => line[..]))
+    expect set_aside_lines() is [line] and line.starts_with("LEG condor ")
+    expect covers("condor/1", 40.0, 0.0)
+  })
+}
+
 // ## Copies
 
 test "a slip that's uploaded again backward doesn't outvote the right reading" {
