@@ -42,7 +42,20 @@ pub fn draw(site: Site, uploaded: [Measurement], checks: Checks) -> MineMap {
   // **Copies.** Going by their corrected bearings, they all have the same status.
   claim treats_copies_alike(result.legs, checks)
 
+  // **Lengths.** Two readings of one leg that differ by more than 0.50 m are never both used.
+  claim uses_like_lengths(result.legs)
+
   draw_in_order(site, in_order(uploaded), checks)
+}
+
+spec fn uses_like_lengths(legs: [Leg]) -> Bool {
+  every a in legs {
+    every b in legs {
+      if a.status is :used and b.status is :used and a.measurement.has_same_ends(b.measurement) {
+        a.measurement.length <= b.measurement.length + 0.50
+      }
+    }
+  }
 }
 
 spec fn places_none_of(markers: Map<Marker, Place?>, island: Set<Text>) -> Bool {

@@ -134,6 +134,29 @@ test "a wrong tie is set aside even if it was measured from both ends, or by bot
   expect map.at("a/2") == "0.00 20.00 4200.00" and map.at("b/1") == "105.42 -5.42 4193.57"
 }
 
+// ## Lengths
+
+test "of a leg's readings, just those with the commonest length are used" (seed: u64) {
+  var rng = random.new(seed), lines = List<Text>(), taken = List<F64>(), commonest = 0.0
+  most = 2 + rng.below(4)
+  for group in 0..2 + rng.below(3) {
+    // They're often too close together for the fit to tell apart.
+    length = 60.0 + (rng.float() - 0.5) * [8.0, 110.0][rng.below(2)]
+    if taken.any(it => (it - length).abs() < 0.6) { continue }
+    taken.push(length)
+    if group == 0 { commonest = length }
+    for index in 0..if group == 0 { most } else { 1 + rng.below(most - 1) } {
+      (ends, bearing) = [("adit a/1", 90), ("a/1 adit", 270)][rng.below(2)]
+      crew = ["a", "b"][rng.below(2)]
+      lines.push("{crew} {ends} {(length + 0.01 * F64(index)).to_fixed(2)} {bearing} 0")
+    }
+  }
+
+  for leg in map_of(lines.map(line => line[..])).legs {
+    expect (leg.status is :used) == ((F64(leg.measurement.length) - commonest).abs() < 0.1)
+  }
+}
+
 // ## Any measurements
 
 // These are among a few markers, and mostly disagree, often by equal amounts.
