@@ -184,6 +184,5 @@ test "however many readings of other crews outvote a leg, margins cover all that
   expect outvoted > mine_count / 4 and dead_ends > mine_count / 10
 
   // A loop that's too rough to show the majority's error is bent by it, on both sides of the leg.
-  // NOTES.md asks whether margins should cover that.
-  expect bent_loops <= 28
+  expect bent_loops == 0
 }
