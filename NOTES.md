@@ -18,6 +18,7 @@ None.
 12. A confirmed check is never lost, and no other crew can change it.
 13. Once it has applied the reply to `WARNINGS`, my handheld shows exactly the `WARNING` and `NEARBY` lines that my crew has on that map.
 14. That reply never has another kind of line, or one that doesn't name my crew.
+15. Two readings of one leg whose lengths differ by more than 0.50 m are never both used.
 
 ## Other rules
 - The instruments are taken to have a standard error of 5 cm for the tape and 1° for the compass and the slope gauge. Only a compass is taken to have a steady error too.
@@ -26,6 +27,7 @@ None.
 - Another crew's readings can narrow the allowance for my compass. A crew that claims a tolerance of 0 and measures my legs again takes its share of the weight from my compass. One that copies legs from two of my compasses, with a tolerance at least as wide, can make their errors cancel. The margins are right if its checks and compass names are honest. If they aren't, that can end a real warning.
 - Errors are spread by least squares, so a long leg takes more of one than a short leg. Entrances count as exact.
 - A measurement is set aside if it misses what the others say by more than five standard errors. So are all the measurements between two markers if their average does, as when one of the markers is misnamed. It's judged afresh after each upload, so later measurements can bring it back.
+- If a leg's lengths differ by more than 0.50 m, the largest group of them that doesn't stays in use, unless a loop shows that it's wrong. Between groups of one size, it's the one that fits the loops best, then the one whose readings name no other crew's marker, and then the longest.
 - When a loop doesn't close, the likeliest leg is set aside, and the markers that depend on that guess get a wider margin until the crews measure again. That can raise needless warnings, and one tie to a misnamed marker far away can raise them across the mine until it's dropped.
 - No margin covers a mistake in a dead end, or one that a long loop is too rough to show. Measuring the leg again from its other end checks its readings, but not its markers' names.
 - The copy that stands for a reading is the first by crew, markers and numbers, but one that names no other crew's marker comes before any that does.

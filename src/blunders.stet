@@ -2,11 +2,12 @@
 //
 // One bad reading distorts every loop that it's on, and makes good ones look bad too. So only the
 // worst is set aside, and then the rest are fitted again. Only a measurement that's on a loop can
-// disagree, so every marker stays connected.
+// disagree, and a leg whose lengths clash keeps one of them, so every marker stays connected.
 import graph
-import ./bundles { Average, Bundle, Member }
+import ./bundles { are_whole, Average, Bundle, Member }
 import ./copies { Reading }
 import ./least_squares { Fit, Link, Plan }
+import ./lengths
 import ./measurement { Measurement }
 
 // A measurement disagrees badly if it misses by more than this many standard errors. By chance,
@@ -45,6 +46,8 @@ pub fn fit_without_blunders(
   bundles: [Bundle],
   budget: Int = usual_budget,
 ) -> Fit {
+  claim if are_whole(bundles, measurements) { lengths.agree(measurements, result) }
+
   // A slip spoils one measurement, and a misnamed marker spoils a whole bundle.
   singles = List.filled_by(links.size, index => Bundle.just(index))
   suspects = singles + bundles.filter(bundle => bundle.members.size > 1)
@@ -53,13 +56,27 @@ pub fn fit_without_blunders(
   var is_used = List.filled(links.size, true), budget_left = budget, appeals = 0
   loop {
     fit = plan.fit(links, is_used)
+    if not is_used.has(false) {
+      set_aside_outnumbered(links, measurements, bundles, fit, edit is_used)
+      if is_used.has(false) { continue }
+    }
+
     scores = suspects.map(suspect => suspect.average(links, fit).map(it => score(it)) else 0.0)
     worst = scores.find_max_by(it => it) else return fit
     if scores[worst] <= max_score {
       may_appeal = budget_left < 0 and appeals < max_appeals and work_per_round <= appeal_budget
-      if not may_appeal or not bring_back_agreeing(links, fit, edit is_used) { return fit }
-      appeals += 1
-      budget_left = appeal_budget
+      if may_appeal and bring_back_agreeing(links, fit, edit is_used) {
+        appeals += 1
+        budget_left = appeal_budget
+        continue
+      }
+
+      clashing = bundles.filter(bundle => lengths.clash(bundle, measurements, fit))
+      if clashing.is_empty() { return fit }
+      for bundle in clashing {
+        keep_one_length(bundle, measurements, scores, fit, edit is_used)
+      }
+
       continue
     }
 
@@ -147,6 +164,50 @@ fn unlikeliness(
 
   unexplained = min(miss / (variance / check.redundancy).sqrt(), max_score)
   (if count == 1 { unexplained } else { max_score }, not joins_crews, count, unexplained)
+}
+
+// Where the loops are too rough to choose among a leg's lengths, the commonest stay. Their scores
+// would favor the shortest, which have the most weight.
+fn set_aside_outnumbered(
+  links: [Link],
+  measurements: [Measurement],
+  bundles: [Bundle],
+  fit: Fit,
+  edit is_used: [Bool],
+) {
+  for bundle in bundles {
+    if not lengths.clash(bundle, measurements, fit) { continue }
+    hidden = largest_hidden_error(bundle.average(links, fit) else panic("two are in use"))
+    if bundle.members.all(it => fit.miss(links[it.index]) <= hidden) {
+      keep_just(lengths.commonest(bundle, measurements, fit).join([]), bundle, edit is_used)
+    }
+  }
+}
+
+// Of lengths that are equally common, the one that fits the loops best stays. Failing that, it's
+// the one whose readings name no other crew's marker, and then the longest. `scores[i]` is that of
+// `measurements[i]`.
+fn keep_one_length(
+  bundle: Bundle,
+  measurements: [Measurement],
+  scores: [F64],
+  fit: Fit,
+  edit is_used: [Bool],
+) {
+  groups = lengths.commonest(bundle, measurements, fit)
+  kept = groups.min_by(
+    group => (
+      (group.sum(it => scores[it]) / min_unlikeliness_gap).round(),
+      group.count(it => measurements[it].names_another_crew()),
+    )
+  ) else panic("two are in use")
+
+  keep_just(kept, bundle, edit is_used)
+}
+
+fn keep_just(kept: [Size], bundle: Bundle, edit is_used: [Bool]) {
+  for member in bundle.members { is_used[member.index] = false }
+  for index in kept { is_used[index] = true }
 }
 
 // Sets aside every link that disagrees, apart from the least bad ones that keep all nodes

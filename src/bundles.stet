@@ -12,10 +12,32 @@ pub data Member { index: Size, sign: F64 }
 
 pub data Bundle { members: List<Member> }
 
+pub spec fn Bundle.has(self, index: Int) -> Bool {
+  any member in @members { member.index == index }
+}
+
+// Whether all the measurements between two markers share a bundle.
+pub spec fn are_whole(bundles: [Bundle], measurements: [Measurement]) -> Bool {
+  every i, a in measurements {
+    every j, b in measurements {
+      if a.has_same_ends(b) {
+        any bundle in bundles { bundle.has(i) and bundle.has(j) }
+      }
+    }
+  }
+}
+
 // Each measurement is in one of these, whoever made it and from whichever end.
 pub fn of(measurements: [Measurement]) -> List<Bundle> {
+  claim are_whole(result, measurements)
+
   var by_ends = Map<(Text, Text), List<Member>>()
   for index, Measurement { from, to, .. } in measurements {
+    invariant every at, it in measurements[..index] {
+      by_ends.get((min(it.from, it.to), max(it.from, it.to))) is some(found)
+        and any member in found { member.index == at }
+    }
+
     edit members = by_ends.get_or_insert((min(from, to), max(from, to)), [])
     is_reversed = members.first() is some(first) and measurements[first.index].from != from
     members.push(Member { index, sign: if is_reversed { -1.0 } else { 1.0 } })

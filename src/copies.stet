@@ -56,7 +56,17 @@ pub fn positions(measurements: [Measurement], kept: [Measurement]) -> List<Size>
     every j, b in measurements { result[i] == result[j] or not a.is_copy_of(b) }
   }
 
+  claim every i, measured in measurements {
+    kept.get(result[i]) is some(it) and it.is_copy_of(measured)
+  }
+
+  proof just_copies_share_a_reading()
   var by_reading = Map<Reading, Size>()
-  for index, measured in kept { by_reading[Reading.of(measured)] = index }
+  for index, measured in kept {
+    invariant every reading, at in by_reading { at < index and Reading.of(kept[at]) == reading }
+
+    by_reading[Reading.of(measured)] = index
+  }
+
   measurements.map(measured => by_reading[Reading.of(measured)])
 }

@@ -30,6 +30,8 @@ pub data Fit {
   checks: List<Check?>,         // For each link that was used.
 }
 
+pub fn Fit.uses(self, link_index: Size) -> Bool { @checks[link_index] is not none }
+
 // How far a link is from what the positions say, whether or not it was used.
 pub fn Fit.miss(self, link: Link) -> F64 {
   (link.offset - (@estimates[link.to].position - @estimates[link.from].position)).length()

@@ -7,6 +7,7 @@ import ./compass { Checks, corrected }
 import ./copies
 import ./geometry { Vector }
 import ./least_squares { Fit, ground, Link, Plan }
+import ./lengths
 import ./locating { is_island, Nodes }
 import ./margins
 import ./measurement { has_no_copies, Marker, Measurement, Metres, Name }
@@ -205,6 +206,8 @@ fn fit_survey(entrances: Map<Name, Entrance>, readings: [Measurement]) -> Survey
     has_no_copies(fitted) and its_links.size == fitted.size
   }
 
+  claim lengths.agree(result.counted, result.fit)
+
   distinct = copies.one_of_each(readings)
   nodes = locating.number_located_markers(entrances, distinct)
   counted = distinct.filter(measured => nodes.numbers.has(measured.from))
@@ -242,6 +245,7 @@ fn draw_in_order(site: Site, measurements: [Measurement], checks: Checks) -> Min
   claim lists_just(result.legs, measurements)
   claim every leg in result.legs { shows_ends(result.markers, leg) }
   claim treats_copies_alike(result.legs, checks)
+  claim uses_like_lengths(result.legs)
 
   claim fit_survey(site.entrances, right_readings(measurements, checks)) returns _
   claim if fit_survey(site.entrances, right_readings(measurements, checks)) returns survey {
@@ -268,6 +272,7 @@ fn draw_in_order(site: Site, measurements: [Measurement], checks: Checks) -> Min
 
   var legs = located_legs(located, link_indexes, links, fit)
   prove treats_copies_alike(legs, checks)
+  prove uses_like_lengths(legs)
   unlocated = measurements.filter(measured => not nodes.numbers.has(measured.from))
   legs.append(unlocated.map(measured => Leg { measurement: measured, status: :unlocated }))
 
@@ -284,6 +289,12 @@ fn copy_positions(located: [Measurement], checks: Checks, counted: [Measurement]
     every j, b in located {
       result[i] == result[j] or not corrected(a, checks).is_copy_of(corrected(b, checks))
     }
+  }
+
+  claim every i, measured in located {
+    counted.get(result[i]) is some(it)
+      and it.has_same_ends(measured)
+      and it.length == measured.length
   }
 
   copies.positions(located.map(it => corrected(it, checks)), counted)

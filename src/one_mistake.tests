@@ -171,6 +171,14 @@ test "however many readings of other crews outvote a leg, margins cover all that
     (from, to) = mine.legs[rng.below(mine.legs.size)]
     var map = mine.map(mine.legs.map(_ => Vector.zero()), mine.wrong_majority(edit rng, from, to))
     if map.legs.all(leg => leg.measurement.crew != "a" or leg.status is :used) { continue }
+
+    // The majority's lengths can part two of its readings, and the one in use ends its dissent.
+    own = map.legs.filter(leg => {
+      it = leg.measurement
+      it.crew == "a" and [it.from, it.to].all(marker => marker == from or marker == to)
+    })
+
+    if own.any(leg => leg.status is :used) and own.any(leg => leg.status is not :used) { continue }
     outvoted += 1
     if not mine.is_covered_by(map) { bent_loops += 1 }
 
