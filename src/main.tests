@@ -501,6 +501,62 @@ test "another crew's many shorter readings don't leave my marker outside its mar
   })
 }
 
+// A square of 20 m from the adit, whose far corner is really at (-20, -20).
+fn square(corner: Str) -> List<Text> {
+  [
+    "ADD adit puma/10 20 180 0",
+    "ADD puma/10 {corner} 20 270 0",
+    "ADD {corner} puma/12 20 0 0",
+    "ADD puma/12 adit 20 90 0",
+  ]
+}
+
+fn add_misnamed_square(surveyor: Str) {
+  add("condor", ["ADD adit condor/1 20 90 0", "ADD condor/1 condor/2 20 90 0"])
+  add("llama", [from_rosario])
+  add(surveyor, square("condor/1").map(line => line[..]))
+}
+
+test "a loop with a misnamed marker doesn't end the warning of that marker's tunnel" {
+  with_three_crews(() => {
+    add_misnamed_square(each("puma", "condor"))
+    if each(false, true) { add("condor", ["ADD condor/1 adit 20.02 270.3 0"]) }
+    expect covers("condor/1", 20.0, 0.0) and covers("condor/1", -20.0, -20.0)
+    expect covers("condor/2", 40.0, 0.0)
+    expect are_warned("condor", "llama")
+    expect detail("MARKER llama/1") == "50.00 0.00 4200.00 3.51"
+  })
+}
+
+test "once the marker is renamed, its margins are narrow again" {
+  with_three_crews(() => {
+    add_misnamed_square("puma")
+    drops = square("condor/1")[1..3].map(line => line.replace("ADD", "DROP"))
+    expect upload("puma", drops.map(line => line[..])) == "OK 0 2"
+    add("puma", square("puma/11")[1..3].map(line => line[..]))
+    expect set_aside_lines() == []
+    expect detail("MARKER condor/2") == "40.00 0.00 4200.00 2.01"
+    warning = "WARNING condor condor/1 condor/2 llama llama/1 rosario 4.48 10.00"
+    expect approach_lines("condor").has(warning) and approach_lines("llama").has(warning)
+  })
+}
+
+test "using a marker's name again doesn't hide the face beyond it" {
+  with_three_crews(() => {
+    add("condor", [
+      "ADD adit condor/1 20 90 0",
+      "ADD condor/1 condor/2 20 0 0",
+      "ADD condor/2 adit 28.28 225 0",
+      "ADD condor/1 condor/2 40 90 0",
+      "ADD condor/2 condor/4 2 90 0",
+    ])
+    add("llama", ["ADD rosario llama/1 35 270 0"])
+    expect covers("condor/2", 20.0, 20.0) and covers("condor/2", 60.0, 0.0)
+    expect covers("condor/4", 62.0, 0.0)
+    expect are_warned("condor", "llama")
+  })
+}
+
 // ## Copies
 
 test "a slip that's uploaded again backward doesn't outvote the right reading" {
