@@ -124,6 +124,58 @@ test "once a misnamed marker is noticed, margins cover every marker too" {
   expect noticed > mine_count / 4
 }
 
+// One marker is written down under another's name, which may be an entrance's. That's on all of its
+// legs, or on some of them. Returns the mine as it's written, and the errors that this makes.
+fn Mine.misnamed(self, edit rng: random.Rng, marker: Text, name: Text) -> (Mine, List<Vector>) {
+  var written = Mine { ..self, legs: [] }, errors = List<Vector>()
+  (error, share) = (@truth[marker] - @truth[name], [1.0, 0.7][rng.below(2)])
+  for (from, to) in @legs {
+    is_misnamed = from != name and to != name and rng.chance(share)
+    (leg, its_error) = if is_misnamed and from == marker {
+      ((copy name, copy to), -error)
+    } else if is_misnamed and to == marker {
+      ((copy from, copy name), error)
+    } else {
+      ((copy from, copy to), Vector.zero())
+    }
+
+    written.legs.push(leg)
+    errors.push(its_error)
+  }
+
+  (written, errors)
+}
+
+// Whether a reading is set aside, and most of its own leg's readings don't settle that.
+fn has_doubt(map: MineMap) -> Bool {
+  map.legs.any(leg => {
+    readings = map.legs.filter(it => it.measurement.has_same_ends(leg.measurement))
+    leg.status is :set_aside(_) and 2 * readings.count(it => it.status is :used) <= readings.size
+  })
+}
+
+test "once one name for two places is noticed, margins cover both, and all that they lead to" {
+  var noticed = 0, uncovered = List<Int>()
+  for seed in 0..mine_count {
+    var rng = random.new(u64(seed))
+    mine = dig(edit rng)
+    [marker, name] = rng.sample(mine.truth.keys(), 2) else panic("there are two")
+    (written, errors) = mine.misnamed(edit rng, marker, name)
+    var map = written.map(errors)
+    if not has_doubt(map) { continue }
+    noticed += 1
+
+    // An entrance has no margin, and nor has a marker that the misnaming cut off.
+    map.markers.retain((it, place) => it.has('/') and place is not none)
+    var other_place = copy mine
+    other_place.truth[name] = mine.truth[marker]
+    if not mine.is_covered_by(map) or not other_place.is_covered_by(map) { uncovered.push(seed) }
+  }
+
+  expect uncovered.size == 0
+  expect noticed > mine_count / 2
+}
+
 test "measuring every leg from its other end too never hides a misnamed marker" {
   var hidden = List<Int>()
   for seed in 0..mine_count {
