@@ -19,6 +19,7 @@ None.
 13. Once it has applied the reply to `WARNINGS`, my handheld shows exactly the `WARNING` and `NEARBY` lines that my crew has on that map.
 14. That reply never has another kind of line, or one that doesn't name my crew.
 15. Two readings of one leg whose lengths differ by more than 0.50 m are never both used.
+16. Once one misreading or one misnamed marker is noticed, the margins cover it.
 
 ## Other rules
 - The instruments are taken to have a standard error of 5 cm for the tape and 1° for the compass and the slope gauge. Only a compass is taken to have a steady error too.
@@ -37,10 +38,12 @@ None.
 - In a large mine, once there are from about 50 to 1,000 bad readings, depending on its loops, the rest are set aside in bulk. Which leg of a loop gets the blame is then arbitrary. With thousands, margins can be so wide that everything warns.
 - Before dropping a measurement that was set aside, measure its loop again. Dropping it ends the wider margins, even if the fault was in another leg.
 - A margin starts at four standard errors. Beyond any leg that could be the cause of a loop's failure to close, it also has the size of that failure. A leg that was measured twice could still be the cause.
+- So could a marker whose name stands for two places. That's either marker of a reading that's set aside and not outvoted, and any other on its loop, unless loops that close join its two legs there. Such a marker has the size of the failure in its margin, and so does each tunnel that goes on from it, unless loops that close join that to the way in.
+- An entrance has no margin. If its name could be the cause, the failure goes to the tunnels from it that were measured by the crews whose legs on the loop name it.
+- A marker on a rough loop through a doubtful one also has the distance that this loop has pulled it.
 - A reading that's set aside adds nothing to margins once most of its own leg's readings are in use, unless the leg has a marker of that reading's crew, and none of that crew's readings of the leg is in use. Then it widens them as if it weren't outvoted, until the crew drops it or has one in use.
 - A reading that one crew made for another keeps no doubt when it's outvoted, so two wrong readings can end that tunnel's warning. The markers' crew can prevent that by uploading a copy. Such copies need a separate compass name for each compass that really made them, with that one's correction and tolerance, or their margins can be too narrow.
 - A margin doesn't cover a reading that others outweigh while it stays in use. Many readings from another crew can move a marker by nearly five standard errors and narrow its margin, which can end a real warning.
-- An outvoted reading widens margins only at its leg and beyond. If the leg is on a loop that's too rough to show the majority's error, the loop's other markers can be outside their margins, as with any mistake that a long loop hides.
 - A stretch is a straight line between its markers, with the wider of their margins. A tunnel's width isn't known, so the warning distance has to allow for it.
 - Tunnels that meet still warn, because a crew can branch off another's tunnel and then dig right beside it. So a shared entrance has a warning that never ends, and so does a tie between two crews that a third measured.
 - A crew is warned about its separate workings, which its own stretches don't join. It isn't warned within one working.

@@ -1,91 +1,77 @@
 // Works out how far each node may be from its fitted position, apart from steady compass errors.
 //
-// Ordinary measuring error is one part of that. The other is doubt: a loop that doesn't close shows
-// that some leg is wrong, but seldom which. If a good one was set aside, the bad one is still in
-// use, and all that's beyond it is out by as much as the loop was.
-import ./bundles { Bundle, Member }
-import ./least_squares { Fit, Link }
-import ./measurement { Name }
-import ./routes { Branch, Tie, Tree }
+// Ordinary measuring error is one part of that. The other is the doubt that's left by readings
+// which are set aside.
+import ./bundles { Bundle }
+import ./doubts { Dispute, Start }
+import ./least_squares { Fit, Link, Plan }
+import ./measurement { Measurement, Name, owner }
+import ./routes { margin_in_errors, Span, Tree }
 
-// This many standard errors cover the true position 999 times in 1,000.
-const margin_in_errors = 4.0
+// Returns each node's margin in metres. `links[i]` stands for `readings[i]`, and `owners[i]` are
+// the crews that measured it and have one of its markers.
+pub fn for_nodes(
+  links: [Link],
+  readings: [Measurement],
+  owners: [List<Name>],
+  bundles: [Bundle],
+  plan: Plan,
+  fit: Fit,
+) -> List<F64> {
+  var margins = fit.estimates.map(it => margin_in_errors * it.variance.sqrt())
+  disputes = disputes_of(links, owners, bundles, fit)
+  if disputes.is_empty() { return margins }
 
-// Returns each node's margin in metres. `owners[i]` are the crews that measured `links[i]` and have
-// one of its markers.
-pub fn for_nodes(links: [Link], owners: [List<Name>], bundles: [Bundle], fit: Fit) -> List<F64> {
   tree = routes.surest(links, bundles, fit)
-  var doubts = List.filled(fit.estimates.size, 0.0), is_disputed = bundles.map(_ => false)
+  node_doubts = doubts.for_nodes(disputes, tree, bundles.map(it => starts_of(it, readings)))
+  for node, doubt in node_doubts { margins[node] += doubt }
+
+  ties = doubtful_ties(disputes, node_doubts, tree)
+  if ties.is_empty() { return margins }
+  response = plan.response(links, fit.checks.map(it => it is not none))
+  for node, pull in response.shifts(ties) { margins[node] += pull.length() }
+  margins
+}
+
+fn disputes_of(links: [Link], owners: [List<Name>], bundles: [Bundle], fit: Fit) -> List<Dispute> {
+  var disputes = List<Dispute>()
   for index, bundle in bundles {
-    unsettled = unsettled_members(bundle, owners, fit).map(it => links[it.index])
+    var unsettled = bundle.members.filter(it => not fit.uses(it.index))
+
+    // A majority that's in use settles the leg, except against an owner that has no reading in it.
+    // Otherwise other crews could end its warnings.
+    is_outvoted = 0 < 2 * unsettled.size < bundle.members.size
+    if is_outvoted {
+      agreeing =
+        Set.of(bundle.members.filter(it => fit.uses(it.index)).flat_map(it => owners[it.index]))
+      unsettled.retain(it => owners[it.index].any(crew => not agreeing.has(crew)))
+    }
 
     // The two markers have only one true offset, so the furthest reading allows for them all.
-    furthest = unsettled.max_by(link => fit.miss(link)) else continue
-    add_doubt(tree, furthest, fit.miss(furthest), edit doubts)
-    is_disputed[index] = true
+    furthest = unsettled.max_by(it => fit.miss(links[it.index])) else continue
+    link = links[furthest.index]
+    disputes.push(Dispute { span: Span { bundle: index, link }, miss: fit.miss(link), is_outvoted })
   }
 
-  for node in tree.order[1..] { doubts[node] += doubts[tree.branches[node].parent] }
-
-  bends = doubtful_bends(tree, doubts, is_disputed)
-  List.filled_by(
-    doubts.size,
-    node => margin_in_errors * fit.estimates[node].variance.sqrt() + doubts[node] + bends[node],
-  )
+  disputes
 }
 
-// Returns those that are set aside, but may still be right. A majority that's in use settles that,
-// except against an owner that has no reading in it. Otherwise other crews could end its warnings.
-fn unsettled_members(bundle: Bundle, owners: [List<Name>], fit: Fit) -> List<Member> {
-  var set_aside = List<Member>(), agreeing = Set<Name>()
+fn starts_of(bundle: Bundle, readings: [Measurement]) -> List<Start> {
+  var starts = Set<Start>()
   for member in bundle.members {
-    if fit.checks[member.index] is none {
-      set_aside.push(member)
-    } else {
-      agreeing.extend(owners[member.index])
-    }
+    Measurement { crew, from, to, .. } = readings[member.index]
+    if owner(from) is none { _ = starts.add(Start { entrance: from, crew }) }
+    if owner(to) is none { _ = starts.add(Start { entrance: to, crew }) }
   }
 
-  is_outvoted = 2 * set_aside.size < bundle.members.size
-  if is_outvoted {
-    set_aside.retain(it => owners[it.index].any(crew => not agreeing.has(crew)))
-  }
-
-  set_aside
+  starts.keys()
 }
 
-// On each side of a link that was set aside, the doubt begins at the highest bundle that could be
-// hiding the error.
-fn add_doubt(tree: Tree, set_aside: Link, miss: F64, edit doubts: [F64]) {
-  var suspects: [Size?; 2] = [none, none], loop_variance = set_aside.variance
-  _ = tree.climb(set_aside, (node, side) => {
-    if miss <= tree.branches[node].largest_hidden { suspects[side] = node }
-    loop_variance += tree.branches[node].variance
-  })
-
-  // The miss was itself measured around the loop, so the error may be larger.
-  doubt = miss + margin_in_errors * loop_variance.sqrt()
-  for suspect in suspects {
-    if suspect is some(node) { doubts[node] += doubt }
-  }
-}
-
-// A tie may be passing on an error that its loop is too rough to show, if it's disputed or leads to
-// a more doubtful node. Returns how far such ties have pulled each node from its own route.
-fn doubtful_bends(tree: Tree, doubts: [F64], is_disputed: [Bool]) -> List<F64> {
-  var is_pulled = doubts.map(_ => false), bends = doubts.map(_ => 0.0)
-  for Tie { bundle, link } in tree.ties {
-    (from, to) = (doubts[link.from], doubts[link.to])
-    if from == to and not is_disputed[bundle] { continue }
-    _ = tree.climb(link, (node, _) => {
-      if is_disputed[bundle] or doubts[node] < max(from, to) { is_pulled[node] = true }
-    })
-  }
-
-  for node in tree.order[1..] {
-    Branch { parent, bend, .. } = tree.branches[node]
-    bends[node] = if is_pulled[node] { bend.length() } else { bends[parent] }
-  }
-
-  bends
+// A tie may be passing on an error that its loop is too rough to show, if it's disputed or its ends
+// are in different doubt. Returns each such tie, with its loop's failure for its offset.
+fn doubtful_ties(disputes: [Dispute], node_doubts: [F64], tree: Tree) -> List<Link> {
+  disputed = Set.of(disputes.map(it => it.span.bundle))
+  tree.ties
+    .filter(it => disputed.has(it.bundle) or node_doubts[it.link.from] != node_doubts[it.link.to])
+    .map(it => Link { ..it.link, offset: tree.failure(it.link) })
 }

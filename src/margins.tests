@@ -14,18 +14,46 @@ fn margin(map: MineMap, marker: Marker) -> F64 {
   F64(map.markers[marker]?.margin else panic("unlocated"))
 }
 
-test "two readings that disagree leave a doubt beyond them, which a third one settles" {
+test "two readings that disagree leave a doubt at and beyond them, which a third one settles" {
   var lines: List<Str> = [
-    "a adit a/1 5 0 0", "a a/1 a/2 10 0 0", "a a/1 a/2 18 0 0", "a a/2 a/3 5 0 0",
+    "a adit a/0 2 0 0", "a a/0 a/1 3 0 0", "a a/1 a/2 10 0 0", "a a/1 a/2 18 0 0",
+    "a a/2 a/3 5 0 0",
   ]
   doubtful = map_of(lines)
-  expect margin(doubtful, "a/1") < 1.0
-  expect margin(doubtful, "a/2") > 8.0 and margin(doubtful, "a/3") > 8.0
+  expect margin(doubtful, "a/0") < 1.0
+  expect 8.0 < margin(doubtful, "a/1") < 10.0
+  expect margin(doubtful, "a/2") > 8.0 and 8.0 < margin(doubtful, "a/3") < 12.0
 
   lines.push("a a/2 a/1 18.01 180 0")
   settled = map_of(lines)
   expect settled.markers["a/3"]?.north == 28.00
-  expect margin(settled, "a/3") < 1.5
+  expect margin(settled, "a/1") < 1.0 and margin(settled, "a/3") < 1.5
+}
+
+test "a doubt stays off a loop that closes and leads to an entrance, apart from its own markers" {
+  map = map_of([
+    "a adit a/1 20 0 0",
+    "a a/1 a/2 20 90 0",
+    "a a/2 a/3 10 135 0",
+    "a a/3 adit 30 244.47 0",
+    "a a/1 a/3 28 284.64 0",  // This is a slip for 104.64.
+    "a a/2 a/4 5 0 0",
+    "a a/3 a/5 5 90 0",
+  ])
+  expect ["a/1", "a/3", "a/5"].all(marker => margin(map, Marker(marker)) > 56.0)
+  expect margin(map, "a/2") < 2.0 and margin(map, "a/4") < 2.0
+}
+
+test "a crew that may have mistaken an entrance has a doubt in just its own tunnels from there" {
+  map = map_of([
+    "a adit a/1 10 0 0",
+    "a adit a/1 30 0 0",
+    "a adit a/2 5 90 0",
+    "a rosario a/3 5 0 0",
+    "b adit b/1 5 270 0",
+  ])
+  expect margin(map, "a/2") > 20.0
+  expect margin(map, "a/3") < 1.0 and margin(map, "b/1") < 1.0 and margin(map, "adit") == 0.0
 }
 
 // Whether the marker may be this far due north of the adit.

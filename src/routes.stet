@@ -1,69 +1,91 @@
 // Gives each node one route from the ground, along bundles that are in use. Any other link then
 // closes just one loop with those routes.
-import graph
+import graph { Graph }
 import ./blunders
-import ./bundles { Average, Bundle }
+import ./bundles { Bundle }
 import ./geometry { Vector }
 import ./least_squares { Fit, ground, Link }
 
-// A node's place in a tree of the bundles that are in use.
-pub data Branch {
-  parent: Size = ground,
-  depth: Size = 0,
-  variance: F64 = 0.0,           // That of the bundle to the parent.
-  largest_hidden: F64 = 0.0,     // The largest error that it could have without disagreeing.
-  bend: Vector = Vector.zero(),  // From the fitted position to where the route alone puts the node.
+// This many standard errors cover the true position 999 times in 1,000.
+pub const margin_in_errors = 4.0
+
+// What some readings of the bundle at this index say, as one link.
+pub data Span {
+  bundle: Size,
+  link: Link,
+  largest_hidden: F64 = 0.0,  // If they're in use, the largest error that wouldn't disagree.
 }
 
-// A bundle that's in use but isn't in the tree, so it closes a loop. `link` is its first.
-pub data Tie { bundle: Size, link: Link }
+// A node's place in the tree. `position` is where its route alone puts it.
+pub data Branch { parent: Size, depth: Size, span: Span, position: Vector }
 
-// `order` has each node after its parent.
-pub data Tree { branches: List<Branch>, order: List<Size>, ties: List<Tie> }
+// `order` has each node after its parent. `ties` are the bundles in use that no route takes.
+pub data Tree { branches: List<Branch>, children: Graph, order: List<Size>, ties: List<Span> }
 
 // Each node is reached by the route of least variance, which has the most say in its position. On
 // another route, a doubtful leg could move a node that isn't beyond it in the tree.
 pub fn surest(links: [Link], bundles: [Bundle], fit: Fit) -> Tree {
-  var in_use = List<Tie>(), averages = List<Average>()
+  var spans = List<Span>()
   for index, bundle in bundles {
-    averages.push(bundle.average(links, fit) else continue)
-    in_use.push(Tie { bundle: index, link: links[bundle.members[0].index] })
+    average = bundle.average(links, fit) else continue
+    Link { from, to, .. } = links[bundle.members[0].index]
+    offset = fit.estimates[to].position - fit.estimates[from].position + average.check.residual
+    spans.push(Span {
+      bundle: index,
+      link: Link { from, to, offset, variance: average.variance },
+      largest_hidden: blunders.largest_hidden_error(average),
+    })
   }
 
-  node_count = fit.estimates.size
-  ends = in_use.map(it => (Int(it.link.from), Int(it.link.to)))
-  network = graph.Network.undirected(node_count, ends) else panic("every link joins two nodes")
-
-  // allow(slow-guard): the list that it checks has one item.
-  routes = network.shortest_paths([ground], averages.map(it => cost_of(it.variance)))
-  nodes = List<Size>.filled_by(node_count, node => node)
-  order = nodes.sorted_by(node => routes.cost(node) else panic("every node is connected"))
-
-  var branches = List.filled(node_count, Branch {}), is_tie = in_use.map(_ => true)
-  for node in order[1..] {
-    (parent, edge) = routes.last_step(node) else panic("only the ground has no parent")
-    is_tie[edge] = false
-    sign = if in_use[edge].link.to == node { 1.0 } else { -1.0 }
-    branches[node] = Branch {
-      parent,
-      depth: branches[parent].depth + 1,
-      variance: averages[edge].variance,
-      largest_hidden: blunders.largest_hidden_error(averages[edge]),
-      bend: branches[parent].bend + averages[edge].check.residual * sign,
-    }
-  }
-
-  var ties = List<Tie>()
-  for edge, tie in in_use {
-    if is_tie[edge] { ties.push(tie) }
-  }
-
-  Tree { branches, order, ties }
+  cheapest(fit.estimates.size, spans, spans.map(it => cost_of(it.link.variance)))
 }
 
 // In square millimetres. It's rounded up, so that a node always costs more than its parent.
 fn cost_of(variance: F64) -> u32 {
   u32((variance * 1e6).ceil().to_int() else panic("a variance is finite"))
+}
+
+fn cheapest(node_count: Size, spans: [Span], costs: [u32]) -> Tree {
+  ends = spans.map(it => (Int(it.link.from), Int(it.link.to)))
+  network = graph.Network.undirected(node_count, ends) else panic("every link joins two nodes")
+
+  // allow(slow-guard): the list that it checks has one item.
+  routes = network.shortest_paths([ground], costs)
+  nodes = List<Size>.filled_by(node_count, node => node)
+  order = nodes.sorted_by(node => routes.cost(node) else panic("every node is connected"))
+
+  // The ground's span is never used.
+  nothing = Link { from: ground, to: ground, offset: Vector.zero(), variance: 0.0 }
+  root = Branch {
+    parent: ground,
+    depth: 0,
+    span: Span { bundle: 0, link: nothing },
+    position: Vector.zero(),
+  }
+
+  var branches = List.filled(node_count, root), is_tie = spans.map(_ => true)
+  for node in order[1..] {
+    (parent, edge) = routes.last_step(node) else panic("only the ground has no parent")
+    (span, above) = (spans[edge], branches[parent])
+    step = if span.link.to == node { span.link.offset } else { -span.link.offset }
+    branches[node] = Branch {
+      parent,
+      depth: above.depth + 1,
+      span,
+      position: above.position + step,
+    }
+
+    is_tie[edge] = false
+  }
+
+  var ties = List<Span>()
+  for edge, span in spans {
+    if is_tie[edge] { ties.push(span) }
+  }
+
+  edges = order[1..].map(node => (Int(branches[node].parent), Int(node)))
+  children = Graph.from_edges(node_count, edges) else panic("each parent is a node")
+  Tree { branches, children, order, ties }
 }
 
 // Climbs from both ends of a link until they meet, and returns where. It visits each node below
@@ -77,4 +99,31 @@ pub inline fn Tree.climb(self, link: Link, visit: fn(Size, Size)) -> Size {
   }
 
   ends[0]
+}
+
+// How the link differs from the routes to its ends.
+pub fn Tree.failure(self, link: Link) -> Vector {
+  link.offset - (@branches[link.to].position - @branches[link.from].position)
+}
+
+// The loop that a span closes with the routes to its ends.
+pub data Loop {
+  failure: F64,         // How far it is from closing.
+  noise: F64,           // How much ordinary error can add to that, or take from it.
+  largest_hidden: F64,  // That of its roughest span.
+}
+
+pub fn Tree.loop_of(self, span: Span) -> Loop {
+  Span { link, .. } = span
+  var variance = link.variance, largest_hidden = span.largest_hidden
+  _ = @climb(link, (node, _) => {
+    variance += @branches[node].span.link.variance
+    largest_hidden = max(largest_hidden, @branches[node].span.largest_hidden)
+  })
+
+  Loop {
+    failure: @failure(link).length(),
+    noise: margin_in_errors * variance.sqrt(),
+    largest_hidden,
+  }
 }

@@ -1,0 +1,149 @@
+// Works out which nodes a noticed mistake may have moved, and how far.
+//
+// A loop that doesn't close shows that something on it is wrong, but seldom what. If a good reading
+// was set aside, the bad one is still in use, and all that's beyond it is out by as much as the
+// loop was. Or every reading is right, and one name stands for two places. Then that marker may be
+// at either, and so may the start of any tunnel that goes on from it, however well it was measured.
+import graph
+import ./least_squares { ground, Link }
+import ./measurement { Marker, Name }
+import ./routes { Loop, Span, Tree }
+
+// A reading that's set aside, but may still be right. `miss` is how far it is from the fit.
+pub data Dispute { span: Span, miss: F64, is_outvoted: Bool }
+
+// An entrance never moves, but a crew can mistake another place for it. Then any of the tunnels
+// that the crew measured from that entrance may begin at the other place.
+pub data Start { entrance: Marker, crew: Name }
+
+// Where doubts begin, in metres. A dispute counts once at most for any node.
+type Doubts {
+  at: List<F64>,      // For just this node.
+  beyond: List<F64>,  // For this node, and all whose routes pass through it.
+  by_start: Map<Start, F64> = Map(),
+}
+
+// `starts[i]` are those of the bundle at index i. Returns the metres to add to each node's margin.
+pub fn for_nodes(disputes: [Dispute], tree: Tree, starts: [List<Start>]) -> List<F64> {
+  zeros = tree.branches.map(_ => 0.0)
+  var doubts = Doubts { at: zeros, beyond: zeros }, checked = Checked(tree)
+  for (dispute, its_loop) in disputes
+      .map(it => (it, tree.loop_of(it.span)))
+      .sorted_by(it => it.1.failure) {
+    // The miss was itself measured around the loop, so the mistake may be larger.
+    doubt = max(dispute.miss, its_loop.failure) + its_loop.noise
+    if dispute.is_outvoted {
+      doubts.add_to_legs(dispute, doubt, tree)
+    } else {
+      checked.rule_out(its_loop.failure)
+      doubts.add_to_markers(dispute.span, doubt, edit checked, starts)
+    }
+  }
+
+  var Doubts { at, beyond, by_start } = take doubts
+  for node in tree.order[1..] {
+    branch = tree.branches[node]
+    beyond[node] += if branch.parent == ground {
+      starts[branch.span.bundle].filter_map(it => by_start.get(it).map(doubt => doubt)).max()
+        else 0.0
+    } else {
+      beyond[branch.parent]
+    }
+  }
+
+  List.filled_by(at.size, node => at[node] + beyond[node])
+}
+
+// The leg's own readings have settled what its markers are. So on each side of it, the doubt begins
+// at the highest bundle that could be hiding the error.
+fn Doubts.add_to_legs(edit self, dispute: Dispute, doubt: F64, tree: Tree) {
+  var suspects: [Size?; 2] = [none, none]
+  _ = tree.climb(dispute.span.link, (node, side) => {
+    if dispute.miss <= tree.branches[node].span.largest_hidden { suspects[side] = node }
+  })
+
+  for suspect in suspects {
+    if suspect is some(node) { @beyond[node] += doubt }
+  }
+}
+
+// Any marker on the span's loop may stand for two places, unless the loop's two legs there are
+// known to meet. That allows for a bad leg too, which meets neither of its neighbors. The highest
+// suspect on each side covers those below it.
+fn Doubts.add_to_markers(
+  edit self,
+  span: Span,
+  doubt: F64,
+  edit checked: Checked,
+  starts: [List<Start>],
+) {
+  tree = checked.tree
+  var suspects: [Size?; 2] = [none, none], highest: [Size?; 2] = [none, none]
+  top = tree.climb(span.link, (node, side) => {
+    if not checked.meet(highest[side], node) { suspects[side] = node }
+    highest[side] = node
+  })
+
+  is_top_suspect = not checked.meet(highest[0], highest[1])
+  if is_top_suspect and top == ground {
+    bundles = highest.map(it => it.map(node => tree.branches[node].span.bundle) else span.bundle)
+    for start in Set.of(starts[bundles[0]] + starts[bundles[1]]) {
+      @by_start.get_or_insert(start, 0.0) += doubt
+    }
+
+    return
+  }
+
+  if is_top_suspect { @add_to_marker(top, doubt, edit checked) }
+  for side, suspect in suspects {
+    is_covered = is_top_suspect and not checked.meet(highest[side], top)
+    if not is_covered and suspect is some(node) { @add_to_marker(node, doubt, edit checked) }
+  }
+}
+
+// A tunnel that goes on from it stays put if it's known to meet the route that leads there.
+fn Doubts.add_to_marker(edit self, node: Size, doubt: F64, edit checked: Checked) {
+  tree = checked.tree
+  @at[node] += doubt
+  for child in tree.children.successors(node) {
+    if not checked.meet(Size(child), node) { @beyond[child] += doubt }
+  }
+}
+
+// Which of the tree's bundles are known to meet where their markers' names say, since loops that
+// close well join them. A node stands for the bundle to its parent.
+type Checked {
+  tree: read Tree,
+  unused: List<(F64, Link)>,  // Each tie and the most that its loop can hide, the roughest first.
+  parts: graph.UnionFind,
+}
+
+fn Checked.new(tree: Tree) -> Checked {
+  // A loop may have a mistake if it's nearer to failing by that much than to closing, or if one of
+  // its legs is too poorly checked to show it.
+  ties = tree.ties.map(tie => {
+    Loop { failure, largest_hidden, .. } = tree.loop_of(tie)
+    (max(2.0 * failure, largest_hidden), tie.link)
+  })
+
+  Checked { tree, unused: ties.sorted_by(it => -it.0), parts: graph.UnionFind.new() }
+}
+
+// Takes in the loops that would show a mistake of this size, which mustn't be less than the last.
+fn Checked.rule_out(edit self, mistake: F64) {
+  while @unused.last() is some((hidden, tie)) and hidden < mistake {
+    var first: Size? = none
+    edit parts = @parts
+    _ = @tree.climb(tie, (node, _) => {
+      _ = parts.union(first else node, node)
+      first = node
+    })
+
+    _ = @unused.pop()
+  }
+}
+
+// None stands for a reading that's set aside, which meets nothing.
+fn Checked.meet(edit self, a: Size?, b: Size?) -> Bool {
+  a is some(first) and b is some(second) and @parts.find(first) == @parts.find(second)
+}
