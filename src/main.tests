@@ -825,10 +825,10 @@ test "a tie shares out both crews' steady errors, and the entrances get none" {
   })
 }
 
-fn add_long_tunnel(crew: Str, entrance: Str, bearing: Int) {
-  lines = List<Text>.filled_by(50, i => {
-    from: Text = if i == 0 { entrance } else { "{crew}/{i}" }
-    "ADD {from} {crew}/{i + 1} 10 {bearing} 0"
+fn add_long_tunnel(crew: Str, start: Str, bearing: Int, legs: Size = 50, length: Int = 10) {
+  lines = List<Text>.filled_by(legs, i => {
+    from: Text = if i == 0 { start } else { "{crew}/{i}" }
+    "ADD {from} {crew}/{i + 1} {length} {bearing} 0"
   })
 
   add(crew, lines.map(line => line[..]))
@@ -846,6 +846,18 @@ test "faces 5 m apart and 500 m in get a warning, once the site allows for their
     expect detail("MARKER condor/50") == "499.31 -26.17 4200.00 31.33"
     warning = "WARNING condor condor/49 condor/50 llama llama/49 llama/50 0.00 52.73"
     expect sync("condor").lines.has(warning) and sync("llama").lines.has(warning)
+  })
+}
+
+test "margins cover a slip that's noticed, though the compasses' errors hide part of it" {
+  with_three_crews(() => {
+    restart_crews_with(site_with_tolerance("2"))
+    add("condor", ["ADD adit condor/0 40 272 0", "ADD condor/25 llama/25 60 92 0"])
+    add_long_tunnel("condor", "condor/0", 2, legs: 25, length: 20)
+    add_long_tunnel("llama", "rosario", 358, legs: 25, length: 20)
+    add("puma", ["CHECK main 0 0", "ADD rosario puma/1 80 0 0", "ADD puma/1 puma/2 55 270 0"])
+    expect covers("condor/0", 40.0, 0.0) and covers("condor/4", 40.0, 80.0)
+    expect are_warned("condor", "puma")
   })
 }
 
