@@ -30,7 +30,8 @@ fn instruments(edit rng: random.Rng, max_hundredths: Int) -> List<Instrument> {
   })
 }
 
-data TrueLeg { from: Text, to: Text, instrument: Size }
+// `mistake` is added to the offset between its markers.
+data TrueLeg { from: Text, to: Text, instrument: Size, mistake: Vector = Vector.zero() }
 data TrueMine { markers: Map<Text, Vector>, legs: List<TrueLeg> }
 
 // Long tunnels that branch, with a few loops, some of which join the two entrances.
@@ -64,7 +65,7 @@ fn TrueMine.survey(self, used: [Instrument]) -> MineMap {
   lines = @legs.map(leg => {
     instrument = used[leg.instrument]
     angle = (F64(instrument.check?.correction else 0) - instrument.error).to_radians()
-    offset = @markers[leg.to] - @markers[leg.from]
+    offset = @markers[leg.to] - @markers[leg.from] + leg.mistake
     level = offset.xy().rotate(vectors.vec2(angle.cos(), angle.sin()))
     readings = samples.readings(edit rng, vectors.vec3(level.x, level.y, offset.z), noise: 0.0)
     [length, bearing, slope] = readings.words().list() else panic("there are three")
@@ -106,6 +107,51 @@ test "with only steady errors within their tolerances, every marker is within it
 
   // The errors are often large enough to escape the other margins, and to get readings set aside.
   expect saved_by_tolerances >= 500 and with_set_aside >= 100
+}
+
+// One leg is misread, or one marker is written down under another's name.
+fn TrueMine.with_mistake(self, edit rng: random.Rng) -> TrueMine {
+  var mine = copy self
+  if rng.chance(0.5) {
+    direction = vectors.vec3(rng.normal(), rng.normal(), 0.3 * rng.normal()).normalize_or_zero()
+    mine.legs[rng.below(@legs.size)].mistake = direction * (3.5 * rng.float()).exp()
+    return mine
+  }
+
+  [marker, name] = rng.sample(@markers.keys(), 2) else panic("there are two")
+  error = @markers[marker] - @markers[name]
+  for edit leg in mine.legs {
+    if leg.from == marker and leg.to != name {
+      leg = TrueLeg { ..leg, from: name, mistake: -error }
+    }
+
+    if leg.to == marker and leg.from != name { leg = TrueLeg { ..leg, to: name, mistake: error } }
+  }
+
+  if marker.has('/') and mine.legs.all(leg => leg.from != marker and leg.to != marker) {
+    mine.markers.retain((it, _) => it != marker)
+  }
+
+  mine
+}
+
+fn count_set_aside(map: MineMap) -> Int { map.legs.count(leg => leg.status is :set_aside(_)) }
+
+test "with steady errors and one mistake that's noticed, every marker is within its margin" {
+  var noticed = 0, uncovered = List<Int>()
+  for seed in 0..4_000 {
+    var rng = random.new(u64(seed))
+    used = instruments(edit rng, [200, 1_000][rng.below(2)])
+    right = dig(edit rng, used.size)
+    mine = right.with_mistake(edit rng)
+    map = mine.survey(used)
+    if count_set_aside(map) <= count_set_aside(right.survey(used)) { continue }
+    noticed += 1
+    if mine.strays(map) > 0 { uncovered.push(seed) }
+  }
+
+  expect uncovered == []
+  expect noticed > 2_000
 }
 
 test "a margin grows by how far its marker moves, as each compass in turn is out by its tolerance" {
