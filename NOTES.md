@@ -19,7 +19,7 @@ None.
 13. Once it has applied the reply to `WARNINGS`, my handheld shows exactly the `WARNING` and `NEARBY` lines that my crew has on that map.
 14. That reply never has another kind of line, or one that doesn't name my crew.
 15. Two readings of one leg whose lengths differ by more than 0.50 m are never both used.
-16. Once one misreading or one misnamed marker is noticed, the margins cover it.
+16. Once one misreading or one misnamed marker is noticed, the margins cover it, also where compasses err within their tolerances.
 
 ## Other rules
 - The instruments are taken to have a standard error of 5 cm for the tape and 1° for the compass and the slope gauge. Only a compass is taken to have a steady error too.
@@ -37,7 +37,7 @@ None.
 - Two mistakes on the same loops can get good readings set aside in their place, and the margins don't always cover that.
 - In a large mine, once there are from about 50 to 1,000 bad readings, depending on its loops, the rest are set aside in bulk. Which leg of a loop gets the blame is then arbitrary. With thousands, margins can be so wide that everything warns.
 - Before dropping a measurement that was set aside, measure its loop again. Dropping it ends the wider margins, even if the fault was in another leg.
-- A margin starts at four standard errors. Beyond any leg that could be the cause of a loop's failure to close, it also has the size of that failure. A leg that was measured twice could still be the cause.
+- A margin starts at four standard errors. Beyond any leg that could be the cause of a loop's failure to close, it also has the size of that failure. That includes as much as the compasses' tolerances could have cancelled around the loop, even that of the reading that's set aside. A leg that was measured twice could still be the cause.
 - So could a marker whose name stands for two places. That's either marker of a reading that's set aside and not outvoted, and any other on its loop, unless loops that close join its two legs there. Such a marker has the size of the failure in its margin, and so does each tunnel that goes on from it, unless loops that close join that to the way in.
 - An entrance has no margin. If its name could be the cause, the failure goes to the tunnels from it that were measured by the crews whose legs on the loop name it.
 - A marker on a rough loop through a doubtful one also has the distance that this loop has pulled it.

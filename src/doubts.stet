@@ -31,7 +31,7 @@ pub fn for_nodes(disputes: [Dispute], tree: Tree, starts: [List<Start>]) -> List
       .map(it => (it, tree.loop_of(it.span)))
       .sorted_by(it => it.1.failure) {
     // The miss was itself measured around the loop, so the mistake may be larger.
-    doubt = max(dispute.miss, its_loop.failure) + its_loop.noise
+    doubt = max(dispute.miss, its_loop.failure) + its_loop.noise + its_loop.drift
     if dispute.is_outvoted {
       doubts.add_to_legs(dispute, doubt, tree)
     } else {
@@ -120,10 +120,10 @@ type Checked {
 
 fn Checked.new(tree: Tree) -> Checked {
   // A loop may have a mistake if it's nearer to failing by that much than to closing, or if one of
-  // its legs is too poorly checked to show it.
+  // its legs is too poorly checked to show it. Steady errors can hide some more.
   ties = tree.ties.map(tie => {
-    Loop { failure, largest_hidden, .. } = tree.loop_of(tie)
-    (max(2.0 * failure, largest_hidden), tie.link)
+    Loop { failure, drift, largest_hidden, .. } = tree.loop_of(tie)
+    (max(2.0 * failure, largest_hidden) + drift, tie.link)
   })
 
   Checked { tree, unused: ties.sorted_by(it => -it.0), parts: graph.UnionFind.new() }

@@ -869,9 +869,11 @@ test "a check can bring back a reading, and make or unmake a copy" {
     expect detail(backsight) == "set-aside 13.89"
     expect detail("MARKER condor/1") == "40.00 0.00 4200.00 20.67"
 
-    // A reading that's set aside moves nothing, whatever its tolerance.
+    // A reading that's set aside moves nothing. But it may be right, apart from its compass's
+    // error.
     add("llama", ["CHECK b 0 10"])
-    expect detail("MARKER condor/1") == "40.00 0.00 4200.00 20.67"
+    expect detail("MARKER condor/1") == "40.00 0.00 4200.00 27.64"
+    expect covers("condor/1", 34.64, 20.0)
 
     add("llama", ["CHECK b 20 3"])
     expect detail(backsight) == "used"

@@ -7,6 +7,7 @@ import ./doubts { Dispute, Start }
 import ./least_squares { Fit, Link, Plan }
 import ./measurement { Measurement, Name, owner }
 import ./routes { margin_in_errors, Span, Tree }
+import ./steady_errors { Turn }
 
 // Returns each node's margin in metres. `links[i]` stands for `readings[i]`, and `owners[i]` are
 // the crews that measured it and have one of its markers.
@@ -14,15 +15,16 @@ pub fn for_nodes(
   links: [Link],
   readings: [Measurement],
   owners: [List<Name>],
+  turns: [Turn?],
   bundles: [Bundle],
   plan: Plan,
   fit: Fit,
 ) -> List<F64> {
   var margins = fit.estimates.map(it => margin_in_errors * it.variance.sqrt())
-  disputes = disputes_of(links, owners, bundles, fit)
+  disputes = disputes_of(links, owners, turns, bundles, fit)
   if disputes.is_empty() { return margins }
 
-  tree = routes.surest(links, bundles, fit)
+  tree = routes.surest(links, turns, bundles, fit)
   node_doubts = doubts.for_nodes(disputes, tree, bundles.map(it => starts_of(it, readings)))
   for node, doubt in node_doubts { margins[node] += doubt }
 
@@ -33,7 +35,13 @@ pub fn for_nodes(
   margins
 }
 
-fn disputes_of(links: [Link], owners: [List<Name>], bundles: [Bundle], fit: Fit) -> List<Dispute> {
+fn disputes_of(
+  links: [Link],
+  owners: [List<Name>],
+  turns: [Turn?],
+  bundles: [Bundle],
+  fit: Fit,
+) -> List<Dispute> {
   var disputes = List<Dispute>()
   for index, bundle in bundles {
     var unsettled = bundle.members.filter(it => not fit.uses(it.index))
@@ -50,7 +58,8 @@ fn disputes_of(links: [Link], owners: [List<Name>], bundles: [Bundle], fit: Fit)
     // The two markers have only one true offset, so the furthest reading allows for them all.
     furthest = unsettled.max_by(it => fit.miss(links[it.index])) else continue
     link = links[furthest.index]
-    disputes.push(Dispute { span: Span { bundle: index, link }, miss: fit.miss(link), is_outvoted })
+    span = Span { bundle: index, link, turns: [turns[furthest.index]].filter_map(it => it) }
+    disputes.push(Dispute { span, miss: fit.miss(link), is_outvoted })
   }
 
   disputes

@@ -262,10 +262,10 @@ fn draw_in_order(site: Site, measurements: [Measurement], checks: Checks) -> Min
   located = measurements.filter(measured => nodes.numbers.has(measured.from))
   link_indexes = copy_positions(located, checks, counted)
   owners = link_owners(located, link_indexes, links.size)
-  var node_margins = margins.for_nodes(links, counted, owners, by_ends, plan, fit)
-
   sources = located.map(it => Source.of(it, checks, site.compass_tolerance))
   link_sources = steady_errors.by_link(sources, link_indexes)
+  turns = steady_errors.turns(link_sources, counted)
+  var node_margins = margins.for_nodes(links, counted, owners, turns, by_ends, plan, fit)
   for node, distance in steady_errors.for_nodes(link_sources, counted, links, plan, fit) {
     node_margins[node] += distance
   }

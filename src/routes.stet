@@ -5,6 +5,7 @@ import ./blunders
 import ./bundles { Bundle }
 import ./geometry { Vector }
 import ./least_squares { Fit, ground, Link }
+import ./steady_errors { Turn }
 
 // This many standard errors cover the true position 999 times in 1,000.
 pub const margin_in_errors = 4.0
@@ -13,6 +14,7 @@ pub const margin_in_errors = 4.0
 pub data Span {
   bundle: Size,
   link: Link,
+  turns: List<Turn> = [],     // Each reading's share of a change to the link's offset.
   largest_hidden: F64 = 0.0,  // If they're in use, the largest error that wouldn't disagree.
 }
 
@@ -24,15 +26,23 @@ pub data Tree { branches: List<Branch>, children: Graph, order: List<Size>, ties
 
 // Each node is reached by the route of least variance, which has the most say in its position. On
 // another route, a doubtful leg could move a node that isn't beyond it in the tree.
-pub fn surest(links: [Link], bundles: [Bundle], fit: Fit) -> Tree {
+pub fn surest(links: [Link], turns: [Turn?], bundles: [Bundle], fit: Fit) -> Tree {
   var spans = List<Span>()
   for index, bundle in bundles {
     average = bundle.average(links, fit) else continue
     Link { from, to, .. } = links[bundle.members[0].index]
     offset = fit.estimates[to].position - fit.estimates[from].position + average.check.residual
+    shares = bundle.members.filter_map(member => {
+      if not fit.uses(member.index) { return none }
+      turn = try turns[member.index]
+      share = member.sign * average.variance / links[member.index].variance
+      Turn { ..turn, change: turn.change * share }
+    })
+
     spans.push(Span {
       bundle: index,
       link: Link { from, to, offset, variance: average.variance },
+      turns: shares,
       largest_hidden: blunders.largest_hidden_error(average),
     })
   }
@@ -110,20 +120,33 @@ pub fn Tree.failure(self, link: Link) -> Vector {
 pub data Loop {
   failure: F64,         // How far it is from closing.
   noise: F64,           // How much ordinary error can add to that, or take from it.
+  drift: F64,           // How much the compasses' steady errors can.
   largest_hidden: F64,  // That of its roughest span.
 }
 
 pub fn Tree.loop_of(self, span: Span) -> Loop {
-  Span { link, .. } = span
-  var variance = link.variance, largest_hidden = span.largest_hidden
-  _ = @climb(link, (node, _) => {
-    variance += @branches[node].span.link.variance
-    largest_hidden = max(largest_hidden, @branches[node].span.largest_hidden)
+  var variance = span.link.variance, largest_hidden = span.largest_hidden
+  var by_compass = Map<Size, Vector>()
+  span.add_turns(1.0, edit by_compass)
+  _ = @climb(span.link, (node, side) => {
+    step = @branches[node].span
+    variance += step.link.variance
+    largest_hidden = max(largest_hidden, step.largest_hidden)
+
+    // The loop runs down the side of the span's `from`, and back up the other.
+    step.add_turns(if (step.link.to == node) == (side == 0) { 1.0 } else { -1.0 }, edit by_compass)
   })
 
   Loop {
-    failure: @failure(link).length(),
+    failure: @failure(span.link).length(),
     noise: margin_in_errors * variance.sqrt(),
+    drift: by_compass.values().sum(it => it.length()),
     largest_hidden,
+  }
+}
+
+fn Span.add_turns(self, sign: F64, edit by_compass: Map<Size, Vector>) {
+  for turn in @turns {
+    by_compass.get_or_insert(turn.compass, Vector.zero()) += turn.change * sign
   }
 }

@@ -69,6 +69,22 @@ pub fn for_nodes(
   distances
 }
 
+// How an offset changes if the compass with this number is out by its tolerance.
+pub data Turn { compass: Size, change: Vector }
+
+// For each reading, whether or not it's in use. One with a tolerance of 0 has none.
+pub fn turns(sources: Map<Size, Source>, readings: [Measurement]) -> List<Turn?> {
+  var numbers = Map<Compass, Size>(), found = List<Turn?>.filled(readings.size, none)
+  for index, source in sources {
+    found[index] = Turn {
+      compass: numbers.get_or_insert(source.compass, numbers.size),
+      change: change_by_turning(readings[index].offset(), source.tolerance),
+    }
+  }
+
+  found
+}
+
 fn change_by_turning(offset: Vector, turn: Tolerance) -> Vector {
   angle = F64(turn).to_radians()
   change = offset.xy().rotate(vectors.vec2(angle.cos(), angle.sin())) - offset.xy()
