@@ -447,6 +447,28 @@ test "an outvoted reading of another crew's leg widens no margin" {
   })
 }
 
+test "my reading protects another crew's leg, for as long as my tunnel hangs from it" {
+  with_three_crews(() => {
+    add("condor", ["ADD adit puma/1 35 90 0", "ADD puma/1 condor/1 5 90 0"])
+    add("llama", [from_rosario])
+    add("puma", ["ADD adit puma/1 3.5 90 0", "ADD adit puma/1 3.51 90 0"])
+    expect detail("LEG condor adit puma/1 35.00 90.00 0.00").starts_with("set-aside ")
+    expect covers("condor/1", 40.0, 0.0)
+    expect are_warned("condor", "llama")
+
+    before = sync("llama")
+    warning = "WARNING condor condor/1 puma/1 llama llama/1 rosario"
+    if each(false, true) {
+      expect upload("condor", ["DROP adit puma/1 35 90 0"]) == "OK 0 1"
+      expect detail("MARKER condor/1").ends_with(" 0.48")
+      expect sync("llama", before.cursor).lines.has("{warning} gone")
+    } else {
+      expect upload("condor", ["DROP puma/1 condor/1 5 90 0"]) == "OK 0 1"
+      expect detail("MARKER puma/1").ends_with(" 0.24")
+    }
+  })
+}
+
 // ## Mistakes that are noticed
 
 // Whether the marker is drawn within its margin of this place, at the entrances' height.
