@@ -3,7 +3,7 @@
 import random
 import vectors
 import ./geometry { Vector }
-import ./mine_map { MineMap }
+import ./mine_map { Leg, MineMap }
 import ./samples
 
 const mine_count = 10_000
@@ -215,6 +215,14 @@ fn Mine.beyond(self, from: Text, to: Text) -> Set<Text> {
   cut_off
 }
 
+// Crew a's readings between two markers.
+fn own_readings(map: MineMap, from: Text, to: Text) -> List<Leg> {
+  map.legs.filter(leg => {
+    it = leg.measurement
+    it.crew == "a" and [it.from, it.to].all(marker => marker == from or marker == to)
+  })
+}
+
 test "however many readings of other crews outvote a leg, margins cover all that it leads to" {
   var outvoted = 0, dead_ends = 0, uncovered = List<Int>(), bent_loops = 0
   for seed in 0..mine_count {
@@ -225,11 +233,7 @@ test "however many readings of other crews outvote a leg, margins cover all that
     if map.legs.all(leg => leg.measurement.crew != "a" or leg.status is :used) { continue }
 
     // The majority's lengths can part two of its readings, and the one in use ends its dissent.
-    own = map.legs.filter(leg => {
-      it = leg.measurement
-      it.crew == "a" and [it.from, it.to].all(marker => marker == from or marker == to)
-    })
-
+    own = own_readings(map, from, to)
     if own.any(leg => leg.status is :used) and own.any(leg => leg.status is not :used) { continue }
     outvoted += 1
     if not mine.is_covered_by(map) { bent_loops += 1 }
@@ -245,4 +249,56 @@ test "however many readings of other crews outvote a leg, margins cover all that
 
   // A loop that's too rough to show the majority's error is bent by it, on both sides of the leg.
   expect bent_loops == 0
+}
+
+// Gives each marker to crew a or crew b. Crew a still measures every leg.
+fn Mine.shared(self, edit rng: random.Rng) -> Mine {
+  names = Map.of(
+    @truth.keys(),
+    it => (copy it, if rng.chance(0.5) { it.replace("a/", "b/") } else { copy it }),
+  )
+  Mine {
+    truth: Map.of(@truth.keys(), it => (copy names[it], @truth[it])),
+    legs: @legs.map(((from, to)) => (copy names[from], copy names[to])),
+  }
+}
+
+// Other crews put all that a leg leads to in the wrong place, and their readings agree. They
+// measure the leg itself, or other ways to those markers, or both.
+fn Mine.wrong_story(self, edit rng: random.Rng, from: Text, to: Text) -> List<Text> {
+  (beyond, shift) = (@beyond(from, to), mistake(edit rng))
+  var legs = List.filled([0, 2, 5][rng.below(3)], (copy from, copy to)), lines = List<Text>()
+  for _ in 0..rng.below(8) {
+    ends = rng.sample(@truth.keys(), 2)
+    if beyond.has(ends[0]) != beyond.has(ends[1]) { legs.grow_by(3, (copy ends[0], copy ends[1])) }
+  }
+
+  for (start, end) in legs {
+    offset = @truth[end] - @truth[start] + if beyond.has(end) { shift } else { -shift }
+    if offset.length() > 190.0 { continue }
+    crew = ["b", "c"][rng.below(2)]
+    lines.push("{crew} {start} {end} {samples.readings(edit rng, offset, noise: 0.2)}")
+  }
+
+  lines
+}
+
+test "whoever has a leg's markers and however it's outvoted, margins cover mine that hang from it" {
+  var outvoted = 0, uncovered = List<Int>()
+  for seed in 0..2 * mine_count {
+    var rng = random.new(u64(seed))
+    mine = dig(edit rng).shared(edit rng)
+    (from, to) = mine.legs[rng.below(mine.legs.size)]
+    beyond = mine.beyond(from, to)
+    if beyond.is_empty() { continue }
+
+    var map = mine.map(mine.legs.map(_ => Vector.zero()), mine.wrong_story(edit rng, from, to))
+    if own_readings(map, from, to).any(leg => leg.status is :used) { continue }
+    outvoted += 1
+    map.markers.retain((marker, _) => beyond.has(marker) and marker.starts_with("a/"))
+    if not mine.is_covered_by(map) { uncovered.push(seed) }
+  }
+
+  expect uncovered.size == 0
+  expect outvoted > mine_count / 5
 }
