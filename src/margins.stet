@@ -2,73 +2,64 @@
 //
 // Ordinary measuring error is one part of that. The other is the doubt that's left by readings
 // which are set aside.
-import ./bundles { Bundle }
 import ./doubts { Dispute, Start }
-import ./least_squares { Fit, Link, Plan }
+import ./evidence { Evidence }
+import ./least_squares { Link, Plan }
 import ./measurement { Measurement, Name, owner }
-import ./routes { margin_in_errors, Span, Tree }
-import ./steady_errors { Turn }
+import ./routes { margin_in_errors, Tree }
 
-// Returns each node's margin in metres. `links[i]` stands for `readings[i]`, and `owners[i]` are
-// the crews that measured it and have one of its markers.
-pub fn for_nodes(
-  links: [Link],
-  readings: [Measurement],
-  owners: [List<Name>],
-  turns: [Turn?],
-  bundles: [Bundle],
-  plan: Plan,
-  fit: Fit,
-) -> List<F64> {
+// Returns each node's margin in metres.
+pub fn for_nodes(evidence: Evidence, plan: Plan) -> List<F64> {
+  Evidence { links, bundles, fit, .. } = evidence
   var margins = fit.estimates.map(it => margin_in_errors * it.variance.sqrt())
-  disputes = disputes_of(links, owners, turns, bundles, fit)
-  if disputes.is_empty() { return margins }
+  is_used = fit.checks.map(it => it is not none)
+  if not is_used.has(false) { return margins }
 
-  tree = routes.surest(links, turns, bundles, fit)
-  node_doubts = doubts.for_nodes(disputes, tree, bundles.map(it => starts_of(it, readings)))
+  spans = List.filled_by(bundles.size, index => evidence.in_use(index)).filter_map(it => copy it)
+  tree = routes.surest(margins.size, spans)
+  disputes = disputes_of(evidence, evidence.nodes_by_owner(), tree)
+  starts = List.filled_by(bundles.size, index => starts_of(index, evidence))
+  node_doubts = doubts.for_nodes(disputes, tree, starts)
   for node, doubt in node_doubts { margins[node] += doubt }
 
   ties = doubtful_ties(disputes, node_doubts, tree)
-  if ties.is_empty() { return margins }
-  response = plan.response(links, fit.checks.map(it => it is not none))
-  for node, pull in response.shifts(ties) { margins[node] += pull.length() }
+  if not ties.is_empty() {
+    for node, pull in plan.response(links, is_used).shifts(ties) { margins[node] += pull.length() }
+  }
+
   margins
 }
 
-fn disputes_of(
-  links: [Link],
-  owners: [List<Name>],
-  turns: [Turn?],
-  bundles: [Bundle],
-  fit: Fit,
-) -> List<Dispute> {
-  var disputes = List<Dispute>()
-  for index, bundle in bundles {
-    var unsettled = bundle.members.filter(it => not fit.uses(it.index))
-
-    // A majority that's in use settles the leg, except against an owner that has no reading in it.
-    // Otherwise other crews could end its warnings.
+// A majority that's in use settles a leg, except against a crew that has no reading in it and has a
+// marker on or beyond the leg. Otherwise other crews could end its warnings.
+fn disputes_of(evidence: Evidence, owned: Map<Text, Set<Size>>, tree: Tree) -> List<Dispute> {
+  var disputes = List<Dispute>(), taken_by_crew = Map<Name, Set<Size>>()
+  for index, bundle in evidence.bundles {
+    var unsettled = evidence.set_aside(index)
     is_outvoted = 0 < 2 * unsettled.size < bundle.members.size
     if is_outvoted {
-      agreeing =
-        Set.of(bundle.members.filter(it => fit.uses(it.index)).flat_map(it => owners[it.index]))
-      unsettled.retain(it => owners[it.index].any(crew => not agreeing.has(crew)))
+      agreeing = evidence.agreeing(index)
+      Link { from, to, .. } = evidence.links[bundle.members[0].index]
+      unsettled.retain(member => evidence.crews[member.index].any(crew => {
+        nodes = owned.get(crew) else return false
+        not agreeing.has(crew)
+          and (nodes.has(from)
+            or nodes.has(to)
+            or taken_by_crew.get_or_insert_by(crew, () => tree.bundles_to(nodes)).has(index))
+      }))
     }
 
-    // The two markers have only one true offset, so the furthest reading allows for them all.
-    furthest = unsettled.max_by(it => fit.miss(links[it.index])) else continue
-    link = links[furthest.index]
-    span = Span { bundle: index, link, turns: [turns[furthest.index]].filter_map(it => it) }
-    disputes.push(Dispute { span, miss: fit.miss(link), is_outvoted })
+    span = evidence.furthest(index, unsettled) else continue
+    disputes.push(Dispute { span, miss: evidence.fit.miss(span.link), is_outvoted })
   }
 
   disputes
 }
 
-fn starts_of(bundle: Bundle, readings: [Measurement]) -> List<Start> {
+fn starts_of(bundle: Size, evidence: Evidence) -> List<Start> {
   var starts = Set<Start>()
-  for member in bundle.members {
-    Measurement { crew, from, to, .. } = readings[member.index]
+  for member in evidence.bundles[bundle].members {
+    Measurement { crew, from, to, .. } = evidence.readings[member.index]
     if owner(from) is none { _ = starts.add(Start { entrance: from, crew }) }
     if owner(to) is none { _ = starts.add(Start { entrance: to, crew }) }
   }

@@ -5,6 +5,7 @@ import ./blunders
 import ./bundles { Bundle }
 import ./compass { Checks, corrected }
 import ./copies
+import ./evidence { Evidence }
 import ./geometry { Vector }
 import ./least_squares { Fit, ground, Link, Plan }
 import ./lengths
@@ -261,11 +262,12 @@ fn draw_in_order(site: Site, measurements: [Measurement], checks: Checks) -> Min
 
   located = measurements.filter(measured => nodes.numbers.has(measured.from))
   link_indexes = copy_positions(located, checks, counted)
-  owners = link_owners(located, link_indexes, links.size)
+  crews = link_crews(located, link_indexes, links.size)
   sources = located.map(it => Source.of(it, checks, site.compass_tolerance))
   link_sources = steady_errors.by_link(sources, link_indexes)
   turns = steady_errors.turns(link_sources, counted)
-  var node_margins = margins.for_nodes(links, counted, owners, turns, by_ends, plan, fit)
+  evidence = Evidence { links, readings: counted, crews, turns, bundles: by_ends, fit }
+  var node_margins = margins.for_nodes(evidence, plan)
   for node, distance in steady_errors.for_nodes(link_sources, counted, links, plan, fit) {
     node_margins[node] += distance
   }
@@ -300,14 +302,11 @@ fn copy_positions(located: [Measurement], checks: Checks, counted: [Measurement]
   copies.positions(located.map(it => corrected(it, checks)), counted)
 }
 
-// For each link, the crews that uploaded a copy of its reading and have one of its markers.
-fn link_owners(located: [Measurement], link_indexes: [Size], link_count: Size) -> List<List<Name>> {
-  var owners = List.filled(link_count, List<Name>())
-  for index, measured in located {
-    if measured.names_own_crew() { owners[link_indexes[index]].push(measured.crew) }
-  }
-
-  owners
+// For each link, the crews that uploaded a copy of its reading.
+fn link_crews(located: [Measurement], link_indexes: [Size], link_count: Size) -> List<List<Name>> {
+  var crews = List.filled(link_count, List<Name>())
+  for index, measured in located { crews[link_indexes[index]].push(measured.crew) }
+  crews
 }
 
 fn located_legs(

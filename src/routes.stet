@@ -1,10 +1,8 @@
 // Gives each node one route from the ground, along bundles that are in use. Any other link then
 // closes just one loop with those routes.
 import graph { Graph }
-import ./blunders
-import ./bundles { Bundle }
 import ./geometry { Vector }
-import ./least_squares { Fit, ground, Link }
+import ./least_squares { ground, Link }
 import ./steady_errors { Turn }
 
 // This many standard errors cover the true position 999 times in 1,000.
@@ -26,28 +24,8 @@ pub data Tree { branches: List<Branch>, children: Graph, order: List<Size>, ties
 
 // Each node is reached by the route of least variance, which has the most say in its position. On
 // another route, a doubtful leg could move a node that isn't beyond it in the tree.
-pub fn surest(links: [Link], turns: [Turn?], bundles: [Bundle], fit: Fit) -> Tree {
-  var spans = List<Span>()
-  for index, bundle in bundles {
-    average = bundle.average(links, fit) else continue
-    Link { from, to, .. } = links[bundle.members[0].index]
-    offset = fit.estimates[to].position - fit.estimates[from].position + average.check.residual
-    shares = bundle.members.filter_map(member => {
-      if not fit.uses(member.index) { return none }
-      turn = try turns[member.index]
-      share = member.sign * average.variance / links[member.index].variance
-      Turn { ..turn, change: turn.change * share }
-    })
-
-    spans.push(Span {
-      bundle: index,
-      link: Link { from, to, offset, variance: average.variance },
-      turns: shares,
-      largest_hidden: blunders.largest_hidden_error(average),
-    })
-  }
-
-  cheapest(fit.estimates.size, spans, spans.map(it => cost_of(it.link.variance)))
+pub fn surest(node_count: Size, spans: [Span]) -> Tree {
+  cheapest(node_count, spans, spans.map(it => cost_of(it.link.variance)))
 }
 
 // In square millimetres. It's rounded up, so that a node always costs more than its parent.
@@ -96,6 +74,19 @@ fn cheapest(node_count: Size, spans: [Span], costs: [u32]) -> Tree {
   edges = order[1..].map(node => (Int(branches[node].parent), Int(node)))
   children = Graph.from_edges(node_count, edges) else panic("each parent is a node")
   Tree { branches, children, order, ties }
+}
+
+// The indexes of the bundles that the routes to these nodes take.
+pub fn Tree.bundles_to(self, nodes: Set<Size>) -> Set<Size> {
+  var taken = Set<Size>()
+  for last in nodes {
+    var node = last
+    while node != ground and taken.add(@branches[node].span.bundle) {
+      node = @branches[node].parent
+    }
+  }
+
+  taken
 }
 
 // Climbs from both ends of a link until they meet, and returns where. It visits each node below
