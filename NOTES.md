@@ -11,7 +11,7 @@ None.
 5. A measurement that isn't connected to an entrance is shown as unlocated, and is never given a made-up position.
 6. A handheld that has caught up shows the same as one that has just fetched the whole map, even if it fetched just its warnings in between.
 7. An upload that was confirmed is never lost, none is saved in part, and no other crew can change it.
-8. If only other crews' readings outvote mine on the one leg that leads to my marker, its margin still covers where I measured it.
+8. If only other crews' readings outvote mine on a leg that my markers hang from, whoever's markers it joins, their margins still cover where my reading put them.
 9. However many copies of a reading there are, they count as one.
 10. A corrected reading puts every marker where the right bearing would have, whether I checked the compass before or after uploading it. A tolerance never changes a position or what's set aside.
 11. If readings are wrong only by steady compass errors within their tolerances, every located marker is within its margin.
@@ -41,7 +41,8 @@ None.
 - So could a marker whose name stands for two places. That's either marker of a reading that's set aside and not outvoted, and any other on its loop, unless loops that close join its two legs there. Such a marker has the size of the failure in its margin, and so does each tunnel that goes on from it, unless loops that close join that to the way in.
 - An entrance has no margin. If its name could be the cause, the failure goes to the tunnels from it that were measured by the crews whose legs on the loop name it.
 - A marker on a rough loop through a doubtful one also has the distance that this loop has pulled it.
-- A reading that's set aside adds nothing to margins once most of its own leg's readings are in use, unless the leg has a marker of that reading's crew, and none of that crew's readings of the leg is in use. Then it widens them as if it weren't outvoted, until the crew drops it or has one in use.
+- A reading that's set aside adds nothing to margins once most of its own leg's readings are in use, unless that reading's crew has a marker on or beyond the leg, and none of its readings of the leg is in use. Then it widens the margins beyond the leg, until the crew drops it or has one in use.
+- If a crew's reading is set aside, and its readings in use don't join those two markers by any route, its own markers beyond that leg have margins that cover where its own readings put them, whatever other crews' loops say.
 - A reading that one crew made for another keeps no doubt when it's outvoted, so two wrong readings can end that tunnel's warning. The markers' crew can prevent that by uploading a copy. Such copies need a separate compass name for each compass that really made them, with that one's correction and tolerance, or their margins can be too narrow.
 - A margin doesn't cover a reading that others outweigh while it stays in use. Many readings from another crew can move a marker by nearly five standard errors and narrow its margin, which can end a real warning.
 - A stretch is a straight line between its markers, with the wider of their margins. A tunnel's width isn't known, so the warning distance has to allow for it.

@@ -1,6 +1,7 @@
 // These tests write a reading in every way that makes a copy of it, and look at the map.
 import random
-import ./measurement { Bearing, Length, Measurement, Name, Slope }
+import ./geometry { Vector }
+import ./measurement { Bearing, Length, Marker, Measurement, Name, Slope }
 import ./mine_map { MineMap, Status }
 import ./samples
 
@@ -10,6 +11,10 @@ fn map_of(measurements: [Measurement]) -> MineMap {
 
 fn status_of(map: MineMap, measured: Measurement) -> Status {
   map.legs.first_where(leg => leg.measurement == measured)?.status else panic("it isn't listed")
+}
+
+fn positions_on(map: MineMap) -> Map<Marker, Vector?> {
+  Map.of_pairs(map.markers.map((marker, place) => (copy marker, place.map(it => it.position()))))
 }
 
 // It's often due north or south, or straight up or down.
@@ -37,6 +42,7 @@ fn any_copy(edit rng: random.Rng, original: Measurement, crew: Name) -> Measurem
 const crews: List<Name> = ["a", "b", "c"]
 
 test "with any number of copies, the map is what one of them gives alone" {
+  var with_other_margins = 0
   for seed in 0..2_000 {
     var rng = random.new(u64(seed)), others = List<Measurement>()
     for index in 0..1 + rng.below(10) {
@@ -47,13 +53,24 @@ test "with any number of copies, the map is what one of them gives alone" {
     original = others.remove(0)
     copies = List.filled_by(2 + rng.below(4), i => any_copy(edit rng, original, crews[i % 3]))
     map = map_of(others + copies)
-    expect copies.any(only => {
+    matches = copies.filter(only => {
       alone = map_of(others + [only])
-      alone.markers == map.markers
+      positions_on(alone) == positions_on(map)
         and alone.legs.all(leg => map.legs.has(leg))
         and copies.all(it => status_of(map, it) == status_of(alone, only))
     })
+
+    if matches.any(only => map_of(others + [only]).markers == map.markers) { continue }
+
+    // A copy makes the reading its crew's too, which matters if others overrule that crew.
+    with_other_margins += 1
+    expect matches.any(only => {
+      one_by_each_crew = copies.first_items(3).filter(it => it.crew != only.crew) + [only]
+      map_of(others + one_by_each_crew).markers == map.markers
+    })
   }
+
+  expect with_other_margins == 1
 }
 
 test "a difference of 0.01 makes a separate reading" {

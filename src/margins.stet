@@ -6,6 +6,7 @@ import ./doubts { Dispute, Start }
 import ./evidence { Evidence }
 import ./least_squares { Link, Plan }
 import ./measurement { Measurement, Name, owner }
+import ./own_routes
 import ./routes { margin_in_errors, Tree }
 
 // Returns each node's margin in metres.
@@ -17,7 +18,8 @@ pub fn for_nodes(evidence: Evidence, plan: Plan) -> List<F64> {
 
   spans = List.filled_by(bundles.size, index => evidence.in_use(index)).filter_map(it => copy it)
   tree = routes.surest(margins.size, spans)
-  disputes = disputes_of(evidence, evidence.nodes_by_owner(), tree)
+  owned = evidence.nodes_by_owner()
+  disputes = disputes_of(evidence, owned, tree)
   starts = List.filled_by(bundles.size, index => starts_of(index, evidence))
   node_doubts = doubts.for_nodes(disputes, tree, starts)
   for node, doubt in node_doubts { margins[node] += doubt }
@@ -25,6 +27,10 @@ pub fn for_nodes(evidence: Evidence, plan: Plan) -> List<F64> {
   ties = doubtful_ties(disputes, node_doubts, tree)
   if not ties.is_empty() {
     for node, pull in plan.response(links, is_used).shifts(ties) { margins[node] += pull.length() }
+  }
+
+  for node, least in own_routes.least_margins(evidence, spans, owned) {
+    margins[node] = max(margins[node], least)
   }
 
   margins

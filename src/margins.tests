@@ -92,6 +92,20 @@ test "an outvoted reading leaves a doubt just if a marker's owner has none in us
   expect not allows(map, "b/1", 15 + furthest)
 }
 
+test "an outvoted reading leaves a doubt for a crew that's beyond its leg, and no other" {
+  (branch, is_beyond) = each(("b/1", false), ("b/2", true), ("b/3", true), ("rosario", false))
+  map = map_of([
+    "b adit b/1 5 0 0",
+    "b b/1 b/2 10 0 0",
+    "b b/1 b/2 10.01 0 0",
+    "b b/2 b/3 5 0 0",
+    "a b/1 b/2 30 0 0",
+    "a {branch} a/1 5 0 0",
+  ])
+  expect margin(map, "b/1") < 1.0
+  expect if is_beyond { allows(map, "b/3", 40) } else { margin(map, "b/3") < 1.0 }
+}
+
 test "the doubts along a tunnel add up" {
   other = each(15..20)  // With some of these, both guesses err the same way.
   map = map_of([

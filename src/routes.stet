@@ -1,4 +1,4 @@
-// Gives each node one route from the ground, along bundles that are in use. Any other link then
+// Gives each node one route from the ground, along spans between markers. Any other link then
 // closes just one loop with those routes.
 import graph { Graph }
 import ./geometry { Vector }
@@ -19,7 +19,7 @@ pub data Span {
 // A node's place in the tree. `position` is where its route alone puts it.
 pub data Branch { parent: Size, depth: Size, span: Span, position: Vector }
 
-// `order` has each node after its parent. `ties` are the bundles in use that no route takes.
+// `order` has each node after its parent. `ties` are the spans that no route takes.
 pub data Tree { branches: List<Branch>, children: Graph, order: List<Size>, ties: List<Span> }
 
 // Each node is reached by the route of least variance, which has the most say in its position. On
@@ -29,11 +29,12 @@ pub fn surest(node_count: Size, spans: [Span]) -> Tree {
 }
 
 // In square millimetres. It's rounded up, so that a node always costs more than its parent.
-fn cost_of(variance: F64) -> u32 {
+pub fn cost_of(variance: F64) -> u32 {
   u32((variance * 1e6).ceil().to_int() else panic("a variance is finite"))
 }
 
-fn cheapest(node_count: Size, spans: [Span], costs: [u32]) -> Tree {
+// `costs[i]` is that of `spans[i]`, and is at least 1.
+pub fn cheapest(node_count: Size, spans: [Span], costs: [u32]) -> Tree {
   ends = spans.map(it => (Int(it.link.from), Int(it.link.to)))
   network = graph.Network.undirected(node_count, ends) else panic("every link joins two nodes")
 
