@@ -1,5 +1,5 @@
-// These tests survey mines of many shapes, exactly but for one mistake. So whatever the map gets
-// wrong is due to how it handled that.
+// These tests survey mines of many shapes, most of them exactly but for one mistake. So whatever
+// the map gets wrong is due to how it handled that.
 import random
 import vectors
 import ./geometry { Vector }
@@ -47,15 +47,17 @@ fn direction(edit rng: random.Rng) -> Vector {
 fn mistake(edit rng: random.Rng) -> Vector { direction(edit rng) * (3.5 * rng.float()).exp() }
 
 // `errors[i]` is added to the true offset of `legs[i]`. `others` are other crews' measurements.
-fn Mine.map(self, errors: [Vector], others: [Text] = []) -> MineMap {
-  var rng = random.new(0), lines = copy others
+// With a seed, the legs have ordinary errors too.
+fn Mine.map(self, errors: [Vector], others: [Text] = [], seed: u64? = none) -> MineMap {
+  noise = if seed is none { 0.0 } else { 1.0 }
+  var rng = random.new(seed else 0), lines = copy others
   for index, (from, to) in @legs {
     var offset = @truth[to] - @truth[from] + errors[index]
 
     // Each time that a leg is measured again, it's a centimetre longer, so as not to be a copy.
     repeats = @legs[..index].count(leg => leg == (from, to) or leg == (to, from))
     offset += offset.normalize_or_zero() * (0.01 * F64(repeats))
-    lines.push("a {from} {to} {samples.readings(edit rng, offset, noise: 0.0)}")
+    lines.push("a {from} {to} {samples.readings(edit rng, offset, noise)}")
   }
 
   mine_map.draw(samples.site(), samples.measurements(lines.map(line => line[..])), Map())
@@ -249,6 +251,24 @@ test "however many readings of other crews outvote a leg, margins cover all that
 
   // A loop that's too rough to show the majority's error is bent by it, on both sides of the leg.
   expect bent_loops == 0
+}
+
+test "with ordinary errors too, an outvoted leg on a loop seldom leaves a marker outside its margin" {
+  var outvoted = 0, uncovered = 0
+  for seed in 0..mine_count {
+    var rng = random.new(u64(seed))
+    mine = dig(edit rng)
+    (from, to) = mine.legs[rng.below(mine.legs.size)]
+    majority = mine.wrong_majority(edit rng, from, to)
+    map = mine.map(mine.legs.map(_ => Vector.zero()), majority, u64(mine_count + seed))
+    if own_readings(map, from, to).any(leg => leg.status is :used) { continue }
+    outvoted += 1
+    if not mine.is_covered_by(map) { uncovered += 1 }
+  }
+
+  // Some are outside by chance.
+  expect uncovered <= outvoted / 1_000
+  expect outvoted > mine_count / 4
 }
 
 // Gives each marker to crew a or crew b. Crew a still measures every leg.
