@@ -32,10 +32,10 @@ pub fn for_nodes(disputes: [Dispute], tree: Tree, starts: [List<Start>]) -> List
       .sorted_by(it => it.1.failure) {
     // The miss was itself measured around the loop, so the mistake may be larger.
     doubt = max(dispute.miss, its_loop.failure) + its_loop.noise + its_loop.drift
+    checked.rule_out(its_loop.failure)
     if dispute.is_outvoted {
-      doubts.add_to_legs(dispute, doubt, tree)
+      doubts.add_to_legs(dispute.span, doubt, checked)
     } else {
-      checked.rule_out(its_loop.failure)
       doubts.add_to_markers(dispute.span, doubt, edit checked, starts)
     }
   }
@@ -56,10 +56,10 @@ pub fn for_nodes(disputes: [Dispute], tree: Tree, starts: [List<Start>]) -> List
 
 // The leg's own readings have settled what its markers are. So on each side of it, the doubt begins
 // at the highest bundle that could be hiding the error.
-fn Doubts.add_to_legs(edit self, dispute: Dispute, doubt: F64, tree: Tree) {
+fn Doubts.add_to_legs(edit self, span: Span, doubt: F64, checked: Checked) {
   var suspects: [Size?; 2] = [none, none]
-  _ = tree.climb(dispute.span.link, (node, side) => {
-    if dispute.miss <= tree.branches[node].span.largest_hidden { suspects[side] = node }
+  _ = checked.tree.climb(span.link, (node, side) => {
+    if not checked.is_on_loop[node] { suspects[side] = node }
   })
 
   for suspect in suspects {
@@ -115,6 +115,7 @@ fn Doubts.add_to_marker(edit self, node: Size, doubt: F64, edit checked: Checked
 type Checked {
   tree: read Tree,
   unused: List<(F64, Link)>,  // Each tie and the most that its loop can hide, the roughest first.
+  is_on_loop: List<Bool>,
   parts: graph.UnionFind,
 }
 
@@ -126,7 +127,12 @@ fn Checked.new(tree: Tree) -> Checked {
     (max(2.0 * failure, largest_hidden) + drift, tie.link)
   })
 
-  Checked { tree, unused: ties.sorted_by(it => -it.0), parts: graph.UnionFind.new() }
+  Checked {
+    tree,
+    unused: ties.sorted_by(it => -it.0),
+    is_on_loop: tree.branches.map(_ => false),
+    parts: graph.UnionFind.new(),
+  }
 }
 
 // Takes in the loops that would show a mistake of this size, which mustn't be less than the last.
@@ -134,9 +140,11 @@ fn Checked.rule_out(edit self, mistake: F64) {
   while @unused.last() is some((hidden, tie)) and hidden < mistake {
     var first: Size? = none
     edit parts = @parts
+    edit is_on_loop = @is_on_loop
     _ = @tree.climb(tie, (node, _) => {
       _ = parts.union(first else node, node)
       first = node
+      is_on_loop[node] = true
     })
 
     _ = @unused.pop()
