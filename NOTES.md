@@ -1,7 +1,8 @@
 # Notes
 
 ## Open questions
-None.
+- Should a reading that's set aside at an entrance widen every tunnel from that entrance? For now it widens just those of the crews whose legs there are on its loop, since one slip would otherwise raise warnings across the mine. So rule 16 fails if a second crew mistakes the same place for that entrance.
+- Should a reading that its own leg's readings outvote still allow for a misnamed marker? For now it doesn't, so that a third reading settles a slip. So rule 16 fails if a crew uses a name again from the same marker, and measures just one of the two legs twice.
 
 ## Rules that must always hold
 1. An entrance never moves.
@@ -19,7 +20,7 @@ None.
 13. Once it has applied the reply to `WARNINGS`, my handheld shows exactly the `WARNING` and `NEARBY` lines that my crew has on that map.
 14. That reply never has another kind of line, or one that doesn't name my crew.
 15. Two readings of one leg whose lengths differ by more than 0.50 m are never both used.
-16. Once one misreading or one misnamed marker is noticed, the margins cover it, also where compasses err within their tolerances.
+16. Once one misreading or one misnamed marker is noticed, the margins cover it, also where compasses err within their tolerances. README.md lists the exceptions.
 
 ## Other rules
 - The instruments are taken to have a standard error of 5 cm for the tape and 1° for the compass and the slope gauge. Only a compass is taken to have a steady error too.
@@ -44,7 +45,7 @@ None.
 - A reading that's set aside adds nothing to margins once most of its own leg's readings are in use, unless that reading's crew has a marker on or beyond the leg, and none of its readings of the leg is in use. Then it widens the margins beyond the leg, until the crew drops it or has one in use.
 - If a crew's reading is set aside, and its readings in use don't join those two markers by any route, its own markers beyond that leg have margins that cover where its own readings put them, whatever other crews' loops say.
 - A reading that one crew made for another keeps no doubt when it's outvoted, so two wrong readings can end that tunnel's warning. The markers' crew can prevent that by uploading a copy. Such copies need a separate compass name for each compass that really made them, with that one's correction and tolerance, or their margins can be too narrow.
-- A margin doesn't cover a reading that others outweigh while it stays in use. Many readings from another crew can move a marker by nearly five standard errors and narrow its margin, which can end a real warning.
+- A margin doesn't cover a reading that others outweigh while it stays in use. Many readings from another crew can move a marker by 0.50 m along a leg, or nearly five standard errors across it, and narrow its margin, which can end a real warning.
 - A stretch is a straight line between its markers, with the wider of their margins. A tunnel's width isn't known, so the warning distance has to allow for it.
 - Tunnels that meet still warn, because a crew can branch off another's tunnel and then dig right beside it. So a shared entrance has a warning that never ends, and so does a tie between two crews that a third measured.
 - A crew is warned about its separate workings, which its own stretches don't join. It isn't warned within one working.

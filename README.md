@@ -8,12 +8,18 @@ It only knows the tunnels that have been measured and connected to an entrance, 
 
 - Margins don't cover a mistake in a dead end, or one that a long loop hides. In a loop of 400 m, a 16 m leg written as 1.6 m can put a marker 14 m out, with a margin of 0.24 m.
 - They don't always cover two mistakes on the same loops.
+- They cover one misreading or misnamed marker once a reading is set aside for it, except in these cases:
+  - Most readings of that same leg outvote the one that's set aside, and its crew has one of those too, or has no marker on or beyond the leg. It's then taken for a slip. So if you use a name again from the same marker, and measure just one of the two legs twice, the face beyond can be hidden.
+  - A place is mistaken for an entrance, and a crew with no leg from there on the failing loop measures a tunnel from it too. That tunnel's margins stay narrow.
+  - The mistake's own loop hides it, or a compass's error cancels it there, and it only tips another loop into failing. With steady errors of up to 10°, that was about 1 in 10,000 of the simulated mistakes that were noticed.
 - They don't cover a compass that's further out than its tolerance.
 - Another crew's readings can narrow the allowance for your compass. It can measure your legs again under a tolerance of 0, or copy legs from two of your compasses under one name, so that their errors cancel. If its checks or compass names aren't honest, that can end a real warning.
-- Another crew can end a real warning with many readings that are only a little wrong, since yours then stays in use but is outweighed. They can move a marker by nearly five standard errors, which is 3.5 m on a 40 m leg, and narrow its margin too.
+- Another crew can end a real warning with many readings that are only a little wrong, since yours then stays in use but is outweighed. They can move a marker 0.50 m along a leg, or nearly five standard errors across it, which is 3.5 m on a 40 m leg, and narrow its margin too. The same goes for a loop of your own that's too rough to show their error, if they back it with surer loops.
 - If another crew measured your tunnel for you, two wrong readings can outvote its reading and end your warning. Upload a copy of that reading to prevent this. **Give such copies a separate compass name for each compass that really made them, with that one's correction and tolerance,** as in `CHECK llama-main -9 1` and a bearing of `99@llama-main`. Under your own `main`, different compasses' errors are taken to cancel where a tunnel doubles back, which cut one margin from 22.60 m to 5.91 m.
 
-**Measure each leg from both ends.** That catches a misread instrument, though not a misnamed marker.
+**Measure each leg from both ends.** That catches a tape that's misread by more than 0.50 m, and a direction that's out by more than about 7°, or more on a short leg. It doesn't catch a misnamed marker.
+
+**Correct a reading that's set aside soon.** Until then, either of its markers may be a name for two places, so their margins allow for both, as do those of the tunnels that go on from them. Where a branch leaves a shared tunnel, one slip can raise needless warnings for every crew further in.
 
 ## Running it
 
@@ -159,8 +165,7 @@ The numbers below are those of the rules in NOTES.md. Several of them share thes
    - Only tested: that tunnels which are truly close get a warning, in simulated surveys of mines whose true shape is known. Nothing has been tried on real instruments.
 4. **Errors.**
    - Proved: a measurement that's set aside stays on the map, and its markers stay located. They go where the other readings put them, which may be far from where it did, and its stretch warns from there.
-   - Only tested: the fit, against a slow and plain version, and what's set aside, against simulated surveys. In those, the margins cover one mistake once it's noticed, where it spoils just one leg and every other reading is exact.
-   - **Margins can miss even one mistake that's noticed, and a real warning is then lost.** That happens if a misnamed marker has two legs on a loop, or if compasses also err within their tolerances. REVIEWS.md gives both bugs, and the top of this page gives the other limits.
+   - Only tested: the fit, against a slow and plain version, and what's set aside, against simulated surveys.
 5. **Unlocated measurements.**
    - Proved: the map has every measurement and no others. A marker has a place, and its legs are located, exactly when measurements connect it to an entrance.
 6. **Catching up.**
@@ -172,10 +177,10 @@ The numbers below are those of the rules in NOTES.md. Several of them share thes
    - Proved: an upload is made as the crew whose token was accepted on its connection, and can't add or drop another crew's measurements. All of it takes effect in one change to the store, which loses no other measurement, and the reply is `OK` only if that change succeeded.
    - Only tested: parsing its lines, checking tokens, quotas, and crews that upload at once. The proofs take Stet's store on trust, and it's tested that an upload is whole and kept through crashes and disk faults.
 8. **Outvoted readings.**
-   - Only tested: margins still cover where a crew measured its markers when other crews outvote the one leg that leads to them, in simulated surveys, and narrow again once it agrees or drops its reading. That's for readings of that same leg. It fails if they reach the marker by two other legs, as in bug 1 of REVIEWS.md.
+   - Only tested: margins still cover where a crew measured its markers when other crews outvote a leg that they hang from, in simulated surveys. That's whoever has the leg's markers, and whether they measure that leg or other ways to those markers. They narrow again once it agrees or drops its reading.
 9. **Copies.**
    - Proved: going by corrected bearings, no two copies go into the fit, which decides the positions and what's set aside, and all copies have the same status.
-   - Only tested: that the positions and margins are then what one of the copies gives alone, and that a difference of 0.01 makes a second reading count.
+   - Only tested: that the positions and margins are then what one of the copies gives alone, apart from the protection that a copy gives its crew against being outvoted, and that a difference of 0.01 makes a second reading count.
 10. **Corrections.**
     - Proved: a corrected bearing is the uploaded one plus its own compass's correction, give or take 360°. Each marker is where it would be if those bearings had been uploaded plainly, with no checks and no tolerance. So neither a tolerance nor a compass's name moves one.
     - Only tested: that the same readings are then set aside.
@@ -190,6 +195,11 @@ The numbers below are those of the rules in NOTES.md. Several of them share thes
     - Only tested: that `changes` leaves out the lines that haven't changed.
 14. **Only my warnings.**
     - Proved: whatever the cursor, each line that's chosen for `WARNINGS` is a `WARNING` or a `NEARBY` that names the crew.
+15. **Lengths.**
+    - Proved: no two readings between the same two markers are both `used` on the map if their lengths differ by more than 0.50 m, whoever made them.
+    - Only tested: that the commonest length is the one that stays, and that a difference of just 0.50 m is allowed.
+16. **Noticed mistakes.**
+    - Only tested: in simulated surveys, margins cover one misreading or one misnamed marker once it's noticed, with or without steady errors, and cover both places that a name stands for. The top of this page says when they don't.
 
 `behind` and `ERR busy` are tested with a drawing that's made slow, or made to fail. Really running out of memory was only tried by hand. It's tested that no token reaches the log or the disk.
 

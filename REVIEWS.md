@@ -1,5 +1,7 @@
 # Reviews
 
+These describe the program as it was when each was written. Bugs 1 to 3 have since been fixed. So have three of the gaps: using a marker's name again, the leg that my tunnel hangs from, and being outweighed by lengths that differ by over 0.50 m.
+
 ## 2027-01-08, after the ticket for `WARNINGS`
 
 Two bugs, each of which loses a real warning. All runs were of the built server, with site.example.json and the crews condor, llama and puma, unless they say otherwise.
