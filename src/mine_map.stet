@@ -260,6 +260,13 @@ fn draw_in_order(site: Site, measurements: [Measurement], checks: Checks) -> Min
     nodes.numbers.has(measured.from) == nodes.numbers.has(measured.to)
   }
 
+  // The prover needs a long search to find this by itself.
+  prove every island: Set<Text> {
+    if is_island(island, site.entrances, measurements) {
+      every marker, _ in nodes.numbers { not island.has(marker) }
+    }
+  }
+
   located = measurements.filter(measured => nodes.numbers.has(measured.from))
   link_indexes = copy_positions(located, checks, counted)
   crews = link_crews(located, link_indexes, links.size)
