@@ -7,7 +7,7 @@ A TCP server that joins crews' tape, compass and slope measurements into one liv
 It only knows the tunnels that have been measured and connected to an entrance, and it can't notice every mistake in measuring them. So the lack of a warning doesn't mean that the rock ahead is solid.
 
 - Margins don't cover a mistake in a dead end, or one that a long loop hides. In a loop of 400 m, a 16 m leg written as 1.6 m can put a marker 14 m out, with a margin of 0.24 m.
-- They don't always cover two mistakes on the same loops.
+- Two mistakes on the same loops can get good readings set aside in their place, and the margins don't always cover that.
 - They cover one misreading or misnamed marker once a reading is set aside for it, except in these cases:
   - Most readings of that same leg outvote the one that's set aside, and its crew has one of those too, or has no marker on or beyond the leg. It's then taken for a slip. So if you use a name again from the same marker, and measure just one of the two legs twice, the face beyond can be hidden.
   - A place is mistaken for an entrance, and a crew with no leg from there on the failing loop measures a tunnel from it too. That tunnel's margins stay narrow.
@@ -19,7 +19,7 @@ It only knows the tunnels that have been measured and connected to an entrance, 
 
 **Measure each leg from both ends.** That catches a tape that's misread by more than 0.50 m, and a direction that's out by more than about 7°, or more on a short leg. It doesn't catch a misnamed marker.
 
-**Correct a reading that's set aside soon.** Until then, either of its markers may be a name for two places, so their margins allow for both, as do those of the tunnels that go on from them. Where a branch leaves a shared tunnel, one slip can raise needless warnings for every crew further in.
+**Correct a reading that's set aside soon.** Until then, either of its markers may be a name for two places, so their margins allow for both, as do those of the tunnels that go on from them. Where a branch leaves a shared tunnel, one slip can raise needless warnings for every crew further in, and one tie to a misnamed marker far away can raise them across the mine. **But measure its loop again before you drop it.** Dropping it ends the wider margins, even if the fault was in another leg.
 
 ## Running it
 
@@ -27,7 +27,9 @@ It only knows the tunnels that have been measured and connected to an entrance, 
     export CREWS=condor:condor-0123456789ab,llama:llama-0123456789ab
     tmp/main --listen 127.0.0.1:7000 --site site.example.json --data data
 
-`CREWS` has each crew's name and token. Make real tokens from 16 random bytes. Nothing is encrypted, so keep the server on the cooperative's own network. The site file gives the entrances, and the warning and nearby distances, all in metres. Its `compass_tolerance` is 0 to 10°, or 0 if it's left out, as in site.example.json. Any other value stops the server, and a restart may change it.
+`CREWS` has each crew's name and token. Make real tokens from 16 random bytes. Nothing is encrypted, so keep the server on the cooperative's own network. The site file gives the entrances, and the warning and nearby distances, all in metres. Its `compass_tolerance` is 0 to 10°, or 0 if it's left out, as in site.example.json. Any other value stops the server. The file's numbers have at most two decimal places, and may be in quotes.
+
+A restart may add entrances, and change the two distances and the tolerance. An entrance that was entered wrongly stays, so add it again under another name. A crew that's taken out of `CREWS` keeps its measurements and checks on the map, and nobody can add a tie to its markers. To lock a crew out, change its token instead.
 
 Data from before compasses had names still opens, with every bearing from `main`. An earlier build can't open it after that, so copy it first if you may go back.
 
