@@ -219,6 +219,52 @@ test "the server won't start if an entrance is moved or left out" {
   })
 }
 
+// ## Settings
+
+fn site_with_distances(warning: Str, nearby: Str) -> List<u8> {
+  site_file
+    .replace(`"warning_distance": 10`, "\"warning_distance\": {warning}")
+    .replace(`"nearby_distance": 30`, "\"nearby_distance\": {nearby}")
+}
+
+test "a restart may change the two distances, but the nearby one can't be the shorter" {
+  with_a_warning(() => {
+    restart_crews_with(site_with_distances("3.67", "30"))
+    expect_approaches(["NEARBY condor adit condor/1 llama llama/1 rosario 3.68 10.00"])
+    restart_crews_with(site_with_distances("3.67", "3.67"))
+    expect_approaches([])
+
+    send_sigterm()
+    write_file("site.json", site_with_distances("3.67", "3.66"))
+    result = run_command("--listen 127.0.0.1:8090 --site site.json")
+    expect result.exit_code == 2 and result.stderr.contains("nearby_distance can't be less")
+  })
+}
+
+test "the server won't start if a crew's name has a capital" {
+  with_server(() => {
+    send_sigterm()
+    result =
+      run_command("CREWS=Condor:condor-0123456789ab --listen 127.0.0.1:8090 --site site.json")
+    expect result.exit_code == 2 and result.stderr.contains("Condor")
+  })
+}
+
+test "without its data, the server starts with just the entrances, unless DATA_THERE is set" {
+  with_a_warning(() => {
+    send_sigterm()
+    result = run_command("DATA_THERE=1 --listen 127.0.0.1:8090 --site site.json --data missing")
+    expect result.exit_code == 2 and result.stderr.contains("DATA_THERE")
+
+    start(["--listen", "127.0.0.1:8090", "--site", "site.json", "--data", "missing"])
+    sign_in_again()
+    sync("condor").expect_to_be("full current", [
+      "MARKER adit 0.00 0.00 4200.00 0.00",
+      "MARKER rosario 100.00 0.00 4200.00 0.00",
+    ])
+  })
+}
+
 // ## Catching up
 
 data Update { cursor: Text, kind: Text, lines: List<Text> }
@@ -295,6 +341,26 @@ test "a crew that has left can't sign in or be tied to, but its tunnels still wa
     expect upload("condor again", ["ADD condor/1 llama/1 10 90 0"]) == "ERR marker 1"
     expect upload("condor again", ["DROP condor/8 llama/8 5 0 0"]) == "OK 0 1"
     expect sync("condor again").lines[0] == "{their_warning} 3.68 10.00"
+  })
+}
+
+test "a tie to a crew that has left can't be corrected until that crew is back" {
+  with_three_crews(() => {
+    add("puma", ["ADD adit puma/1 35 90 0"])
+    add("condor", ["ADD puma/1 condor/1 50 90 0"])
+    send_sigterm()
+    start(["CREWS=condor:condor-0123456789ab,llama:llama-0123456789ab"])
+    close("condor")
+    sign_in("condor")
+    correction = ["DROP puma/1 condor/1 50 90 0", "ADD puma/1 condor/1 5 90 0"]
+    expect upload("condor", correction) == "ERR marker 2"
+    expect detail("MARKER condor/1") == "85.00 0.00 4200.00 4.29"
+
+    send_sigterm()
+    start([crews])
+    sign_in_again()
+    expect upload("condor", correction) == "OK 1 1"
+    expect detail("MARKER condor/1") == "40.00 0.00 4200.00 2.50"
   })
 }
 
@@ -501,6 +567,35 @@ test "measuring from both ends catches a misread tape, and a third reading settl
   })
 }
 
+test "of two lengths that nothing tells apart, the owner's stays, or else the longer" {
+  with_three_crews(() => {
+    (surveyor, set_aside, place) = each(
+      ("condor", "condor condor/1 adit 80.50 270.00", "90.50 0.00 4200.00 24.80"),
+      ("puma", "puma adit condor/1 90.50 90.00", "80.50 0.00 4200.00 24.10"),
+    )
+    add(surveyor, ["ADD adit condor/1 90.5 90 0"])
+    add("condor", ["ADD condor/1 adit 80.5 270 0"])
+    expect set_aside_lines() == ["LEG {set_aside} 0.00 set-aside 10.00"]
+    expect detail("MARKER condor/1") == place
+  })
+}
+
+fn margins(markers: [Str]) -> Text {
+  markers.map(it => Text(detail("MARKER {it}").words().last() else panic("it's empty"))).join(" ")
+}
+
+test "a slip on a branch's first leg widens the shared tunnel beyond it, until it's outvoted" {
+  with_three_crews(() => {
+    add("puma", ["ADD adit puma/1 20 0 0", "ADD puma/1 puma/2 20 0 0", "ADD puma/2 puma/3 20 0 0"])
+    add("condor", ["ADD puma/2 condor/1 10 90 0", "ADD condor/1 puma/2 20 270 0"])
+    expect margins(["puma/1", "puma/2", "puma/3"]) == "1.43 13.60 14.04"
+
+    add("condor", ["ADD puma/2 condor/1 10.02 90 0"])
+    expect margins(["puma/1", "puma/2", "puma/3"]) == "1.43 2.01 2.46"
+    expect detail("MARKER condor/1") == "10.01 40.00 4200.00 2.07"
+  })
+}
+
 test "two lengths of a leg may differ by 0.50 m, and no more" {
   with_three_crews(() => {
     add("condor", ["ADD adit condor/1 90.5 90 0", "ADD condor/1 adit 90 270 0"])
@@ -576,6 +671,24 @@ test "using a marker's name again doesn't hide the face beyond it" {
     expect covers("condor/2", 20.0, 20.0) and covers("condor/2", 60.0, 0.0)
     expect covers("condor/4", 62.0, 0.0)
     expect are_warned("condor", "llama")
+  })
+}
+
+// README.md lists the first half of this as a limit.
+test "a name that's used again from one marker is taken for a slip, until both legs are repeated" {
+  with_three_crews(() => {
+    add("condor", [
+      "ADD adit condor/1 20 90 0",
+      "ADD condor/1 condor/2 20 0 0",
+      "ADD condor/2 condor/1 20.02 180 0",
+      "ADD condor/1 condor/2 40 90 0",
+    ])
+    expect set_aside_lines() == ["LEG condor condor/1 condor/2 40.00 90.00 0.00 set-aside 44.73"]
+    expect detail("MARKER condor/2") == "20.00 20.01 4200.00 1.74"
+
+    add("condor", ["ADD condor/2 condor/1 40.02 270 0"])
+    expect detail("LEG condor condor/2 condor/1 40.02 270.00 0.00") == "set-aside 44.74"
+    expect detail("MARKER condor/2") == "20.00 20.01 4200.00 49.46"
   })
 }
 
@@ -933,6 +1046,18 @@ test "copies keep their margin if they name the compasses that made them, but no
   })
 }
 
+test "a copy goes stale when the crew that measured changes its check, until its own check follows" {
+  with_three_crews(() => {
+    add("llama", [from_adit])
+    add("condor", ["CHECK llama-main 0 0", "ADD adit condor/1 40 90@llama-main 0"])
+    expect detail("MARKER condor/1") == "40.00 0.00 4200.00 2.81"
+    add("llama", ["CHECK main 4 0"])
+    expect detail("MARKER condor/1") == "39.95 -1.40 4200.00 1.99"
+    add("condor", ["CHECK llama-main 4 0"])
+    expect detail("MARKER condor/1") == "39.90 -2.79 4200.00 2.81"
+  })
+}
+
 test "the server won't start with a compass_tolerance that isn't 0 to 10" {
   with_three_crews(() => {
     // Like the site file's other numbers, it may be in quotes.
@@ -1243,6 +1368,18 @@ test "a changed check ends a wait, and a repeated one doesn't" {
     expect receive("condor", "", 1s) == ""
     add("llama", ["CHECK b 1 3"])
     expect parse_update(receive("condor", "", 1s)).lines == ["COMPASS llama b 1.00 3.00"]
+  })
+}
+
+test "uploads that leave nothing changed keep the map, which a WAIT with a bad cursor gets at once" {
+  with_a_warning(() => {
+    usual = sync("condor").lines
+    expect usual.size == 7
+    expect send("condor", "UPLOAD 0\n") == "OK 0 0"
+    expect upload("condor", ["ADD adit condor/9 5 0 0", "DROP adit condor/9 5 0 0"]) == "OK 1 1"
+    for cursor in ["x", sync("llama").cursor] {
+      parse_update(receive("condor", "WAIT {cursor}\n", 1s)).expect_to_be("full current", usual)
+    }
   })
 }
 
