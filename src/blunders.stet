@@ -38,7 +38,7 @@ const max_returning_score = 4.0
 const appeal_budget = 300_000_000
 const max_appeals = 3
 
-// `links[i]` stands for `measurements[i]`. In the result, one that's set aside has no check.
+// `links[i]` stands for `measurements[i]`.
 pub fn fit_without_blunders(
   plan: Plan,
   links: [Link],
@@ -92,16 +92,16 @@ pub fn fit_without_blunders(
 
 // By how many standard errors it misses what the others say.
 fn score(average: Average) -> F64 {
-  Average { variance, check } = average
-  if check.redundancy < min_redundancy { return 0.0 }
-  check.residual.length() / (variance * check.redundancy).sqrt()
+  Average { variance, residual, redundancy } = average
+  if redundancy < min_redundancy { return 0.0 }
+  residual.length() / (variance * redundancy).sqrt()
 }
 
 // The largest error that it could have without disagreeing badly.
 pub fn largest_hidden_error(average: Average) -> F64 {
-  Average { variance, check } = average
-  if check.redundancy < min_redundancy { return F64.infinity() }
-  max_score * (variance / check.redundancy).sqrt()
+  Average { variance, redundancy, .. } = average
+  if redundancy < min_redundancy { return F64.infinity() }
+  max_score * (variance / redundancy).sqrt()
 }
 
 // Returns indexes of `scores`.
@@ -151,18 +151,19 @@ fn unlikeliness(
   measurements: [Measurement],
   fit: Fit,
 ) -> (F64, Bool, Size, F64) {
-  Average { variance, check } = suspect.average(links, fit) else panic("it has a score")
-  error = check.residual * (1.0 / check.redundancy)
+  Average { variance, residual, redundancy } =
+    suspect.average(links, fit) else panic("it has a score")
+  error = residual * (1.0 / redundancy)
   var count: Size = 0, miss = 0.0, joins_crews = false
   for Member { index, sign } in suspect.members {
-    if fit.checks[index] is none { continue }
+    if not fit.is_used[index] { continue }
     measured = measurements[index]
     count += 1
     miss += measured.miss_after_one_slip(measured.offset() - error * sign)
     if measured.names_another_crew() { joins_crews = true }
   }
 
-  unexplained = min(miss / (variance / check.redundancy).sqrt(), max_score)
+  unexplained = min(miss / (variance / redundancy).sqrt(), max_score)
   (if count == 1 { unexplained } else { max_score }, not joins_crews, count, unexplained)
 }
 

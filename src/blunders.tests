@@ -24,9 +24,9 @@ test "whatever the budget, the measurements that are kept agree, and reach every
   )
   var parts = graph.UnionFind.new()
   for index, link in links {
-    check = fit.checks[index] else continue
+    if not fit.is_used[index] { continue }
     _ = parts.union(link.from, link.to)
-    expect check.residual.length() <= 5.0 * link.variance.sqrt()
+    expect fit.miss(link) <= 5.0 * link.variance.sqrt()
   }
 
   expect parts.labels(node_count).all(root => root == 0)
@@ -55,8 +55,7 @@ test "setting aside in bulk leaves a loop that closes well alone" {
     bundles.of(measurements),
     budget: 0,
   )
-  expect fit.checks[..2].count(it => it is none) == 0
-    and fit.checks[2..].count(it => it is none) == 1
+  expect fit.is_used[..2] == [true, true] and fit.is_used[2] != fit.is_used[3]
 }
 
 test "even in bulk, one bad reading ends with at most one leg set aside" (seed: u64) {
@@ -86,5 +85,5 @@ test "even in bulk, one bad reading ends with at most one leg set aside" (seed: 
   fit = fit_without_blunders(Plan(truth.size, links), links, measurements, by_ends, budget: 0)
 
   // If no loop tells them apart, that may be a good leg with several readings.
-  expect by_ends.count(bundle => bundle.members.any(it => fit.checks[it.index] is none)) <= 1
+  expect by_ends.count(bundle => bundle.members.any(it => not fit.is_used[it.index])) <= 1
 }

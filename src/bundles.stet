@@ -1,9 +1,9 @@
 // Groups the measurements that are between the same two markers.
 //
 // Two that agree show that the instruments were read correctly. They don't show that the markers
-// were named correctly, so the loops have to check them as one.
+// were named correctly, so the loops have to judge them as one.
 import ./geometry { Vector }
-import ./least_squares { Check, Fit, Link }
+import ./least_squares { Fit, Link }
 import ./measurement { Measurement }
 
 // `index` is that of a measurement and its link. `sign` is 1 if it runs the same way as the
@@ -50,23 +50,23 @@ pub fn Bundle.just(index: Size) -> Bundle { Bundle { members: [Member { index, s
 
 // Returns the index of its measurement and link.
 pub fn Bundle.first_in_use(self, fit: Fit) -> Size {
-  @members.first_where(it => fit.checks[it.index] is not none)?.index else panic("one is in use")
+  @members.first_where(it => fit.is_used[it.index])?.index else panic("one is in use")
 }
 
 // The one link that would do the same to the fit as the bundle's members that are in use.
-pub data Average { variance: F64, check: Check }
+pub data Average { variance: F64, residual: Vector, redundancy: F64 }
 
 // Returns none if they're all set aside.
 pub fn Bundle.average(self, links: [Link], fit: Fit) -> Average? {
   var weight = 0.0, pull = Vector.zero(), redundancy = 1.0
   for Member { index, sign } in @members {
-    check = fit.checks[index] else continue
+    if not fit.is_used[index] { continue }
     weight += 1.0 / links[index].variance
-    pull += check.residual * (sign / links[index].variance)
-    redundancy -= 1.0 - check.redundancy
+    pull += fit.residual(links[index]) * (sign / links[index].variance)
+    redundancy -= 1.0 - fit.redundancy(links, index)
   }
 
   if weight == 0.0 { return none }
   variance = 1.0 / weight
-  Average { variance, check: Check { residual: pull * variance, redundancy } }
+  Average { variance, residual: pull * variance, redundancy }
 }

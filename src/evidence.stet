@@ -21,9 +21,9 @@ pub fn Evidence.in_use(self, bundle: Size) -> Span? {
   members = @bundles[bundle].members
   average = try @bundles[bundle].average(@links, @fit)
   Link { from, to, .. } = @links[members[0].index]
-  offset = @fit.estimates[to].position - @fit.estimates[from].position + average.check.residual
+  offset = @fit.estimates[to].position - @fit.estimates[from].position + average.residual
   turns = members.filter_map(member => {
-    if not @fit.uses(member.index) { return none }
+    if not @fit.is_used[member.index] { return none }
     turn = try @turns[member.index]
     share = member.sign * average.variance / @links[member.index].variance
     Turn { ..turn, change: turn.change * share }
@@ -45,14 +45,14 @@ pub fn Evidence.furthest(self, bundle: Size, members: [Member]) -> Span? {
 }
 
 pub fn Evidence.set_aside(self, bundle: Size) -> List<Member> {
-  @bundles[bundle].members.filter(it => not @fit.uses(it.index))
+  @bundles[bundle].members.filter(it => not @fit.is_used[it.index])
 }
 
 // The crews that have a reading of the bundle in use.
 pub fn Evidence.agreeing(self, bundle: Size) -> Set<Name> {
   var crews = Set<Name>()
   for member in @bundles[bundle].members {
-    if @fit.uses(member.index) { crews.extend(@crews[member.index]) }
+    if @fit.is_used[member.index] { crews.extend(@crews[member.index]) }
   }
 
   crews

@@ -14,27 +14,24 @@ pub data Link { from: Size, to: Size, offset: Vector, variance: F64 }
 
 pub data Estimate { position: Vector, variance: F64 }
 
-// How well a link agrees with the fitted positions.
-pub data Check {
-  // The link's offset, less the offset between its ends' positions.
-  residual: Vector,
-
-  // The share of an error in this link that shows in its residual. It's 0 for a link that's on no
-  // loop, and nears 1 as the other links check it better.
-  redundancy: F64,
-}
-
 pub data Fit {
   estimates: List<Estimate>,    // For each node.
+  is_used: List<Bool>,          // For each link, whether it went into the fit.
   offset_variances: List<F64>,  // For each link, that of the offset between its ends' positions.
-  checks: List<Check?>,         // For each link that was used.
 }
 
-pub fn Fit.uses(self, link_index: Size) -> Bool { @checks[link_index] is not none }
+// The link's offset, less the offset between its ends' positions. It needn't have been used.
+pub fn Fit.residual(self, link: Link) -> Vector {
+  link.offset - (@estimates[link.to].position - @estimates[link.from].position)
+}
 
-// How far a link is from what the positions say, whether or not it was used.
-pub fn Fit.miss(self, link: Link) -> F64 {
-  (link.offset - (@estimates[link.to].position - @estimates[link.from].position)).length()
+// How far a link is from what the positions say.
+pub fn Fit.miss(self, link: Link) -> F64 { @residual(link).length() }
+
+// For a link that's in use, the share of an error in it that shows in its residual. It's 0 for a
+// link that's on no loop, and nears 1 as the other links pin it down better.
+pub fn Fit.redundancy(self, links: [Link], index: Size) -> F64 {
+  1.0 - @offset_variances[index] / links[index].variance
 }
 
 // The order of elimination, which can be reused as links are left out. A node's *step* is its place
@@ -124,7 +121,7 @@ type Equations {
 }
 
 // `links` are the ones that the plan was made for. Those in use must still connect every node.
-pub fn Plan.fit(self, links: [Link], is_used: [Bool]) -> Fit {
+pub fn Plan.fit(self, links: [Link], take is_used: List<Bool>) -> Fit {
   var equations = @equations(links, is_used)
   totals = @eliminate(edit equations)
   (estimates, covariances) = @substitute(equations, totals)
@@ -140,17 +137,7 @@ pub fn Plan.fit(self, links: [Link], is_used: [Bool]) -> Fit {
     estimates[from].variance + estimates[to].variance - 2.0 * shared
   })
 
-  checks = List<Check?>.filled_by(links.size, index => {
-    if not is_used[index] { return none }
-    link = links[index]
-    (from, to) = (@steps[link.from], @steps[link.to])
-    Check {
-      residual: link.offset - (estimates[to].position - estimates[from].position),
-      redundancy: 1.0 - offset_variances[index] / link.variance,
-    }
-  })
-
-  Fit { estimates: @steps.map(step => estimates[step]), offset_variances, checks }
+  Fit { estimates: @steps.map(step => estimates[step]), is_used, offset_variances }
 }
 
 fn Plan.equations(self, links: [Link], is_used: [Bool]) -> Equations {

@@ -12,21 +12,17 @@ fn fit_all(node_count: Size, links: [Link]) -> Fit {
 fn is_close(a: F64, b: F64) -> Bool { (a - b).abs() < 1e-6 }
 
 test "a loop's error is shared in proportion to each link's variance" {
-  fit = fit_all(3, [
-    eastward(0, 1, 10.0, 1.0),
-    eastward(1, 2, 10.0, 2.0),
-    eastward(0, 2, 24.0, 1.0),
-  ])
+  links = [eastward(0, 1, 10.0, 1.0), eastward(1, 2, 10.0, 2.0), eastward(0, 2, 24.0, 1.0)]
+  fit = fit_all(3, links)
   expect is_close(fit.estimates[1].position.x, 11.0) and is_close(fit.estimates[2].position.x, 23.0)
-  expect fit.checks[1] is some(check)
-    and is_close(check.residual.x, -2.0)
-    and is_close(check.redundancy, 0.5)
+  expect is_close(fit.residual(links[1]).x, -2.0) and is_close(fit.redundancy(links, 1), 0.5)
 }
 
-test "along a dead end, variances add up and nothing is checked" {
-  fit = fit_all(3, [eastward(0, 1, 10.0, 1.0), eastward(2, 1, 3.0, 2.0)])
+test "along a dead end, variances add up and no error shows" {
+  links = [eastward(0, 1, 10.0, 1.0), eastward(2, 1, 3.0, 2.0)]
+  fit = fit_all(3, links)
   expect is_close(fit.estimates[2].position.x, 7.0) and is_close(fit.estimates[2].variance, 3.0)
-  expect fit.checks[1] is some(check) and is_close(check.redundancy, 0.0)
+  expect is_close(fit.redundancy(links, 1), 0.0)
 }
 
 // The textbook way: inverts the whole normal matrix. The ground's row and column are left at zero.
@@ -98,12 +94,13 @@ test "it matches a dense inverse on any network" (seed: u64) {
     expect is_close(estimate.variance, covariances[node][node])
   }
 
+  expect fit.is_used == is_used
   for index, Link { from, to, variance, .. } in links {
-    expect (fit.checks[index] is not none) == is_used[index]
     fitted = covariances[from][from] + covariances[to][to] - 2.0 * covariances[from][to]
     expect is_close(fit.offset_variances[index], fitted)
-    check = fit.checks[index] else continue
-    expect is_close(check.redundancy, 1.0 - fitted / variance)
+    if is_used[index] {
+      expect is_close(fit.redundancy(links, index), 1.0 - fitted / variance)
+    }
   }
 }
 

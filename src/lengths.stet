@@ -12,7 +12,7 @@ const max_difference: Metres = 0.50
 pub spec fn agree(measurements: [Measurement], fit: Fit) -> Bool {
   every i, a in measurements {
     every j, b in measurements {
-      if fit.uses(i) and fit.uses(j) and a.has_same_ends(b) {
+      if fit.is_used[i] and fit.is_used[j] and a.has_same_ends(b) {
         a.length <= b.length + max_difference
       }
     }
@@ -23,13 +23,14 @@ pub spec fn agree(measurements: [Measurement], fit: Fit) -> Bool {
 pub fn clash(bundle: Bundle, measurements: [Measurement], fit: Fit) -> Bool {
   claim result or every a in bundle.members {
     every b in bundle.members {
-      if fit.uses(a.index) and fit.uses(b.index) {
+      if fit.is_used[a.index] and fit.is_used[b.index] {
         measurements[a.index].length <= measurements[b.index].length + max_difference
       }
     }
   }
 
-  in_use = bundle.members.filter(it => fit.uses(it.index)).map(it => measurements[it.index].length)
+  in_use =
+    bundle.members.filter(it => fit.is_used[it.index]).map(it => measurements[it.index].length)
   in_use.min() is some(shortest) and in_use.any(length => length > shortest + max_difference)
 }
 
@@ -38,7 +39,7 @@ pub fn clash(bundle: Bundle, measurements: [Measurement], fit: Fit) -> Bool {
 pub fn commonest(bundle: Bundle, measurements: [Measurement], fit: Fit) -> List<List<Size>> {
   in_use = bundle.members
     .map(it => it.index)
-    .filter(it => fit.uses(it))
+    .filter(it => fit.is_used[it])
     .sorted_by(it => -measurements[it].length)
 
   var groups = List<List<Size>>()

@@ -13,8 +13,7 @@ import ./routes { margin_in_errors, Tree }
 pub fn for_nodes(evidence: Evidence, plan: Plan) -> List<F64> {
   Evidence { links, bundles, fit, .. } = evidence
   var margins = fit.estimates.map(it => margin_in_errors * it.variance.sqrt())
-  is_used = fit.checks.map(it => it is not none)
-  if not is_used.has(false) { return margins }
+  if not fit.is_used.has(false) { return margins }
 
   spans = List.filled_by(bundles.size, index => evidence.in_use(index)).filter_map(it => copy it)
   tree = routes.surest(margins.size, spans)
@@ -26,7 +25,9 @@ pub fn for_nodes(evidence: Evidence, plan: Plan) -> List<F64> {
 
   ties = doubtful_ties(disputes, node_doubts, tree)
   if not ties.is_empty() {
-    for node, pull in plan.response(links, is_used).shifts(ties) { margins[node] += pull.length() }
+    for node, pull in plan.response(links, fit.is_used).shifts(ties) {
+      margins[node] += pull.length()
+    }
   }
 
   for node, least in own_routes.least_margins(evidence, spans, owned) {

@@ -328,7 +328,7 @@ fn located_legs(
   List.filled_by(located.size, index => {
     link_index = link_indexes[index]
     miss = to_metres(fit.miss(links[link_index]))
-    status: Status = if fit.checks[link_index] is none { :set_aside(miss) } else { :used }
+    status: Status = if fit.is_used[link_index] { :used } else { :set_aside(miss) }
     Leg { measurement: located[index], status }
   })
 }

@@ -51,7 +51,7 @@ pub fn for_nodes(
 ) -> List<F64> {
   var by_compass = Map<Compass, List<Link>>()
   for index, source in sources {
-    if fit.checks[index] is none { continue }
+    if not fit.is_used[index] { continue }
 
     // The link's own offset won't do, since it includes the positions of entrances.
     offset = change_by_turning(readings[index].offset(), source.tolerance)
@@ -61,7 +61,7 @@ pub fn for_nodes(
   var distances = List.filled(fit.estimates.size, 0.0)
   if by_compass.is_empty() { return distances }
 
-  response = plan.response(links, fit.checks.map(it => it is not none))
+  response = plan.response(links, fit.is_used)
   for _, changes in by_compass {
     for node, shift in response.shifts(changes) { distances[node] += shift.length() }
   }
