@@ -13,24 +13,26 @@ const max_gap = 1_000_000_000
 const max_coordinate = 1 << 60
 type Centimetres = Int where -max_coordinate <= it <= max_coordinate
 
-data Span { low: Centimetres, high: Centimetres }
+data Interval { low: Centimetres, high: Centimetres }
 
-fn Span.around(a: Metres, b: Metres) -> Span {
-  Span {
+fn Interval.around(a: Metres, b: Metres) -> Interval {
+  Interval {
     low: min(a, b).units.clamp(-max_coordinate, max_coordinate),
     high: max(a, b).units.clamp(-max_coordinate, max_coordinate),
   }
 }
 
-fn Span.union(self, other: Span) -> Span {
-  Span { low: min(@low, other.low), high: max(@high, other.high) }
+fn Interval.union(self, other: Interval) -> Interval {
+  Interval { low: min(@low, other.low), high: max(@high, other.high) }
 }
 
-fn Span.width(self) -> F64 { F64(@high - @low) }
+fn Interval.width(self) -> F64 { F64(@high - @low) }
 
-spec fn Span.contains(self, other: Span) -> Bool { @low <= other.low and other.high <= @high }
+spec fn Interval.contains(self, other: Interval) -> Bool {
+  @low <= other.low and other.high <= @high
+}
 
-fn Span.squared_gap(self, other: Span) -> Int {
+fn Interval.squared_gap(self, other: Interval) -> Int {
   claim 0 <= result <= max_gap * max_gap
 
   gap = max(@low - other.high, other.low - @high).clamp(0, max_gap)
@@ -38,13 +40,13 @@ fn Span.squared_gap(self, other: Span) -> Int {
 }
 
 // Its sides are parallel to the axes.
-pub type Bounds { east: Span, north: Span, up: Span }
+pub type Bounds { east: Interval, north: Interval, up: Interval }
 
 pub fn Bounds.around(a: Place, b: Place) -> Bounds {
   Bounds {
-    east: Span.around(a.east, b.east),
-    north: Span.around(a.north, b.north),
-    up: Span.around(a.up, b.up),
+    east: Interval.around(a.east, b.east),
+    north: Interval.around(a.north, b.north),
+    up: Interval.around(a.up, b.up),
   }
 }
 

@@ -7,7 +7,7 @@
 import graph
 import ./least_squares { ground, Link }
 import ./measurement { Marker, Name }
-import ./routes { Loop, Span, Tree }
+import ./routes { Loop, Span, Routes }
 
 // A reading that's set aside, but may still be right. `miss` is how far it is from the fit.
 pub data Dispute { span: Span, miss: F64, is_outvoted: Bool }
@@ -24,25 +24,25 @@ type Doubts {
 }
 
 // `starts[i]` are those of the bundle at index i. Returns the metres to add to each node's margin.
-pub fn for_nodes(disputes: [Dispute], tree: Tree, starts: [List<Start>]) -> List<F64> {
-  zeros = tree.branches.map(_ => 0.0)
-  var doubts = Doubts { at: zeros, beyond: zeros }, checked = Checked(tree)
+pub fn for_nodes(disputes: [Dispute], routes: Routes, starts: [List<Start>]) -> List<F64> {
+  zeros = routes.branches.map(_ => 0.0)
+  var doubts = Doubts { at: zeros, beyond: zeros }, closed = ClosedLoops(routes)
   for (dispute, its_loop) in disputes
-      .map(it => (it, tree.loop_of(it.span)))
+      .map(it => (it, routes.loop_of(it.span)))
       .sorted_by(it => it.1.failure) {
     // The miss was itself measured around the loop, so the mistake may be larger.
     doubt = max(dispute.miss, its_loop.failure) + its_loop.noise + its_loop.drift
-    checked.rule_out(its_loop.failure)
+    closed.rule_out(its_loop.failure)
     if dispute.is_outvoted {
-      doubts.add_to_legs(dispute.span, doubt, checked)
+      doubts.add_to_legs(dispute.span, doubt, closed)
     } else {
-      doubts.add_to_markers(dispute.span, doubt, edit checked, starts)
+      doubts.add_to_markers(dispute.span, doubt, edit closed, starts)
     }
   }
 
   var Doubts { at, beyond, by_start } = take doubts
-  for node in tree.order[1..] {
-    branch = tree.branches[node]
+  for node in routes.order[1..] {
+    branch = routes.branches[node]
     beyond[node] += if branch.parent == ground {
       starts[branch.span.bundle].filter_map(it => by_start.get(it).map(doubt => doubt)).max()
         else 0.0
@@ -56,10 +56,10 @@ pub fn for_nodes(disputes: [Dispute], tree: Tree, starts: [List<Start>]) -> List
 
 // The leg's own readings have settled what its markers are. So on each side of it, the doubt begins
 // at the highest bundle that could be hiding the error.
-fn Doubts.add_to_legs(edit self, span: Span, doubt: F64, checked: Checked) {
+fn Doubts.add_to_legs(edit self, span: Span, doubt: F64, closed: ClosedLoops) {
   var suspects: [Size?; 2] = [none, none]
-  _ = checked.tree.climb(span.link, (node, side) => {
-    if not checked.is_on_loop[node] { suspects[side] = node }
+  _ = closed.routes.climb(span.link, (node, side) => {
+    if not closed.is_on_loop[node] { suspects[side] = node }
   })
 
   for suspect in suspects {
@@ -74,19 +74,19 @@ fn Doubts.add_to_markers(
   edit self,
   span: Span,
   doubt: F64,
-  edit checked: Checked,
+  edit closed: ClosedLoops,
   starts: [List<Start>],
 ) {
-  tree = checked.tree
+  routes = closed.routes
   var suspects: [Size?; 2] = [none, none], highest: [Size?; 2] = [none, none]
-  top = tree.climb(span.link, (node, side) => {
-    if not checked.meet(highest[side], node) { suspects[side] = node }
+  top = routes.climb(span.link, (node, side) => {
+    if not closed.meet(highest[side], node) { suspects[side] = node }
     highest[side] = node
   })
 
-  is_top_suspect = not checked.meet(highest[0], highest[1])
+  is_top_suspect = not closed.meet(highest[0], highest[1])
   if is_top_suspect and top == ground {
-    bundles = highest.map(it => it.map(node => tree.branches[node].span.bundle) else span.bundle)
+    bundles = highest.map(it => it.map(node => routes.branches[node].span.bundle) else span.bundle)
     for start in Set.of(starts[bundles[0]] + starts[bundles[1]]) {
       @by_start.get_or_insert(start, 0.0) += doubt
     }
@@ -94,54 +94,54 @@ fn Doubts.add_to_markers(
     return
   }
 
-  if is_top_suspect { @add_to_marker(top, doubt, edit checked) }
+  if is_top_suspect { @add_to_marker(top, doubt, edit closed) }
   for side, suspect in suspects {
-    is_covered = is_top_suspect and not checked.meet(highest[side], top)
-    if not is_covered and suspect is some(node) { @add_to_marker(node, doubt, edit checked) }
+    is_covered = is_top_suspect and not closed.meet(highest[side], top)
+    if not is_covered and suspect is some(node) { @add_to_marker(node, doubt, edit closed) }
   }
 }
 
 // A tunnel that goes on from it stays put if it's known to meet the route that leads there.
-fn Doubts.add_to_marker(edit self, node: Size, doubt: F64, edit checked: Checked) {
-  tree = checked.tree
+fn Doubts.add_to_marker(edit self, node: Size, doubt: F64, edit closed: ClosedLoops) {
+  routes = closed.routes
   @at[node] += doubt
-  for child in tree.children.successors(node) {
-    if not checked.meet(Size(child), node) { @beyond[child] += doubt }
+  for child in routes.children.successors(node) {
+    if not closed.meet(Size(child), node) { @beyond[child] += doubt }
   }
 }
 
-// Which of the tree's bundles are known to meet where their markers' names say, since loops that
+// Which of the routes' bundles are known to meet where their markers' names say, since loops that
 // close well join them. A node stands for the bundle to its parent.
-type Checked {
-  tree: read Tree,
+type ClosedLoops {
+  routes: read Routes,
   unused: List<(F64, Link)>,  // Each tie and the most that its loop can hide, the roughest first.
   is_on_loop: List<Bool>,
   parts: graph.UnionFind,
 }
 
-fn Checked.new(tree: Tree) -> Checked {
+fn ClosedLoops.new(routes: Routes) -> ClosedLoops {
   // A loop may have a mistake if it's nearer to failing by that much than to closing, or if one of
-  // its legs is too poorly checked to show it. Steady errors can hide some more.
-  ties = tree.ties.map(tie => {
-    Loop { failure, drift, largest_hidden, .. } = tree.loop_of(tie)
+  // its legs is too poorly pinned down to show it. Steady errors can hide some more.
+  ties = routes.ties.map(tie => {
+    Loop { failure, drift, largest_hidden, .. } = routes.loop_of(tie)
     (max(2.0 * failure, largest_hidden) + drift, tie.link)
   })
 
-  Checked {
-    tree,
+  ClosedLoops {
+    routes,
     unused: ties.sorted_by(it => -it.0),
-    is_on_loop: tree.branches.map(_ => false),
+    is_on_loop: routes.branches.map(_ => false),
     parts: graph.UnionFind.new(),
   }
 }
 
 // Takes in the loops that would show a mistake of this size, which mustn't be less than the last.
-fn Checked.rule_out(edit self, mistake: F64) {
+fn ClosedLoops.rule_out(edit self, mistake: F64) {
   while @unused.last() is some((hidden, tie)) and hidden < mistake {
     var first: Size? = none
     edit parts = @parts
     edit is_on_loop = @is_on_loop
-    _ = @tree.climb(tie, (node, _) => {
+    _ = @routes.climb(tie, (node, _) => {
       _ = parts.union(first else node, node)
       first = node
       is_on_loop[node] = true
@@ -152,6 +152,6 @@ fn Checked.rule_out(edit self, mistake: F64) {
 }
 
 // None stands for a reading that's set aside, which meets nothing.
-fn Checked.meet(edit self, a: Size?, b: Size?) -> Bool {
+fn ClosedLoops.meet(edit self, a: Size?, b: Size?) -> Bool {
   a is some(first) and b is some(second) and @parts.find(first) == @parts.find(second)
 }

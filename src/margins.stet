@@ -7,7 +7,7 @@ import ./evidence { Evidence }
 import ./least_squares { Link, Plan }
 import ./measurement { Measurement, Name, owner }
 import ./own_routes
-import ./routes { margin_in_errors, Tree }
+import ./routes { margin_in_errors, Routes }
 
 // Returns each node's margin in metres.
 pub fn for_nodes(evidence: Evidence, plan: Plan) -> List<F64> {
@@ -16,14 +16,14 @@ pub fn for_nodes(evidence: Evidence, plan: Plan) -> List<F64> {
   if not fit.is_used.has(false) { return margins }
 
   spans = List.filled_by(bundles.size, index => evidence.in_use(index)).filter_map(it => copy it)
-  tree = routes.surest(margins.size, spans)
+  routes = Routes.surest(margins.size, spans)
   owned = evidence.nodes_by_owner()
-  disputes = disputes_of(evidence, owned, tree)
+  disputes = disputes_of(evidence, owned, routes)
   starts = List.filled_by(bundles.size, index => starts_of(index, evidence))
-  node_doubts = doubts.for_nodes(disputes, tree, starts)
+  node_doubts = doubts.for_nodes(disputes, routes, starts)
   for node, doubt in node_doubts { margins[node] += doubt }
 
-  ties = doubtful_ties(disputes, node_doubts, tree)
+  ties = doubtful_ties(disputes, node_doubts, routes)
   if not ties.is_empty() {
     for node, pull in plan.response(links, fit.is_used).shifts(ties) {
       margins[node] += pull.length()
@@ -39,7 +39,7 @@ pub fn for_nodes(evidence: Evidence, plan: Plan) -> List<F64> {
 
 // A majority that's in use settles a leg, except against a crew that has no reading in it and has a
 // marker on or beyond the leg. Otherwise other crews could end its warnings.
-fn disputes_of(evidence: Evidence, owned: Map<Text, Set<Size>>, tree: Tree) -> List<Dispute> {
+fn disputes_of(evidence: Evidence, owned: Map<Text, Set<Size>>, routes: Routes) -> List<Dispute> {
   var disputes = List<Dispute>(), taken_by_crew = Map<Name, Set<Size>>()
   for index, bundle in evidence.bundles {
     var unsettled = evidence.set_aside(index)
@@ -52,7 +52,7 @@ fn disputes_of(evidence: Evidence, owned: Map<Text, Set<Size>>, tree: Tree) -> L
         not agreeing.has(crew)
           and (nodes.has(from)
             or nodes.has(to)
-            or taken_by_crew.get_or_insert_by(crew, () => tree.bundles_to(nodes)).has(index))
+            or taken_by_crew.get_or_insert_by(crew, () => routes.bundles_to(nodes)).has(index))
       }))
     }
 
@@ -76,9 +76,9 @@ fn starts_of(bundle: Size, evidence: Evidence) -> List<Start> {
 
 // A tie may be passing on an error that its loop is too rough to show, if it's disputed or its ends
 // are in different doubt. Returns each such tie, with its loop's failure for its offset.
-fn doubtful_ties(disputes: [Dispute], node_doubts: [F64], tree: Tree) -> List<Link> {
+fn doubtful_ties(disputes: [Dispute], node_doubts: [F64], routes: Routes) -> List<Link> {
   disputed = Set.of(disputes.map(it => it.span.bundle))
-  tree.ties
+  routes.ties
     .filter(it => disputed.has(it.bundle) or node_doubts[it.link.from] != node_doubts[it.link.to])
-    .map(it => Link { ..it.link, offset: tree.failure(it.link) })
+    .map(it => Link { ..it.link, offset: routes.failure(it.link) })
 }

@@ -17,7 +17,7 @@ pub type Length = Metres where 0 < it <= max_length
 pub type Bearing = Degrees where 0 <= it <= 360  // Clockwise from north.
 pub type Slope = Degrees where -90 <= it <= 90   // Up from level.
 
-// The name of a crew or an entrance.
+// The name of a crew, an entrance or a compass, or of a marker within its crew.
 pub type Name = Text where is_name(it)
 
 // An entrance's name, or `crew/name` for a marker that a crew has set. Without the crew's name, two

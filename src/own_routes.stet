@@ -5,7 +5,7 @@
 import graph
 import ./evidence { Evidence }
 import ./measurement { Name }
-import ./routes { Branch, margin_in_errors, Span }
+import ./routes { Branch, cost_of, margin_in_errors, Routes, Span }
 
 // A crew's own legs cost 1, and it can't have more than this many. So its routes take another
 // crew's leg only where they must.
@@ -23,13 +23,13 @@ pub fn least_margins(evidence: Evidence, spans: [Span], owned: Map<Text, Set<Siz
     own_spans = spans.filter(it => not overruled.has(it.bundle)) + overruled.values()
     costs = own_spans.map(it => {
       is_own = agreed.has(it.bundle) or overruled.has(it.bundle)
-      if is_own { 1 } else { cost_of_leaving + routes.cost_of(it.link.variance) }
+      if is_own { 1 } else { cost_of_leaving + cost_of(it.link.variance) }
     })
 
-    tree = routes.cheapest(least.size, own_spans, costs)
+    routes = Routes.cheapest(least.size, own_spans, costs)
     var variances = least.map(_ => 0.0), is_beyond = least.map(_ => false)
-    for node in tree.order[1..] {
-      Branch { parent, span, position, .. } = tree.branches[node]
+    for node in routes.order[1..] {
+      Branch { parent, span, position, .. } = routes.branches[node]
       variances[node] = variances[parent] + span.link.variance
       is_beyond[node] = is_beyond[parent] or overruled.has(span.bundle)
       if not is_beyond[node] or not nodes.has(node) { continue }

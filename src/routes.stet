@@ -16,16 +16,16 @@ pub data Span {
   largest_hidden: F64 = 0.0,  // If they're in use, the largest error that wouldn't disagree.
 }
 
-// A node's place in the tree. `position` is where its route alone puts it.
+// The last step of a node's route. `position` is where its route alone puts it.
 pub data Branch { parent: Size, depth: Size, span: Span, position: Vector }
 
 // `order` has each node after its parent. `ties` are the spans that no route takes.
-pub data Tree { branches: List<Branch>, children: Graph, order: List<Size>, ties: List<Span> }
+pub data Routes { branches: List<Branch>, children: Graph, order: List<Size>, ties: List<Span> }
 
 // Each node is reached by the route of least variance, which has the most say in its position. On
-// another route, a doubtful leg could move a node that isn't beyond it in the tree.
-pub fn surest(node_count: Size, spans: [Span]) -> Tree {
-  cheapest(node_count, spans, spans.map(it => cost_of(it.link.variance)))
+// another route, a doubtful leg could move a node that isn't beyond it.
+pub fn Routes.surest(node_count: Size, spans: [Span]) -> Routes {
+  Routes.cheapest(node_count, spans, spans.map(it => cost_of(it.link.variance)))
 }
 
 // In square millimetres. It's rounded up, so that a node always costs more than its parent.
@@ -34,14 +34,14 @@ pub fn cost_of(variance: F64) -> u32 {
 }
 
 // `costs[i]` is that of `spans[i]`, and is at least 1.
-pub fn cheapest(node_count: Size, spans: [Span], costs: [u32]) -> Tree {
+pub fn Routes.cheapest(node_count: Size, spans: [Span], costs: [u32]) -> Routes {
   ends = spans.map(it => (Int(it.link.from), Int(it.link.to)))
   network = graph.Network.undirected(node_count, ends) else panic("every link joins two nodes")
 
   // allow(slow-guard): the list that it checks has one item.
-  routes = network.shortest_paths([ground], costs)
+  paths = network.shortest_paths([ground], costs)
   nodes = List<Size>.filled_by(node_count, node => node)
-  order = nodes.sorted_by(node => routes.cost(node) else panic("every node is connected"))
+  order = nodes.sorted_by(node => paths.cost(node) else panic("every node is connected"))
 
   // The ground's span is never used.
   nothing = Link { from: ground, to: ground, offset: Vector.zero(), variance: 0.0 }
@@ -54,7 +54,7 @@ pub fn cheapest(node_count: Size, spans: [Span], costs: [u32]) -> Tree {
 
   var branches = List.filled(node_count, root), is_tie = spans.map(_ => true)
   for node in order[1..] {
-    (parent, edge) = routes.last_step(node) else panic("only the ground has no parent")
+    (parent, edge) = paths.last_step(node) else panic("only the ground has no parent")
     (span, above) = (spans[edge], branches[parent])
     step = if span.link.to == node { span.link.offset } else { -span.link.offset }
     branches[node] = Branch {
@@ -74,11 +74,11 @@ pub fn cheapest(node_count: Size, spans: [Span], costs: [u32]) -> Tree {
 
   edges = order[1..].map(node => (Int(branches[node].parent), Int(node)))
   children = Graph.from_edges(node_count, edges) else panic("each parent is a node")
-  Tree { branches, children, order, ties }
+  Routes { branches, children, order, ties }
 }
 
 // The indexes of the bundles that the routes to these nodes take.
-pub fn Tree.bundles_to(self, nodes: Set<Size>) -> Set<Size> {
+pub fn Routes.bundles_to(self, nodes: Set<Size>) -> Set<Size> {
   var taken = Set<Size>()
   for last in nodes {
     var node = last
@@ -92,7 +92,7 @@ pub fn Tree.bundles_to(self, nodes: Set<Size>) -> Set<Size> {
 
 // Climbs from both ends of a link until they meet, and returns where. It visits each node below
 // that with its side, which is 0 for the link's `from` and 1 for its `to`.
-pub inline fn Tree.climb(self, link: Link, visit: fn(Size, Size)) -> Size {
+pub inline fn Routes.climb(self, link: Link, visit: fn(Size, Size)) -> Size {
   var ends = [link.from, link.to]
   while ends[0] != ends[1] {
     side: Size = if @branches[ends[0]].depth >= @branches[ends[1]].depth { 0 } else { 1 }
@@ -104,7 +104,7 @@ pub inline fn Tree.climb(self, link: Link, visit: fn(Size, Size)) -> Size {
 }
 
 // How the link differs from the routes to its ends.
-pub fn Tree.failure(self, link: Link) -> Vector {
+pub fn Routes.failure(self, link: Link) -> Vector {
   link.offset - (@branches[link.to].position - @branches[link.from].position)
 }
 
@@ -116,7 +116,7 @@ pub data Loop {
   largest_hidden: F64,  // That of its roughest span.
 }
 
-pub fn Tree.loop_of(self, span: Span) -> Loop {
+pub fn Routes.loop_of(self, span: Span) -> Loop {
   var variance = span.link.variance, largest_hidden = span.largest_hidden
   var by_compass = Map<Size, Vector>()
   span.add_turns(1.0, edit by_compass)
