@@ -11,7 +11,7 @@ pub data Evidence {
   links: [Link],
   readings: [Measurement],
   crews: [List<Name>],  // Those that uploaded a copy of the reading.
-  turns: [Turn?],
+  turns: read Map<Size, Turn>,
   bundles: [Bundle],
   fit: read Fit,
 }
@@ -24,7 +24,7 @@ pub fn Evidence.in_use(self, bundle: Size) -> Span? {
   offset = @fit.estimates[to].position - @fit.estimates[from].position + average.residual
   turns = members.filter_map(member => {
     if not @fit.is_used[member.index] { return none }
-    turn = try @turns[member.index]
+    turn = try @turns.get(member.index)
     share = member.sign * average.variance / @links[member.index].variance
     Turn { ..turn, change: turn.change * share }
   })
@@ -41,7 +41,11 @@ pub fn Evidence.in_use(self, bundle: Size) -> Span? {
 // offset, so that one allows for them all.
 pub fn Evidence.furthest(self, bundle: Size, members: [Member]) -> Span? {
   Member { index, .. } = try members.max_by(it => @fit.miss(@links[it.index]))
-  Span { bundle, link: @links[index], turns: [@turns[index]].filter_map(it => it) }
+  Span {
+    bundle,
+    link: @links[index],
+    turns: if @turns.get(index) is some(turn) { [turn] } else { [] },
+  }
 }
 
 pub fn Evidence.set_aside(self, bundle: Size) -> List<Member> {

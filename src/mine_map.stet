@@ -13,7 +13,7 @@ import ./locating { is_island, Nodes }
 import ./margins
 import ./measurement { has_no_copies, Marker, Measurement, Metres, Name }
 import ./site { Entrance, Site }
-import ./steady_errors { Source }
+import ./steady_errors
 
 // The marker is taken to be anywhere within `margin` of this point.
 pub data Place { east: Metres, north: Metres, up: Metres, margin: Metres }
@@ -270,12 +270,10 @@ fn draw_in_order(site: Site, measurements: [Measurement], checks: Checks) -> Min
   located = measurements.filter(measured => nodes.numbers.has(measured.from))
   link_indexes = copy_positions(located, checks, counted)
   crews = link_crews(located, link_indexes, links.size)
-  sources = located.map(it => Source.of(it, checks, site.compass_tolerance))
-  link_sources = steady_errors.by_link(sources, link_indexes)
-  turns = steady_errors.turns(link_sources, counted)
+  turns = steady_errors.turns(counted, located, link_indexes, checks, site.compass_tolerance)
   evidence = Evidence { links, readings: counted, crews, turns, bundles: by_ends, fit }
   var node_margins = margins.for_nodes(evidence, plan)
-  for node, distance in steady_errors.for_nodes(link_sources, counted, links, plan, fit) {
+  for node, distance in steady_errors.for_nodes(turns, links, plan, fit) {
     node_margins[node] += distance
   }
 

@@ -8,54 +8,73 @@ import ./geometry { Vector }
 import ./least_squares { Fit, Link, Plan }
 import ./measurement { Measurement }
 
-// The compass that a reading counts as made with.
-pub data Source { compass: Compass, tolerance: Tolerance }
+// How a reading's offset changes if the compass with this number is out by its tolerance.
+pub data Turn { compass: Size, change: Vector }
 
-pub fn Source.of(measured: Measurement, checks: Checks, if_unchecked: Tolerance) -> Source {
-  used = Compass.of(measured)
-  Source { compass: used, tolerance: checks.get(used)?.tolerance else if_unchecked }
-}
+// Returns each reading's turn by its index, whether or not it's in use. One with a tolerance of 0
+// has none. `uploaded[i]` is a copy of the reading at `reading_indexes[i]`.
+pub fn turns(
+  readings: [Measurement],
+  uploaded: [Measurement],
+  reading_indexes: [Size],
+  checks: Checks,
+  if_unchecked: Tolerance,
+) -> Map<Size, Turn> {
+  compasses = uploaded.map(it => Compass.of(it))
+  tolerances = compasses.map(it => checks.get(it)?.tolerance else if_unchecked)
+  var numbers = Map<Compass, Size>(), found = Map<Size, Turn>()
+  for index, widest in widest_copies(tolerances, compasses, reading_indexes) {
+    found[index] = Turn {
+      compass: numbers.get_or_insert(compasses[widest], numbers.size),
 
-fn Source.outranks(self, other: Source) -> Bool {
-  @tolerance > other.tolerance or (@tolerance == other.tolerance and @compass < other.compass)
-}
-
-// Chooses each link's source among those of its copies. `sources[i]` is that of a copy of the link
-// at `link_indexes[i]`.
-pub fn by_link(sources: [Source], link_indexes: [Size]) -> Map<Size, Source> {
-  require sources.size == link_indexes.size
-
-  // A reading has the widest tolerance of its copies, so no crew's copy can lower it.
-  claim every index, source in sources {
-    link_indexes.get(index) is some(link)
-      and source.tolerance <= (result.get(link)?.tolerance else 0)
+      // Its link's offset won't do, since that includes the positions of entrances.
+      change: change_by_turning(readings[index].offset(), tolerances[widest]),
+    }
   }
 
-  var chosen = Map<Size, Source>()
-  for index, source in sources {
-    if source.tolerance == 0 { continue }  // It moves nothing, and any that does would outrank it.
-    edit best = chosen.get_or_insert(link_indexes[index], source)
-    if source.outranks(best) { best = source }
+  found
+}
+
+// Chooses the copy whose compass each reading counts as made with. The lists have an item for each
+// copy, and the result leads from a reading's index to a copy's.
+fn widest_copies(
+  tolerances: [Tolerance],
+  compasses: [Compass],
+  reading_indexes: [Size],
+) -> Map<Size, Size> {
+  require tolerances.size == reading_indexes.size
+
+  // A reading has the widest tolerance of its copies, so no crew's copy can lower it.
+  claim every index, tolerance in tolerances {
+    reading_indexes.get(index) is some(reading)
+      and tolerance <= if result.get(reading) is some(widest) { tolerances[widest] } else { 0 }
+  }
+
+  var chosen = Map<Size, Size>()
+  for index, tolerance in tolerances {
+    invariant every _, widest in chosen { widest < index }
+
+    if tolerance == 0 { continue }  // It moves nothing, and any that does would be chosen over it.
+    edit best = chosen.get_or_insert(reading_indexes[index], index)
+    is_first_of_equals = tolerance == tolerances[best] and compasses[index] < compasses[best]
+    if tolerance > tolerances[best] or is_first_of_equals { best = index }
   }
 
   chosen
 }
 
-// Returns the metres to add to each node's margin. `links[i]` stands for `readings[i]`.
-pub fn for_nodes(
-  sources: Map<Size, Source>,
-  readings: [Measurement],
-  links: [Link],
-  plan: Plan,
-  fit: Fit,
-) -> List<F64> {
-  var by_compass = Map<Compass, List<Link>>()
-  for index, source in sources {
-    if not fit.is_used[index] { continue }
+fn change_by_turning(offset: Vector, turn: Tolerance) -> Vector {
+  angle = F64(turn).to_radians()
+  change = offset.xy().rotate(vectors.vec2(angle.cos(), angle.sin())) - offset.xy()
+  vectors.vec3(change.x, change.y, 0.0)
+}
 
-    // The link's own offset won't do, since it includes the positions of entrances.
-    offset = change_by_turning(readings[index].offset(), source.tolerance)
-    by_compass.get_or_insert(source.compass, []).push(Link { ..links[index], offset })
+// Returns how far each node may have been moved, in metres. `turns` go by the indexes of `links`.
+pub fn for_nodes(turns: Map<Size, Turn>, links: [Link], plan: Plan, fit: Fit) -> List<F64> {
+  var by_compass = Map<Size, List<Link>>()
+  for index, turn in turns {
+    if not fit.is_used[index] { continue }
+    by_compass.get_or_insert(turn.compass, []).push(Link { ..links[index], offset: turn.change })
   }
 
   var distances = List.filled(fit.estimates.size, 0.0)
@@ -67,26 +86,4 @@ pub fn for_nodes(
   }
 
   distances
-}
-
-// How an offset changes if the compass with this number is out by its tolerance.
-pub data Turn { compass: Size, change: Vector }
-
-// For each reading, whether or not it's in use. One with a tolerance of 0 has none.
-pub fn turns(sources: Map<Size, Source>, readings: [Measurement]) -> List<Turn?> {
-  var numbers = Map<Compass, Size>(), found = List<Turn?>.filled(readings.size, none)
-  for index, source in sources {
-    found[index] = Turn {
-      compass: numbers.get_or_insert(source.compass, numbers.size),
-      change: change_by_turning(readings[index].offset(), source.tolerance),
-    }
-  }
-
-  found
-}
-
-fn change_by_turning(offset: Vector, turn: Tolerance) -> Vector {
-  angle = F64(turn).to_radians()
-  change = offset.xy().rotate(vectors.vec2(angle.cos(), angle.sin())) - offset.xy()
-  vectors.vec3(change.x, change.y, 0.0)
 }
