@@ -1,6 +1,6 @@
 import random
 import ./geometry { Segment }
-import ./mine_map { to_metres }
+import ./measurement { to_metres }
 import ./samples
 
 fn Stretch.label(self) -> Text { "{@from}-{@to}" }

@@ -1,5 +1,5 @@
 import ./geometry { Segment }
-import ./mine_map { to_metres }
+import ./measurement { to_metres }
 
 // So few values make many boxes flat, touching or just a point.
 type Small = Int where -3 <= it <= 3

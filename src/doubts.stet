@@ -6,6 +6,7 @@
 // at either, and so may the start of any tunnel that goes on from it, however well it was measured.
 import graph
 import ./least_squares { ground, Link }
+import ./margins { ordinary_error }
 import ./measurement { Marker, Name }
 import ./routes { Loop, Span, Routes }
 
@@ -31,7 +32,7 @@ pub fn for_nodes(disputes: [Dispute], routes: Routes, starts: [List<Start>]) -> 
       .map(it => (it, routes.loop_of(it.span)))
       .sorted_by(it => it.1.failure) {
     // The miss was itself measured around the loop, so the mistake may be larger.
-    doubt = max(dispute.miss, its_loop.failure) + its_loop.noise + its_loop.drift
+    doubt = max(dispute.miss, its_loop.failure) + ordinary_error(its_loop.variance) + its_loop.drift
     closed.rule_out(its_loop.failure)
     if dispute.is_outvoted {
       doubts.add_to_legs(dispute.span, doubt, closed)

@@ -1,23 +1,46 @@
 // What the margins are worked out from: each reading, who made it, and whether it's in use.
 import ./blunders
 import ./bundles { Bundle, Member }
-import ./least_squares { Fit, Link }
+import ./compass { Checks, Tolerance }
+import ./least_squares { Fit, Link, Plan }
 import ./measurement { Measurement, Name, owner }
 import ./routes { Span }
 import ./steady_errors { Turn }
+import ./survey { Survey }
 
-// The first four have an item for each link.
+// The first three have an item for each link, and `turns` goes by the same indexes.
 pub data Evidence {
   links: [Link],
   readings: [Measurement],
-  crews: [List<Name>],  // Those that uploaded a copy of the reading.
-  turns: read Map<Size, Turn>,
+  crews: List<List<Name>>,  // Those that uploaded a copy of the reading.
+  turns: Map<Size, Turn>,
   bundles: [Bundle],
+  plan: read Plan,
   fit: read Fit,
 }
 
-// What the bundle's readings in use say, if it has any.
-pub fn Evidence.in_use(self, bundle: Size) -> Span? {
+// `uploaded[i]` is a copy of the survey's reading at `reading_indexes[i]`.
+pub fn Evidence.new(
+  survey: Survey,
+  uploaded: [Measurement],
+  reading_indexes: [Size],
+  checks: Checks,
+  if_unchecked: Tolerance,
+) -> Evidence {
+  Survey { readings, links, bundles, plan, fit, .. } = survey
+  var crews = List.filled(links.size, List<Name>())
+  for index, measured in uploaded { crews[reading_indexes[index]].push(measured.crew) }
+
+  turns = steady_errors.turns(readings, uploaded, reading_indexes, checks, if_unchecked)
+  Evidence { links, readings, crews, turns, bundles, plan, fit }
+}
+
+// What each bundle's readings in use say, for those that have any.
+pub fn Evidence.spans_in_use(self) -> List<Span> {
+  List.filled_by(@bundles.size, index => @in_use(index)).filter_map(it => copy it)
+}
+
+fn Evidence.in_use(self, bundle: Size) -> Span? {
   members = @bundles[bundle].members
   average = try @bundles[bundle].average(@links, @fit)
   Link { from, to, .. } = @links[members[0].index]

@@ -1,8 +1,8 @@
 // How close two stretches of tunnel may be, allowing for measuring error.
 import ./bounds { Bounds }
 import ./geometry { Segment }
-import ./measurement { Metres }
-import ./mine_map { checked_metres, Place }
+import ./measurement { checked_metres, Metres }
+import ./mine_map { Place }
 import ./site { Site }
 
 pub type Level = warning | nearby | far

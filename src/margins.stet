@@ -1,40 +1,71 @@
-// Works out how far each node may be from its fitted position, apart from steady compass errors.
+// Works out each node's margin, which is how far it may be from its fitted position. That's
 //
-// Ordinary measuring error is one part of that. The other is the doubt that's left by readings
-// which are set aside.
+//     max(ordinary error + doubt + pull, own route) + steady error
+//
+// - *Ordinary error* is what the instruments get wrong at random.
+// - *Doubt* is how far a mistake that was noticed may have moved the node (doubts.stet).
+// - *Pull* is how much of such a mistake a rough loop may have passed on to it.
+// - *Own route* reaches to where its crew put it, if others overruled that crew (own_routes.stet).
+// - *Steady error* is how far the compasses may have turned it (steady_errors.stet).
+//
+// Doubt, pull and own route are 0 unless a reading is set aside.
 import ./doubts { Dispute, Start }
 import ./evidence { Evidence }
 import ./least_squares { Link, Plan }
-import ./measurement { Measurement, Name, owner }
+import ./measurement { Measurement, Metres, Name, owner, to_metres }
 import ./own_routes
-import ./routes { margin_in_errors, Routes }
+import ./routes { Routes }
+import ./steady_errors
 
-// Returns each node's margin in metres.
-pub fn for_nodes(evidence: Evidence, plan: Plan) -> List<F64> {
-  Evidence { links, bundles, fit, .. } = evidence
-  var margins = fit.estimates.map(it => margin_in_errors * it.variance.sqrt())
-  if not fit.is_used.has(false) { return margins }
+// This many standard errors cover the true position 999 times in 1,000.
+const margin_in_errors = 4.0
 
-  spans = List.filled_by(bundles.size, index => evidence.in_use(index)).filter_map(it => copy it)
-  routes = Routes.surest(margins.size, spans)
+pub fn for_nodes(evidence: Evidence) -> List<Metres> {
+  Evidence { links, turns, plan, fit, .. } = evidence
+  Mistakes { doubt, pull, own_route } = allow_for_mistakes(evidence)
+  steady = steady_errors.for_nodes(turns, links, plan, fit)
+  List.filled_by(fit.estimates.size, node => {
+    ordinary = ordinary_error(fit.estimates[node].variance)
+    rounded_up(max(ordinary + doubt[node] + pull[node], own_route[node]) + steady[node])
+  })
+}
+
+// The most that an offset with this variance is taken to be out by, in metres.
+pub fn ordinary_error(variance: F64) -> F64 { margin_in_errors * variance.sqrt() }
+
+// One more centimetre covers the rounding of the position.
+fn rounded_up(margin: F64) -> Metres { to_metres(margin + 0.005) + 0.01 }
+
+// The parts that come from readings which are set aside, in metres for each node.
+data Mistakes { doubt: List<F64>, pull: List<F64>, own_route: List<F64> }
+
+fn allow_for_mistakes(evidence: Evidence) -> Mistakes {
+  zeros = evidence.fit.estimates.map(_ => 0.0)
+  if not evidence.fit.is_used.has(false) {
+    return Mistakes { doubt: zeros, pull: zeros, own_route: zeros }
+  }
+
+  spans = evidence.spans_in_use()
+  routes = Routes.surest(zeros.size, spans)
   owned = evidence.nodes_by_owner()
   disputes = disputes_of(evidence, owned, routes)
-  starts = List.filled_by(bundles.size, index => starts_of(index, evidence))
-  node_doubts = doubts.for_nodes(disputes, routes, starts)
-  for node, doubt in node_doubts { margins[node] += doubt }
+  starts = List.filled_by(evidence.bundles.size, index => starts_of(index, evidence))
+  doubt = doubts.for_nodes(disputes, routes, starts)
+  pull = pulls(evidence, routes, disputes, doubt)
+  Mistakes { doubt, pull, own_route: own_routes.least_margins(evidence, spans, owned) }
+}
 
-  ties = doubtful_ties(disputes, node_doubts, routes)
-  if not ties.is_empty() {
-    for node, pull in plan.response(links, fit.is_used).shifts(ties) {
-      margins[node] += pull.length()
-    }
-  }
+// A tie may be passing on an error that its loop is too rough to show, if it's disputed or its ends
+// are in different doubt. Returns how far the failures of those ties' loops have moved each node.
+fn pulls(evidence: Evidence, routes: Routes, disputes: [Dispute], doubt: [F64]) -> List<F64> {
+  disputed = Set.of(disputes.map(it => it.span.bundle))
+  failures = routes.ties
+    .filter(it => disputed.has(it.bundle) or doubt[it.link.from] != doubt[it.link.to])
+    .map(it => Link { ..it.link, offset: routes.failure(it.link) })
 
-  for node, least in own_routes.least_margins(evidence, spans, owned) {
-    margins[node] = max(margins[node], least)
-  }
-
-  margins
+  if failures.is_empty() { return doubt.map(_ => 0.0) }
+  Evidence { links, plan, fit, .. } = evidence
+  plan.response(links, fit.is_used).shifts(failures).map(it => it.length())
 }
 
 // A majority that's in use settles a leg, except against a crew that has no reading in it and has a
@@ -72,13 +103,4 @@ fn starts_of(bundle: Size, evidence: Evidence) -> List<Start> {
   }
 
   starts.keys()
-}
-
-// A tie may be passing on an error that its loop is too rough to show, if it's disputed or its ends
-// are in different doubt. Returns each such tie, with its loop's failure for its offset.
-fn doubtful_ties(disputes: [Dispute], node_doubts: [F64], routes: Routes) -> List<Link> {
-  disputed = Set.of(disputes.map(it => it.span.bundle))
-  routes.ties
-    .filter(it => disputed.has(it.bundle) or node_doubts[it.link.from] != node_doubts[it.link.to])
-    .map(it => Link { ..it.link, offset: routes.failure(it.link) })
 }

@@ -11,6 +11,15 @@ const angle_error = 1.0  // In degrees, for the compass and the slope gauge.
 pub type Metres = Decimal(2)
 pub type Degrees = Decimal(2)
 
+// Rounds to the nearest centimetre. `Metres.from_float` took a quarter of the time to draw a map.
+pub fn checked_metres(distance: F64) -> Metres? {
+  Metres.units(try (distance * 100.0).round_half_even().to_int())
+}
+
+pub fn to_metres(distance: F64) -> Metres {
+  checked_metres(distance) else panic("a distance is finite")
+}
+
 const max_length: Metres = 200
 
 pub type Length = Metres where 0 < it <= max_length

@@ -1,19 +1,16 @@
 // Joins measurements into a map. The map is always drawn afresh from all of them, in sorted order,
 // so nothing about it can depend on when each one arrived.
 import vectors
-import ./blunders
-import ./bundles { Bundle }
 import ./compass { Checks, corrected }
 import ./copies
 import ./evidence { Evidence }
 import ./geometry { Vector }
-import ./least_squares { Fit, ground, Link, Plan }
-import ./lengths
+import ./least_squares { Fit, Link }
 import ./locating { is_island, Nodes }
 import ./margins
-import ./measurement { has_no_copies, Marker, Measurement, Metres, Name }
+import ./measurement { checked_metres, Marker, Measurement, Metres, Name, to_metres }
 import ./site { Entrance, Site }
-import ./steady_errors
+import ./survey { Survey }
 
 // The marker is taken to be anywhere within `margin` of this point.
 pub data Place { east: Metres, north: Metres, up: Metres, margin: Metres }
@@ -130,9 +127,9 @@ pub proof fn corrections_give_the_right_places(
         second.markers.has(measured.from) and second.markers.has(measured.to)
       }
 
-      spec survey = fit_survey(site.entrances, right_readings(in_order(as_read), checks))
-      prove survey.decides_places(first.markers, site.entrances)
-      prove survey.decides_places(second.markers, site.entrances)
+      spec survey = Survey.of(site.entrances, right_readings(in_order(as_read), checks))
+      prove has_fitted_places(first.markers, survey, site.entrances)
+      prove has_fitted_places(second.markers, survey, site.entrances)
       prove every marker: Marker {
         if first.markers.has(marker) and second.markers.has(marker) {
           place_alike(first, second, marker)
@@ -190,42 +187,13 @@ fn right_readings(measurements: [Measurement], checks: Checks) -> List<Measureme
   in_order(measurements.map(it => corrected(it, checks)))
 }
 
-// The positions and what's set aside. `links[i]` stands for `counted[i]` and its copies.
-data Survey {
-  nodes: Nodes,
-  counted: List<Measurement>,
-  links: List<Link>,
-  by_ends: List<Bundle>,
-  plan: Plan,
-  fit: Fit,
-}
-
-// This knows nothing of compasses, so no name or tolerance can move a marker.
-fn fit_survey(entrances: Map<Name, Entrance>, readings: [Measurement]) -> Survey {
-  // **Copies.** No reading goes into the fit twice.
-  claim before blunders.fit_without_blunders(links: its_links, measurements: fitted) {
-    has_no_copies(fitted) and its_links.size == fitted.size
-  }
-
-  claim lengths.agree(result.counted, result.fit)
-
-  distinct = copies.one_of_each(readings)
-  nodes = locating.number_located_markers(entrances, distinct)
-  counted = distinct.filter(measured => nodes.numbers.has(measured.from))
-  links = counted.map(measured => link_for(measured, entrances, nodes))
-  by_ends = bundles.of(counted)
-  plan = Plan(nodes.count, links)
-  fit = blunders.fit_without_blunders(plan, links, counted, by_ends)
-  Survey { nodes, counted, links, by_ends, plan, fit }
-}
-
-spec fn Survey.decides_places(
-  self,
+spec fn has_fitted_places(
   markers: Map<Marker, Place?>,
+  survey: Survey,
   entrances: Map<Name, Entrance>,
 ) -> Bool {
   every marker, place in markers {
-    is_fitted(place, @nodes.numbers.get(marker), @fit)
+    is_fitted(place, survey.nodes.numbers.get(marker), survey.fit)
       or any name, _ in entrances { name == marker }
   }
 }
@@ -248,13 +216,13 @@ fn draw_in_order(site: Site, measurements: [Measurement], checks: Checks) -> Min
   claim treats_copies_alike(result.legs, checks)
   claim uses_like_lengths(result.legs)
 
-  claim fit_survey(site.entrances, right_readings(measurements, checks)) returns _
-  claim if fit_survey(site.entrances, right_readings(measurements, checks)) returns survey {
-    survey.decides_places(result.markers, site.entrances)
+  claim Survey.of(site.entrances, right_readings(measurements, checks)) returns _
+  claim if Survey.of(site.entrances, right_readings(measurements, checks)) returns fitted {
+    has_fitted_places(result.markers, fitted, site.entrances)
   }
 
-  Survey { nodes, counted, links, by_ends, plan, fit } =
-    fit_survey(site.entrances, right_readings(measurements, checks))
+  survey = Survey.of(site.entrances, right_readings(measurements, checks))
+  Survey { nodes, readings, links, fit, .. } = survey
 
   prove every measured in measurements {
     nodes.numbers.has(measured.from) == nodes.numbers.has(measured.to)
@@ -268,29 +236,22 @@ fn draw_in_order(site: Site, measurements: [Measurement], checks: Checks) -> Min
   }
 
   located = measurements.filter(measured => nodes.numbers.has(measured.from))
-  link_indexes = copy_positions(located, checks, counted)
-  crews = link_crews(located, link_indexes, links.size)
-  turns = steady_errors.turns(counted, located, link_indexes, checks, site.compass_tolerance)
-  evidence = Evidence { links, readings: counted, crews, turns, bundles: by_ends, fit }
-  var node_margins = margins.for_nodes(evidence, plan)
-  for node, distance in steady_errors.for_nodes(turns, links, plan, fit) {
-    node_margins[node] += distance
-  }
-
+  link_indexes = copy_positions(located, checks, readings)
   var legs = located_legs(located, link_indexes, links, fit)
   prove treats_copies_alike(legs, checks)
   prove uses_like_lengths(legs)
   unlocated = measurements.filter(measured => not nodes.numbers.has(measured.from))
   legs.append(unlocated.map(measured => Leg { measurement: measured, status: :unlocated }))
 
-  var markers = place_markers(measurements, nodes, fit, node_margins)
+  evidence = Evidence(survey, located, link_indexes, checks, site.compass_tolerance)
+  var markers = place_markers(measurements, nodes, fit, margins.for_nodes(evidence))
   place_entrances(edit markers, site.entrances)
   prove every marker, place in markers { (place is not none) == nodes.numbers.has(marker) }
   MineMap { markers, legs }
 }
 
 // For each measurement, the index of the reading that stands for it.
-fn copy_positions(located: [Measurement], checks: Checks, counted: [Measurement]) -> List<Size> {
+fn copy_positions(located: [Measurement], checks: Checks, readings: [Measurement]) -> List<Size> {
   claim result.size == located.size
   claim every i, a in located {
     every j, b in located {
@@ -299,19 +260,12 @@ fn copy_positions(located: [Measurement], checks: Checks, counted: [Measurement]
   }
 
   claim every i, measured in located {
-    counted.get(result[i]) is some(it)
+    readings.get(result[i]) is some(it)
       and it.has_same_ends(measured)
       and it.length == measured.length
   }
 
-  copies.positions(located.map(it => corrected(it, checks)), counted)
-}
-
-// For each link, the crews that uploaded a copy of its reading.
-fn link_crews(located: [Measurement], link_indexes: [Size], link_count: Size) -> List<List<Name>> {
-  var crews = List.filled(link_count, List<Name>())
-  for index, measured in located { crews[link_indexes[index]].push(measured.crew) }
-  crews
+  copies.positions(located.map(it => corrected(it, checks)), readings)
 }
 
 fn located_legs(
@@ -335,7 +289,7 @@ fn place_markers(
   measurements: [Measurement],
   nodes: Nodes,
   fit: Fit,
-  node_margins: [F64],
+  node_margins: [Metres],
 ) -> Map<Marker, Place?> {
   claim every measured in measurements { result.has(measured.from) and result.has(measured.to) }
   claim every marker, place in result { (place is not none) == nodes.numbers.has(marker) }
@@ -368,37 +322,11 @@ fn place_entrances(edit markers: Map<Marker, Place?>, entrances: Map<Name, Entra
   }
 }
 
-fn link_for(measured: Measurement, entrances: Map<Name, Entrance>, nodes: Nodes) -> Link {
-  fixed_offset = origin_of(measured.to, entrances) - origin_of(measured.from, entrances)
-  Link {
-    from: nodes.numbers[measured.from],
-    to: nodes.numbers[measured.to],
-    offset: measured.offset() - fixed_offset,
-    variance: measured.variance(),
-  }
-}
-
-// Where a marker is, relative to its node.
-fn origin_of(marker: Marker, entrances: Map<Name, Entrance>) -> Vector {
-  entrance = entrances.get(Name.of(marker) else return Vector.zero()) else return Vector.zero()
-  vectors.vec3(F64(entrance.east), F64(entrance.north), F64(entrance.up))
-}
-
-fn place_at(position: Vector, margin: F64) -> Place {
-  // The margin is rounded up, and one more centimetre covers the rounding of the position.
+fn place_at(position: Vector, margin: Metres) -> Place {
   Place {
     east: to_metres(position.x),
     north: to_metres(position.y),
     up: to_metres(position.z),
-    margin: to_metres(margin + 0.005) + 0.01,
+    margin,
   }
-}
-
-// Rounds to the nearest centimetre. `Metres.from_float` took a quarter of the time to draw a map.
-pub fn checked_metres(distance: F64) -> Metres? {
-  Metres.units(try (distance * 100.0).round_half_even().to_int())
-}
-
-pub fn to_metres(distance: F64) -> Metres {
-  checked_metres(distance) else panic("a distance is finite")
 }

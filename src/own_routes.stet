@@ -4,8 +4,9 @@
 // wrong reading of my leg with loops of their own, and leave my tunnel with narrow margins.
 import graph
 import ./evidence { Evidence }
+import ./margins { ordinary_error }
 import ./measurement { Name }
-import ./routes { Branch, cost_of, margin_in_errors, Routes, Span }
+import ./routes { Branch, cost_of, Routes, Span }
 
 // A crew's own legs cost 1, and it can't have more than this many. So its routes take another
 // crew's leg only where they must.
@@ -34,7 +35,7 @@ pub fn least_margins(evidence: Evidence, spans: [Span], owned: Map<Text, Set<Siz
       is_beyond[node] = is_beyond[parent] or overruled.has(span.bundle)
       if not is_beyond[node] or not nodes.has(node) { continue }
       distance = (position - fit.estimates[node].position).length()
-      least[node] = max(least[node], distance + margin_in_errors * variances[node].sqrt())
+      least[node] = max(least[node], distance + ordinary_error(variances[node]))
     }
   }
 

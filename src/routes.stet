@@ -5,9 +5,6 @@ import ./geometry { Vector }
 import ./least_squares { ground, Link }
 import ./steady_errors { Turn }
 
-// This many standard errors cover the true position 999 times in 1,000.
-pub const margin_in_errors = 4.0
-
 // What some readings of the bundle at this index say, as one link.
 pub data Span {
   bundle: Size,
@@ -111,8 +108,8 @@ pub fn Routes.failure(self, link: Link) -> Vector {
 // The loop that a span closes with the routes to its ends.
 pub data Loop {
   failure: F64,         // How far it is from closing.
-  noise: F64,           // How much ordinary error can add to that, or take from it.
-  drift: F64,           // How much the compasses' steady errors can.
+  variance: F64,        // That of the ordinary error in its failure.
+  drift: F64,           // How much the compasses' steady errors can change its failure.
   largest_hidden: F64,  // That of its roughest span.
 }
 
@@ -131,7 +128,7 @@ pub fn Routes.loop_of(self, span: Span) -> Loop {
 
   Loop {
     failure: @failure(span.link).length(),
-    noise: margin_in_errors * variance.sqrt(),
+    variance,
     drift: by_compass.values().sum(it => it.length()),
     largest_hidden,
   }
