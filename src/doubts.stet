@@ -5,17 +5,44 @@
 // loop was. Or every reading is right, and one name stands for two places. Then that marker may be
 // at either, and so may the start of any tunnel that goes on from it, however well it was measured.
 import graph
+import ./evidence { Evidence }
 import ./least_squares { ground, Link }
 import ./margins { ordinary_error }
-import ./measurement { Marker, Name }
+import ./measurement { Marker, Measurement, Name, owner }
 import ./routes { Loop, Span, Routes }
 
 // A reading that's set aside, but may still be right. `miss` is how far it is from the fit.
 pub data Dispute { span: Span, miss: F64, is_outvoted: Bool }
 
+// There's one at most for each bundle. An outvoted reading is settled, unless its index is in
+// `dissent`.
+pub fn disputes_in(evidence: Evidence, dissent: Set<Size>) -> List<Dispute> {
+  var found = List<Dispute>()
+  for bundle in 0..evidence.bundles.size {
+    var unsettled = evidence.set_aside(bundle)
+    is_outvoted = evidence.is_outvoted(bundle)
+    if is_outvoted { unsettled.retain(it => dissent.has(it.index)) }
+    span = evidence.furthest(bundle, unsettled) else continue
+    found.push(Dispute { span, miss: evidence.fit.miss(span.link), is_outvoted })
+  }
+
+  found
+}
+
 // An entrance never moves, but a crew can mistake another place for it. Then any of the tunnels
 // that the crew measured from that entrance may begin at the other place.
-pub data Start { entrance: Marker, crew: Name }
+data Start { entrance: Marker, crew: Name }
+
+fn starts_of(bundle: Size, evidence: Evidence) -> List<Start> {
+  var starts = Set<Start>()
+  for member in evidence.bundles[bundle].members {
+    Measurement { crew, from, to, .. } = evidence.readings[member.index]
+    if owner(from) is none { _ = starts.add(Start { entrance: from, crew }) }
+    if owner(to) is none { _ = starts.add(Start { entrance: to, crew }) }
+  }
+
+  starts.keys()
+}
 
 // Where doubts begin, in metres. A dispute counts once at most for any node.
 type Doubts {
@@ -24,8 +51,9 @@ type Doubts {
   by_start: Map<Start, F64> = Map(),
 }
 
-// `starts[i]` are those of the bundle at index i. Returns the metres to add to each node's margin.
-pub fn for_nodes(disputes: [Dispute], routes: Routes, starts: [List<Start>]) -> List<F64> {
+// Returns each node's doubt, in metres.
+pub fn for_nodes(disputes: [Dispute], evidence: Evidence, routes: Routes) -> List<F64> {
+  starts = List.filled_by(evidence.bundles.size, bundle => starts_of(bundle, evidence))
   zeros = routes.branches.map(_ => 0.0)
   var doubts = Doubts { at: zeros, beyond: zeros }, closed = ClosedLoops(routes)
   for (dispute, its_loop) in disputes

@@ -75,6 +75,12 @@ pub fn Evidence.set_aside(self, bundle: Size) -> List<Member> {
   @bundles[bundle].members.filter(it => not @fit.is_used[it.index])
 }
 
+// Whether some of the bundle's readings are set aside, and most are in use.
+pub fn Evidence.is_outvoted(self, bundle: Size) -> Bool {
+  members = @bundles[bundle].members
+  0 < 2 * members.count(it => not @fit.is_used[it.index]) < members.size
+}
+
 // The crews that have a reading of the bundle in use.
 pub fn Evidence.agreeing(self, bundle: Size) -> Set<Name> {
   var crews = Set<Name>()
@@ -86,8 +92,10 @@ pub fn Evidence.agreeing(self, bundle: Size) -> Set<Name> {
 }
 
 // The nodes of each crew's markers.
-pub fn Evidence.nodes_by_owner(self) -> Map<Text, Set<Size>> {
-  var nodes = Map<Text, Set<Size>>()
+pub type NodesByOwner = Map<Text, Set<Size>>
+
+pub fn Evidence.nodes_by_owner(self) -> NodesByOwner {
+  var nodes = NodesByOwner()
   for index, Link { from, to, .. } in @links {
     if owner(@readings[index].from) is some(crew) { _ = nodes.get_or_insert(crew, Set()).add(from) }
     if owner(@readings[index].to) is some(crew) { _ = nodes.get_or_insert(crew, Set()).add(to) }

@@ -5,15 +5,15 @@
 // - *Ordinary error* is what the instruments get wrong at random.
 // - *Doubt* is how far a mistake that was noticed may have moved the node (doubts.stet).
 // - *Pull* is how much of such a mistake a rough loop may have passed on to it.
-// - *Own route* reaches to where its crew put it, if others overruled that crew (own_routes.stet).
+// - *Own route* reaches to where its crew put it, if others overruled that crew (overruled.stet).
 // - *Steady error* is how far the compasses may have turned it (steady_errors.stet).
 //
 // Doubt, pull and own route are 0 unless a reading is set aside.
-import ./doubts { Dispute, Start }
+import ./doubts { Dispute }
 import ./evidence { Evidence }
-import ./least_squares { Link, Plan }
-import ./measurement { Measurement, Metres, Name, owner, to_metres }
-import ./own_routes
+import ./least_squares { Link }
+import ./measurement { Metres, to_metres }
+import ./overruled
 import ./routes { Routes }
 import ./steady_errors
 
@@ -48,11 +48,10 @@ fn allow_for_mistakes(evidence: Evidence) -> Mistakes {
   spans = evidence.spans_in_use()
   routes = Routes.surest(zeros.size, spans)
   owned = evidence.nodes_by_owner()
-  disputes = disputes_of(evidence, owned, routes)
-  starts = List.filled_by(evidence.bundles.size, index => starts_of(index, evidence))
-  doubt = doubts.for_nodes(disputes, routes, starts)
+  disputes = doubts.disputes_in(evidence, overruled.dissent(evidence, routes, owned))
+  doubt = doubts.for_nodes(disputes, evidence, routes)
   pull = pulls(evidence, routes, disputes, doubt)
-  Mistakes { doubt, pull, own_route: own_routes.least_margins(evidence, spans, owned) }
+  Mistakes { doubt, pull, own_route: overruled.own_route_margins(evidence, spans, owned) }
 }
 
 // A tie may be passing on an error that its loop is too rough to show, if it's disputed or its ends
@@ -66,41 +65,4 @@ fn pulls(evidence: Evidence, routes: Routes, disputes: [Dispute], doubt: [F64]) 
   if failures.is_empty() { return doubt.map(_ => 0.0) }
   Evidence { links, plan, fit, .. } = evidence
   plan.response(links, fit.is_used).shifts(failures).map(it => it.length())
-}
-
-// A majority that's in use settles a leg, except against a crew that has no reading in it and has a
-// marker on or beyond the leg. Otherwise other crews could end its warnings.
-fn disputes_of(evidence: Evidence, owned: Map<Text, Set<Size>>, routes: Routes) -> List<Dispute> {
-  var disputes = List<Dispute>(), taken_by_crew = Map<Name, Set<Size>>()
-  for index, bundle in evidence.bundles {
-    var unsettled = evidence.set_aside(index)
-    is_outvoted = 0 < 2 * unsettled.size < bundle.members.size
-    if is_outvoted {
-      agreeing = evidence.agreeing(index)
-      Link { from, to, .. } = evidence.links[bundle.members[0].index]
-      unsettled.retain(member => evidence.crews[member.index].any(crew => {
-        nodes = owned.get(crew) else return false
-        not agreeing.has(crew)
-          and (nodes.has(from)
-            or nodes.has(to)
-            or taken_by_crew.get_or_insert_by(crew, () => routes.bundles_to(nodes)).has(index))
-      }))
-    }
-
-    span = evidence.furthest(index, unsettled) else continue
-    disputes.push(Dispute { span, miss: evidence.fit.miss(span.link), is_outvoted })
-  }
-
-  disputes
-}
-
-fn starts_of(bundle: Size, evidence: Evidence) -> List<Start> {
-  var starts = Set<Start>()
-  for member in evidence.bundles[bundle].members {
-    Measurement { crew, from, to, .. } = evidence.readings[member.index]
-    if owner(from) is none { _ = starts.add(Start { entrance: from, crew }) }
-    if owner(to) is none { _ = starts.add(Start { entrance: to, crew }) }
-  }
-
-  starts.keys()
 }

@@ -106,6 +106,30 @@ test "an outvoted reading leaves a doubt for a crew that's beyond its leg, and n
   expect if is_beyond { allows(map, "b/3", 40) } else { margin(map, "b/3") < 1.0 }
 }
 
+test "my dissent protects me where I have no own route, since my own rough loop goes round the leg" {
+  map = map_of([
+    "a adit a/1 10 0 0",
+    "a adit a/2 200 0 0",
+    "a a/2 a/1 186 180 0",
+    "b adit a/1 18 0 0",
+    "b adit a/1 18.01 0 0",
+  ])
+  expect map.markers["a/1"]?.north == 18.00 and allows(map, "a/1", 10)
+}
+
+test "my own route protects me where another crew's loop clears the leg of doubt" {
+  map = map_of([
+    "a adit a/1 10 0 0",
+    "b adit a/1 18 0 0",
+    "b adit a/1 18.01 0 0",
+    "b adit b/1 3 90 0",
+    "b b/1 a/1 18.25 350.54 0",
+    "b a/1 b/2 5 0 0",
+  ])
+  expect map.markers["a/1"]?.north == 18.00 and allows(map, "a/1", 10)
+  expect margin(map, "b/2") < 1.0
+}
+
 test "the doubts along a tunnel add up" {
   other = each(15..20)  // With some of these, both guesses err the same way.
   map = map_of([

@@ -7,7 +7,8 @@ import ./measurement { Marker, Measurement }
 // too.
 pub data Usage { measurements: Size, loops: Size }
 
-const max_per_crew = Usage { measurements: 10_000, loops: 1_000 }
+pub const max_measurements_per_crew = 10_000
+const max_per_crew = Usage { measurements: max_measurements_per_crew, loops: 1_000 }
 const max_for_mine = Usage { measurements: 50_000, loops: 5_000 }
 const max_crews = 50
 

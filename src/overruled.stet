@@ -1,20 +1,51 @@
-// Works out where a crew's own readings put its markers, when other crews' have overruled them.
+// Keeps other crews from ending my warnings, by getting a reading of mine set aside. They could do
+// that in two ways, and each needs its own protection.
 //
-// A loop that closes clears its markers of doubt, whoever measured it. So other crews could back a
-// wrong reading of my leg with loops of their own, and leave my tunnel with narrow margins.
+// - They outvote me on the leg itself, which would settle it. So my *dissent* still leaves a doubt,
+//   for everyone's markers beyond the leg. That's all that I have if a rough loop of my own goes
+//   round the leg, since I then have no own route.
+// - They back their story with loops that close, which clear the leg of any doubt. So my markers'
+//   margins also reach to where my *own route* puts them. That's only if none of my readings in use
+//   go round the leg, since I'd otherwise be contradicting myself.
 import graph
-import ./evidence { Evidence }
+import ./evidence { Evidence, NodesByOwner }
+import ./least_squares { Link }
 import ./margins { ordinary_error }
 import ./measurement { Name }
+import ./quota
 import ./routes { Branch, cost_of, Routes, Span }
 
-// A crew's own legs cost 1, and it can't have more than this many. So its routes take another
-// crew's leg only where they must.
-const cost_of_leaving: u32 = 10_000
+// Returns the indexes of the outvoted readings that still leave a doubt. Those are made by a crew
+// that has no reading of the leg in use, and has a marker on or beyond it.
+pub fn dissent(evidence: Evidence, routes: Routes, owned: NodesByOwner) -> Set<Size> {
+  var found = Set<Size>(), taken_by_crew = Map<Name, Set<Size>>()
+  for index, bundle in evidence.bundles {
+    if not evidence.is_outvoted(index) { continue }
+    agreeing = evidence.agreeing(index)
+    Link { from, to, .. } = evidence.links[bundle.members[0].index]
+    for member in evidence.set_aside(index) {
+      has_dissenter = evidence.crews[member.index].any(crew => {
+        nodes = owned.get(crew) else return false
+        not agreeing.has(crew)
+          and (nodes.has(from)
+            or nodes.has(to)
+            or taken_by_crew.get_or_insert_by(crew, () => routes.bundles_to(nodes)).has(index))
+      })
 
-// Returns the least margin for each node, in metres. `spans` are the bundles in use, and `owned`
-// has the nodes of each crew's markers.
-pub fn least_margins(evidence: Evidence, spans: [Span], owned: Map<Text, Set<Size>>) -> List<F64> {
+      if has_dissenter { _ = found.add(member.index) }
+    }
+  }
+
+  found
+}
+
+// A crew's own legs cost 1 each, and another crew's cost more than all of those together. So its
+// routes take another crew's leg only where they must.
+const cost_of_leaving: u32 = quota.max_measurements_per_crew
+
+// Returns the margin that each node needs, to reach to where its crew's own route puts it. `spans`
+// are the bundles in use.
+pub fn own_route_margins(evidence: Evidence, spans: [Span], owned: NodesByOwner) -> List<F64> {
   fit = evidence.fit
   var least = fit.estimates.map(_ => 0.0)
   for crew, Work { agreed, overruled } in work_by_crew(evidence) {
