@@ -99,6 +99,21 @@ fn Doubts.add_to_legs(edit self, span: Span, doubt: F64, closed: ClosedLoops) {
 // Any marker on the span's loop may stand for two places, unless the loop's two legs there are
 // known to meet. That allows for a bad leg too, which meets neither of its neighbors. The highest
 // suspect on each side covers those below it.
+//
+// Say that the span is from a/4 to a/5. Its loop has one side through a/2 and the other through
+// a/3, and its top is a/1.
+//
+//                    a/2 ---- a/4 ---- a/6
+//                   /          :
+//     adit ---- a/1            :
+//                   \          :
+//                    a/3 ---- a/5
+//
+// - With no other loop, all five are suspects. The doubt begins at a/1, which covers the rest.
+// - A leg from a/2 to a/3 that closes well shows that the two sides meet at a/1, which clears it.
+//   The doubt begins at a/2 and at a/3.
+// - One from adit to a/4 would clear a/2 instead, and show that its side doesn't move with a/1. So
+//   the doubt begins at a/1, for itself and the side through a/3, and again at a/4.
 fn Doubts.add_to_markers(
   edit self,
   span: Span,
@@ -107,15 +122,18 @@ fn Doubts.add_to_markers(
   starts: [List<Start>],
 ) {
   routes = closed.routes
-  var suspects: [Size?; 2] = [none, none], highest: [Size?; 2] = [none, none]
+
+  // On each side, the highest suspect so far, and the leg that the climb last took.
+  var suspects: [Size?; 2] = [none, none], last_legs: [Size?; 2] = [none, none]
   top = routes.climb(span.link, (node, side) => {
-    if not closed.meet(highest[side], node) { suspects[side] = node }
-    highest[side] = node
+    if not closed.meet(last_legs[side], node) { suspects[side] = node }
+    last_legs[side] = node
   })
 
-  is_top_suspect = not closed.meet(highest[0], highest[1])
+  is_top_suspect = not closed.meet(last_legs[0], last_legs[1])
   if is_top_suspect and top == ground {
-    bundles = highest.map(it => it.map(node => routes.branches[node].span.bundle) else span.bundle)
+    bundles =
+      last_legs.map(it => it.map(node => routes.branches[node].span.bundle) else span.bundle)
     for start in Set.of(starts[bundles[0]] + starts[bundles[1]]) {
       @by_start.get_or_insert(start, 0.0) += doubt
     }
@@ -125,7 +143,7 @@ fn Doubts.add_to_markers(
 
   if is_top_suspect { @add_to_marker(top, doubt, edit closed) }
   for side, suspect in suspects {
-    is_covered = is_top_suspect and not closed.meet(highest[side], top)
+    is_covered = is_top_suspect and not closed.meet(last_legs[side], top)
     if not is_covered and suspect is some(node) { @add_to_marker(node, doubt, edit closed) }
   }
 }

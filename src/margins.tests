@@ -44,6 +44,27 @@ test "a doubt stays off a loop that closes and leads to an entrance, apart from 
   expect margin(map, "a/2") < 2.0 and margin(map, "a/4") < 2.0
 }
 
+// This is the example in the comment on `Doubts.add_to_markers`.
+test "a doubt begins at the highest markers that no closed loop clears" {
+  (ties, cleared): (List<Text>, List<Text>) =
+    each(([], []), (["a a/2 a/3 8 180 0"], ["a/1"]), (["a adit a/4 13.6 72.9 0"], ["a/2"]))
+  lines: List<Text> = [
+    "a adit a/1 5 90 0",
+    "a a/1 a/2 5 36.87 0",
+    "a a/1 a/3 5 143.13 0",
+    "a a/2 a/4 5 90 0",
+    "a a/3 a/5 5 90 0",
+    "a a/4 a/6 5 90 0",
+    "a a/4 a/5 38 180 0",  // This is a slip for 8 m.
+  ]
+
+  map = map_of((lines + ties).map(line => line[..]))
+  for marker in ["a/1", "a/2", "a/3", "a/4", "a/5", "a/6"] {
+    width = margin(map, Marker(marker))
+    expect if cleared.has(marker) { width < 1.0 } else { 30.0 < width < 35.0 }
+  }
+}
+
 test "a crew that may have mistaken an entrance has a doubt in just its own tunnels from there" {
   map = map_of([
     "a adit a/1 10 0 0",
