@@ -1,10 +1,10 @@
 // What the margins are worked out from: each reading, who made it, and whether it's in use.
-import ./blunders
 import ./bundles { Bundle, Member }
 import ./compass { Checks, Tolerance }
 import ./least_squares { Fit, Link, Plan }
 import ./measurement { Measurement, Name, owner }
 import ./routes { Span }
+import ./scoring
 import ./steady_errors { Turn }
 import ./survey { Survey }
 
@@ -56,7 +56,7 @@ fn Evidence.in_use(self, bundle: Size) -> Span? {
     bundle,
     link: Link { from, to, offset, variance: average.variance },
     turns,
-    largest_hidden: blunders.largest_hidden_error(average),
+    largest_hidden: scoring.largest_hidden_error(average),
   }
 }
 
