@@ -17,7 +17,7 @@ const max_difference: Metres = 0.50
 pub spec fn agree(measurements: [Measurement], fit: Fit) -> Bool {
   every i, a in measurements {
     every j, b in measurements {
-      if fit.is_used[i] and fit.is_used[j] and a.has_same_ends(b) {
+      if fit.is_used.get(i) == true and fit.is_used.get(j) == true and a.has_same_ends(b) {
         a.length <= b.length + max_difference
       }
     }
