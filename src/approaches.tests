@@ -5,8 +5,8 @@ import ./samples
 
 fn Stretch.label(self) -> Text { "{@from}-{@to}" }
 
-fn approaches_in(lines: [Str]) -> List<Text> {
-  map = mine_map.draw(samples.site(), samples.measurements(lines), Map())
+fn approaches_in(lines: [Text]) -> List<Text> {
+  map = samples.map_of(lines)
   Approaches { stretches, found } = find(map, samples.site())
   found.map(
     it => "{it.gap.level.name} {stretches[it.first].label()} {stretches[it.second].label()} {it.gap.least} {it.gap.mapped}"
@@ -75,7 +75,7 @@ fn random_map(seed: u64) -> MineMap {
     lines.push("{crew} {ends[0]} {to} {1 + rng.below(40)} {rng.below(360)} {rng.between(-60, 60)}")
   }
 
-  mine_map.draw(samples.site(), samples.measurements(lines.map(line => line[..])), Map())
+  samples.map_of(lines)
 }
 
 fn plain_stretches(map: MineMap) -> List<Stretch> {

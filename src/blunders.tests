@@ -80,7 +80,7 @@ test "even in bulk, one bad reading ends with at most one leg set aside" (seed: 
     })
   }
 
-  measurements = samples.measurements(lines.map(line => line[..]))
+  measurements = samples.measurements(lines)
   by_ends = bundles.of(measurements)
   fit = fit_without_blunders(Plan(truth.size, links), links, measurements, by_ends, budget: 0)
 

@@ -1,15 +1,10 @@
 import random
-import ./mine_map { MineMap }
-import ./samples
+import ./samples { map_of }
 
 test "a corrected bearing wraps at 360°" {
   expect turned(355, 5) == 0 and turned(360, 0.01) == 0.01 and turned(360, 180) == 180
   expect turned(5, -5) == 0 and turned(0, -0.01) == 359.99 and turned(0, -180) == 180
   expect turned(360, 0) == 360
-}
-
-fn map_of(lines: [Text], checks: Checks) -> MineMap {
-  mine_map.draw(samples.site(), samples.measurements(lines.map(it => it[..])), checks)
 }
 
 const compasses: List<Compass> = [
@@ -54,7 +49,7 @@ fn layout(lines: [Text], checks: Checks) -> List<Text> {
     "{marker} {place.map(it => "{it.east} {it.north} {it.up}") else "unlocated"}"
   })
 
-  positions + samples.measurements(lines.map(it => it[..])).map(measured => {
+  positions + samples.measurements(lines).map(measured => {
     "{map.legs.first_where(it => it.measurement == measured)?.status else panic("it isn't listed")}"
   })
 }

@@ -3,11 +3,7 @@ import random
 import ./geometry { Vector }
 import ./measurement { Bearing, Length, Marker, Measurement, Name, Slope }
 import ./mine_map { MineMap, Status }
-import ./samples
-
-fn map_of(measurements: [Measurement]) -> MineMap {
-  mine_map.draw(samples.site(), measurements, Map())
-}
+import ./samples { draw }
 
 fn status_of(map: MineMap, measured: Measurement) -> Status {
   map.legs.first_where(leg => leg.measurement == measured)?.status else panic("it isn't listed")
@@ -52,21 +48,21 @@ test "with any number of copies, the map is what one of them gives alone" {
 
     original = others.remove(0)
     copies = List.filled_by(2 + rng.below(4), i => any_copy(edit rng, original, crews[i % 3]))
-    map = map_of(others + copies)
+    map = draw(others + copies)
     matches = copies.filter(only => {
-      alone = map_of(others + [only])
+      alone = draw(others + [only])
       positions_on(alone) == positions_on(map)
         and alone.legs.all(leg => map.legs.has(leg))
         and copies.all(it => status_of(map, it) == status_of(alone, only))
     })
 
-    if matches.any(only => map_of(others + [only]).markers == map.markers) { continue }
+    if matches.any(only => draw(others + [only]).markers == map.markers) { continue }
 
     // A copy makes the reading its crew's too, which matters if others overrule that crew.
     with_other_margins += 1
     expect matches.any(only => {
       one_by_each_crew = copies.first_items(3).filter(it => it.crew != only.crew) + [only]
-      map_of(others + one_by_each_crew).markers == map.markers
+      draw(others + one_by_each_crew).markers == map.markers
     })
   }
 
@@ -83,7 +79,7 @@ test "a difference of 0.01 makes a separate reading" {
     ("adit a/1 40 0 90", "adit a/1 40 0 89.99"),
     ("adit a/1 40 0 89.99", "adit a/1 40 0.01 89.99"),
   )
-  expect map_of(samples.measurements(["a {first}", "a {second}"])).markers["a/1"]?.margin == 1.99
+  expect samples.map_of(["a {first}", "a {second}"]).markers["a/1"]?.margin == 1.99
 }
 
 test "an outvoted reading is its owner's, whoever else has a copy" (seed: u64) {
@@ -104,7 +100,7 @@ test "an outvoted reading is its owner's, whoever else has a copy" (seed: u64) {
     if crew != "a" and dissents and not agrees { is_doubted = true }
   }
 
-  place = map_of(all).markers["c/1"] else panic("unlocated")
+  place = draw(all).markers["c/1"] else panic("unlocated")
   expect place.east == -40.01
   expect if is_doubted { place.margin > 80.01 } else { place.margin < 2.10 }
 }
@@ -125,6 +121,6 @@ test "how two readings of a leg are copied never decides between them" {
       }
     }
 
-    expect map_of(all).markers == map_of(rivals).markers
+    expect draw(all).markers == draw(rivals).markers
   }
 }

@@ -13,7 +13,7 @@ const survey: List<Text> = [
 ]
 
 fn lines_for(crew: Str) -> List<Text> {
-  facts = about(samples.site(), samples.measurements(survey.map(line => line[..])), Map())
+  facts = about(samples.site(), samples.measurements(survey), Map())
   facts.filter_map((subject, fact) => if fact.audience.includes(crew) {
     "{subject} {fact.detail}"
   } else {
@@ -48,7 +48,7 @@ test "a warning goes to both crews, and to no other" {
 }
 
 fn all_but_legs(lines: [Text]) -> Map<Text, Fact> {
-  var facts = about(samples.site(), samples.measurements(lines.map(line => line[..])), Map())
+  var facts = about(samples.site(), samples.measurements(lines), Map())
   facts.retain((subject, _) => not subject.starts_with("LEG"))
   facts
 }
@@ -138,7 +138,7 @@ test "both crews are warned of each stretch that's truly within 10 m of the othe
     var rng = random.new(u64(seed)), lines = List<Text>()
     west = dig_loop(edit rng, "a", "adit", blunder_size, edit lines)
     east = dig_loop(edit rng, "b", "rosario", 0.0, edit lines)
-    facts = about(samples.site(), samples.measurements(lines.map(line => line[..])), Map())
+    facts = about(samples.site(), samples.measurements(lines), Map())
     for (own, others) in [(west[..], east[..]), (east[..], west[..])] {
       for stretch in own {
         if not others.any(other => stretch.is_within(other, 10.0)) { continue }

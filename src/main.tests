@@ -39,7 +39,7 @@ fn sign_in(connection: Str) {
   expect send(connection, "HELLO {crew}-0123456789ab\n") == "OK {crew}"
 }
 
-fn upload(connection: Str, lines: [Str]) -> Text {
+fn upload(connection: Str, lines: [Text]) -> Text {
   send(connection, "UPLOAD {lines.size}\n{lines.join("\n")}\n")
 }
 
@@ -105,7 +105,7 @@ test "an upload can be repeated, and a measurement can be corrected" {
     expect upload("condor", [first_leg, second_leg]) == "OK 2 0"
     expect upload("condor", [first_leg, "ADD condor/1 condor/2 10.00 0.0 -0"]) == "OK 0 0"
 
-    correction = ["DROP adit condor/1 10 90 0", "ADD adit condor/1 11 90 0"]
+    correction: List<Text> = ["DROP adit condor/1 10 90 0", "ADD adit condor/1 11 90 0"]
     expect upload("condor", correction) == "OK 1 1"
     expect upload("condor", correction) == "OK 0 0"
   })
@@ -176,7 +176,7 @@ test "an upload that's over a quota saves nothing, and doesn't hinder other crew
   with_server(() => {
     for crew in ["condor", "llama"] { sign_in(crew) }
     loops = List.filled_by(1_000, i => "ADD adit puma/{i} 5 0 0")
-    expect upload("condor", loops.map(line => line[..])) == "OK 1000 0"
+    expect upload("condor", loops) == "OK 1000 0"
     expect upload("condor", [first_leg, "ADD condor/1 rosario 90 90 0"]) == "ERR full"
     expect upload("condor", [first_leg]) == "OK 1 0"
     expect upload("llama", ["ADD condor/1 rosario 90 90 0"]) == "OK 1 0"
@@ -352,7 +352,7 @@ test "a tie to a crew that has left can't be corrected until that crew is back" 
     start(["CREWS=condor:condor-0123456789ab,llama:llama-0123456789ab"])
     close("condor")
     sign_in("condor")
-    correction = ["DROP puma/1 condor/1 50 90 0", "ADD puma/1 condor/1 5 90 0"]
+    correction: List<Text> = ["DROP puma/1 condor/1 50 90 0", "ADD puma/1 condor/1 5 90 0"]
     expect upload("condor", correction) == "ERR marker 2"
     expect detail("MARKER condor/1") == "85.00 0.00 4200.00 4.29"
 
@@ -404,7 +404,7 @@ fn with_three_crews(scenario: fn()) {
   })
 }
 
-fn add(crew: Str, lines: [Str]) { expect upload(crew, lines) == "OK {lines.size} 0" }
+fn add(crew: Str, lines: [Text]) { expect upload(crew, lines) == "OK {lines.size} 0" }
 
 fn is_approach(line: Str) -> Bool { line.starts_with("WARNING ") or line.starts_with("NEARBY ") }
 
@@ -602,7 +602,7 @@ test "two lengths of a leg may differ by 0.50 m, and no more" {
     expect set_aside_lines() == []
     expect detail("MARKER condor/1") == "90.25 0.00 4200.00 4.47"
 
-    correction = ["DROP condor/1 adit 90 270 0", "ADD condor/1 adit 89.99 270 0"]
+    correction: List<Text> = ["DROP condor/1 adit 90 270 0", "ADD condor/1 adit 89.99 270 0"]
     expect upload("condor", correction) == "OK 1 1"
     expect set_aside_lines() is [line] and line.ends_with(" set-aside 0.51")
   })
@@ -612,7 +612,7 @@ test "another crew's many shorter readings don't leave my marker outside its mar
   with_three_crews(() => {
     add("condor", [from_adit])
     shorter = List.filled_by(20, i => "ADD adit condor/1 36.{80 + i} 90 0")
-    add("puma", shorter.map(line => line[..]))
+    add("puma", shorter)
     expect set_aside_lines() is [line] and line.starts_with("LEG condor ")
     expect covers("condor/1", 40.0, 0.0)
   })
@@ -631,7 +631,7 @@ fn square(corner: Str) -> List<Text> {
 fn add_misnamed_square(surveyor: Str) {
   add("condor", ["ADD adit condor/1 20 90 0", "ADD condor/1 condor/2 20 90 0"])
   add("llama", [from_rosario])
-  add(surveyor, square("condor/1").map(line => line[..]))
+  add(surveyor, square("condor/1"))
 }
 
 test "a loop with a misnamed marker doesn't end the warning of that marker's tunnel" {
@@ -649,8 +649,8 @@ test "once the marker is renamed, its margins are narrow again" {
   with_three_crews(() => {
     add_misnamed_square("puma")
     drops = square("condor/1")[1..3].map(line => line.replace("ADD", "DROP"))
-    expect upload("puma", drops.map(line => line[..])) == "OK 0 2"
-    add("puma", square("puma/11")[1..3].map(line => line[..]))
+    expect upload("puma", drops) == "OK 0 2"
+    add("puma", square("puma/11")[1..3])
     expect set_aside_lines() == []
     expect detail("MARKER condor/2") == "40.00 0.00 4200.00 2.01"
     warning = "WARNING condor condor/1 condor/2 llama llama/1 rosario 4.48 10.00"
@@ -722,7 +722,7 @@ test "copies narrow no margin, but each is saved, listed and dropped by itself" 
       "LEG llama adit condor/1 40.00 90.00 0.00 used",
     ]
 
-    drops = ["DROP adit condor/1 40 90 0", "DROP condor/1 adit 40 270 0"]
+    drops: List<Text> = ["DROP adit condor/1 40 90 0", "DROP condor/1 adit 40 270 0"]
     expect upload("condor", drops) == "OK 0 2"
     expect sync("condor", before.cursor).lines == [
       "LEG condor adit condor/1 40.00 90.00 0.00 gone",
@@ -770,7 +770,7 @@ test "every crew sees a check, and only its own crew can change it" {
 
 test "the checks in an upload apply in order" {
   with_three_crews(() => {
-    lines: List<Str> = ["UNCHECK a", "CHECK a 1 1", "CHECK a 2 2", "CHECK b 3 3", "UNCHECK b"]
+    lines: List<Text> = ["UNCHECK a", "CHECK a 1 1", "CHECK a 2 2", "CHECK b 3 3", "UNCHECK b"]
     expect upload("condor", lines) == "OK 3 1"
     expect compass_lines("condor") == ["COMPASS condor a 2.00 2.00"]
   })
@@ -799,7 +799,7 @@ const eight_checks = List<Text>.filled_by(8, i => "CHECK c{i + 1} -180 10")
 
 test "each crew may have 8 checks when its upload ends" {
   with_three_crews(() => {
-    for crew in ["condor", "llama"] { add(crew, eight_checks.map(line => line[..])) }
+    for crew in ["condor", "llama"] { add(crew, eight_checks) }
     expect upload("condor", [from_adit, "CHECK main 0 1"]) == "ERR full"
     expect not sync("condor").lines.any(line => line.starts_with("LEG"))
     expect upload("condor", ["CHECK main 0 1", "UNCHECK c8"]) == "OK 1 1"
@@ -808,7 +808,7 @@ test "each crew may have 8 checks when its upload ends" {
 
 test "when several handhelds race for a crew's last check, one gets it" {
   with_three_crews(() => {
-    add("condor", eight_checks[..7].map(line => line[..]))
+    add("condor", eight_checks[..7])
     replies = simulate(only: [], () => tasks.map_index(3, i => {
       send("handheld-{i}", "HELLO condor-0123456789ab\nUPLOAD 1\nCHECK new{i} 0 1\n")
     }))
@@ -892,7 +892,7 @@ test "a named compass needs its own crew's check, for as long as a measurement n
 
 test "an unchecked compass is judged before the quotas, and saves nothing" {
   with_three_crews(() => {
-    add("condor", eight_checks.map(line => line[..]))
+    add("condor", eight_checks)
     before = sync("condor")
     expect upload("condor", [first_leg, "CHECK c9 0 0", "ADD adit condor/2 5 0@b 0"])
       == "ERR compass"
@@ -966,7 +966,7 @@ fn add_long_tunnel(crew: Str, start: Str, bearing: Int, legs: Size = 50, length:
     "ADD {from} {crew}/{i + 1} {length} {bearing} 0"
   })
 
-  add(crew, lines.map(line => line[..]))
+  add(crew, lines)
 }
 
 test "faces 5 m apart and 500 m in get a warning, once the site allows for their compasses" {
@@ -1260,11 +1260,7 @@ fn Handheld.catch_up(edit self, crew: Crew, request: Str) {
 fn expected_view(saved: [(Crew, Reading)], checks: Checks, crew: Crew) -> Map<Text, Text> {
   lines = saved.map(((owner, reading)) => "{owner.name} {reading.line}")
   var view = Map<Text, Text>()
-  for subject, fact in facts.about(
-    samples.site(),
-    samples.measurements(lines.map(it => it[..])),
-    checks,
-  ) {
+  for subject, fact in facts.about(samples.site(), samples.measurements(lines), checks) {
     words = subject.words().list()
     if words[0] is "MARKER" | "LEG" | "COMPASS" or words.has(crew.name) {
       view[subject] = fact.detail
@@ -1519,7 +1515,7 @@ test "a map that can't be drawn stays behind, until the cause is dropped"
     expect sync("condor", cursor) == Update { cursor, kind: "changes behind", lines: [] }
     expect since.was_logged("can't draw the map")
 
-    drops = ["DROP adit condor/1 10 90 0", "DROP condor/1 condor/2 10 0 0"]
+    drops: List<Text> = ["DROP adit condor/1 10 90 0", "DROP condor/1 condor/2 10 0 0"]
     expect upload("condor", drops) == "OK 0 2"
     update = parse_update(receive("condor", "WAIT {cursor}\n", 29s))
     expect update.kind == "changes current" and update.lines.size == 2

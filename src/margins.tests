@@ -4,18 +4,12 @@ import vectors
 import ./geometry { Vector }
 import ./measurement { Marker }
 import ./mine_map { MineMap }
-import ./samples
+import ./samples { count_set_aside, map_of, place_of }
 
-fn map_of(lines: [Str]) -> MineMap {
-  mine_map.draw(samples.site(), samples.measurements(lines), Map())
-}
-
-fn margin(map: MineMap, marker: Marker) -> F64 {
-  F64(map.markers[marker]?.margin else panic("unlocated"))
-}
+fn margin(map: MineMap, marker: Str) -> F64 { F64(place_of(map, marker).margin) }
 
 test "two readings that disagree leave a doubt at and beyond them, which a third one settles" {
-  var lines: List<Str> = [
+  var lines: List<Text> = [
     "a adit a/0 2 0 0", "a a/0 a/1 3 0 0", "a a/1 a/2 10 0 0", "a a/1 a/2 18 0 0",
     "a a/2 a/3 5 0 0",
   ]
@@ -40,7 +34,7 @@ test "a doubt stays off a loop that closes and leads to an entrance, apart from 
     "a a/2 a/4 5 0 0",
     "a a/3 a/5 5 90 0",
   ])
-  expect ["a/1", "a/3", "a/5"].all(marker => margin(map, Marker(marker)) > 56.0)
+  expect ["a/1", "a/3", "a/5"].all(marker => margin(map, marker) > 56.0)
   expect margin(map, "a/2") < 2.0 and margin(map, "a/4") < 2.0
 }
 
@@ -58,9 +52,9 @@ test "a doubt begins at the highest markers that no closed loop clears" {
     "a a/4 a/5 38 180 0",  // This is a slip for 8 m.
   ]
 
-  map = map_of((lines + ties).map(line => line[..]))
+  map = map_of(lines + ties)
   for marker in ["a/1", "a/2", "a/3", "a/4", "a/5", "a/6"] {
-    width = margin(map, Marker(marker))
+    width = margin(map, marker)
     expect if cleared.has(marker) { width < 1.0 } else { 30.0 < width < 35.0 }
   }
 }
@@ -78,8 +72,8 @@ test "a crew that may have mistaken an entrance has a doubt in just its own tunn
 }
 
 // Whether the marker may be this far due north of the adit.
-fn allows(map: MineMap, marker: Marker, north: Int) -> Bool {
-  place = map.markers[marker] else panic("unlocated")
+fn allows(map: MineMap, marker: Str, north: Int) -> Bool {
+  place = place_of(map, marker)
   (place.position() - vectors.vec3(0.0, F64(north), 4200.0)).length() <= F64(place.margin)
 }
 
@@ -107,7 +101,7 @@ test "an outvoted reading leaves a doubt just if a marker's owner has none in us
     if crew is "a" | "b" and not majority.has(crew) { furthest = max(furthest, length) }
   }
 
-  map = map_of(lines.map(line => line[..]))
+  map = map_of(lines)
   expect margin(map, "a/1") < 1.0
   expect allows(map, "b/1", 5 + furthest) and allows(map, "b/2", 10 + furthest)
   expect not allows(map, "b/1", 15 + furthest)
@@ -194,18 +188,18 @@ fn tunnel_with(misnamed: Str) -> MineMap {
     lines.extend(["a {from} {to} 5 90 0", "a {to} {from} 5 270.01 0"])
   }
 
-  map_of(lines.map(line => line[..]))
+  map_of(lines)
 }
 
 test "a loop that's 5 m out is noticed, even if each leg was measured from both ends" {
   expect tunnel_with("a/11").legs.all(leg => leg.status is :used)
-  expect tunnel_with("a/12").legs.count(leg => leg.status is :set_aside(_)) == 2
+  expect count_set_aside(tunnel_with("a/12")) == 2
 }
 
 test "two readings that agree don't clear a leg of having a misnamed marker" {
   map = tunnel_with("a/17")
   for index in 1..20 {
-    place = map.markers[Marker(marker_name(index))] else panic("unlocated")
+    place = place_of(map, marker_name(index))
     expect (F64(place.east) - 5.0 * F64(index)).abs() <= F64(place.margin)
   }
 }
@@ -251,7 +245,7 @@ fn survey_mine(seed: u64, blunder_size: F64) -> (MineMap, Int) {
     lines.push(survey(edit rng, truth, from, to, Vector.zero()))
   }
 
-  map = map_of(lines.map(line => line[..]))
+  map = map_of(lines)
   var strays = 0
   for index, position in truth {
     place = map.markers[Marker(marker_name(index))] else panic("the tunnel is connected")
@@ -278,7 +272,7 @@ test "with a blunder on a loop, one leg is set aside, and margins cover even a w
   for seed in 0..300 {
     (map, its_strays) = survey_mine(u64(seed), 20.0)
     strays += its_strays
-    expect map.legs.count(leg => leg.status is :set_aside(_)) == 1
+    expect count_set_aside(map) == 1
   }
 
   expect strays <= 9

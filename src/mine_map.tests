@@ -1,9 +1,5 @@
 import random
-import ./samples
-
-fn map_of(lines: [Str]) -> MineMap { draw(samples.site(), samples.measurements(lines), Map()) }
-
-fn MineMap.place(self, marker: Marker) -> Place { @markers[marker] else panic("it's unlocated") }
+import ./samples { map_of, place_of }
 
 fn MineMap.at(self, marker: Marker) -> Text {
   place = @markers[marker] else return "unlocated"
@@ -30,15 +26,15 @@ test "a small error between two entrances is spread, and neither one moves" {
   expect map.at("a/1") == "25.00 0.22 4200.00"
   expect map.at("a/2") == "50.01 0.44 4200.00"
   expect map.at("b/1") == "75.01 0.65 4200.00"
-  expect map.place("adit") == Place { east: 0, north: 0, up: 4200, margin: 0 }
-  expect map.place("rosario") == Place { east: 100, north: 0, up: 4200, margin: 0 }
+  expect place_of(map, "adit") == Place { east: 0, north: 0, up: 4200, margin: 0 }
+  expect place_of(map, "rosario") == Place { east: 100, north: 0, up: 4200, margin: 0 }
 }
 
 test "a margin grows along a tunnel, and shrinks when a loop is closed" {
-  tunnel = ["a adit a/1 40 90 0", "a a/1 a/2 40 90 0"]
-  expect map_of(tunnel).place("a/1").margin == 2.81
-  expect map_of(tunnel).place("a/2").margin == 3.97
-  expect map_of([tunnel[0], tunnel[1], "a a/2 rosario 20 90 0"]).place("a/2").margin == 1.34
+  tunnel: List<Text> = ["a adit a/1 40 90 0", "a a/1 a/2 40 90 0"]
+  expect place_of(map_of(tunnel), "a/1").margin == 2.81
+  expect place_of(map_of(tunnel), "a/2").margin == 3.97
+  expect place_of(map_of([tunnel[0], tunnel[1], "a a/2 rosario 20 90 0"]), "a/2").margin == 1.34
 }
 
 test "measurements are unlocated until one connects them to an entrance" {
@@ -68,7 +64,7 @@ fn MineMap.set_aside(self) -> List<Text> {
 }
 
 // A way from one entrance to the other, which lacks the leg from a/1 to a/2. That's `30 90 20`.
-fn traverse(missing_leg: Str) -> MineMap {
+fn traverse(missing_leg: Text) -> MineMap {
   map_of([
     "a adit a/1 20 0 0",
     missing_leg,
@@ -152,7 +148,7 @@ test "of a leg's readings, just those with the commonest length are used" (seed:
     }
   }
 
-  for leg in map_of(lines.map(line => line[..])).legs {
+  for leg in map_of(lines).legs {
     expect (leg.status is :used) == ((F64(leg.measurement.length) - commonest).abs() < 0.1)
   }
 }
@@ -169,7 +165,7 @@ fn jumble(edit rng: random.Rng) -> List<Measurement> {
     lines.push("{crew} {ends[0]} {ends[1]} {[1, 50, 50, 200][rng.below(4)]} {90 * rng.below(4)} 0")
   }
 
-  samples.measurements(lines.map(line => line[..]))
+  samples.measurements(lines)
 }
 
 test "the order of measurements and their repeats make no difference" (seed: u64) {

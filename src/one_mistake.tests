@@ -4,7 +4,7 @@ import random
 import vectors
 import ./geometry { Vector }
 import ./mine_map { Leg, MineMap }
-import ./samples
+import ./samples { count_set_aside }
 
 const mine_count = 10_000
 
@@ -60,7 +60,7 @@ fn Mine.map(self, errors: [Vector], others: [Text] = [], seed: u64? = none) -> M
     lines.push("a {from} {to} {samples.readings(edit rng, offset, noise)}")
   }
 
-  mine_map.draw(samples.site(), samples.measurements(lines.map(line => line[..])), Map())
+  samples.map_of(lines)
 }
 
 fn Mine.map_with_bad_reading(self, edit rng: random.Rng) -> MineMap {
@@ -76,8 +76,6 @@ fn Mine.map_with_bad_leg(self, leg: (Text, Text), error: Vector) -> MineMap {
     if it == leg { error } else if (it.1, it.0) == leg { -error } else { Vector.zero() }
   }))
 }
-
-fn count_set_aside(map: MineMap) -> Int { map.legs.count(leg => leg.status is :set_aside(_)) }
 
 test "one bad reading never gets more than one measurement set aside" {
   var noticed = 0, overdone = List<Int>()

@@ -2,7 +2,7 @@ import ./samples
 
 fn loops_in(stretches: [Str]) -> Size {
   lines = stretches.map(ends => "a {ends} 1 0 0")
-  usage_of(samples.measurements(lines.map(line => line[..]))).loops
+  usage_of(samples.measurements(lines)).loops
 }
 
 expect loops_in(["adit a/1", "a/1 a/2", "a/2 a/1", "a/1 a/3", "a/8 a/9"]) == 0

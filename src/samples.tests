@@ -1,12 +1,14 @@
 // Helpers for the tests of several modules.
 import random
+import ./compass { Checks }
 import ./geometry { Vector }
-import ./measurement { Measurement, Name }
+import ./measurement { Marker, Measurement, Name }
+import ./mine_map { MineMap, Place }
 import ./protocol
 import ./site { Entrance, Site }
 
 // Each line is a crew's name, and then a measurement as it's uploaded.
-pub fn measurements(lines: [Str]) -> List<Measurement> {
+pub fn measurements(lines: [Text]) -> List<Measurement> {
   lines.map(line => {
     (crew, rest) = line.cut(' ')
     change = protocol.parse_edit(Name(crew), "ADD {rest else ""}") catch _ { panic("bad: {line}") }
@@ -21,6 +23,20 @@ pub fn site() -> Site {
   entrances["rosario"] = Entrance { east: 100, north: 0, up: 4200 }
   Site { entrances, warning_distance: 10, nearby_distance: 30 }
 }
+
+pub fn draw(uploaded: [Measurement], checks: Checks = Checks()) -> MineMap {
+  mine_map.draw(site(), uploaded, checks)
+}
+
+pub fn map_of(lines: [Text], checks: Checks = Checks()) -> MineMap {
+  draw(measurements(lines), checks)
+}
+
+pub fn place_of(map: MineMap, marker: Str) -> Place {
+  map.markers[Marker(marker)] else panic("{marker} is unlocated")
+}
+
+pub fn count_set_aside(map: MineMap) -> Int { map.legs.count(leg => leg.status is :set_aside(_)) }
 
 // Reads the instruments, each with its usual error times `noise`.
 pub fn readings(edit rng: random.Rng, offset: Vector, noise: F64 = 1.0) -> Text {

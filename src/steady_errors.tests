@@ -3,7 +3,7 @@ import random
 import ./compass { CompassCheck, Correction }
 import ./measurement { Degrees, Marker }
 import ./mine_map { MineMap, Place }
-import ./samples
+import ./samples { count_set_aside, place_of }
 import ./site { Site }
 
 const site_tolerance: Tolerance = 2
@@ -74,10 +74,8 @@ fn TrueMine.survey(self, used: [Instrument]) -> MineMap {
   })
 
   settings = Site { ..samples.site(), compass_tolerance: site_tolerance }
-  mine_map.draw(settings, samples.measurements(lines.map(line => line[..])), checks)
+  mine_map.draw(settings, samples.measurements(lines), checks)
 }
-
-fn place(map: MineMap, marker: Str) -> Place { map.markers[Marker(marker)] else panic("unlocated") }
 
 // The same instruments, if they were wrongly believed to have no steady error.
 fn trusted(used: [Instrument]) -> List<Instrument> {
@@ -89,7 +87,7 @@ fn trusted(used: [Instrument]) -> List<Instrument> {
 
 fn TrueMine.strays(self, map: MineMap) -> Int {
   @markers.count((marker, truth) => {
-    (place(map, marker).position() - truth).length() > F64(place(map, marker).margin)
+    (place_of(map, marker).position() - truth).length() > F64(place_of(map, marker).margin)
   })
 }
 
@@ -137,8 +135,6 @@ fn TrueMine.with_mistake(self, edit rng: random.Rng) -> TrueMine {
   mine
 }
 
-fn count_set_aside(map: MineMap) -> Int { map.legs.count(leg => leg.status is :set_aside(_)) }
-
 test "with steady errors and one mistake that's noticed, every marker is within its margin" {
   var noticed = 0, uncovered = List<Int>()
   for seed in 0..4_000 {
@@ -174,9 +170,9 @@ test "a margin grows by how far its marker moves, as each compass in turn is out
 
     expect turned_maps.all(it => it.legs.all(leg => leg.status is :used))
     for marker, _ in mine.markers {
-      before = place(plain, marker)
-      moved = turned_maps.sum(it => (place(it, marker).position() - before.position()).length())
-      growth = F64(place(map, marker).margin - before.margin)
+      before = place_of(plain, marker)
+      moved = turned_maps.sum(it => (place_of(it, marker).position() - before.position()).length())
+      growth = F64(place_of(map, marker).margin - before.margin)
       expect (growth - moved).abs() <= 0.01 + 0.015 * F64(used.size)  // Each map is rounded.
     }
   }
