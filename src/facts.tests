@@ -2,6 +2,7 @@ import random
 import vectors
 import ./geometry { Vector }
 import ./samples
+import ./true_mines { any_direction, main_of, TrueLeg, TrueMine }
 
 const survey: List<Text> = [
   "a adit a/1 40 90 0",
@@ -98,25 +99,23 @@ fn dig_loop(
   blunder_size: F64,
   edit lines: List<Text>,
 ) -> List<TrueStretch> {
-  mouth = vectors.vec3(F64(samples.site().entrances[entrance].east), 0.0, 4200.0)
-  var markers: List<(Text, Vector)> = [(entrance, mouth)]
+  var mine = TrueMine([entrance])
+  mouth = mine.markers[entrance]
   for index in 1..12 {
     planned = mouth.mix(vectors.vec3(50.0, 0.0, 4200.0), F64(min(index, 12 - index)) / 6.0)
     drift = vectors.vec3(5.0 * rng.normal(), 5.0 * rng.normal(), 2.0 * rng.normal())
-    markers.push(("{crew}/{index}", planned + drift))
+    mine.markers["{crew}/{index}"] = planned + drift
   }
 
-  var stretches = List<TrueStretch>()
   bad_leg = rng.below(12)
-  for index, (from, start) in markers {
-    (to, end) = markers[(index + 1) % 12]
-    direction = vectors.vec3(rng.normal(), rng.normal(), rng.normal()).normalize_or_zero()
-    blunder = direction * if index == bad_leg { blunder_size } else { 0.0 }
-    lines.push("{crew} {from} {to} {samples.readings(edit rng, end - start + blunder)}")
-    stretches.push(TrueStretch { name: "{crew} {min(from, to)} {max(from, to)}", start, end })
-  }
-
-  stretches
+  List.filled_by(12, index => {
+    (from, to) = (mine.markers.key_at(index), mine.markers.key_at((index + 1) % 12))
+    size = if index == bad_leg { blunder_size } else { 0.0 }
+    mistake = any_direction(edit rng, steepness: 1.0) * size
+    lines.push(mine.measure(edit rng, TrueLeg { from, to, compass: main_of(crew), mistake }))
+    name = "{crew} {min(from, to)} {max(from, to)}"
+    TrueStretch { name, start: mine.markers[from], end: mine.markers[to] }
+  })
 }
 
 // Returns the mapped distance in each warning that names the stretch, and goes to both crews.

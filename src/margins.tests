@@ -1,10 +1,10 @@
-// These tests survey a mine whose true shape is known, and compare the map with that.
+// Most of these tests write out a small survey. The last ones draw a mine whose true shape is
+// known.
 import random
 import vectors
-import ./geometry { Vector }
-import ./measurement { Marker }
 import ./mine_map { MineMap }
 import ./samples { count_set_aside, map_of, place_of }
+import ./true_mines { any_direction, TrueLeg, TrueMine }
 
 fn margin(map: MineMap, marker: Str) -> F64 { F64(place_of(map, marker).margin) }
 
@@ -208,58 +208,38 @@ fn marker_name(index: Int) -> Text {
   if index == 0 { "adit" } else { "a/{index}" }
 }
 
-fn survey(edit rng: random.Rng, truth: [Vector], from: Int, to: Int, blunder: Vector) -> Text {
-  readings = samples.readings(edit rng, truth[to] - truth[from] + blunder)
-  "a {marker_name(from)} {marker_name(to)} {readings}"
-}
-
-// Returns a map of a winding tunnel that ends where it began, with a few cross-cuts, and the number
-// of its markers that are further from the truth than their margins allow.
-fn survey_mine(seed: u64, blunder_size: F64) -> (MineMap, Int) {
-  var rng = random.new(seed), truth: List<Vector> = [vectors.vec3(0.0, 0.0, 4200.0)]
+// Surveys a winding tunnel that ends where it began, with a few cross-cuts. One leg is misread by
+// `blunder_size`.
+fn survey_ring(seed: u64, blunder_size: F64) -> (TrueMine, MineMap) {
+  var rng = random.new(seed), mine = TrueMine(["adit"])
   for index in 1..30 {
-    truth.push(
-      truth[index - 1] + vectors.vec3(6.0 * rng.normal(), 6.0 * rng.normal(), rng.normal())
-    )
+    step = vectors.vec3(6.0 * rng.normal(), 6.0 * rng.normal(), rng.normal())
+    mine.markers[marker_name(index)] = mine.markers[marker_name(index - 1)] + step
   }
 
-  var lines = List<Text>()
+  mine.legs = List.filled_by(30, index => leg_between(index, (index + 1) % 30))
   bad_leg = rng.below(30)
-  blunder =
-    vectors.vec3(rng.normal(), rng.normal(), rng.normal()).normalize_or_zero() * blunder_size
-  for index in 0..30 {
-    lines.push(
-      survey(
-        edit rng,
-        truth,
-        index,
-        (index + 1) % 30,
-        if index == bad_leg { blunder } else { Vector.zero() },
-      )
-    )
-  }
-
+  mine.legs[bad_leg].mistake = any_direction(edit rng, steepness: 1.0) * blunder_size
+  var lines = mine.legs.map(leg => mine.measure(edit rng, leg))
   for _ in 0..rng.below(4) {
     from = rng.below(20)
-    to = from + 2 + rng.below(8)
-    lines.push(survey(edit rng, truth, from, to, Vector.zero()))
+    cross_cut = leg_between(from, from + 2 + rng.below(8))
+    lines.push(mine.measure(edit rng, cross_cut))
   }
 
   map = map_of(lines)
-  var strays = 0
-  for index, position in truth {
-    place = map.markers[Marker(marker_name(index))] else panic("the tunnel is connected")
-    if (place.position() - position).length() > F64(place.margin) { strays += 1 }
-  }
+  (mine, map)
+}
 
-  (map, strays)
+fn leg_between(from: Int, to: Int) -> TrueLeg {
+  TrueLeg { from: marker_name(from), to: marker_name(to) }
 }
 
 test "with ordinary errors, nothing is set aside, and margins cover 999 markers in 1,000" {
   var strays = 0
   for seed in 0..300 {
-    (map, its_strays) = survey_mine(u64(seed), 0.0)
-    strays += its_strays
+    (mine, map) = survey_ring(u64(seed), 0.0)
+    strays += mine.count_strays(map)
     expect map.legs.all(leg => leg.status is :used)
     expect map.markers.all((marker, _) => margin(map, marker) < 5.0)
   }
@@ -270,8 +250,8 @@ test "with ordinary errors, nothing is set aside, and margins cover 999 markers 
 test "with a blunder on a loop, one leg is set aside, and margins cover even a wrong guess" {
   var strays = 0
   for seed in 0..300 {
-    (map, its_strays) = survey_mine(u64(seed), 20.0)
-    strays += its_strays
+    (mine, map) = survey_ring(u64(seed), 20.0)
+    strays += mine.count_strays(map)
     expect count_set_aside(map) == 1
   }
 

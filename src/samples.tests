@@ -39,10 +39,10 @@ pub fn place_of(map: MineMap, marker: Str) -> Place {
 pub fn count_set_aside(map: MineMap) -> Int { map.legs.count(leg => leg.status is :set_aside(_)) }
 
 // Reads the instruments, each with its usual error times `noise`.
-pub fn readings(edit rng: random.Rng, offset: Vector, noise: F64 = 1.0) -> Text {
+pub fn readings(edit rng: random.Rng, offset: Vector, noise: F64, compass: Str = "main") -> Text {
   length = offset.length() + noise * 0.05 * rng.normal()
   bearing = offset.x.atan2(offset.y).to_degrees() + noise * rng.normal()
   slope = offset.z.atan2(offset.xy().length()).to_degrees() + noise * rng.normal()
   numbers = [max(length, 0.01), (bearing + 360.0) % 360.0, slope.clamp(-90.0, 90.0)]
-  numbers.map(it => it.to_fixed(2)).join(" ")
+  "{numbers[0].to_fixed(2)} {numbers[1].to_fixed(2)}@{compass} {numbers[2].to_fixed(2)}"
 }

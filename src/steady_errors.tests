@@ -1,10 +1,11 @@
 // These tests survey a mine whose true shape is known, with compasses that each err steadily.
 import random
 import ./compass { CompassCheck, Correction }
-import ./measurement { Degrees, Marker }
-import ./mine_map { MineMap, Place }
+import ./measurement { Degrees }
+import ./mine_map { MineMap }
 import ./samples { count_set_aside, place_of }
 import ./site { Site }
+import ./true_mines { any_direction, any_size, TrueLeg, TrueMine }
 
 const site_tolerance: Tolerance = 2
 
@@ -30,15 +31,9 @@ fn instruments(edit rng: random.Rng, max_hundredths: Int) -> List<Instrument> {
   })
 }
 
-// `mistake` is added to the offset between its markers.
-data TrueLeg { from: Text, to: Text, instrument: Size, mistake: Vector = Vector.zero() }
-data TrueMine { markers: Map<Text, Vector>, legs: List<TrueLeg> }
-
 // Long tunnels that branch, with a few loops, some of which join the two entrances.
-fn dig(edit rng: random.Rng, instrument_count: Size) -> TrueMine {
-  var mine = TrueMine { markers: Map(), legs: [] }
-  mine.markers["rosario"] = vectors.vec3(100.0, 0.0, 4200.0)
-  mine.markers["adit"] = vectors.vec3(0.0, 0.0, 4200.0)
+fn dig(edit rng: random.Rng, used: [Instrument]) -> TrueMine {
+  var mine = TrueMine(["rosario", "adit"])
   for index in 2..60 {
     parent = if rng.chance(0.9) { index - 1 } else { rng.below(index) }
     step = vectors.vec3(2.0 * rng.normal(), 5.0 + rng.float(), rng.normal())
@@ -48,7 +43,7 @@ fn dig(edit rng: random.Rng, instrument_count: Size) -> TrueMine {
       is_in_reach = (mine.markers.value_at(other) - position).length() < 150.0
       if other == parent or (is_in_reach and rng.chance(0.003)) {
         from = mine.markers.key_at(other)
-        mine.legs.push(TrueLeg { from, to, instrument: rng.below(instrument_count) })
+        mine.legs.push(TrueLeg { from, to, compass: used[rng.below(used.size)].compass })
       }
     }
   }
@@ -56,25 +51,24 @@ fn dig(edit rng: random.Rng, instrument_count: Size) -> TrueMine {
   mine
 }
 
-fn TrueMine.survey(self, used: [Instrument]) -> MineMap {
-  var checks = Checks(), rng = random.new(0)
+// The readings are exact, apart from each compass's steady error and any mistake.
+fn lines_of(mine: TrueMine, used: [Instrument]) -> List<Text> {
+  var rng = random.new(0)
+  mine.legs.map(leg => {
+    instrument = used.first_where(it => it.compass == leg.compass) else panic("it's one of them")
+    turn = instrument.error - F64(instrument.check?.correction else 0)
+    mine.measure(edit rng, leg, noise: 0.0, turn)
+  })
+}
+
+fn survey(mine: TrueMine, used: [Instrument]) -> MineMap {
+  var checks = Checks()
   for instrument in used {
     if instrument.check is some(found) { checks[instrument.compass] = found }
   }
 
-  lines = @legs.map(leg => {
-    instrument = used[leg.instrument]
-    angle = (F64(instrument.check?.correction else 0) - instrument.error).to_radians()
-    offset = @markers[leg.to] - @markers[leg.from] + leg.mistake
-    level = offset.xy().rotate(vectors.vec2(angle.cos(), angle.sin()))
-    readings = samples.readings(edit rng, vectors.vec3(level.x, level.y, offset.z), noise: 0.0)
-    [length, bearing, slope] = readings.words().list() else panic("there are three")
-    Compass { crew, name } = instrument.compass
-    "{crew} {leg.from} {leg.to} {length} {bearing}@{name} {slope}"
-  })
-
   settings = Site { ..samples.site(), compass_tolerance: site_tolerance }
-  mine_map.draw(settings, samples.measurements(lines), checks)
+  mine_map.draw(settings, samples.measurements(lines_of(mine, used)), checks)
 }
 
 // The same instruments, if they were wrongly believed to have no steady error.
@@ -85,21 +79,15 @@ fn trusted(used: [Instrument]) -> List<Instrument> {
   })
 }
 
-fn TrueMine.strays(self, map: MineMap) -> Int {
-  @markers.count((marker, truth) => {
-    (place_of(map, marker).position() - truth).length() > F64(place_of(map, marker).margin)
-  })
-}
-
 test "with only steady errors within their tolerances, every marker is within its margin" {
   var saved_by_tolerances = 0, with_set_aside = 0
   for seed in 0..1_000 {
     var rng = random.new(u64(seed))
     used = instruments(edit rng, 1_000)
-    mine = dig(edit rng, used.size)
-    map = mine.survey(used)
-    expect mine.strays(map) == 0
-    if mine.strays(mine.survey(trusted(used))) > 0 { saved_by_tolerances += 1 }
+    mine = dig(edit rng, used)
+    map = survey(mine, used)
+    expect mine.count_strays(map) == 0
+    if mine.count_strays(survey(mine, trusted(used))) > 0 { saved_by_tolerances += 1 }
     if map.legs.any(leg => leg.status is :set_aside(_)) { with_set_aside += 1 }
   }
 
@@ -109,25 +97,22 @@ test "with only steady errors within their tolerances, every marker is within it
 
 // One leg is misread, or one marker is written down under another's name. If that's an entrance's,
 // one crew measures all of the marker's legs, since each crew that did so would make a mistake.
-fn TrueMine.with_mistake(self, edit rng: random.Rng) -> TrueMine {
-  var mine = copy self
+fn with_mistake(edit rng: random.Rng, right: TrueMine, used: [Instrument]) -> TrueMine {
+  var mine = copy right
   if rng.chance(0.5) {
-    direction = vectors.vec3(rng.normal(), rng.normal(), 0.3 * rng.normal()).normalize_or_zero()
-    mine.legs[rng.below(@legs.size)].mistake = direction * (3.5 * rng.float()).exp()
+    direction = any_direction(edit rng)
+    mine.legs[rng.below(right.legs.size)].mistake = direction * any_size(edit rng)
     return mine
   }
 
-  [marker, name] = rng.sample(@markers.keys(), 2) else panic("there are two")
-  error = @markers[marker] - @markers[name]
+  [marker, name] = rng.sample(right.markers.keys(), 2) else panic("there are two")
   for edit leg in mine.legs {
-    if not name.has('/') and (leg.from == marker or leg.to == marker) { leg.instrument = 0 }
-    if leg.from == marker and leg.to != name {
-      leg = TrueLeg { ..leg, from: name, mistake: -error }
+    if not name.has('/') and (leg.from == marker or leg.to == marker) {
+      leg.compass = used[0].compass
     }
-
-    if leg.to == marker and leg.from != name { leg = TrueLeg { ..leg, to: name, mistake: error } }
   }
 
+  mine = mine.misnamed(marker, name, () => true)
   if marker.has('/') and mine.legs.all(leg => leg.from != marker and leg.to != marker) {
     mine.markers.retain((it, _) => it != marker)
   }
@@ -140,12 +125,12 @@ test "with steady errors and one mistake that's noticed, every marker is within 
   for seed in 0..4_000 {
     var rng = random.new(u64(seed))
     used = instruments(edit rng, [200, 1_000][rng.below(2)])
-    right = dig(edit rng, used.size)
-    mine = right.with_mistake(edit rng)
-    map = mine.survey(used)
-    if count_set_aside(map) <= count_set_aside(right.survey(used)) { continue }
+    right = dig(edit rng, used)
+    mine = with_mistake(edit rng, right, used)
+    map = survey(mine, used)
+    if count_set_aside(map) <= count_set_aside(survey(right, used)) { continue }
     noticed += 1
-    if mine.strays(map) > 0 { uncovered.push(seed) }
+    if mine.count_strays(map) > 0 { uncovered.push(seed) }
   }
 
   // In this one, a compass that's 7° out hides a slip of 13 m from the slip's own loop. What's set
@@ -160,12 +145,12 @@ test "a margin grows by how far its marker moves, as each compass in turn is out
 
     // Tolerances this small get nothing set aside, so each map is of the same readings.
     used = instruments(edit rng, 100).map(it => Instrument { ..it, error: 0.0 })
-    mine = dig(edit rng, used.size)
-    (map, plain) = (mine.survey(used), mine.survey(trusted(used)))
+    mine = dig(edit rng, used)
+    (map, plain) = (survey(mine, used), survey(mine, trusted(used)))
     turned_maps = List.filled_by(used.size, index => {
       var turned = trusted(used)
       turned[index].error = used[index].tolerance()
-      mine.survey(turned)
+      survey(mine, turned)
     })
 
     expect turned_maps.all(it => it.legs.all(leg => leg.status is :used))
