@@ -38,7 +38,7 @@ fn any_copy(edit rng: random.Rng, original: Measurement, crew: Name) -> Measurem
 const crews: List<Name> = ["a", "b", "c"]
 
 test "with any number of copies, the map is what one of them gives alone" {
-  var with_other_margins = 0
+  var with_other_margins = List<List<Measurement>>()
   for seed in 0..2_000 {
     var rng = random.new(u64(seed)), others = List<Measurement>()
     for index in 0..1 + rng.below(10) {
@@ -59,14 +59,43 @@ test "with any number of copies, the map is what one of them gives alone" {
     if matches.any(only => draw(others + [only]).markers == map.markers) { continue }
 
     // A copy makes the reading its crew's too, which matters if others overrule that crew.
-    with_other_margins += 1
+    with_other_margins.push(others + copies)
     expect matches.any(only => {
       one_by_each_crew = copies.first_items(3).filter(it => it.crew != only.crew) + [only]
       draw(others + one_by_each_crew).markers == map.markers
     })
   }
 
-  expect with_other_margins == 1
+  expect with_other_margins == [samples.measurements(quarrel + copies_in_quarrel)]
+}
+
+// This is the one mine above in which the copies change a margin. Crew b's reading from a/2 to a/1
+// is set aside, so its own route to b/1 goes by that, unless it has a copy of the leg to a/1.
+const quarrel: List<Text> = [
+  "b a/2 a/1 41 0 0",
+  "c adit a/2 42 179.99 -20",
+  "a b/1 a/1 43 360 -90",
+  "b adit a/2 44 180 0",
+  "c a/2 adit 45 360 0",
+  "a a/2 a/1 46 90 0",
+  "b a/2 adit 47 0 -20",
+  "c a/2 b/1 48 0 89.99",
+]
+
+const copies_in_quarrel: List<Text> = [
+  "a adit a/1 40 180 0",
+  "b adit a/1 40 180 0",
+  "c a/1 adit 40 0 0",
+  "a adit a/1 40 180 0",
+]
+
+test "a copy counts as its crew's own reading, which can decide whether that crew is overruled" {
+  alone = copies_in_quarrel.map(only => samples.map_of(quarrel + [only]))
+  expect alone.map(it => it.markers["b/1"]?.margin) == [44.04, 27.81, 44.04, 44.04]
+
+  together = samples.map_of(quarrel + copies_in_quarrel)
+  expect together.markers["b/1"]?.margin == 5.94
+  expect alone.all(it => positions_on(it) == positions_on(together))
 }
 
 test "a difference of 0.01 makes a separate reading" {

@@ -1,6 +1,7 @@
 // These tests survey a mine whose true shape is known, with compasses that each err steadily.
 import random
 import ./compass { CompassCheck, Correction }
+import ./known_escape
 import ./measurement { Degrees }
 import ./mine_map { MineMap }
 import ./samples { count_set_aside, place_of }
@@ -121,7 +122,7 @@ fn with_mistake(edit rng: random.Rng, right: TrueMine, used: [Instrument]) -> Tr
 }
 
 test "with steady errors and one mistake that's noticed, every marker is within its margin" {
-  var noticed = 0, uncovered = List<Int>()
+  var noticed = 0, uncovered = List<List<Text>>()
   for seed in 0..4_000 {
     var rng = random.new(u64(seed))
     used = instruments(edit rng, [200, 1_000][rng.below(2)])
@@ -130,12 +131,10 @@ test "with steady errors and one mistake that's noticed, every marker is within 
     map = survey(mine, used)
     if count_set_aside(map) <= count_set_aside(survey(right, used)) { continue }
     noticed += 1
-    if mine.count_strays(map) > 0 { uncovered.push(seed) }
+    if mine.count_strays(map) > 0 { uncovered.push(lines_of(mine, used).sorted()) }
   }
 
-  // In this one, a compass that's 7° out hides a slip of 13 m from the slip's own loop. What's set
-  // aside is on a small loop beyond it, which the compasses had all but spoiled by themselves.
-  expect uncovered == [3650]
+  expect uncovered == [known_escape.lines.sorted()]
   expect noticed > 2_000
 }
 
