@@ -14,260 +14,118 @@ import ./samples
 
 with scenarios
 
-const crews = "CREWS=condor:condor-0123456789ab,llama:llama-0123456789ab,puma:puma-0123456789ab"
+// ## The server
 
-const site_file = embed "../site.example.json"
+const three_crews: List<Text> = ["condor", "llama", "puma"]
+const example_site = embed "../site.example.json"
 
-fn with_server(scenario: fn(), site_text: [u8] = site_file) {
+// Every scene begins here or at `with_two_faces`. The mine is empty, and each crew has signed in on
+// a connection that's named after it.
+fn with_three_crews(scene: fn(), site: [u8] = example_site) {
   scenarios.run(
     main,
-    settings: ["--listen", "127.0.0.1:8090", "--site", "site.json", crews],
-    files: [("site.json", site_text)],
-    scenario,
+    settings: ["--listen", "127.0.0.1:8090", "--site", "site.json", crews_setting(three_crews)],
+    files: [("site.json", site)],
+    () => {
+      for crew in three_crews { sign_in(crew) }
+      scene()
+    },
   )
 }
 
+// Condor's and llama's faces are 10 m apart, so they have `their_warning`.
+fn with_two_faces(scene: fn()) {
+  with_three_crews(() => {
+    add("condor", [from_adit])
+    add("llama", [from_rosario])
+    scene()
+  })
+}
+
+fn crews_setting(crews: [Text]) -> Text {
+  "CREWS=" + crews.map(crew => "{crew}:{crew}-0123456789ab").join(",")
+}
+
+// Starts the server once it has stopped, and signs the crews in again.
+fn start_again(crews: [Text] = three_crews) {
+  start([crews_setting(crews)])
+  for crew in crews {
+    close(crew)
+    sign_in(crew)
+  }
+}
+
+fn restart_after_power_loss() {
+  power_loss()
+  start_again()
+}
+
+fn restart_with_crews(crews: [Text]) {
+  send_sigterm()
+  start_again(crews)
+}
+
+fn restart_with_site(site: [u8]) {
+  send_sigterm()
+  write_file("site.json", site)
+  start_again()
+}
+
+// Stops the server, and expects that it won't start with these settings. Returns why.
+fn refusal_to_start(site: [u8] = example_site, variables: Str = "", flags: Str = "") -> Text {
+  if scenarios.program_is_running() { send_sigterm() }
+  write_file("site.json", site)
+  result = run_command("{variables} --listen 127.0.0.1:8090 --site site.json {flags}")
+  expect result.exit_code == 2
+  result.stderr
+}
+
+// ## Site files
+
+fn site_with(from: Str, to: Str, site: [u8] = example_site) -> List<u8> {
+  expect site.contains(from)
+  site.replace(from, to)
+}
+
+fn site_with_tolerance(tolerance: Str, site: [u8] = example_site) -> List<u8> {
+  site_with(`"entrances"`, "\"compass_tolerance\": {tolerance}, \"entrances\"", site)
+}
+
+// It's usually 100 m east of the adit.
+fn site_with_rosario_at(east: Str) -> List<u8> { site_with(`"east": 100`, "\"east\": {east}") }
+
+// ## Requests
+
+const first_leg = "ADD adit condor/1 10 90 0"
+const second_leg = "ADD condor/1 condor/2 10 0 0"
+
+const from_adit = "ADD adit condor/1 40 90 0"
+const from_rosario = "ADD rosario llama/1 50 270 0"
+const their_warning = "WARNING condor adit condor/1 llama llama/1 rosario"
+
 // Sends text on the named connection, which stays open. Returns the reply, which is empty if there
-// wasn't one.
-fn send(connection: Str, text: Str) -> Text {
-  write_bytes(connection, text, 20s).bytes().utf8_lossy().trim_end()
+// wasn't one in time. With no text, it just listens.
+fn send(connection: Str, text: Str, timeout: Duration = 20s) -> Text {
+  write_bytes(connection, text, timeout).bytes().utf8_lossy()
 }
 
 // A connection's name begins with its crew's, as in "condor" or "condor again".
 fn sign_in(connection: Str) {
   (crew, _) = connection.cut(' ')
-  expect send(connection, "HELLO {crew}-0123456789ab\n") == "OK {crew}"
+  expect send(connection, "HELLO {crew}-0123456789ab\n") == "OK {crew}\n"
 }
 
+// Returns the reply's one line.
 fn upload(connection: Str, lines: [Text]) -> Text {
-  send(connection, "UPLOAD {lines.size}\n{lines.join("\n")}\n")
+  send(connection, "UPLOAD {lines.size}\n{lines.join("\n")}\n").trim_end()
 }
 
-const first_leg = "ADD adit condor/1 10 90 0"
-const second_leg = "ADD condor/1 condor/2 10 0 0"
-
-// ## Signing in
-
-test "nothing is run for a client that hasn't signed in" {
-  with_server(() => {
-    greeting = each("", "HELLO wrong\n")
-    reply = write_bytes("stranger", "{greeting}UPLOAD 1\n{first_leg}\n", 1s)
-    expect reply.bytes() == "ERR denied\n"
-    expect reply.is_closed()
-  })
-}
-
-test "a line that isn't a command closes the connection, and the lines after it aren't run" {
-  with_server(() => {
-    sign_in("condor")
-    line = each("UPLOAD 1001", "HELLO llama-0123456789ab", "x".repeat(300))
-    reply = write_bytes("condor", "{line}\nUPLOAD 1\n{first_leg}\n", 1s)
-    expect reply.bytes() == "ERR unknown\n"
-    expect reply.is_closed()
-
-    sign_in("condor again")
-    expect upload("condor again", [first_leg]) == "OK 1 0"
-  })
-}
-
-test "a token, or a near miss, is never logged or saved" {
-  with_server(() => {
-    since = checkpoint()
-    power_loss()
-    start([])
-    expect send("stranger", "HELLO condor-0123456789aX\n") == "ERR denied"
-    sign_in("condor")
-    expect upload("condor", [first_leg]) == "OK 1 0"
-    set_disk_fault(:full)
-    expect upload("condor", [second_leg]) == "ERR down"
-    set_disk_fault(:ok)
-    expect send("condor", "HELLO condor-0123456789ab\n") == "ERR unknown"
-
-    expect since.places_reached("can't save") == [:log] and count_writes_containing("condor/1") > 0
-    expect since.places_reached("0123456789a") == [] and count_writes_containing("0123456789a") == 0
-  })
-}
-
-test "a connection is closed after 5 idle minutes, or 30 s partway through a request" {
-  with_server(() => {
-    sign_in("condor")
-    (text, limit) = each(("", 5m), ("UPLOAD 2\n{first_leg}\n", 30s))
-    expect not write_bytes("condor", text, limit - 2s).is_closed()
-    expect write_bytes("condor", "", 4s).is_closed()
-  })
-}
-
-// ## Uploads
-
-test "an upload can be repeated, and a measurement can be corrected" {
-  with_server(() => {
-    sign_in("condor")
-    expect upload("condor", [first_leg, second_leg]) == "OK 2 0"
-    expect upload("condor", [first_leg, "ADD condor/1 condor/2 10.00 0.0 -0"]) == "OK 0 0"
-
-    correction: List<Text> = ["DROP adit condor/1 10 90 0", "ADD adit condor/1 11 90 0"]
-    expect upload("condor", correction) == "OK 1 1"
-    expect upload("condor", correction) == "OK 0 0"
-  })
-}
-
-test "a crew can't drop another's measurement" {
-  with_server(() => {
-    for crew in ["condor", "llama"] { sign_in(crew) }
-    expect upload("condor", [first_leg]) == "OK 1 0"
-    expect upload("llama", ["DROP adit condor/1 10 90 0"]) == "OK 0 0"
-    expect upload("condor", [first_leg]) == "OK 0 0"
-  })
-}
-
-test "nothing is saved from an upload that has a bad line, or is cut off" {
-  with_server(() => {
-    sign_in("condor")
-    expect upload("condor", [first_leg, "ADD adit condor/2 10 400 0", second_leg]) == "ERR bad 2"
-    expect send("condor", "UPLOAD 2\n{first_leg}\nADD condor/1 condor/2 10 0 1") == ""
-    close("condor")
-
-    sign_in("condor again")
-    expect upload("condor again", [first_leg, second_leg]) == "OK 2 0"
-  })
-}
-
-test "a confirmed upload survives a power failure" {
-  with_server(() => {
-    sign_in("condor")
-    expect upload("condor", [first_leg]) == "OK 1 0"
-    power_loss()
-    start([])
-    sign_in("condor again")
-    expect upload("condor again", [first_leg]) == "OK 0 0"
-  })
-}
-
-test "an upload that can't be saved isn't confirmed" {
-  with_server(() => {
-    sign_in("condor")
-    set_disk_fault(:full)
-    expect upload("condor", [first_leg]) == "ERR down"
-    set_disk_fault(:ok)
-    expect upload("condor", [first_leg]) == "OK 1 0"
-  })
-}
-
-test "whatever fails, an upload is saved whole or not at all, and a confirmed one is kept" {
-  with_server(() => {
-    sign_in("condor")
-    reply = simulate(() => upload("condor", [first_leg, second_leg]))
-
-    sign_in("condor again")
-    again = upload("condor again", [first_leg, second_leg])
-    expect again == "OK 0 0" or (again == "OK 2 0" and reply != "OK 2 0")
-  })
-}
-
-test "when several handhelds upload the same measurement at once, it's added once" {
-  with_server(() => {
-    request = "HELLO condor-0123456789ab\nUPLOAD 1\n{first_leg}\n"
-    replies = simulate(only: [], () => tasks.map_index(3, i => send("handheld-{i}", request)))
-    expect replies.sorted() == ["OK condor\nOK 0 0", "OK condor\nOK 0 0", "OK condor\nOK 1 0"]
-  })
-}
-
-test "an upload that's over a quota saves nothing, and doesn't hinder other crews" {
-  with_server(() => {
-    for crew in ["condor", "llama"] { sign_in(crew) }
-    loops = List.filled_by(1_000, i => "ADD adit puma/{i} 5 0 0")
-    expect upload("condor", loops) == "OK 1000 0"
-    expect upload("condor", [first_leg, "ADD condor/1 rosario 90 90 0"]) == "ERR full"
-    expect upload("condor", [first_leg]) == "OK 1 0"
-    expect upload("llama", ["ADD condor/1 rosario 90 90 0"]) == "OK 1 0"
-  })
-}
-
-// ## Entrances
-
-test "a marker has to be an entrance, or belong to a crew" {
-  with_server(() => {
-    sign_in("condor")
-    expect upload("condor", [first_leg, "ADD condor/1 2 10 0 0"]) == "ERR marker 2"
-    expect upload("condor", ["ADD kondor/1 adit 10 0 0"]) == "ERR marker 1"
-    expect upload("condor", [first_leg, "ADD llama/1 rosario 10 0 0"]) == "OK 2 0"
-  })
-}
-
-fn restart_with_site(from: Str, to: Str) {
-  send_sigterm()
-  write_file("site.json", site_file.replace(from, to))
-  start([])
-}
-
-test "an entrance can be added" {
-  with_server(() => {
-    restart_with_site(`"adit"`, `"pailaviri": { "east": 5, "north": 5, "up": 4100 }, "adit"`)
-    sign_in("condor")
-    expect upload("condor", ["ADD pailaviri condor/1 10 0 0"]) == "OK 1 0"
-  })
-}
-
-test "the server won't start if an entrance is moved or left out" {
-  with_server(() => {
-    send_sigterm()
-    (from, to) = each((`"east": 100`, `"east": 100.01`), ("rosario", "rosa"))
-    write_file("site.json", site_file.replace(from, to))
-    result = run_command("--listen 127.0.0.1:8090 --site site.json")
-    expect result.exit_code == 2
-    expect result.stderr.contains("moves or leaves out the entrance rosario")
-  })
-}
-
-// ## Settings
-
-fn site_with_distances(warning: Str, nearby: Str) -> List<u8> {
-  site_file
-    .replace(`"warning_distance": 10`, "\"warning_distance\": {warning}")
-    .replace(`"nearby_distance": 30`, "\"nearby_distance\": {nearby}")
-}
-
-test "a restart may change the two distances, but the nearby one can't be the shorter" {
-  with_a_warning(() => {
-    restart_crews_with(site_with_distances("3.67", "30"))
-    expect_approaches(["NEARBY condor adit condor/1 llama llama/1 rosario 3.68 10.00"])
-    restart_crews_with(site_with_distances("3.67", "3.67"))
-    expect_approaches([])
-
-    send_sigterm()
-    write_file("site.json", site_with_distances("3.67", "3.66"))
-    result = run_command("--listen 127.0.0.1:8090 --site site.json")
-    expect result.exit_code == 2 and result.stderr.contains("nearby_distance can't be less")
-  })
-}
-
-test "the server won't start if a crew's name has a capital" {
-  with_server(() => {
-    send_sigterm()
-    result =
-      run_command("CREWS=Condor:condor-0123456789ab --listen 127.0.0.1:8090 --site site.json")
-    expect result.exit_code == 2 and result.stderr.contains("Condor")
-  })
-}
-
-test "without its data, the server starts with just the entrances, unless DATA_THERE is set" {
-  with_a_warning(() => {
-    send_sigterm()
-    result = run_command("DATA_THERE=1 --listen 127.0.0.1:8090 --site site.json --data missing")
-    expect result.exit_code == 2 and result.stderr.contains("DATA_THERE")
-
-    start(["--listen", "127.0.0.1:8090", "--site", "site.json", "--data", "missing"])
-    sign_in_again()
-    sync("condor").expect_to_be("full current", [
-      "MARKER adit 0.00 0.00 4200.00 0.00",
-      "MARKER rosario 100.00 0.00 4200.00 0.00",
-    ])
-  })
-}
-
-// ## Catching up
+// Uploads lines that should each add something.
+fn add(crew: Str, lines: [Text]) { expect upload(crew, lines) == "OK {lines.size} 0" }
 
 data Update { cursor: Text, kind: Text, lines: List<Text> }
+
+fn Update.expect_to_be(self, kind: Str, lines: [Text]) { expect @kind == kind and @lines == lines }
 
 fn parse_update(reply: Str) -> Update {
   lines = reply.lines().map(line => Text(line))
@@ -280,13 +138,247 @@ fn sync(connection: Str, cursor: Str = "") -> Update {
   parse_update(send(connection, "SYNC {cursor}\n"))
 }
 
-const from_adit = "ADD adit condor/1 40 90 0"
-const from_rosario = "ADD rosario llama/1 50 270 0"
-const their_warning = "WARNING condor adit condor/1 llama llama/1 rosario"
+fn warnings(connection: Str, cursor: Str = "") -> Update {
+  parse_update(send(connection, "WARNINGS {cursor}\n"))
+}
+
+// ## Reading the map
+
+// What the map now says about a subject, such as "MARKER condor/1".
+fn detail(subject: Str) -> Text {
+  lines = sync("condor").lines
+  line = lines.first_where(it => it.starts_with("{subject} ")) else panic("there's no {subject}")
+  line.trim_prefix("{subject} ")
+}
+
+// Whether the marker is drawn within its margin of this place, at the entrances' height.
+fn covers(marker: Str, east: F64, north: F64) -> Bool {
+  numbers = detail("MARKER {marker}").words().map(it => it.to_float() else panic("unlocated"))
+  (numbers[0] - east).hypot(numbers[1] - north).hypot(numbers[2] - 4200.0) <= numbers[3]
+}
+
+fn set_aside_lines() -> List<Text> {
+  sync("condor").lines.filter(line => line.contains(" set-aside "))
+}
+
+fn compass_lines(crew: Str) -> List<Text> {
+  sync(crew).lines.filter(line => line.starts_with("COMPASS"))
+}
+
+fn is_approach(line: Str) -> Bool { line.starts_with("WARNING ") or line.starts_with("NEARBY ") }
+
+// It also expects SYNC and WARNINGS to agree on them.
+fn approach_lines(crew: Str) -> List<Text> {
+  lines = sync(crew).lines.filter(line => is_approach(line))
+  expect warnings(crew).lines == lines
+  lines
+}
+
+// Condor and llama are told of just these approaches, and puma of none.
+fn expect_approaches(lines: [Text]) {
+  expect approach_lines("condor") == lines
+  expect approach_lines("llama") == lines
+  expect approach_lines("puma") == []
+}
+
+// Whether both crews get the same warning about each other.
+fn are_warned(crew: Str, other: Str) -> Bool {
+  others_lines = approach_lines(other)
+  approach_lines(crew).any(line => line.starts_with("WARNING ") and others_lines.has(line))
+}
+
+// ## Signing in
+
+test "nothing is run for a client that hasn't signed in" {
+  with_three_crews(() => {
+    greeting = each("", "HELLO wrong\n")
+    reply = write_bytes("stranger", "{greeting}UPLOAD 1\n{first_leg}\n", 1s)
+    expect reply.bytes() == "ERR denied\n"
+    expect reply.is_closed()
+  })
+}
+
+test "a line that isn't a command closes the connection, and the lines after it aren't run" {
+  with_three_crews(() => {
+    line = each("UPLOAD 1001", "HELLO llama-0123456789ab", "x".repeat(300))
+    reply = write_bytes("condor", "{line}\nUPLOAD 1\n{first_leg}\n", 1s)
+    expect reply.bytes() == "ERR unknown\n"
+    expect reply.is_closed()
+
+    sign_in("condor again")
+    expect upload("condor again", [first_leg]) == "OK 1 0"
+  })
+}
+
+test "a token, or a near miss, is never logged or saved" {
+  with_three_crews(() => {
+    since = checkpoint()
+    restart_after_power_loss()
+    expect send("stranger", "HELLO condor-0123456789aX\n") == "ERR denied\n"
+    expect upload("condor", [first_leg]) == "OK 1 0"
+    set_disk_fault(:full)
+    expect upload("condor", [second_leg]) == "ERR down"
+    set_disk_fault(:ok)
+    expect send("condor", "HELLO condor-0123456789ab\n") == "ERR unknown\n"
+
+    expect since.places_reached("can't save") == [:log] and count_writes_containing("condor/1") > 0
+    expect since.places_reached("0123456789a") == [] and count_writes_containing("0123456789a") == 0
+  })
+}
+
+test "a connection is closed after 5 idle minutes, or 30 s partway through a request" {
+  with_three_crews(() => {
+    (text, limit) = each(("", 5m), ("UPLOAD 2\n{first_leg}\n", 30s))
+    expect not write_bytes("condor", text, limit - 2s).is_closed()
+    expect write_bytes("condor", "", 4s).is_closed()
+  })
+}
+
+// ## Uploads
+
+test "an upload can be repeated, and a measurement can be corrected" {
+  with_three_crews(() => {
+    expect upload("condor", [first_leg, second_leg]) == "OK 2 0"
+    expect upload("condor", [first_leg, "ADD condor/1 condor/2 10.00 0.0 -0"]) == "OK 0 0"
+
+    correction: List<Text> = ["DROP adit condor/1 10 90 0", "ADD adit condor/1 11 90 0"]
+    expect upload("condor", correction) == "OK 1 1"
+    expect upload("condor", correction) == "OK 0 0"
+  })
+}
+
+test "a crew can't drop another's measurement" {
+  with_three_crews(() => {
+    expect upload("condor", [first_leg]) == "OK 1 0"
+    expect upload("llama", ["DROP adit condor/1 10 90 0"]) == "OK 0 0"
+    expect upload("condor", [first_leg]) == "OK 0 0"
+  })
+}
+
+test "nothing is saved from an upload that has a bad line, or is cut off" {
+  with_three_crews(() => {
+    expect upload("condor", [first_leg, "ADD adit condor/2 10 400 0", second_leg]) == "ERR bad 2"
+    expect send("condor", "UPLOAD 2\n{first_leg}\nADD condor/1 condor/2 10 0 1") == ""
+    close("condor")
+
+    sign_in("condor again")
+    expect upload("condor again", [first_leg, second_leg]) == "OK 2 0"
+  })
+}
+
+test "a confirmed upload survives a power failure" {
+  with_three_crews(() => {
+    expect upload("condor", [first_leg]) == "OK 1 0"
+    restart_after_power_loss()
+    expect upload("condor", [first_leg]) == "OK 0 0"
+  })
+}
+
+test "an upload that can't be saved isn't confirmed" {
+  with_three_crews(() => {
+    set_disk_fault(:full)
+    expect upload("condor", [first_leg]) == "ERR down"
+    set_disk_fault(:ok)
+    expect upload("condor", [first_leg]) == "OK 1 0"
+  })
+}
+
+test "whatever fails, an upload is saved whole or not at all, and a confirmed one is kept" {
+  with_three_crews(() => {
+    reply = simulate(() => upload("condor", [first_leg, second_leg]))
+
+    sign_in("condor again")
+    again = upload("condor again", [first_leg, second_leg])
+    expect again == "OK 0 0" or (again == "OK 2 0" and reply != "OK 2 0")
+  })
+}
+
+test "when several handhelds upload the same measurement at once, it's added once" {
+  with_three_crews(() => {
+    request = "HELLO condor-0123456789ab\nUPLOAD 1\n{first_leg}\n"
+    replies = simulate(only: [], () => tasks.map_index(3, i => send("handheld-{i}", request)))
+    expect replies.sorted() == ["OK condor\nOK 0 0\n", "OK condor\nOK 0 0\n", "OK condor\nOK 1 0\n"]
+  })
+}
+
+test "an upload that's over a quota saves nothing, and doesn't hinder other crews" {
+  with_three_crews(() => {
+    loops = List.filled_by(1_000, i => "ADD adit puma/{i} 5 0 0")
+    expect upload("condor", loops) == "OK 1000 0"
+    expect upload("condor", [first_leg, "ADD condor/1 rosario 90 90 0"]) == "ERR full"
+    expect upload("condor", [first_leg]) == "OK 1 0"
+    expect upload("llama", ["ADD condor/1 rosario 90 90 0"]) == "OK 1 0"
+  })
+}
+
+// ## Entrances
+
+test "a marker has to be an entrance, or belong to a crew" {
+  with_three_crews(() => {
+    expect upload("condor", [first_leg, "ADD condor/1 2 10 0 0"]) == "ERR marker 2"
+    expect upload("condor", ["ADD kondor/1 adit 10 0 0"]) == "ERR marker 1"
+    expect upload("condor", [first_leg, "ADD llama/1 rosario 10 0 0"]) == "OK 2 0"
+  })
+}
+
+test "an entrance can be added" {
+  with_three_crews(() => {
+    pailaviri = `"pailaviri": { "east": 5, "north": 5, "up": 4100 }`
+    restart_with_site(site_with(`"adit"`, pailaviri + `, "adit"`))
+    expect upload("condor", ["ADD pailaviri condor/1 10 0 0"]) == "OK 1 0"
+  })
+}
+
+test "the server won't start if an entrance is moved or left out" {
+  with_three_crews(() => {
+    site = each(site_with_rosario_at("100.01"), site_with("rosario", "rosa"))
+    expect refusal_to_start(site).contains("moves or leaves out the entrance rosario")
+  })
+}
+
+// ## Settings
+
+fn site_with_distances(warning: Str, nearby: Str) -> List<u8> {
+  site = site_with(`"warning_distance": 10`, "\"warning_distance\": {warning}")
+  site_with(`"nearby_distance": 30`, "\"nearby_distance\": {nearby}", site)
+}
+
+test "a restart may change the two distances, but the nearby one can't be the shorter" {
+  with_two_faces(() => {
+    restart_with_site(site_with_distances("3.67", "30"))
+    expect_approaches(["NEARBY condor adit condor/1 llama llama/1 rosario 3.68 10.00"])
+    restart_with_site(site_with_distances("3.67", "3.67"))
+    expect_approaches([])
+
+    expect refusal_to_start(site_with_distances("3.67", "3.66"))
+      .contains("nearby_distance can't be less")
+  })
+}
+
+test "the server won't start if a crew's name has a capital" {
+  with_three_crews(() => {
+    expect refusal_to_start(variables: "CREWS=Condor:condor-0123456789ab").contains("Condor")
+  })
+}
+
+test "without its data, the server starts with just the entrances, unless DATA_THERE is set" {
+  with_two_faces(() => {
+    expect refusal_to_start(variables: "DATA_THERE=1", flags: "--data missing")
+      .contains("DATA_THERE")
+
+    start(["--listen", "127.0.0.1:8090", "--site", "site.json", "--data", "missing"])
+    sign_in("condor again")
+    sync("condor again").expect_to_be("full current", [
+      "MARKER adit 0.00 0.00 4200.00 0.00",
+      "MARKER rosario 100.00 0.00 4200.00 0.00",
+    ])
+  })
+}
+
+// ## Catching up
 
 test "a handheld gets the whole map, and then just the markers that have moved" {
-  with_server(() => {
-    sign_in("condor")
+  with_three_crews(() => {
     expect upload("condor", [from_adit, "ADD condor/7 condor/8 5 0 0"]) == "OK 2 0"
     first = sync("condor")
     expect first.kind == "full current"
@@ -312,10 +404,7 @@ test "a handheld gets the whole map, and then just the markers that have moved" 
 }
 
 test "both crews get the same warning, and are told when it ends" {
-  with_server(() => {
-    for crew in ["condor", "llama", "puma"] { sign_in(crew) }
-    expect upload("condor", [from_adit]) == "OK 1 0"
-    expect upload("llama", [from_rosario]) == "OK 1 0"
+  with_two_faces(() => {
     (condor, llama, puma) = (sync("condor"), sync("llama"), sync("puma"))
     expect condor.lines[0] == "{their_warning} 3.68 10.00"
     expect llama.lines == condor.lines and puma.lines == condor.lines[1..]
@@ -329,18 +418,15 @@ test "both crews get the same warning, and are told when it ends" {
 }
 
 test "a crew that has left can't sign in or be tied to, but its tunnels still warn" {
-  with_server(() => {
-    for crew in ["condor", "llama"] { sign_in(crew) }
+  with_three_crews(() => {
     expect upload("condor", [from_adit, "ADD condor/8 llama/8 5 0 0"]) == "OK 2 0"
-    expect upload("llama", [from_rosario]) == "OK 1 0"
-    send_sigterm()
-    start(["CREWS=condor:condor-0123456789ab"])
+    add("llama", [from_rosario])
+    restart_with_crews(["condor"])
 
-    expect send("llama again", "HELLO llama-0123456789ab\n") == "ERR denied"
-    sign_in("condor again")
-    expect upload("condor again", ["ADD condor/1 llama/1 10 90 0"]) == "ERR marker 1"
-    expect upload("condor again", ["DROP condor/8 llama/8 5 0 0"]) == "OK 0 1"
-    expect sync("condor again").lines[0] == "{their_warning} 3.68 10.00"
+    expect send("llama again", "HELLO llama-0123456789ab\n") == "ERR denied\n"
+    expect upload("condor", ["ADD condor/1 llama/1 10 90 0"]) == "ERR marker 1"
+    expect upload("condor", ["DROP condor/8 llama/8 5 0 0"]) == "OK 0 1"
+    expect sync("condor").lines[0] == "{their_warning} 3.68 10.00"
   })
 }
 
@@ -348,40 +434,31 @@ test "a tie to a crew that has left can't be corrected until that crew is back" 
   with_three_crews(() => {
     add("puma", ["ADD adit puma/1 35 90 0"])
     add("condor", ["ADD puma/1 condor/1 50 90 0"])
-    send_sigterm()
-    start(["CREWS=condor:condor-0123456789ab,llama:llama-0123456789ab"])
-    close("condor")
-    sign_in("condor")
+    restart_with_crews(["condor", "llama"])
     correction: List<Text> = ["DROP puma/1 condor/1 50 90 0", "ADD puma/1 condor/1 5 90 0"]
     expect upload("condor", correction) == "ERR marker 2"
     expect detail("MARKER condor/1") == "85.00 0.00 4200.00 4.29"
 
-    send_sigterm()
-    start([crews])
-    sign_in_again()
+    restart_with_crews(["condor", "llama", "puma"])
     expect upload("condor", correction) == "OK 1 1"
     expect detail("MARKER condor/1") == "40.00 0.00 4200.00 2.50"
   })
 }
 
 test "after a restart the map is the same, and is sent afresh" {
-  with_server(() => {
-    sign_in("condor")
-    expect upload("condor", [from_adit]) == "OK 1 0"
+  with_three_crews(() => {
+    add("condor", [from_adit])
     before = sync("condor")
-    power_loss()
-    start([])
-    sign_in("condor again")
-    expect upload("condor again", [from_adit]) == "OK 0 0"
-    after = sync("condor again", before.cursor)
+    restart_after_power_loss()
+    expect upload("condor", [from_adit]) == "OK 0 0"
+    after = sync("condor", before.cursor)
     expect after.kind == "full current" and after.lines == before.lines
   })
 }
 
 test "crews that upload at once each see their own work, and end up with the same map" {
-  with_server(() => {
+  with_three_crews(() => {
     work = [("condor", from_adit), ("llama", from_rosario)]
-    for (crew, _) in work { sign_in(crew) }
     updates = simulate(only: [], () => tasks.map(work, ((crew, line)) => {
       expect upload(crew, [line]) == "OK 1 0"
       update = sync(crew)
@@ -396,30 +473,6 @@ test "crews that upload at once each see their own work, and end up with the sam
 }
 
 // ## Whose tunnel it is
-
-fn with_three_crews(scenario: fn()) {
-  with_server(() => {
-    for crew in ["condor", "llama", "puma"] { sign_in(crew) }
-    scenario()
-  })
-}
-
-fn add(crew: Str, lines: [Text]) { expect upload(crew, lines) == "OK {lines.size} 0" }
-
-fn is_approach(line: Str) -> Bool { line.starts_with("WARNING ") or line.starts_with("NEARBY ") }
-
-fn approach_lines(crew: Str) -> List<Text> {
-  lines = sync(crew).lines.filter(line => is_approach(line))
-  expect warnings(crew).lines == lines
-  lines
-}
-
-// Condor and llama are told of just these approaches, and puma of none.
-fn expect_approaches(lines: [Text]) {
-  expect approach_lines("condor") == lines
-  expect approach_lines("llama") == lines
-  expect approach_lines("puma") == []
-}
 
 test "a crew is warned about its tunnel, though another crew measured it" {
   with_three_crews(() => {
@@ -476,12 +529,6 @@ test "a crew may drop a tunnel that another's depends on, which ends their warni
 
 // ## Outvoted readings
 
-fn detail(subject: Str) -> Text {
-  lines = sync("condor").lines
-  line = lines.first_where(it => it.starts_with("{subject} ")) else panic("there's no {subject}")
-  line.trim_prefix("{subject} ")
-}
-
 test "a crew that others outvote stays warned, until it agrees or drops its reading" {
   with_three_crews(() => {
     add("condor", [from_adit])
@@ -536,22 +583,6 @@ test "my reading protects another crew's leg, for as long as my tunnel hangs fro
 }
 
 // ## Mistakes that are noticed
-
-// Whether the marker is drawn within its margin of this place, at the entrances' height.
-fn covers(marker: Str, east: F64, north: F64) -> Bool {
-  numbers = detail("MARKER {marker}").words().map(it => it.to_float() else panic("unlocated"))
-  (numbers[0] - east).hypot(numbers[1] - north).hypot(numbers[2] - 4200.0) <= numbers[3]
-}
-
-// Whether both crews get the same warning about each other.
-fn are_warned(crew: Str, other: Str) -> Bool {
-  others_lines = approach_lines(other)
-  approach_lines(crew).any(line => line.starts_with("WARNING ") and others_lines.has(line))
-}
-
-fn set_aside_lines() -> List<Text> {
-  sync("condor").lines.filter(line => line.contains(" set-aside "))
-}
 
 test "measuring from both ends catches a misread tape, and a third reading settles it" {
   with_three_crews(() => {
@@ -747,10 +778,6 @@ test "360° copies 0°, and any bearing copies a reading that's straight up or d
 
 // ## Checking compasses
 
-fn compass_lines(crew: Str) -> List<Text> {
-  sync(crew).lines.filter(line => line.starts_with("COMPASS"))
-}
-
 test "every crew sees a check, and only its own crew can change it" {
   with_three_crews(() => {
     add("condor", ["CHECK main -9 0.5"])
@@ -813,14 +840,14 @@ test "when several handhelds race for a crew's last check, one gets it" {
       send("handheld-{i}", "HELLO condor-0123456789ab\nUPLOAD 1\nCHECK new{i} 0 1\n")
     }))
 
-    expect replies.sorted() == ["OK condor\nERR full", "OK condor\nERR full", "OK condor\nOK 1 0"]
+    expect replies.sorted()
+      == ["OK condor\nERR full\n", "OK condor\nERR full\n", "OK condor\nOK 1 0\n"]
     expect compass_lines("llama").size == 8
   })
 }
 
 test "whatever fails, a check is saved with the rest of its upload, and a confirmed one is kept" {
-  with_server(() => {
-    sign_in("condor")
+  with_three_crews(() => {
     reply = simulate(() => upload("condor", [first_leg, "CHECK main 1 2"]))
 
     sign_in("condor again")
@@ -830,13 +857,6 @@ test "whatever fails, a check is saved with the rest of its upload, and a confir
 }
 
 // ## Corrections
-
-fn sign_in_again() {
-  for crew in ["condor", "llama", "puma"] {
-    close(crew)
-    sign_in(crew)
-  }
-}
 
 test "a check corrects the bearings that were uploaded before it, until it's removed" {
   with_three_crews(() => {
@@ -856,9 +876,7 @@ test "a check corrects the bearings that were uploaded before it, until it's rem
 
     before_restart = sync(crew)
     expect upload("condor", ["CHECK main -9 0"]) == "OK 0 0"
-    power_loss()
-    start([])
-    sign_in_again()
+    restart_after_power_loss()
     second = sync(crew)
     expect second.lines == before_restart.lines
 
@@ -903,20 +921,9 @@ test "an unchecked compass is judged before the quotas, and saves nothing" {
 
 // ## Steady errors
 
-fn site_with_tolerance(tolerance: Str) -> List<u8> {
-  site_file.replace(`"entrances"`, "\"compass_tolerance\": {tolerance}, \"entrances\"")
-}
-
-fn restart_crews_with(contents: [u8]) {
-  send_sigterm()
-  write_file("site.json", contents)
-  start([])
-  sign_in_again()
-}
-
 test "an unchecked main has the site's tolerance, and a checked one has its own" {
   with_three_crews(() => {
-    restart_crews_with(site_with_tolerance("2"))
+    restart_with_site(site_with_tolerance("2"))
     add("condor", [from_adit])
     add("llama", [from_rosario])
     expect detail("MARKER condor/1") == "40.00 0.00 4200.00 4.21"
@@ -933,7 +940,7 @@ test "an unchecked main has the site's tolerance, and a checked one has its own"
 
 test "the allowances for two compasses add up, and a shaft needs none" {
   with_three_crews(() => {
-    restart_crews_with(site_with_tolerance("2"))
+    restart_with_site(site_with_tolerance("2"))
     add("condor", [from_adit, "ADD condor/1 condor/2 30 0 0", "ADD adit condor/w 40 0 -90"])
     expect detail("MARKER condor/2") == "40.00 30.00 4200.00 5.26"
     expect detail("MARKER condor/w") == "0.00 0.00 4160.00 2.81"
@@ -950,7 +957,7 @@ test "the allowances for two compasses add up, and a shaft needs none" {
 
 test "a tie shares out both crews' steady errors, and the entrances get none" {
   with_three_crews(() => {
-    restart_crews_with(site_with_tolerance("2"))
+    restart_with_site(site_with_tolerance("2"))
     add("condor", [from_adit])
     add("llama", [from_rosario, "ADD llama/1 condor/1 10 270 0"])
     expect detail("MARKER condor/1") == "40.00 0.00 4200.00 3.88"
@@ -970,14 +977,14 @@ fn add_long_tunnel(crew: Str, start: Str, bearing: Int, legs: Size = 50, length:
 }
 
 test "faces 5 m apart and 500 m in get a warning, once the site allows for their compasses" {
-  with_server(site_text: site_file.replace("100", "1005"), scenario: () => {
-    for crew in ["condor", "llama", "puma"] { sign_in(crew) }
+  far_apart = site_with_rosario_at("1005")
+  with_three_crews(site: far_apart, scene: () => {
     add_long_tunnel("condor", "adit", 93)
     add_long_tunnel("llama", "rosario", 273)
     expect detail("MARKER condor/50") == "499.31 -26.17 4200.00 5.15"
     expect_approaches([])
 
-    restart_crews_with(site_with_tolerance("3").replace("100", "1005"))
+    restart_with_site(site_with_tolerance("3", far_apart))
     expect detail("MARKER condor/50") == "499.31 -26.17 4200.00 31.33"
     warning = "WARNING condor condor/49 condor/50 llama llama/49 llama/50 0.00 52.73"
     expect sync("condor").lines.has(warning) and sync("llama").lines.has(warning)
@@ -986,7 +993,7 @@ test "faces 5 m apart and 500 m in get a warning, once the site allows for their
 
 test "margins cover a slip that's noticed, though the compasses' errors hide part of it" {
   with_three_crews(() => {
-    restart_crews_with(site_with_tolerance("2"))
+    restart_with_site(site_with_tolerance("2"))
     add("condor", ["ADD adit condor/0 40 272 0", "ADD condor/25 llama/25 60 92 0"])
     add_long_tunnel("condor", "condor/0", 2, legs: 25, length: 20)
     add_long_tunnel("llama", "rosario", 358, legs: 25, length: 20)
@@ -1022,7 +1029,7 @@ test "a check can bring back a reading, and make or unmake a copy" {
 
 test "copies keep their margin if they name the compasses that made them, but not under one name" {
   with_three_crews(() => {
-    restart_crews_with(site_with_tolerance("2"))
+    restart_with_site(site_with_tolerance("2"))
     add("llama", ["ADD adit condor/1 200 0 0"])
     add("puma", ["CHECK main 5 2", "ADD condor/1 condor/2 190 175 0"])  // It doubles back.
     expect detail("MARKER condor/2") == "0.00 10.00 4200.00 32.89"
@@ -1062,33 +1069,16 @@ test "the server won't start with a compass_tolerance that isn't 0 to 10" {
   with_three_crews(() => {
     // Like the site file's other numbers, it may be in quotes.
     for tolerance in ["0", "0.25", "10", `"2"`] {
-      restart_crews_with(site_with_tolerance(tolerance))
+      restart_with_site(site_with_tolerance(tolerance))
     }
 
-    send_sigterm()
     for tolerance in ["10.01", "10.001", "-0.01", "-0.001", "null", "true", `"11"`, `"two"`] {
-      write_file("site.json", site_with_tolerance(tolerance))
-      result = run_command("--listen 127.0.0.1:8090 --site site.json")
-      expect result.exit_code == 2 and result.stderr.contains("compass_tolerance")
+      expect refusal_to_start(site_with_tolerance(tolerance)).contains("compass_tolerance")
     }
   })
 }
 
 // ## Just the warnings
-
-fn warnings(connection: Str, cursor: Str = "") -> Update {
-  parse_update(send(connection, "WARNINGS {cursor}\n"))
-}
-
-fn Update.expect_to_be(self, kind: Str, lines: [Text]) { expect @kind == kind and @lines == lines }
-
-fn with_a_warning(scenario: fn()) {
-  with_three_crews(() => {
-    add("condor", [from_adit])
-    add("llama", [from_rosario])
-    scenario()
-  })
-}
 
 test "WARNINGS has a crew's own warnings, and nothing else" {
   with_three_crews(() => {
@@ -1105,7 +1095,7 @@ test "WARNINGS has a crew's own warnings, and nothing else" {
 }
 
 test "WARNINGS carries on from a SYNC, and leaves the rest for the next SYNC or WAIT" {
-  with_a_warning(() => {
+  with_two_faces(() => {
     whole = sync("condor")
     expect whole.kind == "full current" and whole.lines.size == 7
     add("llama", ["CHECK main 0 2"])
@@ -1113,7 +1103,7 @@ test "WARNINGS carries on from a SYNC, and leaves the rest for the next SYNC or 
     update.expect_to_be("changes current", ["{their_warning} 1.93 10.00"])
 
     cursor = each(update.cursor, warnings("condor", update.cursor).cursor)
-    parse_update(receive("condor", "{each("SYNC", "WAIT")} {cursor}\n", 1s))
+    parse_update(send("condor", "{each("SYNC", "WAIT")} {cursor}\n", 1s))
       .expect_to_be("changes current", [
         "MARKER llama/1 50.00 0.00 4200.00 5.26",
         "COMPASS llama main 0.00 2.00",
@@ -1122,23 +1112,23 @@ test "WARNINGS carries on from a SYNC, and leaves the rest for the next SYNC or 
 }
 
 test "a handheld that has only its warnings gets the whole map from a SYNC or WAIT" {
-  with_a_warning(() => {
+  with_two_faces(() => {
     first = warnings("condor")
     cursor = each(first.cursor, warnings("condor", first.cursor).cursor)
-    update = parse_update(receive("condor", "{each("SYNC", "WAIT")} {cursor}\n", 1s))
+    update = parse_update(send("condor", "{each("SYNC", "WAIT")} {cursor}\n", 1s))
     expect update == sync("condor")
   })
 }
 
 test "a handheld that has the latest map can still wait after WARNINGS" {
-  with_a_warning(() => {
+  with_two_faces(() => {
     cursor = warnings("condor", sync("condor").cursor).cursor
-    expect receive("condor", "WAIT {cursor}\n", 29s) == ""
+    expect send("condor", "WAIT {cursor}\n", 29s) == ""
   })
 }
 
 test "WARNINGS says when a warning has gone, and a NEARBY has taken its place" {
-  with_a_warning(() => {
+  with_two_faces(() => {
     cursor = warnings("condor").cursor
     expect upload("llama", ["DROP rosario llama/1 50 270 0", "ADD rosario llama/1 30 270 0"])
       == "OK 1 1"
@@ -1149,7 +1139,7 @@ test "WARNINGS says when a warning has gone, and a NEARBY has taken its place" {
 }
 
 test "WARNINGS has no lines for a change that's only to the map" {
-  with_a_warning(() => {
+  with_two_faces(() => {
     cursor = warnings("condor").cursor
     add("puma", ["ADD puma/1 puma/2 10 0 0"])
     warnings("condor", cursor).expect_to_be("changes current", [])
@@ -1167,13 +1157,11 @@ test "WARNINGS has a warning between a crew's own workings, for that crew alone"
 }
 
 test "WARNINGS starts afresh from nonsense, another crew's cursor or one from before a restart" {
-  with_a_warning(() => {
+  with_two_faces(() => {
     (own, lines) = (warnings("condor").cursor, ["{their_warning} 3.68 10.00"])
     warnings("condor", "x").expect_to_be("full current", lines)
     warnings("condor", warnings("llama").cursor).expect_to_be("full current", lines)
-    power_loss()
-    start([])
-    sign_in_again()
+    restart_after_power_loss()
     warnings("condor", own).expect_to_be("full current", lines)
   })
 }
@@ -1279,7 +1267,6 @@ fn Crew.main_compass(self) -> Compass { Compass { crew: Name(@name), name: "main
 
 fn play(actions: [Action]) {
   var saved = List<(Crew, Reading)>(), handhelds = List.filled(3, Handheld {}), checks = Checks()
-  for crew in Crew.all { sign_in(crew.name) }
   for action in actions {
     match action {
       :add(crew, reading) => {
@@ -1312,11 +1299,7 @@ fn play(actions: [Action]) {
           == approaches_in(expected_view(saved, checks, crew))
       }
       :swap_handhelds => handhelds.swap(0, 2)
-      :power_loss => {
-        power_loss()
-        start([])
-        sign_in_again()
-      }
+      :power_loss => restart_after_power_loss()
     }
   }
 }
@@ -1327,23 +1310,18 @@ test "each handheld catches up with a plain list of what was uploaded" (
 ) {
   warning: List<Action> = [:add(:condor, :west), :add(:llama, :east)]
   syncs = Crew.all.map(crew => Action.sync(crew))
-  with_server(() => play(warning + syncs + first + syncs + second + syncs))
+  with_three_crews(() => play(warning + syncs + first + syncs + second + syncs))
 }
 
 // ## Waiting for news
 
-fn receive(connection: Str, text: Str, timeout: Duration) -> Text {
-  write_bytes(connection, text, timeout).bytes().utf8_lossy()
-}
-
 test "a handheld that's waiting is warned as soon as another crew uploads" {
-  with_server(() => {
-    for crew in ["condor", "llama"] { sign_in(crew) }
-    expect upload("condor", [from_adit]) == "OK 1 0"
+  with_three_crews(() => {
+    add("condor", [from_adit])
     cursor = sync("condor").cursor
     update = simulate(only: [], () => {
       (reply, _) = tasks.all(
-        () => receive("condor", "WAIT {cursor}\n", 5s),
+        () => send("condor", "WAIT {cursor}\n", 5s),
         () => upload("llama", [from_rosario]),
       )
       parse_update(reply)
@@ -1352,50 +1330,48 @@ test "a handheld that's waiting is warned as soon as another crew uploads" {
     expect update.kind == "changes current" and update.lines[0] == "{their_warning} 3.68 10.00"
 
     // One that has missed something doesn't wait.
-    expect parse_update(receive("condor", "WAIT {cursor}\n", 1s)) == update
+    expect parse_update(send("condor", "WAIT {cursor}\n", 1s)) == update
   })
 }
 
 test "a changed check ends a wait, and a repeated one doesn't" {
   with_three_crews(() => {
     add("llama", ["CHECK b 1 2"])
-    expect receive("condor", "WAIT {sync("condor").cursor}\n", 1s) == ""
+    expect send("condor", "WAIT {sync("condor").cursor}\n", 1s) == ""
     expect upload("llama", ["CHECK b 1 2"]) == "OK 0 0"
-    expect receive("condor", "", 1s) == ""
+    expect send("condor", "", 1s) == ""
     add("llama", ["CHECK b 1 3"])
-    expect parse_update(receive("condor", "", 1s)).lines == ["COMPASS llama b 1.00 3.00"]
+    expect parse_update(send("condor", "", 1s)).lines == ["COMPASS llama b 1.00 3.00"]
   })
 }
 
 test "uploads that leave nothing changed keep the map, which a WAIT with a bad cursor gets at once" {
-  with_a_warning(() => {
+  with_two_faces(() => {
     usual = sync("condor").lines
     expect usual.size == 7
-    expect send("condor", "UPLOAD 0\n") == "OK 0 0"
+    expect send("condor", "UPLOAD 0\n") == "OK 0 0\n"
     expect upload("condor", ["ADD adit condor/9 5 0 0", "DROP adit condor/9 5 0 0"]) == "OK 1 1"
     for cursor in ["x", sync("llama").cursor] {
-      parse_update(receive("condor", "WAIT {cursor}\n", 1s)).expect_to_be("full current", usual)
+      parse_update(send("condor", "WAIT {cursor}\n", 1s)).expect_to_be("full current", usual)
     }
   })
 }
 
 test "a wait ends after 30 quiet seconds, or at the next request" {
-  with_server(() => {
-    sign_in("condor")
+  with_three_crews(() => {
     cursor = sync("condor").cursor
     no_news = "MAP {cursor} changes current 0\n"
-    expect receive("condor", "WAIT {cursor}\n", 29s) == ""
-    expect receive("condor", "", 2s) == no_news
+    expect send("condor", "WAIT {cursor}\n", 29s) == ""
+    expect send("condor", "", 2s) == no_news
 
-    expect receive("condor", "WAIT {cursor}\n", 1s) == ""
-    expect receive("condor", "UPLOAD 1\n{from_adit}\n", 1s) == "{no_news}OK 1 0\n"
+    expect send("condor", "WAIT {cursor}\n", 1s) == ""
+    expect send("condor", "UPLOAD 1\n{from_adit}\n", 1s) == "{no_news}OK 1 0\n"
   })
 }
 
 test "a shutdown doesn't wait for a handheld that's waiting" {
-  with_server(() => {
-    sign_in("condor")
-    expect receive("condor", "WAIT {sync("condor").cursor}\n", 1s) == ""
+  with_three_crews(() => {
+    expect send("condor", "WAIT {sync("condor").cursor}\n", 1s) == ""
     since = checkpoint()
     send_sigterm()
     expect since.exit_codes() == [0]
@@ -1425,13 +1401,12 @@ SlowDrafter is Drafter {
 
 test "a map that lacks another crew's upload is behind, until it has the warning"
     with Drafter = SlowDrafter {} {
-  with_server(() => {
-    for crew in ["condor", "llama"] { sign_in(crew) }
-    expect upload("condor", [from_adit]) == "OK 1 0"
-    expect upload("llama", [from_rosario]) == "OK 1 0"  // The map of the first is being drawn.
+  with_three_crews(() => {
+    add("condor", [from_adit])
+    add("llama", [from_rosario])  // The map of the first is being drawn.
 
-    expect receive("condor", "SYNC\n", 9s) == ""
-    first = parse_update(receive("condor", "", 2s))
+    expect send("condor", "SYNC\n", 9s) == ""
+    first = parse_update(send("condor", "", 2s))
     expect first.kind == "full behind" and first.lines.all(line => line.starts_with("MARKER"))
 
     // This map is finished after both uploads and after the request, but has only the first upload.
@@ -1442,7 +1417,7 @@ test "a map that lacks another crew's upload is behind, until it has the warning
       "LEG condor adit condor/1 40.00 90.00 0.00 used",
     ]
 
-    third = parse_update(receive("condor", "WAIT {second.cursor}\n", 29s))
+    third = parse_update(send("condor", "WAIT {second.cursor}\n", 29s))
     expect third.kind == "changes current" and third.lines[0] == "{their_warning} 3.68 10.00"
   })
 }
@@ -1466,8 +1441,8 @@ test "WARNINGS is behind after 10 s, and has the warning once that's drawn"
     add("condor", [from_adit])
     wait(20s)
     add("llama", [from_rosario])
-    expect receive("condor", "WARNINGS\n", 9s) == ""
-    first = parse_update(receive("condor", "", 2s))
+    expect send("condor", "WARNINGS\n", 9s) == ""
+    first = parse_update(send("condor", "", 2s))
     first.expect_to_be("full behind", [])
 
     wait(13s)  // The next request has to wait for the last of the drawing.
@@ -1476,31 +1451,27 @@ test "WARNINGS is behind after 10 s, and has the warning once that's drawn"
 }
 
 test "a SYNC waits for a map that's nearly drawn" with Drafter = SlowDrafter {} {
-  with_server(() => {
-    sign_in("condor")
-    expect upload("condor", [from_adit]) == "OK 1 0"
+  with_three_crews(() => {
+    add("condor", [from_adit])
     wait(7s)
-    update = parse_update(receive("condor", "SYNC\n", 9s))
+    update = parse_update(send("condor", "SYNC\n", 9s))
     expect update.kind == "full current" and update.lines.any(line => line.starts_with("LEG"))
   })
 }
 
 test "after a restart the server is busy until it has a map, but takes uploads"
     with Drafter = SlowDrafter {} {
-  with_server(() => {
-    sign_in("condor")
+  with_three_crews(() => {
     cursor = sync("condor").cursor
-    expect upload("condor", [from_adit]) == "OK 1 0"
-    power_loss()
-    start([])
+    add("condor", [from_adit])
+    restart_after_power_loss()
 
-    for connection in ["condor again", "llama"] { sign_in(connection) }
-    expect send("condor again", "{each("SYNC", "WAIT", "WARNINGS")} {cursor}\n") == "ERR busy"
-    expect upload("llama", [from_rosario]) == "OK 1 0"
-    expect sync("condor again", cursor).kind == "full behind"
+    expect send("condor", "{each("SYNC", "WAIT", "WARNINGS")} {cursor}\n") == "ERR busy\n"
+    add("llama", [from_rosario])
+    expect sync("condor", cursor).kind == "full behind"
 
     wait(30s)
-    update = sync("condor again", cursor)
+    update = sync("condor", cursor)
     expect update.kind == "full current" and update.lines[0] == "{their_warning} 3.68 10.00"
   })
 }
@@ -1508,8 +1479,7 @@ test "after a restart the server is busy until it has a map, but takes uploads"
 test "a map that can't be drawn stays behind, until the cause is dropped"
     with Drafter = SlowDrafter {} {
   sim.allow_panics(2)
-  with_server(() => {
-    sign_in("condor")
+  with_three_crews(() => {
     (cursor, since) = (sync("condor").cursor, checkpoint())
     expect upload("condor", [first_leg, second_leg, from_adit]) == "OK 3 0"
     expect sync("condor", cursor) == Update { cursor, kind: "changes behind", lines: [] }
@@ -1517,7 +1487,7 @@ test "a map that can't be drawn stays behind, until the cause is dropped"
 
     drops: List<Text> = ["DROP adit condor/1 10 90 0", "DROP condor/1 condor/2 10 0 0"]
     expect upload("condor", drops) == "OK 0 2"
-    update = parse_update(receive("condor", "WAIT {cursor}\n", 29s))
+    update = parse_update(send("condor", "WAIT {cursor}\n", 29s))
     expect update.kind == "changes current" and update.lines.size == 2
   })
 }
