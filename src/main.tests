@@ -21,7 +21,7 @@ const example_site = embed "../site.example.json"
 
 // Every scene begins here or at `with_two_faces`. The mine is empty, and each crew has signed in on
 // a connection that's named after it.
-fn with_three_crews(scene: fn(), site: [u8] = example_site) {
+pub fn with_three_crews(scene: fn(), site: [u8] = example_site) {
   scenarios.run(
     main,
     settings: ["--listen", "127.0.0.1:8090", "--site", "site.json", crews_setting(three_crews)],
@@ -34,7 +34,7 @@ fn with_three_crews(scene: fn(), site: [u8] = example_site) {
 }
 
 // Condor's and llama's faces are 10 m apart, so they have `their_warning`.
-fn with_two_faces(scene: fn()) {
+pub fn with_two_faces(scene: fn()) {
   with_three_crews(() => {
     add("condor", [from_adit])
     add("llama", [from_rosario])
@@ -55,24 +55,24 @@ fn start_again(crews: [Text] = three_crews) {
   }
 }
 
-fn restart_after_power_loss() {
+pub fn restart_after_power_loss() {
   power_loss()
   start_again()
 }
 
-fn restart_with_crews(crews: [Text]) {
+pub fn restart_with_crews(crews: [Text]) {
   send_sigterm()
   start_again(crews)
 }
 
-fn restart_with_site(site: [u8]) {
+pub fn restart_with_site(site: [u8]) {
   send_sigterm()
   write_file("site.json", site)
   start_again()
 }
 
 // Stops the server, and expects that it won't start with these settings. Returns why.
-fn refusal_to_start(site: [u8] = example_site, variables: Str = "", flags: Str = "") -> Text {
+pub fn refusal_to_start(site: [u8] = example_site, variables: Str = "", flags: Str = "") -> Text {
   if scenarios.program_is_running() { send_sigterm() }
   write_file("site.json", site)
   result = run_command("{variables} --listen 127.0.0.1:8090 --site site.json {flags}")
@@ -82,50 +82,52 @@ fn refusal_to_start(site: [u8] = example_site, variables: Str = "", flags: Str =
 
 // ## Site files
 
-fn site_with(from: Str, to: Str, site: [u8] = example_site) -> List<u8> {
+pub fn site_with(from: Str, to: Str, site: [u8] = example_site) -> List<u8> {
   expect site.contains(from)
   site.replace(from, to)
 }
 
-fn site_with_tolerance(tolerance: Str, site: [u8] = example_site) -> List<u8> {
+pub fn site_with_tolerance(tolerance: Str, site: [u8] = example_site) -> List<u8> {
   site_with(`"entrances"`, "\"compass_tolerance\": {tolerance}, \"entrances\"", site)
 }
 
 // It's usually 100 m east of the adit.
-fn site_with_rosario_at(east: Str) -> List<u8> { site_with(`"east": 100`, "\"east\": {east}") }
+pub fn site_with_rosario_at(east: Str) -> List<u8> { site_with(`"east": 100`, "\"east\": {east}") }
 
 // ## Requests
 
-const first_leg = "ADD adit condor/1 10 90 0"
-const second_leg = "ADD condor/1 condor/2 10 0 0"
+pub const first_leg = "ADD adit condor/1 10 90 0"
+pub const second_leg = "ADD condor/1 condor/2 10 0 0"
 
-const from_adit = "ADD adit condor/1 40 90 0"
-const from_rosario = "ADD rosario llama/1 50 270 0"
-const their_warning = "WARNING condor adit condor/1 llama llama/1 rosario"
+pub const from_adit = "ADD adit condor/1 40 90 0"
+pub const from_rosario = "ADD rosario llama/1 50 270 0"
+pub const their_warning = "WARNING condor adit condor/1 llama llama/1 rosario"
 
 // Sends text on the named connection, which stays open. Returns the reply, which is empty if there
 // wasn't one in time. With no text, it just listens.
-fn send(connection: Str, text: Str, timeout: Duration = 20s) -> Text {
+pub fn send(connection: Str, text: Str, timeout: Duration = 20s) -> Text {
   write_bytes(connection, text, timeout).bytes().utf8_lossy()
 }
 
 // A connection's name begins with its crew's, as in "condor" or "condor again".
-fn sign_in(connection: Str) {
+pub fn sign_in(connection: Str) {
   (crew, _) = connection.cut(' ')
   expect send(connection, "HELLO {crew}-0123456789ab\n") == "OK {crew}\n"
 }
 
 // Returns the reply's one line.
-fn upload(connection: Str, lines: [Text]) -> Text {
+pub fn upload(connection: Str, lines: [Text]) -> Text {
   send(connection, "UPLOAD {lines.size}\n{lines.join("\n")}\n").trim_end()
 }
 
 // Uploads lines that should each add something.
-fn add(crew: Str, lines: [Text]) { expect upload(crew, lines) == "OK {lines.size} 0" }
+pub fn add(crew: Str, lines: [Text]) { expect upload(crew, lines) == "OK {lines.size} 0" }
 
-data Update { cursor: Text, kind: Text, lines: List<Text> }
+pub data Update { cursor: Text, kind: Text, lines: List<Text> }
 
-fn Update.expect_to_be(self, kind: Str, lines: [Text]) { expect @kind == kind and @lines == lines }
+pub fn Update.expect_to_be(self, kind: Str, lines: [Text]) {
+  expect @kind == kind and @lines == lines
+}
 
 fn parse_update(reply: Str) -> Update {
   lines = reply.lines().map(line => Text(line))
@@ -134,7 +136,7 @@ fn parse_update(reply: Str) -> Update {
   Update { cursor, kind: "{scope} {freshness}", lines: copy lines[1..] }
 }
 
-fn sync(connection: Str, cursor: Str = "") -> Update {
+pub fn sync(connection: Str, cursor: Str = "") -> Update {
   parse_update(send(connection, "SYNC {cursor}\n"))
 }
 
@@ -145,7 +147,7 @@ fn warnings(connection: Str, cursor: Str = "") -> Update {
 // ## Reading the map
 
 // What the map now says about a subject, such as "MARKER condor/1".
-fn detail(subject: Str) -> Text {
+pub fn detail(subject: Str) -> Text {
   lines = sync("condor").lines
   line = lines.first_where(it => it.starts_with("{subject} ")) else panic("there's no {subject}")
   line.trim_prefix("{subject} ")
@@ -175,7 +177,7 @@ fn approach_lines(crew: Str) -> List<Text> {
 }
 
 // Condor and llama are told of just these approaches, and puma of none.
-fn expect_approaches(lines: [Text]) {
+pub fn expect_approaches(lines: [Text]) {
   expect approach_lines("condor") == lines
   expect approach_lines("llama") == lines
   expect approach_lines("puma") == []
@@ -185,194 +187,6 @@ fn expect_approaches(lines: [Text]) {
 fn are_warned(crew: Str, other: Str) -> Bool {
   others_lines = approach_lines(other)
   approach_lines(crew).any(line => line.starts_with("WARNING ") and others_lines.has(line))
-}
-
-// ## Signing in
-
-test "nothing is run for a client that hasn't signed in" {
-  with_three_crews(() => {
-    greeting = each("", "HELLO wrong\n")
-    reply = write_bytes("stranger", "{greeting}UPLOAD 1\n{first_leg}\n", 1s)
-    expect reply.bytes() == "ERR denied\n"
-    expect reply.is_closed()
-  })
-}
-
-test "a line that isn't a command closes the connection, and the lines after it aren't run" {
-  with_three_crews(() => {
-    line = each("UPLOAD 1001", "HELLO llama-0123456789ab", "x".repeat(300))
-    reply = write_bytes("condor", "{line}\nUPLOAD 1\n{first_leg}\n", 1s)
-    expect reply.bytes() == "ERR unknown\n"
-    expect reply.is_closed()
-
-    sign_in("condor again")
-    expect upload("condor again", [first_leg]) == "OK 1 0"
-  })
-}
-
-test "a token, or a near miss, is never logged or saved" {
-  with_three_crews(() => {
-    since = checkpoint()
-    restart_after_power_loss()
-    expect send("stranger", "HELLO condor-0123456789aX\n") == "ERR denied\n"
-    expect upload("condor", [first_leg]) == "OK 1 0"
-    set_disk_fault(:full)
-    expect upload("condor", [second_leg]) == "ERR down"
-    set_disk_fault(:ok)
-    expect send("condor", "HELLO condor-0123456789ab\n") == "ERR unknown\n"
-
-    expect since.places_reached("can't save") == [:log] and count_writes_containing("condor/1") > 0
-    expect since.places_reached("0123456789a") == [] and count_writes_containing("0123456789a") == 0
-  })
-}
-
-test "a connection is closed after 5 idle minutes, or 30 s partway through a request" {
-  with_three_crews(() => {
-    (text, limit) = each(("", 5m), ("UPLOAD 2\n{first_leg}\n", 30s))
-    expect not write_bytes("condor", text, limit - 2s).is_closed()
-    expect write_bytes("condor", "", 4s).is_closed()
-  })
-}
-
-// ## Uploads
-
-test "an upload can be repeated, and a measurement can be corrected" {
-  with_three_crews(() => {
-    expect upload("condor", [first_leg, second_leg]) == "OK 2 0"
-    expect upload("condor", [first_leg, "ADD condor/1 condor/2 10.00 0.0 -0"]) == "OK 0 0"
-
-    correction: List<Text> = ["DROP adit condor/1 10 90 0", "ADD adit condor/1 11 90 0"]
-    expect upload("condor", correction) == "OK 1 1"
-    expect upload("condor", correction) == "OK 0 0"
-  })
-}
-
-test "a crew can't drop another's measurement" {
-  with_three_crews(() => {
-    expect upload("condor", [first_leg]) == "OK 1 0"
-    expect upload("llama", ["DROP adit condor/1 10 90 0"]) == "OK 0 0"
-    expect upload("condor", [first_leg]) == "OK 0 0"
-  })
-}
-
-test "nothing is saved from an upload that has a bad line, or is cut off" {
-  with_three_crews(() => {
-    expect upload("condor", [first_leg, "ADD adit condor/2 10 400 0", second_leg]) == "ERR bad 2"
-    expect send("condor", "UPLOAD 2\n{first_leg}\nADD condor/1 condor/2 10 0 1") == ""
-    close("condor")
-
-    sign_in("condor again")
-    expect upload("condor again", [first_leg, second_leg]) == "OK 2 0"
-  })
-}
-
-test "a confirmed upload survives a power failure" {
-  with_three_crews(() => {
-    expect upload("condor", [first_leg]) == "OK 1 0"
-    restart_after_power_loss()
-    expect upload("condor", [first_leg]) == "OK 0 0"
-  })
-}
-
-test "an upload that can't be saved isn't confirmed" {
-  with_three_crews(() => {
-    set_disk_fault(:full)
-    expect upload("condor", [first_leg]) == "ERR down"
-    set_disk_fault(:ok)
-    expect upload("condor", [first_leg]) == "OK 1 0"
-  })
-}
-
-test "whatever fails, an upload is saved whole or not at all, and a confirmed one is kept" {
-  with_three_crews(() => {
-    reply = simulate(() => upload("condor", [first_leg, second_leg]))
-
-    sign_in("condor again")
-    again = upload("condor again", [first_leg, second_leg])
-    expect again == "OK 0 0" or (again == "OK 2 0" and reply != "OK 2 0")
-  })
-}
-
-test "when several handhelds upload the same measurement at once, it's added once" {
-  with_three_crews(() => {
-    request = "HELLO condor-0123456789ab\nUPLOAD 1\n{first_leg}\n"
-    replies = simulate(only: [], () => tasks.map_index(3, i => send("handheld-{i}", request)))
-    expect replies.sorted() == ["OK condor\nOK 0 0\n", "OK condor\nOK 0 0\n", "OK condor\nOK 1 0\n"]
-  })
-}
-
-test "an upload that's over a quota saves nothing, and doesn't hinder other crews" {
-  with_three_crews(() => {
-    loops = List.filled_by(1_000, i => "ADD adit puma/{i} 5 0 0")
-    expect upload("condor", loops) == "OK 1000 0"
-    expect upload("condor", [first_leg, "ADD condor/1 rosario 90 90 0"]) == "ERR full"
-    expect upload("condor", [first_leg]) == "OK 1 0"
-    expect upload("llama", ["ADD condor/1 rosario 90 90 0"]) == "OK 1 0"
-  })
-}
-
-// ## Entrances
-
-test "a marker has to be an entrance, or belong to a crew" {
-  with_three_crews(() => {
-    expect upload("condor", [first_leg, "ADD condor/1 2 10 0 0"]) == "ERR marker 2"
-    expect upload("condor", ["ADD kondor/1 adit 10 0 0"]) == "ERR marker 1"
-    expect upload("condor", [first_leg, "ADD llama/1 rosario 10 0 0"]) == "OK 2 0"
-  })
-}
-
-test "an entrance can be added" {
-  with_three_crews(() => {
-    pailaviri = `"pailaviri": { "east": 5, "north": 5, "up": 4100 }`
-    restart_with_site(site_with(`"adit"`, pailaviri + `, "adit"`))
-    expect upload("condor", ["ADD pailaviri condor/1 10 0 0"]) == "OK 1 0"
-  })
-}
-
-test "the server won't start if an entrance is moved or left out" {
-  with_three_crews(() => {
-    site = each(site_with_rosario_at("100.01"), site_with("rosario", "rosa"))
-    expect refusal_to_start(site).contains("moves or leaves out the entrance rosario")
-  })
-}
-
-// ## Settings
-
-fn site_with_distances(warning: Str, nearby: Str) -> List<u8> {
-  site = site_with(`"warning_distance": 10`, "\"warning_distance\": {warning}")
-  site_with(`"nearby_distance": 30`, "\"nearby_distance\": {nearby}", site)
-}
-
-test "a restart may change the two distances, but the nearby one can't be the shorter" {
-  with_two_faces(() => {
-    restart_with_site(site_with_distances("3.67", "30"))
-    expect_approaches(["NEARBY condor adit condor/1 llama llama/1 rosario 3.68 10.00"])
-    restart_with_site(site_with_distances("3.67", "3.67"))
-    expect_approaches([])
-
-    expect refusal_to_start(site_with_distances("3.67", "3.66"))
-      .contains("nearby_distance can't be less")
-  })
-}
-
-test "the server won't start if a crew's name has a capital" {
-  with_three_crews(() => {
-    expect refusal_to_start(variables: "CREWS=Condor:condor-0123456789ab").contains("Condor")
-  })
-}
-
-test "without its data, the server starts with just the entrances, unless DATA_THERE is set" {
-  with_two_faces(() => {
-    expect refusal_to_start(variables: "DATA_THERE=1", flags: "--data missing")
-      .contains("DATA_THERE")
-
-    start(["--listen", "127.0.0.1:8090", "--site", "site.json", "--data", "missing"])
-    sign_in("condor again")
-    sync("condor again").expect_to_be("full current", [
-      "MARKER adit 0.00 0.00 4200.00 0.00",
-      "MARKER rosario 100.00 0.00 4200.00 0.00",
-    ])
-  })
 }
 
 // ## Catching up
@@ -414,34 +228,6 @@ test "both crews get the same warning, and are told when it ends" {
       == "OK 1 1"
     expect sync("condor", condor.cursor).lines.has("{their_warning} gone")
     expect sync("llama", llama.cursor).lines.has("{their_warning} gone")
-  })
-}
-
-test "a crew that has left can't sign in or be tied to, but its tunnels still warn" {
-  with_three_crews(() => {
-    expect upload("condor", [from_adit, "ADD condor/8 llama/8 5 0 0"]) == "OK 2 0"
-    add("llama", [from_rosario])
-    restart_with_crews(["condor"])
-
-    expect send("llama again", "HELLO llama-0123456789ab\n") == "ERR denied\n"
-    expect upload("condor", ["ADD condor/1 llama/1 10 90 0"]) == "ERR marker 1"
-    expect upload("condor", ["DROP condor/8 llama/8 5 0 0"]) == "OK 0 1"
-    expect sync("condor").lines[0] == "{their_warning} 3.68 10.00"
-  })
-}
-
-test "a tie to a crew that has left can't be corrected until that crew is back" {
-  with_three_crews(() => {
-    add("puma", ["ADD adit puma/1 35 90 0"])
-    add("condor", ["ADD puma/1 condor/1 50 90 0"])
-    restart_with_crews(["condor", "llama"])
-    correction: List<Text> = ["DROP puma/1 condor/1 50 90 0", "ADD puma/1 condor/1 5 90 0"]
-    expect upload("condor", correction) == "ERR marker 2"
-    expect detail("MARKER condor/1") == "85.00 0.00 4200.00 4.29"
-
-    restart_with_crews(["condor", "llama", "puma"])
-    expect upload("condor", correction) == "OK 1 1"
-    expect detail("MARKER condor/1") == "40.00 0.00 4200.00 2.50"
   })
 }
 
@@ -1062,19 +848,6 @@ test "a copy goes stale when the crew that measured changes its check, until its
     expect detail("MARKER condor/1") == "39.95 -1.40 4200.00 1.99"
     add("condor", ["CHECK llama-main 4 0"])
     expect detail("MARKER condor/1") == "39.90 -2.79 4200.00 2.81"
-  })
-}
-
-test "the server won't start with a compass_tolerance that isn't 0 to 10" {
-  with_three_crews(() => {
-    // Like the site file's other numbers, it may be in quotes.
-    for tolerance in ["0", "0.25", "10", `"2"`] {
-      restart_with_site(site_with_tolerance(tolerance))
-    }
-
-    for tolerance in ["10.01", "10.001", "-0.01", "-0.001", "null", "true", `"11"`, `"two"`] {
-      expect refusal_to_start(site_with_tolerance(tolerance)).contains("compass_tolerance")
-    }
   })
 }
 
