@@ -9,7 +9,7 @@ import sys
 import time
 
 sys.path.insert(0, os.path.join(os.path.dirname(__file__), "..", "test"))
-from largest import CREWS, LEGS, LOOPS, Handheld, approaches, server, upload_all
+from full_mine import CREWS, LEGS, LOOPS, Handheld, approaches, server, upload_all
 
 rng = random.Random(1)
 

@@ -1,10 +1,12 @@
 #!/usr/bin/env python3
 """Surveys a full mine with 8 compasses for each crew, all as far out as their checks allow."""
-import math
 import random
 import time
 
-from largest import CREWS, ENTRANCES, Handheld, dig, server, shared_approaches, upload_all
+from full_mine import (
+    CREWS, ENTRANCES, Handheld, count_strays, dig, entrances_are_fixed, server, shared_approaches,
+    upload_all,
+)
 
 COMPASSES = [f"c{i}" for i in range(8)]
 TOLERANCE = 2
@@ -29,9 +31,8 @@ with server():
     shown = first.catch_up()
     assert sum(subject[0] == "COMPASS" for subject in shown) == len(CREWS) * len(COMPASSES)
 
-    places = {name: list(map(float, shown["MARKER", name])) for name in truth}
-    assert all(math.dist(truth[name], at[:3]) <= at[3] for name, at in places.items())
-    assert all(places[name] == [*at, 0] for name, at in ENTRANCES.items())
+    assert count_strays(shown, truth) == 0
+    assert entrances_are_fixed(shown)
     assert shared_approaches(first, second) == shared_approaches(second, first) != {}
 
     started = time.time()

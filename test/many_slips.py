@@ -1,10 +1,9 @@
 #!/usr/bin/env python3
 """Surveys a large mine with so many loops and misread legs that they're set aside in bulk."""
 import itertools
-import math
 import random
 
-from largest import CREWS, ENTRANCES, Handheld, server, survey
+from full_mine import CREWS, ENTRANCES, Handheld, count_strays, place_of, server, survey
 
 SIZE = (12, 14, 13)  # Junctions along each axis, 40 m apart. Each crew has one slice.
 LEGS_PER_TUNNEL = 7
@@ -42,10 +41,9 @@ with server():
     shown = handheld.catch_up()
 
 set_aside = sum(detail[0] == "set-aside" for detail in shown.values())
-places = {name: list(map(float, shown["MARKER", name])) for name in truth}
-widest = max(at[3] for at in places.values())
+widest = max(place_of(shown, name)[3] for name in truth)
 print(f"{set_aside} legs were set aside, and the widest margin is {widest} m")
 
 # A slip in a shaft moves nothing, so not all are noticed. The others are each about 12 m.
 assert SLIPS / 2 <= set_aside <= SLIPS and widest < 100
-assert sum(math.dist(truth[name], at[:3]) > at[3] for name, at in places.items()) <= len(truth) / 1000
+assert count_strays(shown, truth) <= len(truth) / 1000

@@ -3,32 +3,8 @@
 # That build wrote before_compasses.tar.gz. It has README.md's two uploads, and one that was dropped.
 set -e
 here=$(dirname "$0")
-trap 'kill "$pid" 2> /dev/null || true' EXIT
-export CREWS=condor:condor-0123456789ab,llama:llama-0123456789ab
+source "$here/helpers.sh"
 tar -xzf "$here/before_compasses.tar.gz" --no-same-owner
-cp "$here/../site.example.json" site.json
-
-connect() { exec 3<> "/dev/tcp/127.0.0.1/$PORT"; }
-
-# Sends the request $1, and exits with an error unless the reply's lines match the other arguments.
-expect_reply() {
-  printf '%b\n' "$1" >&3
-  for expected in "${@:2}"; do
-    read -r -t 20 reply <&3 || reply='no reply'
-    [[ $reply == $expected ]] || { echo "$1 gave $reply, and not $expected"; exit 1; }
-  done
-}
-
-start_server() {
-  "$PROGRAM" --listen "127.0.0.1:$PORT" --site site.json &
-  pid=$!
-  for _ in $(seq 100); do
-    (connect) 2> /dev/null && break
-    sleep 0.1
-  done
-  connect
-  expect_reply 'HELLO condor-0123456789ab' 'OK condor'
-}
 
 map=(
   'WARNING condor adit condor/1 llama llama/1 rosario 3.68 10.00'
@@ -45,8 +21,7 @@ expect_reply SYNC 'MAP * full current 7' "${map[@]}" \
 expect_reply \
   'UPLOAD 3\nDROP adit condor/1 40 90@main 0\nADD adit condor/1 40 99@b 0\nCHECK b -9 0' 'OK 2 1'
 
-kill -9 "$pid"
-wait "$pid" 2> /dev/null || true
+kill_server
 start_server
 expect_reply SYNC 'MAP * full current 8' "${map[@]}" \
   'LEG condor adit condor/1 40.00 99.00@b 0.00 used' "$llama_leg" 'COMPASS condor b -9.00 0.00'
