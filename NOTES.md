@@ -36,7 +36,7 @@
 - A reading that's set aside leaves a *doubt*, which is the size of its loop's failure to close, and as much as the compasses' tolerances could have cancelled around that loop, even that reading's own. The doubt is added to margins wherever the mistake could have moved a marker:
   - Beyond any leg that could be the cause, even one that was measured twice.
   - At any marker whose name could stand for two places. That's either marker of a reading that's set aside and not outvoted, and any other on its loop, unless loops that close join its two legs there. Each tunnel that goes on from such a marker has the doubt too, unless loops that close join it to the way in.
-  - If that name is an entrance's, which has no margin, in the tunnels from it that were measured by the crews whose legs on the loop name it.
+  - If that name is an entrance's, which has no margin, in the tunnels from it that were measured by the crews whose legs on the loop name it. A reading with copies counts here as measured by just the crew whose copy stands for it.
 - A marker on a rough loop through a doubtful one also has the distance that this loop has pulled it.
 - A reading is *outvoted* once most of its own leg's readings are in use, and then leaves no doubt. A crew that others overrule is protected in two ways, until it drops its reading or has one in use:
   - If it has a marker on or beyond the leg, and none of its readings of the leg is in use, its outvoted reading still widens the margins beyond the leg.

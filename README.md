@@ -1,46 +1,29 @@
 # Cooperative mine survey map
 
-A TCP server that joins crews' tape, compass and slope measurements into one live map. It spreads small errors around loops, sets aside measurements that disagree badly, and warns both crews when their workings draw close.
+This is a TCP server for mining crews that dig their own tunnels in the same mountain. It joins their tape, compass and slope measurements into one live map, and warns both crews when their workings draw close. It spreads small errors around loops, sets aside measurements that disagree badly, and gives each marker a *margin*, which is how far it may be from where it's drawn.
 
 **Put `"compass_tolerance": 2` in the site file.** A compass errs the same way on every leg, and 1° moves a face 500 m in by almost 9 m. Without that setting, a compass that hasn't been checked is taken to have no such error.
 
-It only knows the tunnels that have been measured and connected to an entrance, and it can't notice every mistake in measuring them. So the lack of a warning doesn't mean that the rock ahead is solid.
-
-- Margins don't cover a mistake in a dead end, or one that a long loop hides. In a loop of 400 m, a 16 m leg written as 1.6 m can put a marker 14 m out, with a margin of 0.24 m.
-- Two mistakes on the same loops can get good readings set aside in their place, and the margins don't always cover that.
-- They cover one misreading or misnamed marker once a reading is set aside for it, except in these cases:
-  - Most readings of that same leg outvote the one that's set aside, and its crew has one of those too, or has no marker on or beyond the leg. It's then taken for a slip. So if you use a name again from the same marker, and measure just one of the two legs twice, the face beyond can be hidden.
-  - A place is mistaken for an entrance, and a crew with no leg from there on the failing loop measures a tunnel from it too. That tunnel's margins stay narrow.
-  - The mistake's own loop hides it, or a compass's error cancels it there, and it only tips another loop into failing. With steady errors of up to 10°, that was about 1 in 10,000 of the simulated mistakes that were noticed.
-- They don't cover a compass that's further out than its tolerance.
-- Another crew's readings can narrow the allowance for your compass. It can measure your legs again under a tolerance of 0, or copy legs from two of your compasses under one name, so that their errors cancel. If its checks or compass names aren't honest, that can end a real warning.
-- Another crew can end a real warning with many readings that are only a little wrong, since yours then stays in use but is outweighed. They can move a marker 0.50 m along a leg, or nearly five standard errors across it, which is 3.5 m on a 40 m leg, and narrow its margin too. The same goes for a loop of your own that's too rough to show their error, if they back it with surer loops.
-- If another crew measured your tunnel for you, two wrong readings can outvote its reading and end your warning. Upload a copy of that reading to prevent this. **Give such copies a separate compass name for each compass that really made them, with that one's correction and tolerance,** as in `CHECK llama-main -9 1` and a bearing of `99@llama-main`. Under your own `main`, different compasses' errors are taken to cancel where a tunnel doubles back, which cut one margin from 22.60 m to 5.91 m.
-
-**Measure each leg from both ends.** That catches a tape that's misread by more than 0.50 m, and a direction that's out by more than about 7°, or more on a short leg. It doesn't catch a misnamed marker.
-
-**Correct a reading that's set aside soon.** Until then, either of its markers may be a name for two places, so their margins allow for both, as do those of the tunnels that go on from them. Where a branch leaves a shared tunnel, one slip can raise needless warnings for every crew further in, and one tie to a misnamed marker far away can raise them across the mine. **But measure its loop again before you drop it.** Dropping it ends the wider margins, even if the fault was in another leg.
+**The lack of a warning doesn't mean that the rock ahead is solid.** The server only knows the tunnels that have been measured and connected to an entrance, and it can't notice every mistake in measuring them. [Limits](#limits) says what it misses, and [How sure we are](#how-sure-we-are) says what is proved and what is only tested.
 
 ## Running it
+
+Build the server, and start it with two crews and the example site, whose two entrances are 100 m apart.
 
     stet build
     export CREWS=condor:condor-0123456789ab,llama:llama-0123456789ab
     tmp/main --listen 127.0.0.1:7000 --site site.example.json --data data
 
-`CREWS` has each crew's name and token. Make real tokens from 16 random bytes. Nothing is encrypted, so keep the server on the cooperative's own network. The site file gives the entrances, and the warning and nearby distances, all in metres. Its `compass_tolerance` is 0 to 10°, or 0 if it's left out, as in site.example.json. Any other value stops the server. The file's numbers have at most two decimal places, and may be in quotes.
-
-A restart may add entrances, and change the two distances and the tolerance. An entrance that was entered wrongly stays, so add it again under another name. A crew that's taken out of `CREWS` keeps its measurements and checks on the map, and nobody can add a tie to its markers. To lock a crew out, change its token instead.
-
-Data from before compasses had names still opens, with every bearing from `main`. An earlier build can't open it after that, so copy it first if you may go back.
-
-Then, in another bash shell:
+Then, in another bash shell, have each crew upload one leg. They're digging toward each other.
 
     send() { exec 3<> /dev/tcp/127.0.0.1/7000; printf '%s\n' "$@" >&3; timeout 1 cat <&3; }
     send 'HELLO condor-0123456789ab' 'UPLOAD 1' 'ADD adit condor/1 40 90 0'
     send 'HELLO llama-0123456789ab' 'UPLOAD 1' 'ADD rosario llama/1 50 270 0' SYNC
 
-The second crew sees this, with another cursor. The two faces are 10 m apart on the map, and may really be as close as 3.68 m.
+That prints the following, with another cursor after `MAP`. The two faces are 10 m apart on the map, and may really be as close as 3.68 m.
 
+    OK condor
+    OK 1 0
     OK llama
     OK 1 0
     MAP llama:3f9c0a6e5d41b728:3 full current 7
@@ -51,6 +34,26 @@ The second crew sees this, with another cursor. The two faces are 10 m apart on 
     MARKER llama/1 50.00 0.00 4200.00 3.51
     LEG condor adit condor/1 40.00 90.00 0.00 used
     LEG llama rosario llama/1 50.00 270.00 0.00 used
+
+## Settings and data
+
+`CREWS` has each crew's name and token. Make real tokens from 16 random bytes. Nothing is encrypted, so keep the server on the cooperative's own network. A crew that's taken out of `CREWS` keeps its measurements and checks on the map, and nobody can add a tie to its markers. To lock a crew out, change its token instead.
+
+The site file gives the entrances, and the warning and nearby distances, all in metres. The nearby distance can't be the shorter. Its `compass_tolerance` is 0 to 10°, or 0 if it's left out, as in site.example.json. Its numbers have at most two decimal places, and may be in quotes. The server won't start with a bad setting, and exits with code 2.
+
+A restart may add entrances, and change the two distances and the tolerance. An entrance that was entered wrongly stays, so add it again under another name.
+
+**Set `DATA_THERE=1` after the first start.** The server then refuses to start if it can't find its data. Otherwise it starts with an empty mine, and reports no warnings.
+
+Data from before compasses had names still opens, with every bearing from `main`. An earlier build can't open it after that, so copy it first if you may go back.
+
+## Measuring
+
+**Measure each leg from both ends.** That catches a tape that's misread by more than 0.50 m, and a direction that's out by more than about 7°, or more on a short leg. It doesn't catch a misnamed marker.
+
+**Correct a reading that's set aside soon.** Until then, either of its markers may be a name for two places, so their margins allow for both, as do those of the tunnels that go on from them. But measure its loop again before you drop it. Dropping it ends the wider margins, even if the fault was in another leg.
+
+**If another crew measured your tunnel for you, upload a copy of its readings.** Otherwise two wrong readings can outvote one of them, and end your warning. Give such copies a separate compass name for each compass that really made them, with that one's correction and tolerance, as in `CHECK llama-main -9 1` and a bearing of `99@llama-main`. Under your own `main`, different compasses' errors are taken to cancel where a tunnel doubles back, which cut one margin from 22.60 m to 5.91 m. Whenever that crew changes its check, change yours to match.
 
 ## Checking a compass
 
@@ -93,7 +96,7 @@ Lines apply in order. An `ADD` or a `CHECK` that changes something counts as add
 
 **Name the markers in your tunnels as your own,** and have anyone who measures for you do the same, since warnings go by those names. A measurement that names another crew's marker, and none of the uploader's, is a tunnel of each crew that it names. Any other is the uploader's tunnel alone. The `LEG` line, the quota and the right to drop it are always the uploader's.
 
-A measurement has no id but its crew and contents, so it's safe to repeat an upload that got no reply. To correct one of your own, drop it and add the right one in the same upload. A crew may drop a tunnel that others depend on, which leaves theirs unlocated and without warnings.
+A measurement has no id but its crew and contents, so it's safe to repeat an upload that got no reply. To correct one of your own, drop it and add the right one in the same upload.
 
 Readings between the same two markers are *copies* if they give exactly the same length and corrected direction, whoever uploaded them and with whichever compass. That includes one written backward, 360° for 0°, and any bearing at a slope of 90° or -90°. Copies count as one on the map, even if one is an honest backsight, and all show the same status. Each is still saved, counted in replies and quotas, listed as written and dropped by itself. Every crew that has a copy counts as having made that reading. Its compass is whichever of theirs has the widest tolerance, or the first of those by crew and then name.
 
@@ -120,7 +123,7 @@ A marker may be anywhere within its margin. That includes, for each compass of e
 
 ### Just the warnings
 
-`WARNINGS` is for a crew that's about to go down, and can't wait for the map. On a full mine, a `SYNC` after a restart is 5 MB, of which one crew's warnings have been 0.1 to 0.3 MB.
+`WARNINGS` is for a crew that's about to go down, and can't wait for the map. On a full mine, a `SYNC` after a restart is 5 MB, of which one crew's warnings have been 0.1 to 0.55 MB, or more where [crews share a tunnel](#size-and-speed).
 
 Its reply is an update like any other, and waits for the drawing as `SYNC` does. It has only the crew's `WARNING` and `NEARBY` lines, written and ordered as `SYNC` has them. There's no waiting form of it.
 
@@ -142,11 +145,51 @@ A handheld keeps just one cursor, whichever request it came from. The next `SYNC
 | `ERR down` | The upload may or may not have been saved. Send it again. |
 | `ERR busy` | The server has just started, and has no map yet. Ask again. |
 
-A crew can have 8 checks, and 10,000 measurements that close 1,000 loops. The mine can have 50 crews, with 50,000 measurements and 5,000 loops between them. A mine that full is redrawn in about 2 s and 250 MB, or 3 s with 8 compasses per crew. The worst nonsense that we could fit in those quotas takes a minute or two and 3 GB. If that is over the limit in `STET_MEMORY`, the map stays `behind` until crews drop enough of it.
+The quotas let a crew have 8 checks, and 10,000 measurements that close 1,000 loops. The mine can have 50 crews, with 50,000 measurements and 5,000 loops between them.
+
+## Limits
+
+### Errors that margins don't cover
+
+- They don't cover a mistake in a dead end, or one that a long loop hides. In a loop of 400 m, a 16 m leg written as 1.6 m can put a marker 14 m out, with a margin of 0.24 m.
+- Two mistakes on the same loops can get good readings set aside in their place, and the margins don't always cover that.
+- They cover one misreading or misnamed marker once a reading is set aside for it, except in these cases:
+  - Most readings of that same leg outvote the one that's set aside, and its crew has one of those too, or has no marker on or beyond the leg. It's then taken for a slip. So if you use a name again from the same marker, and measure just one of the two legs twice, the face beyond can be hidden.
+  - A place is mistaken for an entrance, and a crew with no leg from there on the failing loop measures a tunnel from it too. That tunnel's margins stay narrow. So can those of a tunnel that the mistaken crew measured, once another crew has uploaded a copy of its first leg.
+  - The mistake's own loop hides it, or a compass's error cancels it there, and it only tips another loop into failing. With steady errors of up to 10°, that was about 1 in 10,000 of the simulated mistakes that were noticed. src/known_escape.tests has one.
+- They don't cover a compass that's further out than its tolerance, or any steady error of a slope gauge.
+- Copies go stale when the crew that measured changes its check. Until the copying crew changes its own to match, they count as second readings, which pull the markers toward the old bearings and narrow their margins.
+
+### What other crews can do to your warnings
+
+- Another crew's readings can narrow the allowance for your compass. It can measure your legs again under a tolerance of 0, or copy legs from two of your compasses under one name, so that their errors cancel. If its checks or compass names aren't honest, that can end a real warning.
+- Another crew can end a real warning with many readings that are only a little wrong, since yours then stays in use but is outweighed. They can move a marker 0.50 m along a leg, or nearly five standard errors across it, which is 3.5 m on a 40 m leg, and narrow its margin too. The same goes for a loop of your own that's too rough to show their error, if they back it with surer loops.
+- Two wrong readings can outvote one that another crew made for you, unless you have [uploaded a copy](#measuring).
+- A crew may drop a tunnel that others depend on, which leaves theirs unlocated and without warnings.
+- A tie to a crew that has left can be dropped, but can't be corrected until that crew is back in `CREWS`.
+
+### Needless warnings
+
+- Error that two tunnels share is counted against both. So two branches that are deep in one shared tunnel can warn while they're far apart.
+- Until a reading that's set aside is corrected, its wider margins can raise warnings. Where a branch leaves a shared tunnel, one slip can do that for every crew further in. One tie to a misnamed marker far away can do it across the mine.
+
+### Lost data
+
+- A server that can't find its data starts empty and reports no warnings, unless `DATA_THERE=1` is set.
+- If the journal in the data folder is cut short by hand, confirmed uploads are lost, with only a line in the log.
+
+### Size and speed
+
+- A mine that fills the quotas, with an entrance for each crew, is redrawn in about 2 s and 250 MB, or 3 s with 8 compasses per crew.
+- A full mine can be larger than that. With 50 crews off one tunnel, one crew's warnings were 1.4 MB, and the server took 440 MB. One slip made that 3.4 MB and 1 GB.
+- The worst nonsense that we could fit in the quotas takes a minute or two and 3 GB.
+- If a drawing is over the limit in `STET_MEMORY`, the map stays `behind` until crews drop enough of what caused that.
 
 ## How sure we are
 
-The numbers below are those of the rules in NOTES.md. Several of them share these gaps:
+It's proved that entrances never move, that the order of measurements doesn't matter, that both crews are warned whenever the map and its margins put them in range, and that the lines chosen for a handheld bring it up to date. Whether the map and its margins match the real mine is only tested, in simulated surveys. `stet prove` runs the proofs, and `stet test --scripts` runs the tests.
+
+The list below has the details, and its numbers are those of the rules in NOTES.md. Several of them share these gaps:
 
 - **Nothing proves that a marker is really within its margin.** The proofs about warnings take the map's places and margins as given.
 - The proofs cover each drawing and request that finishes. It's only tested that a map does get drawn, that a valid upload is accepted and that replies get sent.
@@ -201,7 +244,7 @@ The numbers below are those of the rules in NOTES.md. Several of them share thes
     - Proved: no two readings between the same two markers are both `used` on the map if their lengths differ by more than 0.50 m, whoever made them.
     - Only tested: that the commonest length is the one that stays, and that a difference of just 0.50 m is allowed.
 16. **Noticed mistakes.**
-    - Only tested: in simulated surveys, margins cover one misreading or one misnamed marker once it's noticed, with or without steady errors, and cover both places that a name stands for. The top of this page says when they don't.
+    - Only tested: in simulated surveys, margins cover one misreading or one misnamed marker once it's noticed, with or without steady errors, and cover both places that a name stands for. [Limits](#limits) says when they don't.
 
 `behind` and `ERR busy` are tested with a drawing that's made slow, or made to fail. Really running out of memory was only tried by hand. It's tested that no token reaches the log or the disk.
 
